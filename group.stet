@@ -1,0 +1,68 @@
+// A group is a fixed number of words, with fields packed into them.
+
+internal const words_per_group = 8
+internal const bits_per_word = 64
+
+internal type Words = [u64; words_per_group]
+internal type Width = Int where 1 <= it <= bits_per_word
+
+internal const zeros: Words = [0; words_per_group]
+
+// A run of bits in a group. It never crosses from one word to the next, so one load reads it.
+internal data Field { word: u8, shift: u8, width: u8 }
+  where word < words_per_group and width >= 1 and Int(shift) + width <= bits_per_word
+
+// The largest value that fits in this many bits.
+internal fn largest_value(width: Width) -> u64 { u64.max_value() >> (bits_per_word - width) }
+
+internal fn Field.largest(self) -> u64 { largest_value(@width) }
+
+// The field's bits within its word.
+internal fn Field.mask(self) -> u64 { @largest() <<% @shift }
+
+internal fn Field.load(self, words: Words) -> u64 { @loaded_from(words[@word]) }
+
+internal fn Field.store(self, edit words: Words, value: u64) {
+  require value <= @largest()
+
+  claim @load(words) == value
+  claim every other: Field {
+    if @is_apart_from(other) { other.load(words) == other.load(old words) }
+  } by {
+    if @word == other.word { neighbor_is_kept(self, other, (old words)[@word], value) }
+  }
+
+  words[@word] = @stored_in(words[@word], value)
+}
+
+inline fn Field.loaded_from(self, word: u64) -> u64 { (word >> @shift) & @largest() }
+
+inline fn Field.stored_in(self, word: u64, value: u64) -> u64 {
+  (word & ~@mask()) | (value <<% @shift)
+}
+
+internal spec fn Field.is_apart_from(self, other: Field) -> Bool {
+  @word != other.word or @shift + @width <= other.shift or other.shift + other.width <= @shift
+}
+
+proof fn neighbor_is_kept(field: Field, other: Field, word: u64, value: u64) {
+  require value <= field.largest(), field.is_apart_from(other), field.word == other.word
+
+  claim other.loaded_from(field.stored_in(word, value)) == other.loaded_from(word)
+
+  stored = field.stored_in(word, value)
+  prove (stored ^ word) & ~field.mask() == 0 by bits
+  prove field.mask() & other.mask() == 0 by bits
+  masks_are_apart(stored ^ word, field.mask(), other.mask())
+  mask_finds_difference(other, stored, word)
+}
+
+proof fn masks_are_apart(bits: u64, inside: u64, outside: u64) {
+  require bits & ~inside == 0, inside & outside == 0
+
+  claim bits & outside == 0 by bits
+}
+
+proof fn mask_finds_difference(field: Field, a: u64, b: u64) {
+  claim ((a ^ b) & field.mask() == 0) == (field.loaded_from(a) == field.loaded_from(b)) by bits
+}

@@ -1,0 +1,25 @@
+test largest_value {
+  1  => 1
+  5  => 31
+  64 => 0xffff_ffff_ffff_ffff
+}
+
+test "a store changes the field's bits and no others" {
+  var words: Words = [u64.max_value(); words_per_group]
+  field = Field { word: 2, shift: 4, width: 8 }
+  field.store(edit words, 0x5a)
+  expect words[2] == 0xffff_ffff_ffff_f5af and field.load(words) == 0x5a
+  expect words.count(word => word == u64.max_value()) == 7
+}
+
+test "every field holds its largest value in exactly its own bits" {
+  for width in 1..=64 {
+    for shift in 0..=64 - width {
+      var words = zeros
+      field = Field { word: 7, shift: u8(shift), width: u8(width) }
+      field.store(edit words, field.largest())
+      expect words[7].count_ones() == width and words[7].trailing_zeros() == shift
+      expect field.load(words) == field.largest()
+    }
+  }
+}
