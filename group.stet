@@ -4,7 +4,7 @@ internal const words_per_group = 8
 internal const bits_per_word = 64
 
 internal type Words = [u64; words_per_group]
-internal type Width = Int where 1 <= it <= bits_per_word
+pub type Width = Int where 1 <= it <= bits_per_word
 
 internal const zeros: Words = [0; words_per_group]
 
