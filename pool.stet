@@ -1,0 +1,56 @@
+// Owns the groups, counts the references to each, and copies a shared one when it's changed.
+
+import ./group { Field, Words }
+
+internal type GroupId = u32
+
+// These are kept apart from the words, so that a read or a comparison doesn't load them.
+type Header { holders: Size = 1 }
+
+internal type Pool {
+  internal readonly groups: List<Words>,
+  headers: List<Header>,
+  vacant: List<GroupId>,
+  internal readonly copy_count: Size,
+}
+
+internal fn Pool.new() -> Pool { Pool { groups: [], headers: [], vacant: [], copy_count: 0 } }
+
+// The number of groups that are in use.
+internal fn Pool.size(self) -> Int { @groups.size - @vacant.size }
+
+// Returns the only reference to a new group.
+internal fn Pool.add(edit self, words: Words) -> GroupId {
+  if @vacant.pop() is some(id) {
+    @groups[id] = words
+    @headers[id] = Header {}
+    return id
+  }
+
+  id = u32.of(@groups.size) else panic("there are too many groups for a 32-bit id")
+  @groups.push(words)
+  @headers.push(Header {})
+  id
+}
+
+internal fn Pool.hold(edit self, id: GroupId) { @headers[id].holders += 1 }
+
+internal fn Pool.release(edit self, id: GroupId) {
+  @headers[id].holders -= 1
+  if @headers[id].holders == 0 { @vacant.push(id) }
+}
+
+// Changes a field for one holder of a group, and returns the group that it holds afterward.
+internal fn Pool.write(edit self, id: GroupId, field: Field, value: u64) -> GroupId {
+  if field.load(@groups[id]) == value { return id }
+
+  private = if @headers[id].holders == 1 { id } else { @private_copy(id) }
+  field.store(edit @groups[private], value)
+  private
+}
+
+fn Pool.private_copy(edit self, id: GroupId) -> GroupId {
+  @copy_count += 1
+  @headers[id].holders -= 1
+  @add(@groups[id])
+}

@@ -1,0 +1,40 @@
+import ./group { zeros }
+
+const low_byte = Field { word: 0, shift: 0, width: 8 }
+
+test "a group with one holder is changed in place" {
+  var pool = Pool.new()
+  id = pool.add(zeros)
+  expect pool.write(id, low_byte, 7) == id
+  expect pool.groups[id][0] == 7 and pool.copy_count == 0
+}
+
+test "a shared group is copied, and its other holder keeps the old value" {
+  var pool = Pool.new()
+  common = pool.add([9; 8])
+  pool.hold(common)
+  private = pool.write(common, low_byte, 7)
+  expect pool.groups[common] == [9; 8] and pool.groups[private] == [7, 9, 9, 9, 9, 9, 9, 9]
+
+  // Each now has one holder.
+  expect pool.write(common, low_byte, 1) == common and pool.write(private, low_byte, 2) == private
+  expect pool.copy_count == 1
+}
+
+test "writing the value that's there copies nothing" {
+  var pool = Pool.new()
+  id = pool.add([9; 8])
+  pool.hold(id)
+  expect pool.write(id, low_byte, 9) == id and pool.size() == 1
+}
+
+test "a group's memory is reused once its last holder lets go" {
+  var pool = Pool.new()
+  id = pool.add(zeros)
+  pool.hold(id)
+  pool.release(id)
+  expect pool.add(zeros) != id
+  pool.release(id)
+  expect pool.size() == 1
+  expect pool.add([1; 8]) == id and pool.groups[id] == [1; 8]
+}
