@@ -1,0 +1,68 @@
+data Page {
+  styles: Styles,
+  color: Property,
+  font_size: Property,
+  cursor: Property,
+  width: Property,
+  background: Property,
+}
+
+fn new_page() -> Page {
+  var sheet = Layout.new()
+  color = sheet.declare(Declaration { name: "color", bits: 24, work: :repaint, is_inherited: true })
+  font_size = sheet.declare(Declaration {
+    name: "font-size",
+    bits: 16,
+    work: :geometry,
+    is_inherited: true,
+    initial: 16,
+  })
+
+  cursor =
+    sheet.declare(Declaration { name: "cursor", bits: 5, work: :nothing, is_inherited: true })
+  width = sheet.declare(Declaration { name: "width", bits: 32, work: :geometry, initial: 100 })
+  background = sheet.declare(Declaration { name: "background", bits: 32, work: :repaint })
+  Page { styles: Styles.new(sheet), color, font_size, cursor, width, background }
+}
+
+test "elements share a group until one of them changes it" {
+  var page = new_page()
+  a = page.styles.add()
+  b = page.styles.add()
+  expect page.styles.set(a, page.width, 100) == :nothing
+  expect page.styles.shares(a, b, page.width) and page.styles.copy_count() == 0
+
+  expect page.styles.set(a, page.width, 300) == :geometry
+  expect page.styles.get(a, page.width) == 300 and page.styles.get(b, page.width) == 100
+  expect not page.styles.shares(a, b, page.width) and page.styles.shares(a, b, page.color)
+
+  // The group is private now, so these don't copy it again.
+  expect page.styles.set(a, page.background, 1) == :repaint
+  expect page.styles.unset(a, page.width) == :geometry
+  expect page.styles.get(a, page.width) == 100 and page.styles.copy_count() == 1
+}
+
+test "a value that's too wide is refused, and changes nothing" {
+  var page = new_page()
+  a = page.styles.add()
+  before = page.styles
+  expect page.styles.set(a, page.cursor, 32) fails TooWide { name: "cursor", bits: 5, value: 32 }
+  expect page.styles == before
+}
+
+test "a new element gets nothing from the removed one that it replaces" {
+  var page = new_page()
+  first = page.styles.add()
+  _ = page.styles.set(first, page.width, 300)
+  page.styles.remove(first)
+  expect page.styles.group_count() == 2 and page.styles.element_count() == 0
+
+  second = page.styles.add()
+  expect page.styles.get(second, page.width) == 100 and not page.styles.has(first)
+}
+
+test "a layout may have no properties" {
+  var empty = Styles.new(Layout.new())
+  empty.remove(empty.add())
+  expect empty.group_count() == 0
+}
