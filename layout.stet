@@ -42,11 +42,19 @@ internal data Slot {
 }
 
 // All that a read or a write needs to know about a property.
-internal data Place { slot: u32, field: Field, work: Work }
+internal data Place {
+  slot: u32,
+  field: Field,
+  work: Work,
+
+  // Its position among the inherited properties, if it's one of them.
+  inherited_index: u32?,
+}
 
 pub type Layout {
   internal slots: List<Slot>,
   internal places: List<Place>,
+  internal inherited: List<Place>,
 
   // These are in the order of the places.
   properties: Map<Text, Property>,
@@ -56,7 +64,7 @@ pub type Layout {
 }
 
 pub fn Layout.new() -> Layout {
-  Layout { slots: [], places: [], properties: Map(), open_slots: Map() }
+  Layout { slots: [], places: [], inherited: [], properties: Map(), open_slots: Map() }
 }
 
 // Adds a property. A declaration that's refused changes nothing.
@@ -69,7 +77,10 @@ pub fn Layout.declare(edit self, declaration: Declaration) -> Property
   slot = @slot_with_room(declaration)
   field = @slots[slot].add_field(declaration)
   property = Property { index: u32(@places.size) }
-  @places.push(Place { slot, field, work })
+  inherited_index: u32? = if declaration.is_inherited { u32(@inherited.size) } else { none }
+  place = Place { slot, field, work, inherited_index }
+  @places.push(place)
+  if declaration.is_inherited { @inherited.push(place) }
   @properties[name] = property
   property
 }

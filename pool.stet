@@ -4,17 +4,28 @@ import ./group { Field, Words }
 
 internal type GroupId = u32
 
+// No group has this id. An optional would take twice the room.
+const no_group: GroupId = 0xffff_ffff
+
 // These are kept apart from the words, so that a read or a comparison doesn't load them.
-type Header { holders: Size = 1 }
+type Header {
+  holders: Size = 1,
+
+  // The copy of this group that the current wave made.
+  successor: GroupId = no_group,
+}
 
 internal type Pool {
   internal readonly groups: List<Words>,
   headers: List<Header>,
   vacant: List<GroupId>,
+  copied_in_wave: List<GroupId>,
   internal readonly copy_count: Size,
 }
 
-internal fn Pool.new() -> Pool { Pool { groups: [], headers: [], vacant: [], copy_count: 0 } }
+internal fn Pool.new() -> Pool {
+  Pool { groups: [], headers: [], vacant: [], copied_in_wave: [], copy_count: 0 }
+}
 
 // The number of groups that are in use.
 internal fn Pool.size(self) -> Int { @groups.size - @vacant.size }
@@ -27,7 +38,8 @@ internal fn Pool.add(edit self, words: Words) -> GroupId {
     return id
   }
 
-  id = u32.of(@groups.size) else panic("there are too many groups for a 32-bit id")
+  if @groups.size >= no_group { panic("there are too many groups for a 32-bit id") }
+  id = u32(@groups.size)
   @groups.push(words)
   @headers.push(Header {})
   id
@@ -47,6 +59,29 @@ internal fn Pool.write(edit self, id: GroupId, field: Field, value: u64) -> Grou
   private = if @headers[id].holders == 1 { id } else { @private_copy(id) }
   field.store(edit @groups[private], value)
   private
+}
+
+// A wave writes one value to one field for many holders, each of them once. Those that shared a
+// group before it share one copy afterward. Call `end_wave` before any other use of the pool.
+internal fn Pool.write_in_wave(edit self, id: GroupId, field: Field, value: u64) -> GroupId {
+  successor = @headers[id].successor
+  if successor != no_group {
+    @hold(successor)
+    @release(id)
+    return successor
+  }
+
+  written = @write(id, field, value)
+  if written != id {
+    @headers[id].successor = written
+    @copied_in_wave.push(id)
+  }
+
+  written
+}
+
+internal fn Pool.end_wave(edit self) {
+  while @copied_in_wave.pop() is some(id) { @headers[id].successor = no_group }
 }
 
 fn Pool.private_copy(edit self, id: GroupId) -> GroupId {

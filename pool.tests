@@ -38,3 +38,15 @@ test "a group's memory is reused once its last holder lets go" {
   expect pool.size() == 1
   expect pool.add([1; 8]) == id and pool.groups[id] == [1; 8]
 }
+
+test "holders that change in one wave share one copy, and the next wave starts afresh" {
+  var pool = Pool.new()
+  common = pool.add(zeros)
+  for _ in 0..3 { pool.hold(common) }
+  first = pool.write_in_wave(common, low_byte, 7)
+  expect pool.write_in_wave(common, low_byte, 7) == first and pool.copy_count == 1
+  pool.end_wave()
+
+  second = pool.write_in_wave(common, low_byte, 8)
+  expect [common, first, second].map(id => pool.groups[id][0]) == [0, 7, 8]
+}

@@ -2,7 +2,7 @@
 
 pub module
 
-import ./group
+import ./group { bits_per_word }
 import ./layout { Place }
 import ./pool { GroupId, Pool }
 import ./tree { NodeId, Tree, top }
@@ -26,28 +26,44 @@ pub type Styles {
   // Each node has a row here, with a group for each of the layout's slots. The row of the tree's
   // hidden top has the initial values.
   rows: List<GroupId>,
+
+  // Each node has a bit here for each inherited property, which is set if the value is its own.
+  // These aren't in the groups, where claiming a value that's already there would force a copy.
+  own_bits: List<u64>,
+  own_words_per_node: Size,
 }
 
 pub fn Styles.new(take layout: Layout) -> Styles {
   var pool = Pool.new()
   rows = layout.slots.map(slot => pool.add(slot.initial))
-  Styles { layout, tree: Tree.new(), pool, rows }
+  own_words_per_node = layout.inherited.size.ceil_div(bits_per_word)
+  own_bits = List.filled(own_words_per_node, u64(0))
+  Styles { layout, tree: Tree.new(), pool, rows, own_bits, own_words_per_node }
 }
 
-// Adds an element that has set nothing. It shares all of its groups.
-pub fn Styles.add(edit self) -> Element {
-  element = @tree.add(top)
+// Adds an element that has set nothing. It shares its inherited groups with its parent, and the
+// rest with the initial values.
+pub fn Styles.add(edit self, parent: Element? = none) -> Element {
+  require parent is not some(known) or @has(known)
+
+  parent_node = parent?.node else top
+  element = @tree.add(parent_node)
   row = @cell(element.node, 0)
   @rows.grow_to(row + @layout.slots.size, 0)
-  for slot in 0..@layout.slots.size {
-    id = @rows[@cell(top, slot)]
+  for index, slot in @layout.slots {
+    id = @rows[@cell(if slot.is_inherited { parent_node } else { top }, index)]
     @pool.hold(id)
-    @rows[row + slot] = id
+    @rows[row + index] = id
   }
+
+  own_row = element.node * @own_words_per_node
+  @own_bits.grow_to(own_row + @own_words_per_node, 0)
+  @own_bits[own_row..][..@own_words_per_node].fill(0)
 
   element
 }
 
+// Removes an element and all of its descendants.
 pub fn Styles.remove(edit self, element: Element) {
   require @has(element)
 
@@ -59,13 +75,21 @@ pub fn Styles.remove(edit self, element: Element) {
 
 pub fn Styles.has(self, element: Element) -> Bool { @tree.has(element) }
 
+pub fn Styles.parent(self, element: Element) -> Element? {
+  require @has(element)
+
+  node = @tree.parent(element.node)
+  if node == top { none } else { @tree.element(node) }
+}
+
 pub fn Styles.get(self, element: Element, property: Property) -> u64 {
   require @has(element), @layout.has(property)
 
   @value(element.node, @layout.places[property.index])
 }
 
-// Gives an element its own value for a property, and returns the work that this causes.
+// Gives an element its own value for a property, and returns the work that this causes. If the
+// property is inherited, the descendants that follow the element get the value too.
 pub fn Styles.set(edit self, element: Element, property: Property, value: u64) -> Work
     fails TooWide {
   require @has(element), @layout.has(property)
@@ -75,15 +99,19 @@ pub fn Styles.set(edit self, element: Element, property: Property, value: u64) -
     fail TooWide { name: @layout.name(property), bits: place.field.width, value }
   }
 
+  @mark_own(element.node, place, true)
   @change(element.node, place, value)
 }
 
-// Takes back an element's own value, and returns the work that this causes.
+// Takes back an element's own value, and returns the work that this causes. The element follows its
+// parent again if the property is inherited, and otherwise has the initial value.
 pub fn Styles.unset(edit self, element: Element, property: Property) -> Work {
   require @has(element), @layout.has(property)
 
   place = @layout.places[property.index]
-  @change(element.node, place, @value(top, place))
+  source = if place.inherited_index is none { top } else { @tree.parent(element.node) }
+  @mark_own(element.node, place, false)
+  @change(element.node, place, @value(source, place))
 }
 
 // Whether two elements keep this property in the very same group.
@@ -111,7 +139,45 @@ fn Styles.value(self, node: NodeId, place: Place) -> u64 {
 fn Styles.change(edit self, node: NodeId, place: Place, value: u64) -> Work {
   if @value(node, place) == value { return :nothing }
 
-  cell = @cell(node, place.slot)
-  @rows[cell] = @pool.write(@rows[cell], place.field, value)
+  if place.inherited_index is some(index) and @tree.has_children(node) {
+    @pass_down(node, place, index, value)
+  } else {
+    cell = @cell(node, place.slot)
+    @rows[cell] = @pool.write(@rows[cell], place.field, value)
+  }
+
   place.work
+}
+
+// Writes to a node and to the descendants that follow it. One that has its own value shields all
+// that's below it.
+fn Styles.pass_down(edit self, root: NodeId, place: Place, inherited_index: u32, value: u64) {
+  var next: NodeId? = root
+  while next is some(node) {
+    if node != root and @is_own(node, inherited_index) {
+      next = @tree.skip_under(root, node)
+    } else {
+      cell = @cell(node, place.slot)
+      @rows[cell] = @pool.write_in_wave(@rows[cell], place.field, value)
+      next = @tree.next_under(root, node)
+    }
+  }
+
+  @pool.end_wave()
+}
+
+// The index of a word in own_bits, and the mask of a bit in that word.
+fn Styles.own_bit(self, node: NodeId, inherited_index: u32) -> (Int, u64) {
+  word = node * @own_words_per_node + inherited_index / bits_per_word
+  (word, u64(1) << (inherited_index % bits_per_word))
+}
+
+fn Styles.is_own(self, node: NodeId, inherited_index: u32) -> Bool {
+  (word, mask) = @own_bit(node, inherited_index)
+  @own_bits[word] & mask != 0
+}
+
+fn Styles.mark_own(edit self, node: NodeId, place: Place, is_own: Bool) {
+  (word, mask) = @own_bit(node, place.inherited_index else return)
+  if is_own { @own_bits[word] |= mask } else { @own_bits[word] &= ~mask }
 }

@@ -66,3 +66,50 @@ test "a layout may have no properties" {
   empty.remove(empty.add())
   expect empty.group_count() == 0
 }
+
+test "descendants follow an inherited property, and no other" {
+  var page = new_page()
+  body = page.styles.add()
+  _ = page.styles.set(body, page.font_size, 20)
+  _ = page.styles.set(body, page.width, 800)
+  list = page.styles.add(body)
+  item = page.styles.add(list)
+  aside = page.styles.add(body)
+  expect page.styles.parent(item) == list and page.styles.parent(body) is none
+  expect page.styles.get(item, page.font_size) == 20 and page.styles.get(item, page.width) == 100
+
+  _ = page.styles.set(list, page.color, 5)
+  _ = page.styles.set(list, page.background, 6)
+  expect [body, list, item, aside].map(each => page.styles.get(each, page.color)) == [0, 5, 5, 0]
+  expect page.styles.get(item, page.background) == 0
+}
+
+test "setting the value that's inherited copies nothing, but stops following the parent" {
+  var page = new_page()
+  body = page.styles.add()
+  link = page.styles.add(body)
+  text = page.styles.add(link)
+  expect page.styles.set(link, page.color, 0) == :nothing and page.styles.copy_count() == 0
+
+  _ = page.styles.set(body, page.color, 5)
+  expect page.styles.get(link, page.color) == 0 and page.styles.get(text, page.color) == 0
+
+  expect page.styles.unset(link, page.color) == :repaint
+  expect page.styles.get(link, page.color) == 5 and page.styles.get(text, page.color) == 5
+}
+
+test "a change that a thousand descendants inherit copies one group" {
+  var page = new_page()
+  body = page.styles.add()
+  var deepest = body
+  for _ in 0..500 {
+    _ = page.styles.add(deepest)
+    deepest = page.styles.add(deepest)
+  }
+
+  _ = page.styles.set(body, page.color, 5)
+  expect page.styles.shares(body, deepest, page.color) and page.styles.copy_count() == 1
+
+  page.styles.remove(body)
+  expect not page.styles.has(deepest) and page.styles.group_count() == 2
+}

@@ -37,6 +37,8 @@ internal fn Tree.element(self, node: NodeId) -> Element {
 
 internal fn Tree.parent(self, node: NodeId) -> NodeId { @nodes[node].parent }
 
+internal fn Tree.has_children(self, node: NodeId) -> Bool { @nodes[node].first_child != top }
+
 // The new element has a vacant node, or else the one after the highest so far.
 internal fn Tree.add(edit self, parent: NodeId) -> Element {
   node = @vacant.pop() else { @add_node() }
