@@ -1,0 +1,142 @@
+// Compares the package with a plain model, through long runs of random steps. The model keeps only
+// what each element has set, and works a value out by looking up through its ancestors.
+
+import random { Rng }
+import stylestore { Declaration, Element, Layout, Property, Styles, Width, Work }
+
+data PlainElement { parent: Element?, own: Map<Int, u64> = Map() }
+data Model { declarations: List<Declaration>, elements: Map<Element, PlainElement> = Map() }
+
+fn Model.value(self, element: Element, index: Int) -> u64 {
+  if @elements[element].own.get(index) is some(value) { return value }
+  if @declarations[index].is_inherited and @elements[element].parent is some(parent) {
+    return @value(parent, index)
+  }
+
+  @declarations[index].initial
+}
+
+fn Model.is_within(self, element: Element, ancestor: Element) -> Bool {
+  element == ancestor
+    or (@elements[element].parent is some(parent) and @is_within(parent, ancestor))
+}
+
+data Trial {
+  real: Styles,
+  model: Model,
+  properties: List<Property>,
+
+  // Steps only use these few properties, so that they often meet.
+  busy: List<Int>,
+  removed: List<Element> = [],
+  rng: Rng,
+}
+
+fn ones(bits: Int) -> u64 {
+  if bits == 64 { u64.max_value() } else { (u64(1) << bits) - 1 }
+}
+
+// There are few choices, so that a write often repeats a value.
+fn any_value(edit rng: Rng, bits: Int) -> u64 {
+  [0, 1, u64(1) << (bits - 1), ones(bits)][rng.below(4)]
+}
+
+fn new_trial(seed: u64) -> Trial {
+  var rng = random.new(seed), layout = Layout.new(), declarations = List<Declaration>()
+
+  // The largest has more inherited properties than a word has bits.
+  for index in 0..[3, 30, 160][rng.below(3)] {
+    bits = Width([1, 64, 1 + rng.below(64)][rng.below(3)])
+    declarations.push(Declaration {
+      name: "p{index}",
+      bits,
+      work: Work.all[rng.below(3)],
+      is_inherited: rng.below(3) > 0,
+      initial: any_value(edit rng, bits),
+      family: ["", "", "rare"][rng.below(3)],
+    })
+  }
+
+  properties = declarations.map(declaration => layout.declare(declaration))
+  busy = List.filled_by(6, _ => rng.below(declarations.size))
+  Trial { real: Styles.new(layout), model: Model { declarations }, properties, busy, rng }
+}
+
+fn Trial.any_element(edit self) -> Element {
+  @model.elements.key_at(@rng.below(@model.elements.size))
+}
+
+fn Trial.any_parent(edit self) -> Element? {
+  if @model.elements.is_empty() or @rng.below(6) == 0 { none } else { @any_element() }
+}
+
+fn Trial.add(edit self) {
+  parent = @any_parent()
+  copies = @real.copy_count()
+  element = @real.add(parent)
+  expect not @model.elements.has(element) and @real.copy_count() == copies
+  @model.elements[element] = PlainElement { parent }
+}
+
+fn Trial.remove(edit self, element: Element) {
+  @real.remove(element)
+  gone = @model.elements.keys().filter(each => @model.is_within(each, element))
+  @model.elements.retain((each, _) => not gone.has(each))
+  @removed.extend(gone)
+}
+
+// Sets a property or unsets it.
+fn Trial.write(edit self) {
+  element = @any_element()
+  index = @busy[@rng.below(@busy.size)]
+  before = @model.value(element, index)
+  (copies, groups) = (@real.copy_count(), @real.group_count())
+
+  work = if @rng.below(4) == 0 {
+    _ = @model.elements[element].own.swap_remove(index)
+    @real.unset(element, @properties[index])
+  } else {
+    value = any_value(edit @rng, @model.declarations[index].bits)
+    @model.elements[element].own[index] = value
+    @real.set(element, @properties[index], value)
+  }
+
+  if @model.value(element, index) == before {
+    expect work == :nothing and @real.copy_count() == copies and @real.group_count() == groups
+  } else {
+    expect work == @model.declarations[index].work
+  }
+}
+
+fn Trial.step(edit self) {
+  if @model.elements.size < 2 { return @add() }
+  match @rng.below(20) {
+    0..=3 => @add()
+    4 => @remove(@any_element())
+    else => @write()
+  }
+}
+
+fn Trial.expect_agreement(self, indexes: [Int]) {
+  expect @real.element_count() == @model.elements.size
+  expect not @removed.any(element => @real.has(element))
+  for element, plain in @model.elements {
+    expect @real.parent(element) == plain.parent
+    for index in indexes {
+      expect @real.get(element, @properties[index]) == @model.value(element, index)
+    }
+  }
+}
+
+test "the package agrees with the model, and frees every group in the end" (seed: u64) {
+  var trial = new_trial(seed)
+  initial_groups = trial.real.group_count()
+  for _ in 0..150 {
+    trial.step()
+    trial.expect_agreement(trial.busy)
+  }
+
+  trial.expect_agreement(List.filled_by(trial.properties.size, index => index))
+  while not trial.model.elements.is_empty() { trial.remove(trial.any_element()) }
+  expect trial.real.group_count() == initial_groups
+}
