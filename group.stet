@@ -35,6 +35,13 @@ internal fn Field.store(self, edit words: Words, value: u64) {
   words[@word] = @stored_in(words[@word], value)
 }
 
+// Whether two groups differ in any bit of the mask. It has no branches, so it can be vectorized.
+internal inline fn differ_under(mask: Words, a: Words, b: Words) -> Bool {
+  var found: u64 = 0
+  for word in 0..words_per_group { found |= (a[word] ^ b[word]) & mask[word] }
+  found != 0
+}
+
 inline fn Field.loaded_from(self, word: u64) -> u64 { (word >> @shift) & @largest() }
 
 inline fn Field.stored_in(self, word: u64, value: u64) -> u64 {

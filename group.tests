@@ -23,3 +23,14 @@ test "every field holds its largest value in exactly its own bits" {
     }
   }
 }
+
+test "a comparison sees any one bit of its mask, and no other bit" {
+  for word in 0..8 {
+    for bit in 0..64 {
+      var flipped = zeros, all_others: Words = [u64.max_value(); 8]
+      flipped[word] = u64(1) << bit
+      all_others[word] ^= flipped[word]
+      expect differ_under(flipped, zeros, flipped) and not differ_under(all_others, zeros, flipped)
+    }
+  }
+}

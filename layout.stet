@@ -39,6 +39,10 @@ internal data Slot {
   is_inherited: Bool,
   used_bits: [u8; group.words_per_group] = [0; group.words_per_group],
   initial: Words = zeros,
+
+  // The bits of the fields that need each kind of work.
+  geometry_mask: Words = zeros,
+  repaint_mask: Words = zeros,
 }
 
 // All that a read or a write needs to know about a property.
@@ -120,5 +124,11 @@ fn Slot.add_field(edit self, declaration: Declaration) -> Field {
   field = Field { word: u8(word), shift: @used_bits[word], width: u8(declaration.bits) }
   @used_bits[word] += field.width
   field.store(edit @initial, declaration.initial)
+  match declaration.work {
+    :geometry => @geometry_mask[word] |= field.mask()
+    :repaint => @repaint_mask[word] |= field.mask()
+    :nothing => {}
+  }
+
   field
 }

@@ -2,7 +2,7 @@
 
 pub module
 
-import ./group { bits_per_word }
+import ./group { bits_per_word, differ_under }
 import ./layout { Place }
 import ./pool { GroupId, Pool }
 import ./tree { NodeId, Tree, top }
@@ -47,20 +47,20 @@ pub fn Styles.add(edit self, parent: Element? = none) -> Element {
   require parent is not some(known) or @has(known)
 
   parent_node = parent?.node else top
-  element = @tree.add(parent_node)
-  row = @cell(element.node, 0)
-  @rows.grow_to(row + @layout.slots.size, 0)
-  for index, slot in @layout.slots {
-    id = @rows[@cell(if slot.is_inherited { parent_node } else { top }, index)]
-    @pool.hold(id)
-    @rows[row + index] = id
-  }
+  @add_under(parent_node, inherited_from: parent_node, others_from: top, own_word: 0)
+}
 
-  own_row = element.node * @own_words_per_node
-  @own_bits.grow_to(own_row + @own_words_per_node, 0)
-  @own_bits[own_row..][..@own_words_per_node].fill(0)
+// Adds an element that has no parent, and whose own values are all that this one has now. It shares
+// every group. Compare the two after some changes to learn what they cost, and then remove it.
+pub fn Styles.snapshot(edit self, element: Element) -> Element {
+  require @has(element)
 
-  element
+  @add_under(
+    top,
+    inherited_from: element.node,
+    others_from: element.node,
+    own_word: u64.max_value(),
+  )
 }
 
 // Removes an element and all of its descendants.
@@ -114,6 +114,22 @@ pub fn Styles.unset(edit self, element: Element, property: Property) -> Work {
   @change(element.node, place, @value(source, place))
 }
 
+// Returns the most expensive work that's needed by any property whose values differ.
+pub fn Styles.compare(self, a: Element, b: Element) -> Work {
+  require @has(a), @has(b)
+
+  var work = Work.nothing
+  (row_a, row_b) = (@row(a.node), @row(b.node))
+  for index, slot in @layout.slots {
+    if row_a[index] == row_b[index] { continue }
+    (words_a, words_b) = (@pool.groups[row_a[index]], @pool.groups[row_b[index]])
+    if differ_under(slot.geometry_mask, words_a, words_b) { return :geometry }
+    if differ_under(slot.repaint_mask, words_a, words_b) { work = :repaint }
+  }
+
+  work
+}
+
 // Whether two elements keep this property in the very same group.
 pub fn Styles.shares(self, a: Element, b: Element, property: Property) -> Bool {
   require @has(a), @has(b), @layout.has(property)
@@ -132,8 +148,34 @@ pub fn Styles.copy_count(self) -> Size { @pool.copy_count }
 
 fn Styles.cell(self, node: NodeId, slot: Int) -> Int { node * @layout.slots.size + slot }
 
+fn Styles.row(self, node: NodeId) -> [GroupId] { @rows[@cell(node, 0)..][..@layout.slots.size] }
+
 fn Styles.value(self, node: NodeId, place: Place) -> u64 {
   place.field.load(@pool.groups[@rows[@cell(node, place.slot)]])
+}
+
+// Adds an element that shares the groups of two nodes. Each word of its own bits starts as
+// own_word.
+fn Styles.add_under(
+  edit self,
+  parent: NodeId,
+  inherited_from: NodeId,
+  others_from: NodeId,
+  own_word: u64,
+) -> Element {
+  element = @tree.add(parent)
+  row = @cell(element.node, 0)
+  @rows.grow_to(row + @layout.slots.size, 0)
+  for index, slot in @layout.slots {
+    id = @rows[@cell(if slot.is_inherited { inherited_from } else { others_from }, index)]
+    @pool.hold(id)
+    @rows[row + index] = id
+  }
+
+  own_row = element.node * @own_words_per_node
+  @own_bits.grow_to(own_row + @own_words_per_node, 0)
+  @own_bits[own_row..][..@own_words_per_node].fill(own_word)
+  element
 }
 
 fn Styles.change(edit self, node: NodeId, place: Place, value: u64) -> Work {

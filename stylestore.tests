@@ -113,3 +113,40 @@ test "a change that a thousand descendants inherit copies one group" {
   page.styles.remove(body)
   expect not page.styles.has(deepest) and page.styles.group_count() == 2
 }
+
+test "a comparison with a snapshot gives the most expensive work that's still needed" {
+  var page = new_page()
+  body = page.styles.add()
+  item = page.styles.add(body)
+  before = page.styles.snapshot(item)
+  expect page.styles.copy_count() == 0
+
+  _ = page.styles.set(item, page.cursor, 3)
+  expect page.styles.compare(before, item) == :nothing
+  _ = page.styles.set(body, page.color, 5)
+  expect page.styles.compare(before, item) == :repaint
+  _ = page.styles.set(item, page.width, 7)
+  expect page.styles.compare(before, item) == :geometry
+  _ = page.styles.set(item, page.width, 100)
+  expect page.styles.compare(before, item) == :repaint
+}
+
+// Its neighbors need other kinds of work, so a mask that's off by one bit gets a wrong answer.
+test "a change to any one bit needs exactly its property's work" {
+  var sheet = Layout.new(), declared = List<(Property, Declaration)>()
+  for bits in 1..=64 {
+    declaration = Declaration { name: "{bits}", bits: Width(bits), work: Work.all[bits % 3] }
+    declared.push((sheet.declare(declaration), declaration))
+  }
+
+  var styles = Styles.new(sheet)
+  (plain, changed) = (styles.add(), styles.add())
+  for (property, declaration) in declared {
+    for bit in 0..declaration.bits {
+      _ = styles.set(changed, property, u64(1) << bit)
+      expect styles.compare(plain, changed) == declaration.work
+    }
+
+    _ = styles.unset(changed, property)
+  }
+}

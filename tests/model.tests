@@ -21,6 +21,15 @@ fn Model.is_within(self, element: Element, ancestor: Element) -> Bool {
     or (@elements[element].parent is some(parent) and @is_within(parent, ancestor))
 }
 
+fn Model.compare(self, a: Element, b: Element) -> Work {
+  var needed = List<Work>()
+  for index, declaration in @declarations {
+    if @value(a, index) != @value(b, index) { needed.push(declaration.work) }
+  }
+
+  if needed.has(:geometry) { :geometry } else if needed.has(:repaint) { :repaint } else { :nothing }
+}
+
 data Trial {
   real: Styles,
   model: Model,
@@ -78,6 +87,16 @@ fn Trial.add(edit self) {
   @model.elements[element] = PlainElement { parent }
 }
 
+fn Trial.snapshot(edit self, element: Element) {
+  copies = @real.copy_count()
+  snapshot = @real.snapshot(element)
+  expect not @model.elements.has(snapshot) and @real.copy_count() == copies
+
+  var own = Map<Int, u64>()
+  for index in 0..@properties.size { own[index] = @model.value(element, index) }
+  @model.elements[snapshot] = PlainElement { parent: none, own }
+}
+
 fn Trial.remove(edit self, element: Element) {
   @real.remove(element)
   gone = @model.elements.keys().filter(each => @model.is_within(each, element))
@@ -113,6 +132,11 @@ fn Trial.step(edit self) {
   match @rng.below(20) {
     0..=3 => @add()
     4 => @remove(@any_element())
+    5 => @snapshot(@any_element())
+    6..=8 => {
+      (a, b) = (@any_element(), @any_element())
+      expect @real.compare(a, b) == @model.compare(a, b)
+    }
     else => @write()
   }
 }
