@@ -1,4 +1,5 @@
-// Owns the groups, counts the references to each, and copies a shared one when it's changed.
+// Owns the groups, counts the references to each, copies a shared one when it's changed, and joins
+// equal ones.
 
 import ./group { Field, Words }
 
@@ -13,6 +14,7 @@ type Header {
 
   // The copy of this group that the current wave made.
   successor: GroupId = no_group,
+  is_listed: Bool = false,
 }
 
 internal type Pool {
@@ -20,11 +22,15 @@ internal type Pool {
   headers: List<Header>,
   vacant: List<GroupId>,
   copied_in_wave: List<GroupId>,
+
+  // The groups that others are joined to. One is taken off when it's changed or freed, so a join
+  // only has to look up the groups that were written since the last one.
+  listed: Map<Words, GroupId>,
   internal readonly copy_count: Size,
 }
 
 internal fn Pool.new() -> Pool {
-  Pool { groups: [], headers: [], vacant: [], copied_in_wave: [], copy_count: 0 }
+  Pool { groups: [], headers: [], vacant: [], copied_in_wave: [], listed: Map(), copy_count: 0 }
 }
 
 // The number of groups that are in use.
@@ -49,7 +55,10 @@ internal fn Pool.hold(edit self, id: GroupId) { @headers[id].holders += 1 }
 
 internal fn Pool.release(edit self, id: GroupId) {
   @headers[id].holders -= 1
-  if @headers[id].holders == 0 { @vacant.push(id) }
+  if @headers[id].holders == 0 {
+    @unlist(id)
+    @vacant.push(id)
+  }
 }
 
 // Changes a field for one holder of a group, and returns the group that it holds afterward.
@@ -57,6 +66,7 @@ internal fn Pool.write(edit self, id: GroupId, field: Field, value: u64) -> Grou
   if field.load(@groups[id]) == value { return id }
 
   private = if @headers[id].holders == 1 { id } else { @private_copy(id) }
+  @unlist(private)
   field.store(edit @groups[private], value)
   private
 }
@@ -82,6 +92,27 @@ internal fn Pool.write_in_wave(edit self, id: GroupId, field: Field, value: u64)
 
 internal fn Pool.end_wave(edit self) {
   while @copied_in_wave.pop() is some(id) { @headers[id].successor = no_group }
+}
+
+// Trades one holder's group for the listed one that equals it, or lists it if there's none.
+internal fn Pool.join(edit self, id: GroupId) -> GroupId {
+  if @headers[id].is_listed { return id }
+
+  equal = @listed.get_or_insert(@groups[id], id)
+  if equal == id {
+    @headers[id].is_listed = true
+  } else {
+    @hold(equal)
+    @release(id)
+  }
+
+  equal
+}
+
+fn Pool.unlist(edit self, id: GroupId) {
+  if not @headers[id].is_listed { return }
+  @headers[id].is_listed = false
+  _ = @listed.swap_remove(@groups[id])
 }
 
 fn Pool.private_copy(edit self, id: GroupId) -> GroupId {

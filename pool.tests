@@ -50,3 +50,18 @@ test "holders that change in one wave share one copy, and the next wave starts a
   second = pool.write_in_wave(common, low_byte, 8)
   expect [common, first, second].map(id => pool.groups[id][0]) == [0, 7, 8]
 }
+
+test "equal groups are joined, and a different one is left alone" {
+  var pool = Pool.new()
+  (a, b, other) = (pool.add([1; 8]), pool.add([1; 8]), pool.add([1, 1, 1, 1, 1, 1, 1, 2]))
+  expect [a, b, other].map(id => pool.join(id)) == [a, a, other] and pool.size() == 2
+  expect pool.write(a, low_byte, 7) != a
+}
+
+test "nothing is joined to a group that has since been changed or freed" {
+  var pool = Pool.new()
+  (first, second) = (pool.add(zeros), pool.add(zeros))
+  _ = pool.join(first)
+  if each(true, false) { _ = pool.write(first, low_byte, 7) } else { pool.release(first) }
+  expect pool.join(second) == second
+}

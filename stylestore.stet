@@ -35,7 +35,11 @@ pub type Styles {
 
 pub fn Styles.new(take layout: Layout) -> Styles {
   var pool = Pool.new()
-  rows = layout.slots.map(slot => pool.add(slot.initial))
+  rows = layout.slots.map(slot => {
+    id = pool.add(slot.initial)
+    pool.join(id)
+  })
+
   own_words_per_node = layout.inherited.size.ceil_div(bits_per_word)
   own_bits = List.filled(own_words_per_node, u64(0))
   Styles { layout, tree: Tree.new(), pool, rows, own_bits, own_words_per_node }
@@ -130,6 +134,21 @@ pub fn Styles.compare(self, a: Element, b: Element) -> Work {
   work
 }
 
+// Makes an element share each of its groups that equals one of the initial values, or one that was
+// joined earlier and hasn't changed since. No value changes. A good time is when it's fully styled.
+pub fn Styles.join(edit self, element: Element) {
+  require @has(element)
+
+  @join_row(element.node)
+}
+
+// Joins every element, so that no two groups are equal.
+pub fn Styles.join_all(edit self) {
+  for node in 0..@tree.node_count() {
+    if @tree.is_element(u32(node)) { @join_row(u32(node)) }
+  }
+}
+
 // Whether two elements keep this property in the very same group.
 pub fn Styles.shares(self, a: Element, b: Element, property: Property) -> Bool {
   require @has(a), @has(b), @layout.has(property)
@@ -176,6 +195,11 @@ fn Styles.add_under(
   @own_bits.grow_to(own_row + @own_words_per_node, 0)
   @own_bits[own_row..][..@own_words_per_node].fill(own_word)
   element
+}
+
+fn Styles.join_row(edit self, node: NodeId) {
+  row = @cell(node, 0)
+  for edit id in @rows[row..][..@layout.slots.size] { id = @pool.join(id) }
 }
 
 fn Styles.change(edit self, node: NodeId, place: Place, value: u64) -> Work {

@@ -150,3 +150,40 @@ test "a change to any one bit needs exactly its property's work" {
     _ = styles.unset(changed, property)
   }
 }
+
+test "equal groups are joined, and a later write parts them again" {
+  var page = new_page()
+  (a, b) = (page.styles.add(), page.styles.add())
+  for element in [a, b] { _ = page.styles.set(element, page.width, 300) }
+  expect page.styles.group_count() == 4
+
+  if each(true, false) {
+    page.styles.join_all()
+  } else {
+    for element in [a, b] { page.styles.join(element) }
+  }
+
+  expect page.styles.shares(a, b, page.width) and page.styles.group_count() == 3
+
+  _ = page.styles.set(a, page.width, 100)
+  expect page.styles.get(b, page.width) == 300
+  page.styles.join(a)
+  expect page.styles.shares(a, page.styles.add(), page.width) and page.styles.group_count() == 3
+}
+
+// Every group here starts as zeros, so one group serves both slots.
+test "a group that's shared between slots is still copied for just one of them" {
+  var sheet = Layout.new()
+  color = sheet.declare(Declaration { name: "color", bits: 8, work: :repaint, is_inherited: true })
+  width = sheet.declare(Declaration { name: "width", bits: 8, work: :geometry })
+  var styles = Styles.new(sheet)
+  parent = styles.add()
+  child = styles.add(parent)
+  for element in [parent, child] { _ = styles.set(element, width, 1) }
+  _ = styles.set(parent, color, 1)
+  styles.join_all()
+  expect styles.group_count() == 2
+
+  _ = styles.set(parent, color, 2)
+  expect styles.get(child, color) == 2 and styles.get(child, width) == 1
+}

@@ -127,6 +127,21 @@ fn Trial.write(edit self) {
   }
 }
 
+// Afterward, two elements whose values are the same share every group.
+fn Trial.join_all(edit self) {
+  copies = @real.copy_count()
+  @real.join_all()
+  expect @real.copy_count() == copies
+
+  elements = @model.elements.keys()
+  for at, a in elements {
+    for b in elements[..at] {
+      is_same = @busy.all(index => @model.value(a, index) == @model.value(b, index))
+      expect is_same == @properties.all(property => @real.shares(a, b, property))
+    }
+  }
+}
+
 fn Trial.step(edit self) {
   if @model.elements.size < 2 { return @add() }
   match @rng.below(20) {
@@ -137,6 +152,8 @@ fn Trial.step(edit self) {
       (a, b) = (@any_element(), @any_element())
       expect @real.compare(a, b) == @model.compare(a, b)
     }
+    9 => @real.join(@any_element())
+    10 => @join_all()
     else => @write()
   }
 }
