@@ -5,6 +5,10 @@ import ./group { Field, Width, Words, bits_per_word, largest_value, zeros }
 // What a browser has to do when a property changes, from the cheapest to the most expensive.
 pub type Work = nothing | repaint | geometry
 
+pub fn Work.costlier(self, other: Work) -> Work {
+  if Int(self) >= Int(other) { self } else { other }
+}
+
 pub data Declaration {
   name: Text,
   bits: Width,

@@ -11,6 +11,7 @@ pub type Declaration = layout.Declaration
 pub type DuplicateName = layout.DuplicateName
 pub type Element = tree.Element
 pub type Layout = layout.Layout
+pub type OwnAncestor = tree.OwnAncestor
 pub type Property = layout.Property
 pub type TooWide = layout.TooWide
 pub type Width = group.Width
@@ -75,6 +76,24 @@ pub fn Styles.remove(edit self, element: Element) {
   @tree.remove(element.node, node => {
     for id in @rows[node * row_size..][..row_size] { @pool.release(id) }
   })
+}
+
+// Gives an element a new parent, or none. It keeps its own values and its descendants, and inherits
+// the rest afresh. Returns the most expensive work that the changed values cause.
+pub fn Styles.move(edit self, element: Element, parent: Element?) -> Work fails OwnAncestor {
+  require @has(element), parent is not some(known) or @has(known)
+
+  parent_node = parent?.node else top
+  @tree.move(element.node, parent_node)
+
+  var work = Work.nothing
+  for index in 0..@layout.inherited.size {
+    if @is_own(element.node, u32(index)) { continue }
+    place = @layout.inherited[index]
+    work = work.costlier(@change(element.node, place, @value(parent_node, place)))
+  }
+
+  work
 }
 
 pub fn Styles.has(self, element: Element) -> Bool { @tree.has(element) }

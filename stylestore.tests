@@ -187,3 +187,27 @@ test "a group that's shared between slots is still copied for just one of them" 
   _ = styles.set(parent, color, 2)
   expect styles.get(child, color) == 2 and styles.get(child, width) == 1
 }
+
+test "a moved element keeps its own values, and inherits the rest from its new parent" {
+  var page = new_page()
+  (list, aside) = (page.styles.add(), page.styles.add())
+  item = page.styles.add(list)
+  text = page.styles.add(item)
+  _ = page.styles.set(item, page.font_size, 12)
+  _ = page.styles.set(aside, page.font_size, 30)
+  _ = page.styles.set(aside, page.color, 5)
+
+  expect page.styles.move(item, aside) == :repaint
+  expect page.styles.get(text, page.color) == 5 and page.styles.get(text, page.font_size) == 12
+  expect page.styles.move(text, none) == :geometry
+  expect page.styles.get(text, page.color) == 0 and page.styles.get(text, page.font_size) == 16
+}
+
+test "an element can't become its own ancestor" {
+  var page = new_page()
+  body = page.styles.add()
+  text = page.styles.add(page.styles.add(body))
+  before = page.styles
+  expect page.styles.move(body, each(body, text)) fails OwnAncestor {}
+  expect page.styles == before
+}

@@ -5,6 +5,14 @@ pub type Element { internal readonly node: NodeId, generation: u32 } where gener
 
 Element is Equal
 
+pub data OwnAncestor {}
+
+OwnAncestor is Shown {
+  fn text(self) -> Text {
+    "an element can't be moved under itself or one of its descendants"
+  }
+}
+
 internal type NodeId = u32
 
 // The hidden parent of the elements that have none. It's nobody's child or sibling, so in those
@@ -68,6 +76,13 @@ internal fn Tree.remove(edit self, root: NodeId, removed: fn(NodeId)) {
   }
 }
 
+// Gives a node a new parent. A move that's refused changes nothing.
+internal fn Tree.move(edit self, node: NodeId, parent: NodeId) fails OwnAncestor {
+  if @is_within(parent, node) { fail OwnAncestor {} }
+  @unlink(node)
+  @link(node, parent)
+}
+
 // The step of a walk through root's descendants, which visits a parent before its children.
 internal fn Tree.next_under(self, root: NodeId, node: NodeId) -> NodeId? {
   child = @nodes[node].first_child
@@ -83,6 +98,12 @@ internal fn Tree.skip_under(self, root: NodeId, node: NodeId) -> NodeId? {
   }
 
   none
+}
+
+fn Tree.is_within(self, node: NodeId, root: NodeId) -> Bool {
+  var at = node
+  while at != root and at != top { at = @nodes[at].parent }
+  at == root
 }
 
 fn Tree.add_node(edit self) -> NodeId {

@@ -2,7 +2,7 @@
 // what each element has set, and works a value out by looking up through its ancestors.
 
 import random { Rng }
-import stylestore { Declaration, Element, Layout, Property, Styles, Width, Work }
+import stylestore { Declaration, Element, Layout, OwnAncestor, Property, Styles, Width, Work }
 
 data PlainElement { parent: Element?, own: Map<Int, u64> = Map() }
 data Model { declarations: List<Declaration>, elements: Map<Element, PlainElement> = Map() }
@@ -21,10 +21,14 @@ fn Model.is_within(self, element: Element, ancestor: Element) -> Bool {
     or (@elements[element].parent is some(parent) and @is_within(parent, ancestor))
 }
 
-fn Model.compare(self, a: Element, b: Element) -> Work {
+fn Model.values(self, element: Element) -> List<u64> {
+  List.filled_by(@declarations.size, index => @value(element, index))
+}
+
+fn Model.compare(self, a: [u64], b: [u64]) -> Work {
   var needed = List<Work>()
   for index, declaration in @declarations {
-    if @value(a, index) != @value(b, index) { needed.push(declaration.work) }
+    if a[index] != b[index] { needed.push(declaration.work) }
   }
 
   if needed.has(:geometry) { :geometry } else if needed.has(:repaint) { :repaint } else { :nothing }
@@ -104,6 +108,20 @@ fn Trial.remove(edit self, element: Element) {
   @removed.extend(gone)
 }
 
+fn Trial.move(edit self, element: Element) {
+  parent = @any_parent()
+  if parent is some(known) and @model.is_within(known, element) {
+    expect @real.move(element, parent) fails OwnAncestor {}
+    return
+  }
+
+  before = @model.values(element)
+  copies = @real.copy_count()
+  @model.elements[element].parent = parent
+  expect @real.move(element, parent) == @model.compare(before, @model.values(element))
+  if before == @model.values(element) { expect @real.copy_count() == copies }
+}
+
 // Sets a property or unsets it.
 fn Trial.write(edit self) {
   element = @any_element()
@@ -144,16 +162,17 @@ fn Trial.join_all(edit self) {
 
 fn Trial.step(edit self) {
   if @model.elements.size < 2 { return @add() }
-  match @rng.below(20) {
+  match @rng.below(24) {
     0..=3 => @add()
     4 => @remove(@any_element())
     5 => @snapshot(@any_element())
     6..=8 => {
       (a, b) = (@any_element(), @any_element())
-      expect @real.compare(a, b) == @model.compare(a, b)
+      expect @real.compare(a, b) == @model.compare(@model.values(a), @model.values(b))
     }
     9 => @real.join(@any_element())
     10 => @join_all()
+    11..=12 => @move(@any_element())
     else => @write()
   }
 }
