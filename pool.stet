@@ -21,6 +21,9 @@ internal type Pool {
   internal readonly groups: List<Words>,
   headers: List<Header>,
   vacant: List<GroupId>,
+
+  // The groups with ids below this are never changed or freed, so their holders aren't counted.
+  permanent_count: Size,
   copied_in_wave: List<GroupId>,
 
   // The groups that others are joined to. One is taken off when it's changed or freed, so a join
@@ -30,7 +33,15 @@ internal type Pool {
 }
 
 internal fn Pool.new() -> Pool {
-  Pool { groups: [], headers: [], vacant: [], copied_in_wave: [], listed: Map(), copy_count: 0 }
+  Pool {
+    groups: [],
+    headers: [],
+    vacant: [],
+    permanent_count: 0,
+    copied_in_wave: [],
+    listed: Map(),
+    copy_count: 0,
+  }
 }
 
 // The number of groups that are in use.
@@ -51,9 +62,23 @@ internal fn Pool.add(edit self, words: Words) -> GroupId {
   id
 }
 
-internal fn Pool.hold(edit self, id: GroupId) { @headers[id].holders += 1 }
+// Returns a group that lasts as long as the pool. These have to be added before any others. Most
+// references are to initial values, and counting those would slow the adding of an element.
+internal fn Pool.add_permanent(edit self, words: Words) -> GroupId {
+  require @groups.size == @permanent_count
+
+  if @listed.get(words) is some(equal) { return equal }
+  @permanent_count += 1
+  id = @add(words)
+  @join(id)
+}
+
+internal fn Pool.hold(edit self, id: GroupId) {
+  if not @is_permanent(id) { @headers[id].holders += 1 }
+}
 
 internal fn Pool.release(edit self, id: GroupId) {
+  if @is_permanent(id) { return }
   @headers[id].holders -= 1
   if @headers[id].holders == 0 {
     @unlist(id)
@@ -65,7 +90,7 @@ internal fn Pool.release(edit self, id: GroupId) {
 internal fn Pool.write(edit self, id: GroupId, field: Field, value: u64) -> GroupId {
   if field.load(@groups[id]) == value { return id }
 
-  private = if @headers[id].holders == 1 { id } else { @private_copy(id) }
+  private = if @is_shared(id) { @private_copy(id) } else { id }
   @unlist(private)
   field.store(edit @groups[private], value)
   private
@@ -109,6 +134,10 @@ internal fn Pool.join(edit self, id: GroupId) -> GroupId {
   equal
 }
 
+fn Pool.is_permanent(self, id: GroupId) -> Bool { id < @permanent_count }
+
+fn Pool.is_shared(self, id: GroupId) -> Bool { @is_permanent(id) or @headers[id].holders > 1 }
+
 fn Pool.unlist(edit self, id: GroupId) {
   if not @headers[id].is_listed { return }
   @headers[id].is_listed = false
@@ -117,6 +146,6 @@ fn Pool.unlist(edit self, id: GroupId) {
 
 fn Pool.private_copy(edit self, id: GroupId) -> GroupId {
   @copy_count += 1
-  @headers[id].holders -= 1
+  @release(id)
   @add(@groups[id])
 }

@@ -65,3 +65,12 @@ test "nothing is joined to a group that has since been changed or freed" {
   if each(true, false) { _ = pool.write(first, low_byte, 7) } else { pool.release(first) }
   expect pool.join(second) == second
 }
+
+test "a permanent group is never changed or freed, and is added only once" {
+  var pool = Pool.new()
+  id = pool.add_permanent(zeros)
+  expect pool.add_permanent(zeros) == id
+  private = pool.write(id, low_byte, 7)
+  for each_id in [private, id, id] { pool.release(each_id) }
+  expect pool.groups[id] == zeros and pool.size() == 1
+}

@@ -36,11 +36,7 @@ pub type Styles {
 
 pub fn Styles.new(take layout: Layout) -> Styles {
   var pool = Pool.new()
-  rows = layout.slots.map(slot => {
-    id = pool.add(slot.initial)
-    pool.join(id)
-  })
-
+  rows = layout.slots.map(slot => pool.add_permanent(slot.initial))
   own_words_per_node = layout.inherited.size.ceil_div(bits_per_word)
   own_bits = List.filled(own_words_per_node, u64(0))
   Styles { layout, tree: Tree.new(), pool, rows, own_bits, own_words_per_node }
