@@ -37,6 +37,8 @@ internal fn Field.store(self, edit words: Words, value: u64) {
 
 // Whether two groups differ in any bit of the mask. It has no branches, so it can be vectorized.
 internal inline fn differ_under(mask: Words, a: Words, b: Words) -> Bool {
+  claim result == any word in 0..words_per_group { (a[word] ^ b[word]) & mask[word] != 0 }
+
   var found: u64 = 0
   for word in 0..words_per_group { found |= (a[word] ^ b[word]) & mask[word] }
   found != 0

@@ -113,6 +113,12 @@ pub fn Styles.set(edit self, element: Element, property: Property, value: u64) -
     fails TooWide {
   require @has(element), @layout.has(property)
 
+  claim fails == (value > @layout.places[property.index].field.largest())
+  claim if fails { identical(self, old self) }
+  claim if succeeds and (old self).get(element, property) == value {
+    result == :nothing and @has_same_groups(old self)
+  }
+
   place = @layout.places[property.index]
   if value > place.field.largest() {
     fail TooWide { name: @layout.name(property), bits: place.field.width, value }
@@ -180,6 +186,11 @@ pub fn Styles.group_count(self) -> Int { @pool.size() }
 // The number of times that a group has ever been copied.
 pub fn Styles.copy_count(self) -> Size { @pool.copy_count }
 
+// No group has been copied, changed or freed, and each element refers to the same ones.
+spec fn Styles.has_same_groups(self, before: Styles) -> Bool {
+  identical(@pool, before.pool) and identical(@rows, before.rows)
+}
+
 fn Styles.cell(self, node: NodeId, slot: Int) -> Int { node * @layout.slots.size + slot }
 
 fn Styles.row(self, node: NodeId) -> [GroupId] { @rows[@cell(node, 0)..][..@layout.slots.size] }
@@ -218,6 +229,10 @@ fn Styles.join_row(edit self, node: NodeId) {
 }
 
 fn Styles.change(edit self, node: NodeId, place: Place, value: u64) -> Work {
+  claim if (old self).value(node, place) == value {
+    result == :nothing and identical(self, old self)
+  }
+
   if @value(node, place) == value { return :nothing }
 
   if place.inherited_index is some(index) and @tree.has_children(node) {
