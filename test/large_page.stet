@@ -1,5 +1,5 @@
-// Times each call on a large page with 600 properties, and checks the answers as it goes. Its one
-// argument is the number of elements.
+// Times each call on a large page with 600 properties, and checks the answers as it goes. It has a
+// million elements, unless an argument gives another number.
 
 import random
 import stylestore { Declaration, Element, Layout, Property, Styles, Width, Work }
@@ -159,9 +159,9 @@ fn time_chain(edit page: Page, count: Int) {
 }
 
 fn main() -> u8 {
-  count = (Env.args().first()?.to_int() else 0)
+  count = if Env.args() is [given] { given.to_int() else 0 } else { 1_000_000 }
   if count < 1000 {
-    Log.line("give the number of elements, which is at least 1000")
+    Log.line("the number of elements has to be at least 1000")
     return 2
   }
 
