@@ -1,3 +1,6 @@
+import sim
+import tasks
+
 data Page {
   styles: Styles,
   color: Property,
@@ -210,4 +213,27 @@ test "an element can't become its own ancestor" {
   before = page.styles
   expect page.styles.move(body, each(body, text)) fails OwnAncestor {}
   expect page.styles == before
+}
+
+test "a removed element can't be used to reach the one that replaced it" {
+  sim.allow_panics(1)
+  var page = new_page()
+  removed = page.styles.add()
+  page.styles.remove(removed)
+  live = page.styles.add()
+  misuse = each(0..9)
+  expect tasks.isolated(() => {
+    var styles = copy page.styles
+    match misuse {
+      0 => _ = styles.get(removed, page.width)
+      1 => _ = styles.set(removed, page.width, 1)
+      2 => _ = styles.unset(removed, page.width)
+      3 => _ = styles.add(removed)
+      4 => _ = styles.snapshot(removed)
+      5 => _ = styles.compare(live, removed)
+      6 => _ = styles.move(removed, none)
+      7 => _ = styles.move(live, removed)
+      else => styles.remove(removed)
+    }
+  }) fails tasks.StopReport { .. }
 }
