@@ -237,3 +237,22 @@ test "a removed element can't be used to reach the one that replaced it" {
     }
   }) fails tasks.StopReport { .. }
 }
+
+// The bits that say which values are an element's own take three words here.
+test "an element that sets one of many inherited properties still follows all the others" {
+  var sheet = Layout.new()
+  properties = List.filled_by(130, n => {
+    sheet.declare(Declaration { name: "{n}", bits: 8, work: :repaint, is_inherited: true })
+  })
+
+  var styles = Styles.new(sheet)
+  parent = styles.add()
+  (child, sibling) = (styles.add(parent), styles.add(parent))
+  own = properties[each(0, 63, 64, 129)]
+  _ = styles.set(child, own, 0)
+  for property in properties {
+    _ = styles.set(parent, property, 1)
+    expect styles.get(child, property) == if property == own { 0 } else { 1 }
+    expect styles.get(sibling, property) == 1
+  }
+}
