@@ -119,6 +119,10 @@ pub fn Styles.set(edit self, element: Element, property: Property, value: u64) -
     result == :nothing and @has_same_groups(old self)
   }
 
+  claim if succeeds and (old self).get(element, property) != value {
+    result == @layout.places[property.index].work
+  }
+
   place = @layout.places[property.index]
   if value > place.field.largest() {
     fail TooWide { name: @layout.name(property), bits: place.field.width, value }
@@ -231,6 +235,8 @@ fn Styles.join_row(edit self, node: NodeId) {
 fn Styles.change(edit self, node: NodeId, place: Place, value: u64) -> Work {
   claim if (old self).value(node, place) == value {
     result == :nothing and identical(self, old self)
+  } else {
+    result == place.work
   }
 
   if @value(node, place) == value { return :nothing }
