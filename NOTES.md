@@ -18,3 +18,13 @@
 7. A group that nothing uses any more is reused, and a removed element is never mistaken for a new one.
 
 ## Other rules
+- An element with no parent has the initial value of each inherited property that it hasn't set.
+- A property is inherited for every element or for none. There's nothing like CSS's `inherit` for a
+  property that isn't declared as inherited.
+- Names of properties are compared exactly, so `Color` isn't `color`.
+- Groups are joined only on request. An element that's set back to its parent's values, or moved,
+  may keep a private group until then.
+- Joining goes by a group's bits alone, so one group can serve different properties, and
+  `group_count` can be less than `groups_per_element`.
+- `Styles.new` takes its own copy of the layout. Using a property that was declared later panics.
+- Ids have 32 bits, so adding more than about 4 billion live elements or groups panics.
