@@ -13,7 +13,11 @@ internal data Field { word: u8, shift: u8, width: u8 }
   where word < words_per_group and width >= 1 and Int(shift) + width <= bits_per_word
 
 // The largest value that fits in this many bits.
-internal fn largest_value(width: Width) -> u64 { u64.max_value() >> (bits_per_word - width) }
+internal fn largest_value(width: Width) -> u64 {
+  claim result + 1 == pow2(width) by { cases width }
+
+  u64.max_value() >> (bits_per_word - width)
+}
 
 internal fn Field.largest(self) -> u64 { largest_value(@width) }
 
