@@ -14,7 +14,7 @@ internal data Field { word: u8, shift: u8, width: u8 }
 
 // The largest value that fits in this many bits.
 internal fn largest_value(width: Width) -> u64 {
-  claim result + 1 == pow2(width) by { cases width }
+  claim result + 1 == pow2(width)
 
   u64.max_value() >> (bits_per_word - width)
 }
@@ -66,14 +66,7 @@ proof fn neighbor_is_kept(field: Field, other: Field, word: u64, value: u64) {
   stored = field.stored_in(word, value)
   prove (stored ^ word) & ~field.mask() == 0 by bits
   prove field.mask() & other.mask() == 0 by bits
-  masks_are_apart(stored ^ word, field.mask(), other.mask())
   mask_finds_difference(other, stored, word)
-}
-
-proof fn masks_are_apart(bits: u64, inside: u64, outside: u64) {
-  require bits & ~inside == 0, inside & outside == 0
-
-  claim bits & outside == 0 by bits
 }
 
 proof fn mask_finds_difference(field: Field, a: u64, b: u64) {
