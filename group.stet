@@ -3,6 +3,7 @@
 internal const words_per_group = 8
 internal const bits_per_word = 64
 
+internal type GroupId = u32
 internal type Words = [u64; words_per_group]
 pub type Width = Int where 1 <= it <= bits_per_word
 

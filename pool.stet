@@ -1,9 +1,9 @@
 // Owns the groups, counts the references to each, copies a shared one when it's changed, and joins
 // equal ones.
 
-import ./group { Field, Words }
-
-internal type GroupId = u32
+import ./directory { Directory }
+import ./group { Field, GroupId, Words }
+import ./set_bits { each_bit }
 
 // No group has this id. An optional would take twice the room.
 const no_group: GroupId = 0xffff_ffff
@@ -14,7 +14,6 @@ type Header {
 
   // The copy of this group that the current wave made.
   successor: GroupId = no_group,
-  is_listed: Bool = false,
 }
 
 internal type Pool {
@@ -28,7 +27,7 @@ internal type Pool {
 
   // The groups that others are joined to. One is taken off when it's changed or freed, so a join
   // only has to look up the groups that were written since the last one.
-  listed: Map<Words, GroupId>,
+  listed: Directory,
   internal readonly copy_count: Size,
 }
 
@@ -39,7 +38,7 @@ internal fn Pool.new() -> Pool {
     vacant: [],
     permanent_count: 0,
     copied_in_wave: [],
-    listed: Map(),
+    listed: Directory.new(),
     copy_count: 0,
   }
 }
@@ -59,18 +58,18 @@ internal fn Pool.add(edit self, words: Words) -> GroupId {
   id = u32(@groups.size)
   @groups.push(words)
   @headers.push(Header {})
+  @listed.make_room_for(id)
   id
 }
 
 // Returns a group that lasts as long as the pool. These have to be added before any others. Most
 // references are to initial values, and counting those would slow the adding of an element.
 internal fn Pool.add_permanent(edit self, words: Words) -> GroupId {
-  require @groups.size == @permanent_count
+  require @size() == @permanent_count
 
-  if @listed.get(words) is some(equal) { return equal }
-  @permanent_count += 1
-  id = @add(words)
-  @join(id)
+  id = @join(@add(words))
+  @permanent_count = Size(@size())
+  id
 }
 
 internal fn Pool.hold(edit self, id: GroupId) {
@@ -81,7 +80,7 @@ internal fn Pool.release(edit self, id: GroupId) {
   if @is_permanent(id) { return }
   @headers[id].holders -= 1
   if @headers[id].holders == 0 {
-    @unlist(id)
+    @listed.remove(id)
     @vacant.push(id)
   }
 }
@@ -91,7 +90,7 @@ internal fn Pool.write(edit self, id: GroupId, field: Field, value: u64) -> Grou
   if field.load(@groups[id]) == value { return id }
 
   private = if @is_shared(id) { @private_copy(id) } else { id }
-  @unlist(private)
+  @listed.remove(private)
   field.store(edit @groups[private], value)
   private
 }
@@ -121,28 +120,57 @@ internal fn Pool.end_wave(edit self) {
 
 // Trades one holder's group for the listed one that equals it, or lists it if there's none.
 internal fn Pool.join(edit self, id: GroupId) -> GroupId {
-  if @headers[id].is_listed { return id }
+  if @listed.find_or_add_each(@groups, 1, _ => id, _ => {}) == 0 { return id }
 
-  equal = @listed.get_or_insert(@groups[id], id)
-  if equal == id {
-    @headers[id].is_listed = true
-  } else {
-    @hold(equal)
-    @release(id)
+  equal = @listed.found[0]
+  @hold(equal)
+  @release(id)
+  equal
+}
+
+// Joins every group, and redirects the references to each one that's freed.
+internal fn Pool.join_all(edit self, edit references: [GroupId]) {
+  freed = List.filled_by(@groups.size.ceil_div(64), block => @join_block(block * 64))
+  if freed.all(mask => mask == 0) { return }
+
+  for edit id in references {
+    if (freed[id / 64] >> (id % 64)) & 1 != 0 { id = u32(@groups[id][0]) }
+  }
+}
+
+// Joins 64 groups, and returns a mask of those that it freed. Each of those is left with its
+// equal's id as its first word.
+fn Pool.join_block(edit self, first: Int) -> u64 {
+  var live: u64 = 0
+  for bit, header in @headers[first..].first_items(64) {
+    live |= u64(header.holders > 0) << bit
+    @groups.prefetch(first + 64 + bit)
   }
 
-  equal
+  freed = @listed.find_or_add_each(
+    @groups,
+    live,
+    bit => u32(first + bit),
+    equal => {
+      @groups.prefetch(equal)
+      @headers.prefetch(equal)
+    },
+  )
+
+  each_bit(freed, bit => {
+    (id, equal) = (u32(first + bit), @listed.found[bit])
+    @headers[equal].holders += @headers[id].holders
+    @headers[id].holders = 0
+    @groups[id][0] = equal
+    @vacant.push(id)
+  })
+
+  freed
 }
 
 fn Pool.is_permanent(self, id: GroupId) -> Bool { id < @permanent_count }
 
 fn Pool.is_shared(self, id: GroupId) -> Bool { @is_permanent(id) or @headers[id].holders > 1 }
-
-fn Pool.unlist(edit self, id: GroupId) {
-  if not @headers[id].is_listed { return }
-  @headers[id].is_listed = false
-  _ = @listed.swap_remove(@groups[id])
-}
 
 fn Pool.private_copy(edit self, id: GroupId) -> GroupId {
   @copy_count += 1

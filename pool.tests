@@ -74,3 +74,17 @@ test "a permanent group is never changed or freed, and is added only once" {
   for each_id in [private, id, id] { pool.release(each_id) }
   expect pool.groups[id] == zeros and pool.size() == 1
 }
+
+// The directory has to grow several times on the way.
+test "joining every group leaves one of each, and keeps the words of each reference" {
+  var pool = Pool.new()
+  var references = List.filled_by(1000, n => pool.add([u64(n % 300); 8]))
+  pool.join_all(edit references)
+  expect pool.size() == 300
+  for n, id in references {
+    expect pool.groups[id] == [u64(n % 300); 8]
+    pool.release(id)
+  }
+
+  expect pool.size() == 0
+}

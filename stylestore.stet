@@ -2,9 +2,9 @@
 
 pub module
 
-import ./group { bits_per_word, differ_under }
+import ./group { GroupId, bits_per_word, differ_under }
 import ./layout { Place }
-import ./pool { GroupId, Pool }
+import ./pool { Pool }
 import ./tree { NodeId, Tree, top }
 
 pub type Declaration = layout.Declaration
@@ -168,11 +168,7 @@ pub fn Styles.join(edit self, element: Element) {
 }
 
 // Joins every element, so that no two groups are equal.
-pub fn Styles.join_all(edit self) {
-  for node in 0..@tree.node_count() {
-    if @tree.is_element(u32(node)) { @join_row(u32(node)) }
-  }
-}
+pub fn Styles.join_all(edit self) { @pool.join_all(edit @rows) }
 
 // Whether two elements keep this property in the very same group.
 pub fn Styles.shares(self, a: Element, b: Element, property: Property) -> Bool {

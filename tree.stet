@@ -39,11 +39,6 @@ internal fn Tree.has(self, element: Element) -> Bool {
   @nodes.get(element.node) is some(node) and node.generation == element.generation
 }
 
-// This counts the top and the vacant nodes too.
-internal fn Tree.node_count(self) -> Size { @nodes.size }
-
-internal fn Tree.is_element(self, node: NodeId) -> Bool { @nodes[node].generation % 2 == 1 }
-
 internal fn Tree.element(self, node: NodeId) -> Element {
   Element { node, generation: @nodes[node].generation }
 }
