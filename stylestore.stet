@@ -69,8 +69,10 @@ pub fn Styles.remove(edit self, element: Element) {
   require @has(element)
 
   row_size = @layout.slots.size
-  @tree.remove(element.node, node => {
-    for id in @rows[node * row_size..][..row_size] { @pool.release(id) }
+  @tree.remove(element.node, nodes => {
+    for node in nodes {
+      for id in @rows[node * row_size..][..row_size] { @pool.release(id) }
+    }
   })
 }
 
@@ -250,15 +252,17 @@ fn Styles.change(edit self, node: NodeId, place: Place, value: u64) -> Work {
 // Writes to a node and to the descendants that follow it. One that has its own value shields all
 // that's below it.
 fn Styles.pass_down(edit self, root: NodeId, place: Place, inherited_index: u32, value: u64) {
-  var next: NodeId? = root
-  while next is some(node) {
-    if node != root and @is_own(node, inherited_index) {
-      next = @tree.skip_under(root, node)
-    } else {
-      cell = @cell(node, place.slot)
-      @rows[cell] = @pool.write_in_wave(@rows[cell], place.field, value)
-      next = @tree.next_under(root, node)
-    }
+  var followers: List<NodeId> = [root]
+  (word, mask) = @own_bit(top, inherited_index)
+  @tree.walk(root, node => {
+    follows = @own_bits[node * @own_words_per_node + word] & mask == 0
+    if follows { followers.push(node) }
+    follows
+  })
+
+  for node in followers {
+    cell = @cell(node, place.slot)
+    @rows[cell] = @pool.write_in_wave(@rows[cell], place.field, value)
   }
 
   @pool.end_wave()

@@ -22,18 +22,30 @@ internal const top: NodeId = 0
 // A node that reaches this generation is never used again, since wrapping would revive old handles.
 const last_generation: u32 = 0xffff_fffe
 
+// A subtree's nodes tend to be in order, so a walk prefetches the one that's this far ahead.
+internal const walk_lookahead = 40
+
 // The generation is odd while the node is an element, and even while it's vacant.
 type Node {
   generation: u32 = 0,
-  parent: NodeId = top,
   first_child: NodeId = top,
   next: NodeId = top,
+
+  // For a first child, this is the last one.
   previous: NodeId = top,
 }
 
-internal type Tree { nodes: List<Node>, vacant: List<NodeId>, internal readonly size: Size }
+internal type Tree {
+  nodes: List<Node> = [Node {}],
+  parents: List<NodeId> = [top],
+  vacant: List<NodeId> = [],
+  internal readonly size: Size = 0,
 
-internal fn Tree.new() -> Tree { Tree { nodes: [Node {}], vacant: [], size: 0 } }
+  // The siblings that a walk has yet to come back to. The first is always the top, which ends it.
+  stack: List<NodeId> = [top],
+}
+
+internal fn Tree.new() -> Tree { Tree {} }
 
 internal fn Tree.has(self, element: Element) -> Bool {
   @nodes.get(element.node) is some(node) and node.generation == element.generation
@@ -43,7 +55,7 @@ internal fn Tree.element(self, node: NodeId) -> Element {
   Element { node, generation: @nodes[node].generation }
 }
 
-internal fn Tree.parent(self, node: NodeId) -> NodeId { @nodes[node].parent }
+internal fn Tree.parent(self, node: NodeId) -> NodeId { @parents[node] }
 
 internal fn Tree.has_children(self, node: NodeId) -> Bool { @nodes[node].first_child != top }
 
@@ -56,19 +68,30 @@ internal fn Tree.add(edit self, parent: NodeId) -> Element {
   @element(node)
 }
 
-// Removes a node and its descendants, and calls `removed` with each.
-internal fn Tree.remove(edit self, root: NodeId, removed: fn(NodeId)) {
+// Removes a node and its descendants, and calls `removed` once, with all of them.
+internal inline fn Tree.remove(edit self, root: NodeId, removed: fn([NodeId])) {
   @unlink(root)
+  start = @vacant.size
+  @vacant.push(root)
+  walk_under(@nodes, edit @stack, root, node => {
+    @vacant.push(node)
+    true
+  })
 
-  // A vacant node keeps its links until it's reused, so the walk can still pass through it.
-  var node = root
-  loop {
+  removed(@vacant[start..])
+  @size -= @vacant.size - start
+
+  var kept = start
+  for at in start..@vacant.size {
+    node = @vacant[at]
     @nodes[node].generation += 1
-    if @nodes[node].generation < last_generation { @vacant.push(node) }
-    @size -= 1
-    removed(node)
-    node = @next_under(root, node) else return
+    @vacant[kept] = node
+    kept += Int(@nodes[node].generation < last_generation)
   }
+
+  // They're reused from the end, so this keeps a subtree in order when it's built again.
+  @vacant.truncate(kept)
+  @vacant[start..].reverse()
 }
 
 // Gives a node a new parent. A move that's refused changes nothing.
@@ -78,45 +101,68 @@ internal fn Tree.move(edit self, node: NodeId, parent: NodeId) fails OwnAncestor
   @link(node, parent)
 }
 
-// The step of a walk through root's descendants, which visits a parent before its children.
-internal fn Tree.next_under(self, root: NodeId, node: NodeId) -> NodeId? {
-  child = @nodes[node].first_child
-  if child != top { child } else { @skip_under(root, node) }
+// Visits root's descendants in document order, but leaves out those of a node if `enter` returns
+// false for it.
+internal inline fn Tree.walk(edit self, root: NodeId, enter: fn(NodeId) -> Bool) {
+  walk_under(@nodes, edit @stack, root, enter)
 }
 
-// The same step, but it leaves out this node's descendants.
-internal fn Tree.skip_under(self, root: NodeId, node: NodeId) -> NodeId? {
-  var at = node
-  while at != root {
-    if @nodes[at].next != top { return @nodes[at].next }
-    at = @nodes[at].parent
+// The shape of a page can't be predicted, so this chooses each step without a branch.
+inline fn walk_under(
+  nodes: [Node],
+  edit stack: List<NodeId>,
+  root: NodeId,
+  enter: fn(NodeId) -> Bool,
+) {
+  var node = nodes[root].first_child, depth = 1
+  while node != top {
+    nodes.prefetch(Int(node) + walk_lookahead)
+    if depth == stack.size { stack.push(top) }
+    Node { first_child, next, .. } = nodes[node]
+    child = first_child * u32(enter(node))
+    stack[depth] = next
+    depth += Int(next != top)
+    node = child | (stack[depth - 1] * u32(child == top))
+    depth -= Int(child == top)
   }
-
-  none
 }
 
 fn Tree.is_within(self, node: NodeId, root: NodeId) -> Bool {
   var at = node
-  while at != root and at != top { at = @nodes[at].parent }
+  while at != root and at != top { at = @parents[at] }
   at == root
 }
 
 fn Tree.add_node(edit self) -> NodeId {
   node = u32.of(@nodes.size) else panic("there are too many elements for a 32-bit id")
   @nodes.push(Node {})
+  @parents.push(top)
   node
 }
 
-// Styles don't depend on the order of siblings, so a child goes where that's cheapest.
-fn Tree.link(edit self, node: NodeId, parent: NodeId) {
-  next = @nodes[parent].first_child
-  @nodes[node] = Node { ..@nodes[node], parent, next, previous: top }
-  if next != top { @nodes[next].previous = node }
-  @nodes[parent].first_child = node
+// Nothing walks from the top, so it keeps no list of children.
+inline fn Tree.link(edit self, node: NodeId, parent: NodeId) {
+  @parents[node] = parent
+  if parent == top { return }
+
+  first = @nodes[parent].first_child
+  @nodes[node].next = top
+  if first == top {
+    @nodes[parent].first_child = node
+    @nodes[node].previous = node
+  } else {
+    last = replace(edit @nodes[first].previous, node)
+    @nodes[last].next = node
+    @nodes[node].previous = last
+  }
 }
 
-fn Tree.unlink(edit self, node: NodeId) {
-  Node { parent, next, previous, .. } = @nodes[node]
-  if previous == top { @nodes[parent].first_child = next } else { @nodes[previous].next = next }
-  if next != top { @nodes[next].previous = previous }
+inline fn Tree.unlink(edit self, node: NodeId) {
+  parent = @parents[node]
+  if parent == top { return }
+
+  Node { next, previous, .. } = @nodes[node]
+  first = @nodes[parent].first_child
+  if node == first { @nodes[parent].first_child = next } else { @nodes[previous].next = next }
+  @nodes[if next == top { first } else { next }].previous = previous
 }

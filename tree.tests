@@ -1,11 +1,11 @@
-fn Tree.descendants(self, root: NodeId) -> List<NodeId> {
-  var found = List<NodeId>(), node = root
-  while @next_under(root, node) is some(next) {
-    found.push(next)
-    node = next
-  }
+fn Tree.descendants(edit self, root: NodeId) -> List<NodeId> {
+  var found = List<NodeId>()
+  @walk(root, node => {
+    found.push(node)
+    true
+  })
 
-  found.sorted()
+  found
 }
 
 test "removing any one child takes its descendants, and leaves its siblings" {
@@ -16,7 +16,7 @@ test "removing any one child takes its descendants, and leaves its siblings" {
   grandchild = tree.add(doomed)
   stranger = tree.add(top)
 
-  tree.remove(doomed, node => removed.push(node))
+  tree.remove(doomed, nodes => removed.extend(nodes))
   expect removed == [doomed, grandchild.node]
   expect tree.descendants(root) == children.filter(child => child != doomed)
   expect tree.size == 4 and tree.has(stranger) and not tree.has(grandchild)
@@ -27,7 +27,6 @@ test "a removed element isn't mistaken for the one that takes its node" {
   first = tree.add(top)
   _ = tree.add(first.node)
   tree.remove(first.node, _ => {})
-  _ = tree.add(top)
   second = tree.add(top)
   expect second.node == first.node and tree.has(second) and not tree.has(first)
   expect tree.descendants(second.node).is_empty()
@@ -37,6 +36,7 @@ test "a removed element isn't mistaken for the one that takes its node" {
 test "a node is retired before its generation can wrap around" {
   var tree = Tree {
     nodes: [Node {}, Node { generation: last_generation - 2 }],
+    parents: [top, top],
     vacant: [1],
     size: 0,
   }
