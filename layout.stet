@@ -55,9 +55,13 @@ internal data Place {
   field: Field,
   work: Work,
 
-  // Its position among the inherited properties, if it's one of them.
-  inherited_index: u32?,
+  // The bit in a node's marks that says if the value is its own. The mask is 0 unless the property
+  // is inherited.
+  own_word: u32,
+  own_mask: u64,
 }
+
+internal inline fn Place.is_inherited(self) -> Bool { @own_mask != 0 }
 
 pub type Layout {
   internal slots: List<Slot>,
@@ -85,8 +89,8 @@ pub fn Layout.declare(edit self, declaration: Declaration) -> Property
   slot = @slot_with_room(declaration)
   field = @slots[slot].add_field(declaration)
   property = Property { index: u32(@places.size) }
-  inherited_index: u32? = if declaration.is_inherited { u32(@inherited.size) } else { none }
-  place = Place { slot, field, work, inherited_index }
+  (own_word, own_mask) = if declaration.is_inherited { own_bit(@inherited.size) } else { (0, 0) }
+  place = Place { slot, field, work, own_word, own_mask }
   @places.push(place)
   if declaration.is_inherited { @inherited.push(place) }
   @properties[name] = property
@@ -104,6 +108,11 @@ pub fn Layout.name(self, property: Property) -> Str {
 }
 
 pub fn Layout.groups_per_element(self) -> Size { @slots.size }
+
+// A node's first word of marks has another use.
+fn own_bit(inherited_index: Size) -> (u32, u64) {
+  (u32(1 + inherited_index / bits_per_word), u64(1) << (inherited_index % bits_per_word))
+}
 
 // Only a family's latest slot is tried, so properties that are declared together stay together.
 fn Layout.slot_with_room(edit self, declaration: Declaration) -> u32 {

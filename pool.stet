@@ -1,131 +1,132 @@
-// Owns the groups, counts the references to each, copies a shared one when it's changed, and joins
+// Owns the groups, counts the holders of each, copies a shared one when it's changed, and joins
 // equal ones.
 
+import hint
 import ./directory { Directory }
-import ./group { Field, GroupId, Words }
+import ./group { Field, GroupId, Words, zeros }
 import ./set_bits { each_bit }
 
-// No group has this id. An optional would take twice the room.
-const no_group: GroupId = 0xffff_ffff
+// How many items ahead a loop prefetches.
+const lookahead = 24
 
-// These are kept apart from the words, so that a read or a comparison doesn't load them.
-type Header {
-  holders: Size = 1,
-
-  // The copy of this group that the current wave made.
-  successor: GroupId = no_group,
-}
+// A reference to a group. The pool doesn't look at the node.
+internal data Holder { node: u32, id: GroupId = 0 }
 
 internal type Pool {
-  internal readonly groups: List<Words>,
-  headers: List<Header>,
-  vacant: List<GroupId>,
+  internal readonly groups: List<Words> = [],
 
-  // The groups with ids below this are never changed or freed, so their holders aren't counted.
-  permanent_count: Size,
-  copied_in_wave: List<GroupId>,
+  // These are kept apart from the words, so that a read or a comparison doesn't load them.
+  holder_counts: List<Size> = [],
+  vacant: List<GroupId> = [],
 
   // The groups that others are joined to. One is taken off when it's changed or freed, so a join
   // only has to look up the groups that were written since the last one.
   listed: Directory,
-  internal readonly copy_count: Size,
+  internal readonly copy_count: Size = 0,
 }
 
-internal fn Pool.new() -> Pool {
-  Pool {
-    groups: [],
-    headers: [],
-    vacant: [],
-    permanent_count: 0,
-    copied_in_wave: [],
-    listed: Directory.new(),
-    copy_count: 0,
-  }
-}
+internal fn Pool.new() -> Pool { Pool { listed: Directory.new() } }
 
 // The number of groups that are in use.
 internal fn Pool.size(self) -> Int { @groups.size - @vacant.size }
 
 // Returns the only reference to a new group.
 internal fn Pool.add(edit self, words: Words) -> GroupId {
-  if @vacant.pop() is some(id) {
-    @groups[id] = words
-    @headers[id] = Header {}
-    return id
-  }
-
-  if @groups.size >= no_group { panic("there are too many groups for a 32-bit id") }
-  id = u32(@groups.size)
-  @groups.push(words)
-  @headers.push(Header {})
-  @listed.make_room_for(id)
+  id = @allocate()
+  @groups[id] = words
   id
 }
 
-// Returns a group that lasts as long as the pool. These have to be added before any others. Most
-// references are to initial values, and counting those would slow the adding of an element.
-internal fn Pool.add_permanent(edit self, words: Words) -> GroupId {
-  require @size() == @permanent_count
+internal inline fn Pool.hold(edit self, id: GroupId) { @holder_counts[id] += 1 }
 
-  id = @join(@add(words))
-  @permanent_count = Size(@size())
-  id
-}
-
-internal fn Pool.hold(edit self, id: GroupId) {
-  if not @is_permanent(id) { @headers[id].holders += 1 }
-}
-
-internal fn Pool.release(edit self, id: GroupId) {
-  if @is_permanent(id) { return }
-  @headers[id].holders -= 1
-  if @headers[id].holders == 0 {
+internal inline fn Pool.release(edit self, id: GroupId) {
+  @holder_counts[id] -= 1
+  if @holder_counts[id] == 0 {
     @listed.remove(id)
     @vacant.push(id)
   }
 }
 
+internal fn Pool.release_each(edit self, ids: [GroupId]) {
+  for id in ids.first_items(lookahead) { @holder_counts.prefetch(id) }
+  for at, id in ids {
+    if ids.get(at + lookahead) is some(later) { @holder_counts.prefetch(later) }
+    @release(id)
+  }
+}
+
 // Changes a field for one holder of a group, and returns the group that it holds afterward.
-internal fn Pool.write(edit self, id: GroupId, field: Field, value: u64) -> GroupId {
+internal inline fn Pool.write(edit self, id: GroupId, field: Field, value: u64) -> GroupId {
   if field.load(@groups[id]) == value { return id }
 
-  private = if @is_shared(id) { @private_copy(id) } else { id }
-  @listed.remove(private)
-  field.store(edit @groups[private], value)
+  private = if @holder_counts[id] > 1 {
+    @holder_counts[id] -= 1
+    @add_copy(id)
+  } else {
+    id
+  }
+
+  @store(private, field, value)
   private
 }
 
-// A wave writes one value to one field for many holders, each of them once. Those that shared a
-// group before it share one copy afterward. Call `end_wave` before any other use of the pool.
-internal fn Pool.write_in_wave(edit self, id: GroupId, field: Field, value: u64) -> GroupId {
-  successor = @headers[id].successor
-  if successor != no_group {
-    @hold(successor)
-    @release(id)
-    return successor
+// Changes a field for many holders, none of which has the value yet. A group is only copied if it
+// has other holders too, and then just once. It leaves in the list the holders that got a copy.
+internal fn Pool.write_each(edit self, edit holders: List<Holder>, field: Field, value: u64) {
+  for holder in holders.first_items(lookahead) { @prefetch(holder.id) }
+
+  // Each lets go of its group for now, so a count that reaches 0 shows that there are no others.
+  for at, holder in holders {
+    if holders.get(at + lookahead) is some(later) { @prefetch(later.id) }
+    @holder_counts[holder.id] -= 1
+    if @holder_counts[holder.id] == 0 { @store(holder.id, field, value) }
   }
 
-  written = @write(id, field, value)
-  if written != id {
-    @headers[id].successor = written
-    @copied_in_wave.push(id)
+  var copies = Map<GroupId, GroupId>(), copied = 0
+  for at in 0..holders.size {
+    if holders.get(at + lookahead) is some(later) { @holder_counts.prefetch(later.id) }
+    if @holder_counts[holders[at].id] > 0 {
+      holders.swap(at, copied)
+      copied += 1
+    }
   }
 
-  written
+  for holder in holders[copied..] { @hold(holder.id) }
+  holders.truncate(copied)
+  for edit holder in holders {
+    if copies.get(holder.id) is some(made) {
+      @hold(made)
+      holder.id = made
+    } else {
+      made = @add_copy(holder.id)
+      @store(made, field, value)
+      if copied > 1 { copies[holder.id] = made }
+      holder.id = made
+    }
+  }
 }
 
-internal fn Pool.end_wave(edit self) {
-  while @copied_in_wave.pop() is some(id) { @headers[id].successor = no_group }
+// Looks for a listed equal of each id that has a bit in the mask, and lists those that have none.
+// Returns the bits of the others, for `trade_for_equals`.
+internal inline fn Pool.find_equals(edit self, ids: [GroupId], mask: u64) -> u64 {
+  @listed.find_or_add_each(
+    @groups,
+    mask,
+    bit => ids[bit],
+    equal => {
+      @groups.prefetch(equal)
+      @holder_counts.prefetch(equal)
+    },
+  )
 }
 
-// Trades one holder's group for the listed one that equals it, or lists it if there's none.
-internal fn Pool.join(edit self, id: GroupId) -> GroupId {
-  if @listed.find_or_add_each(@groups, 1, _ => id, _ => {}) == 0 { return id }
-
-  equal = @listed.found[0]
-  @hold(equal)
-  @release(id)
-  equal
+// Trades a holder's groups for the equals that were just found.
+internal inline fn Pool.trade_for_equals(edit self, edit ids: [GroupId], mask: u64) {
+  each_bit(mask, bit => {
+    equal = @listed.found[bit]
+    @hold(equal)
+    @release(replace(edit ids[bit], equal))
+  })
 }
 
 // Joins every group, and redirects the references to each one that's freed.
@@ -142,8 +143,8 @@ internal fn Pool.join_all(edit self, edit references: [GroupId]) {
 // equal's id as its first word.
 fn Pool.join_block(edit self, first: Int) -> u64 {
   var live: u64 = 0
-  for bit, header in @headers[first..].first_items(64) {
-    live |= u64(header.holders > 0) << bit
+  for bit, count in @holder_counts[first..].first_items(64) {
+    live |= u64(count > 0) << bit
     @groups.prefetch(first + 64 + bit)
   }
 
@@ -153,14 +154,14 @@ fn Pool.join_block(edit self, first: Int) -> u64 {
     bit => u32(first + bit),
     equal => {
       @groups.prefetch(equal)
-      @headers.prefetch(equal)
+      @holder_counts.prefetch(equal)
     },
   )
 
   each_bit(freed, bit => {
     (id, equal) = (u32(first + bit), @listed.found[bit])
-    @headers[equal].holders += @headers[id].holders
-    @headers[id].holders = 0
+    @holder_counts[equal] += @holder_counts[id]
+    @holder_counts[id] = 0
     @groups[id][0] = equal
     @vacant.push(id)
   })
@@ -168,12 +169,36 @@ fn Pool.join_block(edit self, first: Int) -> u64 {
   freed
 }
 
-fn Pool.is_permanent(self, id: GroupId) -> Bool { id < @permanent_count }
+inline fn Pool.prefetch(self, id: GroupId) {
+  @groups.prefetch(id)
+  @holder_counts.prefetch(id)
+}
 
-fn Pool.is_shared(self, id: GroupId) -> Bool { @is_permanent(id) or @headers[id].holders > 1 }
+inline fn Pool.store(edit self, id: GroupId, field: Field, value: u64) {
+  @listed.remove(id)
+  field.store(edit @groups[id], value)
+}
 
-fn Pool.private_copy(edit self, id: GroupId) -> GroupId {
+inline fn Pool.add_copy(edit self, original: GroupId) -> GroupId {
   @copy_count += 1
-  @release(id)
-  @add(@groups[id])
+  id = @allocate()
+  @groups[id] = @groups[original]
+  id
+}
+
+// Returns a group with one holder, and leaves its words for the caller to fill in.
+inline fn Pool.allocate(edit self) -> GroupId {
+  if @vacant.get(@vacant.size - 8) is some(later) { @prefetch(later) }
+  id = @vacant.pop() else { @grow() }
+  @holder_counts[id] = 1
+  id
+}
+
+fn Pool.grow(edit self) -> GroupId {
+  hint.no_inline()
+  id = u32.of(@groups.size) else panic("there are too many groups for a 32-bit id")
+  @groups.push(zeros)
+  @holder_counts.push(0)
+  @listed.make_room_for(id)
+  id
 }

@@ -2,6 +2,13 @@ import ./group { zeros }
 
 const low_byte = Field { word: 0, shift: 0, width: 8 }
 
+fn Pool.join(edit self, id: GroupId) -> GroupId {
+  var ids = [id]
+  with_equals = @find_equals(ids, 1)
+  @trade_for_equals(edit ids, with_equals)
+  ids[0]
+}
+
 test "a group with one holder is changed in place" {
   var pool = Pool.new()
   id = pool.add(zeros)
@@ -39,16 +46,27 @@ test "a group's memory is reused once its last holder lets go" {
   expect pool.add([1; 8]) == id and pool.groups[id] == [1; 8]
 }
 
-test "holders that change in one wave share one copy, and the next wave starts afresh" {
+test "holders that change together share one copy, and the next change starts afresh" {
   var pool = Pool.new()
   common = pool.add(zeros)
   for _ in 0..3 { pool.hold(common) }
-  first = pool.write_in_wave(common, low_byte, 7)
-  expect pool.write_in_wave(common, low_byte, 7) == first and pool.copy_count == 1
-  pool.end_wave()
+  var first = List.filled_by(2, node => Holder { node: u32(node), id: common })
+  pool.write_each(edit first, low_byte, 7)
+  expect first[0].id == first[1].id and pool.copy_count == 1
 
-  second = pool.write_in_wave(common, low_byte, 8)
-  expect [common, first, second].map(id => pool.groups[id][0]) == [0, 7, 8]
+  var second: List<Holder> = [Holder { node: 2, id: common }]
+  pool.write_each(edit second, low_byte, 8)
+  expect [common, first[0].id, second[0].id].map(id => pool.groups[id][0]) == [0, 7, 8]
+}
+
+test "a group isn't copied if all of its holders change together" {
+  var pool = Pool.new()
+  id = pool.add(zeros)
+  pool.hold(id)
+  var holders = List.filled_by(2, node => Holder { node: u32(node), id })
+  pool.write_each(edit holders, low_byte, 7)
+  expect holders.is_empty() and pool.groups[id][0] == 7 and pool.copy_count == 0
+  expect pool.holder_counts[id] == 2
 }
 
 test "equal groups are joined, and a different one is left alone" {
@@ -64,15 +82,6 @@ test "nothing is joined to a group that has since been changed or freed" {
   _ = pool.join(first)
   if each(true, false) { _ = pool.write(first, low_byte, 7) } else { pool.release(first) }
   expect pool.join(second) == second
-}
-
-test "a permanent group is never changed or freed, and is added only once" {
-  var pool = Pool.new()
-  id = pool.add_permanent(zeros)
-  expect pool.add_permanent(zeros) == id
-  private = pool.write(id, low_byte, 7)
-  for each_id in [private, id, id] { pool.release(each_id) }
-  expect pool.groups[id] == zeros and pool.size() == 1
 }
 
 // The directory has to grow several times on the way.

@@ -114,7 +114,7 @@ fn PlainStyles.change(edit self, element: Element, property: Property, value: u6
   place = @layout.places[property.index]
   references = @references()
   for number, holders in @followers(element, property).group_by(each => @group_of(each, property)) {
-    if references[number] > 1 { @copy_count += 1 }
+    if references[number] > holders.size { @copy_count += 1 }
     for holder in holders { @elements[holder].groups[place.slot] = @groups.size }
     var words = @groups[number]
     place.field.store(edit words, value)

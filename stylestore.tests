@@ -256,3 +256,17 @@ test "an element that sets one of many inherited properties still follows all th
     expect styles.get(sibling, property) == 1
   }
 }
+
+test "a group of initial values is never changed or freed, and is stored only once" {
+  var sheet = Layout.new()
+  left = sheet.declare(Declaration { name: "left", bits: 8, work: :geometry, family: "position" })
+  _ = sheet.declare(Declaration { name: "width", bits: 8, work: :geometry })
+  var styles = Styles.new(sheet)
+  expect styles.group_count() == 1
+
+  element = styles.add()
+  styles.remove(styles.snapshot(element))
+  _ = styles.set(element, left, 7)
+  styles.remove(element)
+  expect styles.get(styles.add(), left) == 0 and styles.group_count() == 1
+}

@@ -59,6 +59,10 @@ internal fn Tree.parent(self, node: NodeId) -> NodeId { @parents[node] }
 
 internal fn Tree.has_children(self, node: NodeId) -> Bool { @nodes[node].first_child != top }
 
+internal fn Tree.first_child(self, node: NodeId) -> NodeId { @nodes[node].first_child }
+
+internal fn Tree.next_sibling(self, node: NodeId) -> NodeId { @nodes[node].next }
+
 // The new element has a vacant node, or else the one after the highest so far.
 internal fn Tree.add(edit self, parent: NodeId) -> Element {
   node = @vacant.pop() else { @add_node() }

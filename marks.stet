@@ -1,0 +1,32 @@
+// A few words of bits for each node. The same word of neighboring nodes is stored together, since a
+// walk reads one word of many nodes.
+
+import ./tree { NodeId }
+
+const nodes_per_tile = 64
+
+internal type Marks { words: List<u64>, internal readonly words_per_node: u32 }
+
+internal fn Marks.new(words_per_node: u32) -> Marks { Marks { words: [], words_per_node } }
+
+// Sets all of a node's words, and makes room for them if the node is new.
+internal inline fn Marks.fill(edit self, node: NodeId, value: u64) {
+  if @index(node, 0) >= @words.size {
+    @words.grow_to((Int(node) / nodes_per_tile + 1) * nodes_per_tile * @words_per_node, 0)
+  }
+
+  for word in 0..@words_per_node { @words[@index(node, u32(word))] = value }
+}
+
+internal inline fn Marks.word(self, node: NodeId, word: u32) -> edit u64 {
+  @words[@index(node, word)]
+}
+
+// The node needn't exist.
+internal inline fn Marks.prefetch(self, node: NodeId, word: u32) {
+  @words.prefetch(@index(node, word))
+}
+
+inline fn Marks.index(self, node: NodeId, word: u32) -> Int {
+  (Int(node / nodes_per_tile) * @words_per_node + word) * nodes_per_tile + node % nodes_per_tile
+}

@@ -1,0 +1,242 @@
+// Gives each node of the tree a row of groups, and passes inherited changes down.
+//
+// Most of a row is borrowed: an inherited group from the parent, and any other from the tree's top,
+// whose row has the initial values. The row has those ids too, so a read needn't care, but the pool
+// only counts the groups that a node holds. So most nodes come, go and inherit without touching
+// the pool. A node holds at least each group in which it has a value of its own.
+
+import hint
+import ./group { GroupId, bits_per_word }
+import ./layout { Layout, Place }
+import ./marks { Marks }
+import ./pool { Holder, Pool }
+import ./set_bits { each_bit }
+import ./tree { Element, NodeId, OwnAncestor, Tree, top, walk_lookahead }
+
+// This word of a node's marks has a bit for each slot that it holds. Slots that are 64 apart share
+// a bit, and are held together. The other words say which inherited values are the node's own.
+// Those aren't in the groups, where claiming a value that's already there would force a copy.
+const held_word = 0
+
+// How many items ahead a loop prefetches.
+const lookahead = 16
+
+internal type Rows {
+  internal readonly tree: Tree,
+  internal readonly pool: Pool,
+  internal readonly ids: List<GroupId>,
+  slot_count: u32,
+  marks: Marks,
+
+  // For each slot, this is all ones if it's inherited, and otherwise 0.
+  inherited_masks: List<u32>,
+  inherited_bits: u64,
+
+  // These are empty between calls.
+  holders: List<Holder> = [],
+  released: List<GroupId> = [],
+}
+
+internal fn Rows.new(layout: Layout) -> Rows {
+  var pool = Pool.new(), inherited_bits: u64 = 0
+  var ids = layout.slots.map(slot => pool.add(slot.initial))
+  pool.join_all(edit ids)
+
+  var marks = Marks.new(u32(1 + layout.inherited.size.ceil_div(bits_per_word)))
+  marks.fill(top, u64.max_value())
+  for index, slot in layout.slots {
+    if slot.is_inherited { inherited_bits |= held_bit(u32(index)) }
+  }
+
+  inherited_masks = layout.slots.map(slot => if slot.is_inherited { u32.max_value() } else { 0 })
+  Rows {
+    tree: Tree.new(),
+    pool,
+    slot_count: u32(ids.size),
+    ids,
+    marks,
+    inherited_masks,
+    inherited_bits,
+  }
+}
+
+internal inline fn Rows.row(self, node: NodeId) -> [GroupId] {
+  @ids[@cell(node, 0)..][..@slot_count]
+}
+
+internal inline fn Rows.value(self, node: NodeId, place: Place) -> u64 {
+  place.field.load(@pool.groups[@ids[@cell(node, place.slot)]])
+}
+
+// This is true of any property that isn't inherited.
+internal inline fn Rows.is_own(self, node: NodeId, place: Place) -> Bool {
+  ~@marks.word(node, place.own_word) & place.own_mask == 0
+}
+
+internal fn Rows.add(edit self, parent: NodeId) -> Element {
+  element = @add_node(parent, own_words: 0)
+  (row, parent_row) = (@cell(element.node, 0), @cell(parent, 0))
+  for slot, mask in @inherited_masks {
+    @ids[row + slot] = (@ids[parent_row + slot] & mask) | (@ids[slot] & ~mask)
+  }
+
+  element
+}
+
+internal fn Rows.snapshot(edit self, source: NodeId) -> Element {
+  element = @add_node(top, own_words: u64.max_value())
+  @ids.copy_items(@cell(source, 0), @cell(element.node, 0), @slot_count)
+  @hold(element.node, u64.max_value())
+  element
+}
+
+internal fn Rows.remove(edit self, root: NodeId) {
+  size = Int(@slot_count)
+  @tree.remove(root, nodes => {
+    for at, node in nodes {
+      if nodes.get(at + lookahead) is some(later) {
+        @marks.prefetch(later, held_word)
+        prefetch_row(@ids, later * size, size)
+      }
+
+      each_slot(
+        @marks.word(node, held_word),
+        size,
+        slot => @released.push(@ids[node * size + slot]),
+      )
+      if @released.size >= 1024 or at == nodes.size - 1 {
+        @pool.release_each(@released)
+        @released.clear()
+      }
+    }
+  })
+}
+
+// Gives a node a new parent, and leaves its values for the caller to change.
+internal fn Rows.move(edit self, node: NodeId, parent: NodeId) fails OwnAncestor {
+  @tree.move(node, parent)
+  for slot in 0..@slot_count {
+    if @inherited_masks[slot] != 0 and @row(node)[slot] != @row(parent)[slot] {
+      @hold(node, held_bit(u32(slot)))
+    }
+  }
+}
+
+internal inline fn Rows.mark_own(edit self, node: NodeId, place: Place) {
+  @marks.word(node, place.own_word) |= place.own_mask
+  @hold(node, held_bit(place.slot))
+}
+
+internal inline fn Rows.unmark_own(edit self, node: NodeId, place: Place) {
+  @marks.word(node, place.own_word) &= ~place.own_mask
+}
+
+// Writes a value that the node doesn't have yet, to it and to the descendants that follow it.
+internal fn Rows.write(edit self, node: NodeId, place: Place, value: u64) {
+  @hold(node, held_bit(place.slot))
+  if place.is_inherited() & @tree.has_children(node) { return @pass_down(node, place, value) }
+
+  cell = @cell(node, place.slot)
+  @ids[cell] = @pool.write(@ids[cell], place.field, value)
+}
+
+internal fn Rows.join(edit self, node: NodeId) {
+  (row, size) = (@cell(node, 0), Int(@slot_count))
+
+  // Any other group is an initial one, and those are joined already.
+  candidates = @marks.word(node, held_word) | @inherited_bits
+  for first in 0..size by bits_per_word {
+    with_equals = @pool.find_equals(@ids[row + first..], candidates & first_bits(size - first))
+    if with_equals == 0 { continue }
+
+    @hold(node, with_equals)
+    if @tree.has_children(node) { @stop_lending(node, with_equals & @inherited_bits) }
+    @pool.trade_for_equals(edit @ids[row + first..], with_equals)
+  }
+}
+
+internal fn Rows.join_all(edit self) { @pool.join_all(edit @ids) }
+
+inline fn Rows.cell(self, node: NodeId, slot: u32) -> Int { Int(node) * @slot_count + slot }
+
+// Adds a node that holds nothing, and leaves its row for the caller to fill in.
+inline fn Rows.add_node(edit self, parent: NodeId, own_words: u64) -> Element {
+  element = @tree.add(parent)
+  @ids.grow_to(@cell(element.node, @slot_count), 0)
+  @marks.fill(element.node, own_words)
+  @marks.word(element.node, held_word) = 0
+  element
+}
+
+// Makes a node hold the groups of these slots, if it only borrows them.
+inline fn Rows.hold(edit self, node: NodeId, bits: u64) {
+  edit held = @marks.word(node, held_word)
+  borrowed = bits & ~held
+  if borrowed == 0 { return }
+
+  held |= bits
+  row = @cell(node, 0)
+  each_slot(borrowed, @slot_count, slot => @pool.hold(@ids[row + slot]))
+}
+
+// Makes a node's children hold the groups of these slots, so that the node can let go of them.
+fn Rows.stop_lending(edit self, node: NodeId, bits: u64) {
+  hint.no_inline()
+  if bits == 0 { return }
+
+  var child = @tree.first_child(node)
+  while child != top {
+    @hold(child, bits)
+    child = @tree.next_sibling(child)
+  }
+}
+
+// Writes to the groups that root and its followers hold. A node that has its own value shields all
+// that's below it.
+fn Rows.pass_down(edit self, root: NodeId, place: Place, value: u64) {
+  hint.no_inline()
+  (size, slot) = (Int(@slot_count), place.slot)
+  @holders.push(Holder { node: root })
+  @tree.walk(root, node => {
+    @marks.prefetch(node +% walk_lookahead, held_word)
+    @marks.prefetch(node +% walk_lookahead, place.own_word)
+    follows = @marks.word(node, place.own_word) & place.own_mask == 0
+    if follows & (@marks.word(node, held_word) & held_bit(slot) != 0) {
+      @ids.prefetch(node * size + slot)
+      @holders.push(Holder { node })
+    }
+
+    follows
+  })
+
+  for edit holder in @holders { holder.id = @ids[holder.node * size + slot] }
+  @pool.write_each(edit @holders, place.field, value)
+
+  // These have a copy now, and so must the nodes that borrow from them.
+  while @holders.pop() is some(holder) {
+    @ids[holder.node * size + slot] = holder.id
+    @tree.walk(holder.node, node => {
+      borrows = @marks.word(node, held_word) & held_bit(slot) == 0
+      if borrows { @ids[node * size + slot] = holder.id }
+      borrows
+    })
+  }
+}
+
+inline fn held_bit(slot: u32) -> u64 { u64(1) << (slot % bits_per_word) }
+
+inline fn first_bits(count: Int) -> u64 {
+  if count >= bits_per_word { u64.max_value() } else { (u64(1) << count) - 1 }
+}
+
+inline fn each_slot(bits: u64, slot_count: Int, visit: fn(Int)) {
+  for first in 0..slot_count by bits_per_word {
+    each_bit(bits & first_bits(slot_count - first), bit => visit(first + bit))
+  }
+}
+
+// A cache line has 16 ids, and a row may start anywhere in one.
+inline fn prefetch_row(ids: [GroupId], row: Int, size: Int) {
+  for at in row..row + size by 16 { ids.prefetch(at) }
+  ids.prefetch(row + size - 1)
+}
