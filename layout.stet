@@ -1,6 +1,6 @@
 // Gives each declared property a field in one of an element's groups.
 
-import ./group { Field, Width, Words, bits_per_word, largest_value, zeros }
+import ./group { Field, Width, Words, bits_per_word, differ_under, largest_value, zeros }
 
 // What a browser has to do when a property changes, from the cheapest to the most expensive.
 pub type Work = nothing | repaint | geometry
@@ -47,6 +47,12 @@ internal data Slot {
   // The bits of the fields that need each kind of work.
   geometry_mask: Words = zeros,
   repaint_mask: Words = zeros,
+}
+
+// The most expensive work that's needed by the differences between two of the slot's groups.
+internal inline fn Slot.compare(self, a: Words, b: Words) -> Work {
+  if differ_under(@geometry_mask, a, b) { return :geometry }
+  if differ_under(@repaint_mask, a, b) { :repaint } else { :nothing }
 }
 
 // All that a read or a write needs to know about a property.

@@ -32,6 +32,11 @@ internal type Rows {
   inherited_masks: List<u32>,
   inherited_bits: u64,
 
+  // The latest snapshot borrows from its source, until something could change one of those groups.
+  // Most are removed before they hold more than one or two. Both are the top if there's no loan.
+  borrower: NodeId = top,
+  lender: NodeId = top,
+
   // These are empty between calls.
   holders: List<Holder> = [],
   released: List<GroupId> = [],
@@ -83,14 +88,33 @@ internal fn Rows.add(edit self, parent: NodeId) -> Element {
   element
 }
 
-internal fn Rows.snapshot(edit self, source: NodeId) -> Element {
+internal inline fn Rows.snapshot(edit self, source: NodeId) -> Element {
+  @prefetch_node(source)
+  @end_loan()
   element = @add_node(top, own_words: u64.max_value())
+  (@borrower, @lender) = (element.node, source)
+  @prefetch_groups(source)
   @ids.copy_items(@cell(source, 0), @cell(element.node, 0), @slot_count)
-  @hold(element.node, u64.max_value())
   element
 }
 
+// A mask of the slots in which two nodes might have different groups.
+internal inline fn Rows.suspects(self, a: NodeId, b: NodeId) -> u64? {
+  is_loan = (a == @borrower and b == @lender) or (b == @borrower and a == @lender)
+  if is_loan { @marks.word(@borrower, held_word) } else { none }
+}
+
 internal fn Rows.remove(edit self, root: NodeId) {
+  if root == @borrower { (@borrower, @lender) = (top, top) } else { @end_loan() }
+  if @tree.has_children(root) { return @remove_subtree(root) }
+
+  row = @cell(root, 0)
+  each_slot(@marks.word(root, held_word), @slot_count, slot => @pool.release(@ids[row + slot]))
+  @tree.remove_leaf(root)
+}
+
+fn Rows.remove_subtree(edit self, root: NodeId) {
+  hint.no_inline()
   size = Int(@slot_count)
   @tree.remove(root, nodes => {
     for at, node in nodes {
@@ -133,6 +157,7 @@ internal inline fn Rows.unmark_own(edit self, node: NodeId, place: Place) {
 
 // Writes a value that the node doesn't have yet, to it and to the descendants that follow it.
 internal fn Rows.write(edit self, node: NodeId, place: Place, value: u64) {
+  if @borrower != top { @hold(@borrower, held_bit(place.slot)) }
   @hold(node, held_bit(place.slot))
   if place.is_inherited() & @tree.has_children(node) { return @pass_down(node, place, value) }
 
@@ -141,6 +166,7 @@ internal fn Rows.write(edit self, node: NodeId, place: Place, value: u64) {
 }
 
 internal fn Rows.join(edit self, node: NodeId) {
+  @end_loan()
   (row, size) = (@cell(node, 0), Int(@slot_count))
 
   // Any other group is an initial one, and those are joined already.
@@ -155,7 +181,35 @@ internal fn Rows.join(edit self, node: NodeId) {
   }
 }
 
-internal fn Rows.join_all(edit self) { @pool.join_all(edit @ids) }
+internal fn Rows.join_all(edit self) {
+  @end_loan()
+  @pool.join_all(edit @ids)
+}
+
+inline fn Rows.end_loan(edit self) {
+  if @borrower == top { return }
+
+  @hold(@borrower, u64.max_value())
+  (@borrower, @lender) = (top, top)
+}
+
+// A snapshot's source is about to be restyled, and is seldom in the cache. Asking for all of it at
+// once takes two trips to memory in place of a dozen.
+inline fn Rows.prefetch_node(self, node: NodeId) {
+  prefetch_row(@ids, @cell(node, 0), @slot_count)
+  for word in 0..@marks.words_per_node { @marks.prefetch(node, u32(word)) }
+  @tree.prefetch(node)
+}
+
+inline fn Rows.prefetch_groups(self, node: NodeId) {
+  row = @row(node)
+  each_slot(@inherited_bits, row.size, slot => @pool.groups.prefetch(row[slot]))
+  each_slot(
+    @marks.word(node, held_word) & ~@inherited_bits,
+    row.size,
+    slot => @pool.groups.prefetch(row[slot]),
+  )
+}
 
 inline fn Rows.cell(self, node: NodeId, slot: u32) -> Int { Int(node) * @slot_count + slot }
 
@@ -229,7 +283,7 @@ inline fn first_bits(count: Int) -> u64 {
   if count >= bits_per_word { u64.max_value() } else { (u64(1) << count) - 1 }
 }
 
-inline fn each_slot(bits: u64, slot_count: Int, visit: fn(Int)) {
+internal inline fn each_slot(bits: u64, slot_count: Int, visit: fn(Int)) {
   for first in 0..slot_count by bits_per_word {
     each_bit(bits & first_bits(slot_count - first), bit => visit(first + bit))
   }

@@ -4,7 +4,7 @@ pub module
 
 import ./group { differ_under }
 import ./layout { Place }
-import ./rows { Rows }
+import ./rows { Rows, each_slot }
 import ./tree { NodeId, top }
 
 pub type Declaration = layout.Declaration
@@ -125,11 +125,24 @@ pub fn Styles.compare(self, a: Element, b: Element) -> Work {
 
   var work = Work.nothing
   (row_a, row_b) = (@rows.row(a.node), @rows.row(b.node))
+  if @rows.suspects(a.node, b.node) is some(bits) {
+    each_slot(bits, row_a.size, index => {
+      work = work.costlier(
+        @layout.slots[index].compare(
+          @rows.pool.groups[row_a[index]],
+          @rows.pool.groups[row_b[index]],
+        )
+      )
+    })
+
+    return work
+  }
+
   for index, slot in @layout.slots {
     if row_a[index] == row_b[index] { continue }
-    (words_a, words_b) = (@rows.pool.groups[row_a[index]], @rows.pool.groups[row_b[index]])
-    if differ_under(slot.geometry_mask, words_a, words_b) { return :geometry }
-    if differ_under(slot.repaint_mask, words_a, words_b) { work = :repaint }
+    work =
+      work.costlier(slot.compare(@rows.pool.groups[row_a[index]], @rows.pool.groups[row_b[index]]))
+    if work == :geometry { break }
   }
 
   work

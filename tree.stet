@@ -98,6 +98,18 @@ internal inline fn Tree.remove(edit self, root: NodeId, removed: fn([NodeId])) {
   @vacant[start..].reverse()
 }
 
+internal inline fn Tree.remove_leaf(edit self, node: NodeId) {
+  @unlink(node)
+  @size -= 1
+  @nodes[node].generation += 1
+  if @nodes[node].generation < last_generation { @vacant.push(node) }
+}
+
+internal inline fn Tree.prefetch(self, node: NodeId) {
+  @nodes.prefetch(Int(node) + 4)
+  @parents.prefetch(node)
+}
+
 // Gives a node a new parent. A move that's refused changes nothing.
 internal fn Tree.move(edit self, node: NodeId, parent: NodeId) fails OwnAncestor {
   if @is_within(parent, node) { fail OwnAncestor {} }
