@@ -5,9 +5,12 @@ import ./tree { NodeId }
 
 const nodes_per_tile = 64
 
-internal type Marks { words: List<u64>, internal readonly words_per_node: u32 }
+// Properties have 32-bit ids, and need at most a bit each.
+internal type WordCount = Int where 1 <= it <= 1 << 27
 
-internal fn Marks.new(words_per_node: u32) -> Marks { Marks { words: [], words_per_node } }
+internal type Marks { words: List<u64>, internal readonly words_per_node: WordCount }
+
+internal fn Marks.new(words_per_node: WordCount) -> Marks { Marks { words: [], words_per_node } }
 
 // Sets all of a node's words, and makes room for them if the node is new.
 internal inline fn Marks.fill(edit self, node: NodeId, value: u64) {

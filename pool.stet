@@ -131,17 +131,16 @@ internal inline fn Pool.trade_for_equals(edit self, edit ids: [GroupId], mask: u
 
 // Joins every group, and redirects the references to each one that's freed.
 internal fn Pool.join_all(edit self, edit references: [GroupId]) {
-  freed = List.filled_by(@groups.size.ceil_div(64), block => @join_block(block * 64))
-  if freed.all(mask => mask == 0) { return }
+  size_before = @size()
+  var successors = List.filled_by(@groups.size, id => u32(id))
+  for first in 0..@groups.size by 64 { @join_block(first, edit successors) }
+  if @size() == size_before { return }
 
-  for edit id in references {
-    if (freed[id / 64] >> (id % 64)) & 1 != 0 { id = u32(@groups[id][0]) }
-  }
+  for edit id in references { id = successors[id] }
 }
 
-// Joins 64 groups, and returns a mask of those that it freed. Each of those is left with its
-// equal's id as its first word.
-fn Pool.join_block(edit self, first: Int) -> u64 {
+// Joins the 64 groups from this id on.
+fn Pool.join_block(edit self, first: Int, edit successors: [GroupId]) {
   var live: u64 = 0
   for bit, count in @holder_counts[first..].first_items(64) {
     live |= u64(count > 0) << bit
@@ -160,13 +159,10 @@ fn Pool.join_block(edit self, first: Int) -> u64 {
 
   each_bit(freed, bit => {
     (id, equal) = (u32(first + bit), @listed.found[bit])
-    @holder_counts[equal] += @holder_counts[id]
-    @holder_counts[id] = 0
-    @groups[id][0] = equal
+    @holder_counts[equal] += replace(edit @holder_counts[id], 0)
+    successors[id] = equal
     @vacant.push(id)
   })
-
-  freed
 }
 
 inline fn Pool.prefetch(self, id: GroupId) {

@@ -38,6 +38,7 @@ internal type Rows {
   lender: NodeId = top,
 
   // These are empty between calls.
+  selected: List<NodeId> = [],
   holders: List<Holder> = [],
   released: List<GroupId> = [],
 }
@@ -47,7 +48,7 @@ internal fn Rows.new(layout: Layout) -> Rows {
   var ids = layout.slots.map(slot => pool.add(slot.initial))
   pool.join_all(edit ids)
 
-  var marks = Marks.new(u32(1 + layout.inherited.size.ceil_div(bits_per_word)))
+  var marks = Marks.new(1 + layout.inherited.size.ceil_div(bits_per_word))
   marks.fill(top, u64.max_value())
   for index, slot in layout.slots {
     if slot.is_inherited { inherited_bits |= held_bit(u32(index)) }
@@ -250,20 +251,13 @@ fn Rows.stop_lending(edit self, node: NodeId, bits: u64) {
 fn Rows.pass_down(edit self, root: NodeId, place: Place, value: u64) {
   hint.no_inline()
   (size, slot) = (Int(@slot_count), place.slot)
-  @holders.push(Holder { node: root })
-  @tree.walk(root, node => {
-    @marks.prefetch(node +% walk_lookahead, held_word)
-    @marks.prefetch(node +% walk_lookahead, place.own_word)
-    follows = @marks.word(node, place.own_word) & place.own_mask == 0
-    if follows & (@marks.word(node, held_word) & held_bit(slot) != 0) {
-      @ids.prefetch(node * size + slot)
-      @holders.push(Holder { node })
-    }
+  @find_holders(root, place)
+  for at, node in @selected {
+    if at + 32 < @selected.size { @ids.prefetch(@selected[at + 32] * size + slot) }
+    @holders.push(Holder { node, id: @ids[node * size + slot] })
+  }
 
-    follows
-  })
-
-  for edit holder in @holders { holder.id = @ids[holder.node * size + slot] }
+  @selected.clear()
   @pool.write_each(edit @holders, place.field, value)
 
   // These have a copy now, and so must the nodes that borrow from them.
@@ -275,6 +269,21 @@ fn Rows.pass_down(edit self, root: NodeId, place: Place, value: u64) {
       borrows
     })
   }
+}
+
+// Lists root, and its followers that hold their group for this property.
+simd fn Rows.find_holders(edit self, root: NodeId, place: Place) {
+  (own_word, own_mask, bit) = (place.own_word, place.own_mask, held_bit(place.slot))
+  @tree.select(
+    root,
+    edit @selected,
+    enters: node => @marks.word(node, own_word) & own_mask == 0,
+    is_wanted: node => @marks.word(node, held_word) & bit != 0,
+    prefetch: node => {
+      @marks.prefetch(node, held_word)
+      @marks.prefetch(node, own_word)
+    },
+  )
 }
 
 inline fn held_bit(slot: u32) -> u64 { u64(1) << (slot % bits_per_word) }

@@ -279,3 +279,22 @@ test "a small page shares and copies the groups that the plain version does" (se
     trial.expect_agreement()
   }
 }
+
+// Here a long walk gives way to a sweep, and moves put some parents after their children.
+test "a larger page does too" (seed: u64) {
+  var trial = new_trial(seed)
+  _ = trial.add(none)
+  for _ in 0..80 {
+    element = trial.add(trial.any_element())
+    if trial.rng.below(4) == 0 { trial.write(element) }
+  }
+
+  for _ in 0..12 {
+    trial.step()
+    if trial.plain.elements.size > 3 {
+      trial.write(trial.plain.elements.key_at(trial.rng.below(3)))
+    }
+  }
+
+  trial.expect_agreement()
+}

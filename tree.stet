@@ -1,5 +1,7 @@
 // The elements and their family links. Nothing here recurses, so a tree can be of any depth.
 
+import hint
+
 // Refers to an element. Nothing ties it to its tree, so use it only with the one that it came from.
 pub type Element { internal readonly node: NodeId, generation: u32 } where generation % 2 == 1
 
@@ -89,6 +91,7 @@ internal inline fn Tree.remove(edit self, root: NodeId, removed: fn([NodeId])) {
   for at in start..@vacant.size {
     node = @vacant[at]
     @nodes[node].generation += 1
+    @parents[node] = top
     @vacant[kept] = node
     kept += Int(@nodes[node].generation < last_generation)
   }
@@ -101,6 +104,7 @@ internal inline fn Tree.remove(edit self, root: NodeId, removed: fn([NodeId])) {
 internal inline fn Tree.remove_leaf(edit self, node: NodeId) {
   @unlink(node)
   @size -= 1
+  @parents[node] = top
   @nodes[node].generation += 1
   if @nodes[node].generation < last_generation { @vacant.push(node) }
 }
@@ -121,6 +125,84 @@ internal fn Tree.move(edit self, node: NodeId, parent: NodeId) fails OwnAncestor
 // false for it.
 internal inline fn Tree.walk(edit self, root: NodeId, enter: fn(NodeId) -> Bool) {
   walk_under(@nodes, edit @stack, root, enter)
+}
+
+// Fills an empty list with root, and the wanted nodes among those that a walk from it would enter.
+// A sweep of the whole tree is several times faster for each node, so a walk that gets long gives
+// way to one. It does so sooner if root has no parent, as that's likely to be the page's root.
+internal inline fn Tree.select(
+  edit self,
+  root: NodeId,
+  edit found: List<NodeId>,
+  enters: fn(NodeId) -> Bool,
+  is_wanted: fn(NodeId) -> Bool,
+  prefetch: fn(NodeId),
+) {
+  found.grow_to(16, root)
+  var count = 1, steps_left = 8 + @nodes.size / if @parents[root] == top { 128 } else { 8 }
+  walk_under(@nodes, edit @stack, root, node => {
+    if steps_left == 0 { return false }
+
+    steps_left -= 1
+    prefetch(node +% walk_lookahead)
+    is_entered = enters(node)
+    count = put_if(edit found, count, node, is_entered & is_wanted(node))
+    is_entered
+  })
+
+  if steps_left == 0 {
+    count = sweep(@parents, root, edit found, enters, is_wanted, prefetch)
+  }
+
+  found.truncate(count)
+}
+
+// What a sweep knows about a node.
+const outside: u8 = 0
+const entered: u8 = 1
+const unknown: u8 = 2
+
+// Visits every node in the order of their ids, which mostly puts a parent before its children.
+inline fn sweep(
+  parents: [NodeId],
+  root: NodeId,
+  edit found: List<NodeId>,
+  enters: fn(NodeId) -> Bool,
+  is_wanted: fn(NodeId) -> Bool,
+  prefetch: fn(NodeId),
+) -> Int {
+  var states = List.filled(parents.size, unknown), path = List<NodeId>(), count = 1
+  states[top] = outside
+  states[root] = entered
+  for (first, end) in [(1, Int(root)), (Int(root) + 1, parents.size)] {
+    for index in first..end {
+      (node, parent) = (u32(index), parents[index])
+      if states[parent] == unknown {
+        hint.cold_path()
+        var ancestor = parent
+        while states[ancestor] == unknown {
+          path.push(ancestor)
+          ancestor = parents[ancestor]
+        }
+
+        while path.pop() is some(at) { states[at] = states[parents[at]] & u8(enters(at)) }
+      }
+
+      prefetch(node +% 512)
+      state = states[parent] & u8(enters(node))
+      states[node] = state
+      count = put_if(edit found, count, node, (state == entered) & is_wanted(node))
+    }
+  }
+
+  count
+}
+
+// Adds a node after the first `count` without a branch on the condition, and returns the new count.
+inline fn put_if(edit list: List<NodeId>, count: Int, node: NodeId, condition: Bool) -> Int {
+  if count >= list.size { list.grow_by(list.size, top) }
+  list[count] = node
+  count + Int(condition)
 }
 
 // The shape of a page can't be predicted, so this chooses each step without a branch.
