@@ -61,13 +61,15 @@ internal data Place {
   field: Field,
   work: Work,
 
-  // The bit in a node's marks that says if the value is its own. The mask is 0 unless the property
-  // is inherited.
-  own_word: u32,
-  own_mask: u64,
+  // The bit of a node's marks that says if the value is its own.
+  own_bit: u32,
 }
 
-internal inline fn Place.is_inherited(self) -> Bool { @own_mask != 0 }
+// The first word of marks has another use. The properties that aren't inherited share the next bit,
+// which means nothing, so that `set` can mark any property without a branch.
+const spare_bit = bits_per_word
+
+internal inline fn Place.is_inherited(self) -> Bool { @own_bit != spare_bit }
 
 pub type Layout {
   internal slots: List<Slot>,
@@ -95,8 +97,8 @@ pub fn Layout.declare(edit self, declaration: Declaration) -> Property
   slot = @slot_with_room(declaration)
   field = @slots[slot].add_field(declaration)
   property = Property { index: u32(@places.size) }
-  (own_word, own_mask) = if declaration.is_inherited { own_bit(@inherited.size) } else { (0, 0) }
-  place = Place { slot, field, work, own_word, own_mask }
+  own_bit = spare_bit + if declaration.is_inherited { 1 + @inherited.size } else { 0 }
+  place = Place { slot, field, work, own_bit: u32(own_bit) }
   @places.push(place)
   if declaration.is_inherited { @inherited.push(place) }
   @properties[name] = property
@@ -115,10 +117,7 @@ pub fn Layout.name(self, property: Property) -> Str {
 
 pub fn Layout.groups_per_element(self) -> Size { @slots.size }
 
-// A node's first word of marks has another use.
-fn own_bit(inherited_index: Size) -> (u32, u64) {
-  (u32(1 + inherited_index / bits_per_word), u64(1) << (inherited_index % bits_per_word))
-}
+internal fn Layout.marks_per_node(self) -> Int { spare_bit + 1 + @inherited.size }
 
 // Only a family's latest slot is tried, so properties that are declared together stay together.
 fn Layout.slot_with_room(edit self, declaration: Declaration) -> u32 {

@@ -25,6 +25,18 @@ internal inline fn Marks.word(self, node: NodeId, word: u32) -> edit u64 {
   @words[@index(node, word)]
 }
 
+internal inline fn Marks.has(self, node: NodeId, bit: u32) -> Bool {
+  (@word(node, bit / 64) >> (bit % 64)) & 1 != 0
+}
+
+internal inline fn Marks.add(edit self, node: NodeId, bit: u32) {
+  @word(node, bit / 64) |= u64(1) << (bit % 64)
+}
+
+internal inline fn Marks.remove(edit self, node: NodeId, bit: u32) {
+  @word(node, bit / 64) &= ~(u64(1) << (bit % 64))
+}
+
 // The node needn't exist.
 internal inline fn Marks.prefetch(self, node: NodeId, word: u32) {
   @words.prefetch(@index(node, word))

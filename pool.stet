@@ -59,15 +59,27 @@ internal fn Pool.release_each(edit self, ids: [GroupId]) {
 internal inline fn Pool.write(edit self, id: GroupId, field: Field, value: u64) -> GroupId {
   if field.load(@groups[id]) == value { return id }
 
-  private = if @holder_counts[id] > 1 {
+  if @holder_counts[id] > 1 {
     @holder_counts[id] -= 1
-    @add_copy(id)
-  } else {
-    id
+    return @changed_copy(id, field, value)
   }
 
-  @store(private, field, value)
-  private
+  @store(id, field, value)
+  id
+}
+
+// Returns the only reference to a copy that has this value.
+internal inline fn Pool.changed_copy(
+  edit self,
+  original: GroupId,
+  field: Field,
+  value: u64,
+) -> GroupId {
+  @copy_count += 1
+  id = @allocate()
+  @groups[id] = @groups[original]
+  field.store(edit @groups[id], value)
+  id
 }
 
 // Changes a field for many holders, none of which has the value yet. A group is only copied if it
@@ -98,8 +110,7 @@ internal fn Pool.write_each(edit self, edit holders: List<Holder>, field: Field,
       @hold(made)
       holder.id = made
     } else {
-      made = @add_copy(holder.id)
-      @store(made, field, value)
+      made = @changed_copy(holder.id, field, value)
       if copied > 1 { copies[holder.id] = made }
       holder.id = made
     }
@@ -173,13 +184,6 @@ inline fn Pool.prefetch(self, id: GroupId) {
 inline fn Pool.store(edit self, id: GroupId, field: Field, value: u64) {
   @listed.remove(id)
   field.store(edit @groups[id], value)
-}
-
-inline fn Pool.add_copy(edit self, original: GroupId) -> GroupId {
-  @copy_count += 1
-  id = @allocate()
-  @groups[id] = @groups[original]
-  id
 }
 
 // Returns a group with one holder, and leaves its words for the caller to fill in.

@@ -3,11 +3,11 @@
 // Most of a row is borrowed: an inherited group from the parent, and any other from the tree's top,
 // whose row has the initial values. The row has those ids too, so a read needn't care, but the pool
 // only counts the groups that a node holds. So most nodes come, go and inherit without touching
-// the pool. A node holds at least each group in which it has a value of its own.
+// the pool.
 
 import hint
 import ./group { GroupId, bits_per_word }
-import ./layout { Layout, Place }
+import ./layout { Layout, Place, Work }
 import ./marks { Marks }
 import ./pool { Holder, Pool }
 import ./set_bits { each_bit }
@@ -19,7 +19,7 @@ import ./tree { Element, NodeId, OwnAncestor, Tree, top, walk_lookahead }
 const held_word = 0
 
 // How many items ahead a loop prefetches.
-const lookahead = 16
+const lookahead = 32
 
 internal type Rows {
   internal readonly tree: Tree,
@@ -48,7 +48,7 @@ internal fn Rows.new(layout: Layout) -> Rows {
   var ids = layout.slots.map(slot => pool.add(slot.initial))
   pool.join_all(edit ids)
 
-  var marks = Marks.new(1 + layout.inherited.size.ceil_div(bits_per_word))
+  var marks = Marks.new(layout.marks_per_node().ceil_div(bits_per_word))
   marks.fill(top, u64.max_value())
   for index, slot in layout.slots {
     if slot.is_inherited { inherited_bits |= held_bit(u32(index)) }
@@ -74,9 +74,8 @@ internal inline fn Rows.value(self, node: NodeId, place: Place) -> u64 {
   place.field.load(@pool.groups[@ids[@cell(node, place.slot)]])
 }
 
-// This is true of any property that isn't inherited.
 internal inline fn Rows.is_own(self, node: NodeId, place: Place) -> Bool {
-  ~@marks.word(node, place.own_word) & place.own_mask == 0
+  @marks.has(node, place.own_bit)
 }
 
 internal fn Rows.add(edit self, parent: NodeId) -> Element {
@@ -148,22 +147,47 @@ internal fn Rows.move(edit self, node: NodeId, parent: NodeId) fails OwnAncestor
 }
 
 internal inline fn Rows.mark_own(edit self, node: NodeId, place: Place) {
-  @marks.word(node, place.own_word) |= place.own_mask
-  @hold(node, held_bit(place.slot))
+  @marks.add(node, place.own_bit)
 }
 
 internal inline fn Rows.unmark_own(edit self, node: NodeId, place: Place) {
-  @marks.word(node, place.own_word) &= ~place.own_mask
+  @marks.remove(node, place.own_bit)
 }
 
-// Writes a value that the node doesn't have yet, to it and to the descendants that follow it.
-internal fn Rows.write(edit self, node: NodeId, place: Place, value: u64) {
-  if @borrower != top { @hold(@borrower, held_bit(place.slot)) }
-  @hold(node, held_bit(place.slot))
+// Gives a value to a node and to the descendants that follow it, and returns the work this causes.
+internal inline fn Rows.change(edit self, node: NodeId, place: Place, value: u64) -> Work {
+  tested claim if (old self).value(node, place) == value {
+    result == :nothing and identical(self, old self)
+  } else {
+    result == place.work
+  }
+
+  if @value(node, place) == value { return :nothing }
+
+  @write(node, place, value)
+  place.work
+}
+
+simd fn Rows.write(edit self, node: NodeId, place: Place, value: u64) {
+  hint.no_inline()
+  if @borrower != top or @slot_count > bits_per_word { @hold_before_write(node, place.slot) }
   if place.is_inherited() & @tree.has_children(node) { return @pass_down(node, place, value) }
 
-  cell = @cell(node, place.slot)
-  @ids[cell] = @pool.write(@ids[cell], place.field, value)
+  edit id = @ids[@cell(node, place.slot)]
+  edit held = @marks.word(node, held_word)
+  if held & held_bit(place.slot) == 0 {
+    held |= held_bit(place.slot)
+    id = @pool.changed_copy(id, place.field, value)
+  } else {
+    id = @pool.write(id, place.field, value)
+  }
+}
+
+// A snapshot has to keep the group as it was, and slots that share a bit have to be held together.
+fn Rows.hold_before_write(edit self, node: NodeId, slot: u32) {
+  hint.no_inline()
+  if @borrower != top { @hold(@borrower, held_bit(slot)) }
+  if @slot_count > bits_per_word { @hold(node, held_bit(slot)) }
 }
 
 internal fn Rows.join(edit self, node: NodeId) {
@@ -251,10 +275,17 @@ fn Rows.stop_lending(edit self, node: NodeId, bits: u64) {
 fn Rows.pass_down(edit self, root: NodeId, place: Place, value: u64) {
   hint.no_inline()
   (size, slot) = (Int(@slot_count), place.slot)
-  @find_holders(root, place)
-  for at, node in @selected {
-    if at + 32 < @selected.size { @ids.prefetch(@selected[at + 32] * size + slot) }
-    @holders.push(Holder { node, id: @ids[node * size + slot] })
+  @hold(root, held_bit(slot))
+  @select_affected(root, place)
+  for node in @selected.first_items(lookahead) { @ids.prefetch(node * size + slot) }
+  for at in 0..@selected.size {
+    if @selected.get(at + lookahead) is some(later) { @ids.prefetch(later * size + slot) }
+    node = @selected[at]
+    if node != root and @is_own(node, place) {
+      @hold(node, held_bit(slot))
+    } else {
+      @holders.push(Holder { node, id: @ids[node * size + slot] })
+    }
   }
 
   @selected.clear()
@@ -271,17 +302,18 @@ fn Rows.pass_down(edit self, root: NodeId, place: Place, value: u64) {
   }
 }
 
-// Lists root, and its followers that hold their group for this property.
-simd fn Rows.find_holders(edit self, root: NodeId, place: Place) {
-  (own_word, own_mask, bit) = (place.own_word, place.own_mask, held_bit(place.slot))
+// Selects root and its followers that hold their group for this property. It also selects their
+// children that have their own value in a borrowed group, since those can't borrow it any longer.
+simd fn Rows.select_affected(edit self, root: NodeId, place: Place) {
+  (own_bit, held) = (place.own_bit, place.slot % bits_per_word)
   @tree.select(
     root,
     edit @selected,
-    enters: node => @marks.word(node, own_word) & own_mask == 0,
-    is_wanted: node => @marks.word(node, held_word) & bit != 0,
+    enters: node => not @marks.has(node, own_bit),
+    is_wanted: node => @marks.has(node, held) != @marks.has(node, own_bit),
     prefetch: node => {
       @marks.prefetch(node, held_word)
-      @marks.prefetch(node, own_word)
+      @marks.prefetch(node, own_bit / bits_per_word)
     },
   )
 }

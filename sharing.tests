@@ -170,7 +170,9 @@ fn new_trial(seed: u64) -> Trial {
     })
   })
 
-  busy = rng.sample(properties, min(count, 4 + rng.below(20)))
+  // Slots that are 64 apart are held together.
+  busy = rng.sample(properties, min(count, 2 + rng.below(10)))
+    .flat_map(property => [property, properties[(property.index + 64) % count]])
   Trial { real: Styles.new(layout), plain: PlainStyles.new(layout, properties), busy, rng }
 }
 

@@ -3,7 +3,7 @@
 pub module
 
 import ./group { differ_under }
-import ./layout { Place }
+import ./layout
 import ./rows { Rows, each_slot }
 import ./tree { NodeId, top }
 
@@ -58,7 +58,7 @@ pub fn Styles.move(edit self, element: Element, parent: Element?) -> Work fails 
   for index in 0..@layout.inherited.size {
     place = @layout.inherited[index]
     if @rows.is_own(element.node, place) { continue }
-    work = work.costlier(@change(element.node, place, @rows.value(parent_node, place)))
+    work = work.costlier(@rows.change(element.node, place, @rows.value(parent_node, place)))
   }
 
   work
@@ -100,12 +100,8 @@ pub fn Styles.set(edit self, element: Element, property: Property, value: u64) -
     fail TooWide { name: @layout.name(property), bits: place.field.width, value }
   }
 
-  if @rows.is_own(element.node, place) & (@rows.value(element.node, place) == value) {
-    return :nothing
-  }
-
   @rows.mark_own(element.node, place)
-  @change(element.node, place, value)
+  @rows.change(element.node, place, value)
 }
 
 // Takes back an element's own value, and returns the work that this causes. The element follows its
@@ -116,7 +112,7 @@ pub fn Styles.unset(edit self, element: Element, property: Property) -> Work {
   place = @layout.places[property.index]
   source = if place.is_inherited() { @rows.tree.parent(element.node) } else { top }
   @rows.unmark_own(element.node, place)
-  @change(element.node, place, @rows.value(source, place))
+  @rows.change(element.node, place, @rows.value(source, place))
 }
 
 // Returns the most expensive work that's needed by any property whose values differ.
@@ -177,21 +173,5 @@ pub fn Styles.copy_count(self) -> Size { @rows.pool.copy_count }
 
 // No group has been copied, changed or freed, and each element refers to the same ones.
 spec fn Styles.has_same_groups(self, before: Styles) -> Bool {
-  identical(@rows.pool.groups, before.rows.pool.groups)
-    and identical(@rows.ids, before.rows.ids)
-    and @group_count() == before.group_count()
-    and @copy_count() == before.copy_count()
-}
-
-fn Styles.change(edit self, node: NodeId, place: Place, value: u64) -> Work {
-  tested claim if (old self).rows.value(node, place) == value {
-    result == :nothing and identical(self, old self)
-  } else {
-    result == place.work
-  }
-
-  if @rows.value(node, place) == value { return :nothing }
-
-  @rows.write(node, place, value)
-  place.work
+  identical(@rows.pool, before.rows.pool) and identical(@rows.ids, before.rows.ids)
 }

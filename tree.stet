@@ -127,7 +127,7 @@ internal inline fn Tree.walk(edit self, root: NodeId, enter: fn(NodeId) -> Bool)
   walk_under(@nodes, edit @stack, root, enter)
 }
 
-// Fills an empty list with root, and the wanted nodes among those that a walk from it would enter.
+// Fills an empty list with root, and the wanted nodes among those that a walk from it would visit.
 // A sweep of the whole tree is several times faster for each node, so a walk that gets long gives
 // way to one. It does so sooner if root has no parent, as that's likely to be the page's root.
 internal inline fn Tree.select(
@@ -145,9 +145,8 @@ internal inline fn Tree.select(
 
     steps_left -= 1
     prefetch(node +% walk_lookahead)
-    is_entered = enters(node)
-    count = put_if(edit found, count, node, is_entered & is_wanted(node))
-    is_entered
+    count = put_if(edit found, count, node, is_wanted(node))
+    enters(node)
   })
 
   if steps_left == 0 {
@@ -189,9 +188,9 @@ inline fn sweep(
       }
 
       prefetch(node +% 512)
-      state = states[parent] & u8(enters(node))
-      states[node] = state
-      count = put_if(edit found, count, node, (state == entered) & is_wanted(node))
+      above = states[parent]
+      states[node] = above & u8(enters(node))
+      count = put_if(edit found, count, node, (above == entered) & is_wanted(node))
     }
   }
 
@@ -217,11 +216,18 @@ inline fn walk_under(
     nodes.prefetch(Int(node) + walk_lookahead)
     if depth == stack.size { stack.push(top) }
     Node { first_child, next, .. } = nodes[node]
-    child = first_child * u32(enter(node))
     stack[depth] = next
     depth += Int(next != top)
-    node = child | (stack[depth - 1] * u32(child == top))
-    depth -= Int(child == top)
+    after = stack[depth - 1]
+    if enter(node) {
+      is_leaf = u32(first_child == top)
+      node = first_child | (after & (0 -% is_leaf))
+      depth -= is_leaf
+    } else {
+      hint.cold_path()
+      node = after
+      depth -= 1
+    }
   }
 }
 
