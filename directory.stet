@@ -4,24 +4,26 @@
 // table is rebuilt, so an entry is a guess that has to be checked against the group.
 
 import hint
-import masks { Lane64 }
-import ./group { GroupId, Words, words_per_group }
+import masks { Lane64, bitmask_x16 }
+import ./group { GroupId, Words, are_equal, words_per_group }
 import ./set_bits { each_bit }
 
-// A page chooses its values, and could make their hashes collide. So a search that gets this far
-// goes on in a Map, whose hash has a secret seed.
-const longest_search = 32
+const bucket_size = 12
 
 const salts: Words = [
   0xa076_1d64_78bd_642f, 0xe703_7ed1_a0b4_28db, 0x8ebc_6af0_9c88_c6e3, 0x5899_65cc_7537_4cc3,
   0x1d8e_4e27_c47d_124f, 0x9e37_79b9_7f4a_7c15, 0xbf58_476d_1ce4_e5b9, 0x94d0_49bb_1331_11eb,
 ]
 
-// The tag is a part of the hash, or 0 if the entry is empty.
-data Entry { tag: u32 = 0, id: GroupId = 0 }
+// This is one cache line. A tag is a part of a hash, or 0 if its entry is empty. The last four tags
+// only fill out a vector, and are always 0.
+data Bucket { tags: [u8; 16] = [0; 16], ids: [GroupId; bucket_size] = [0; bucket_size] }
 
 internal type Directory {
-  entries: List<Entry>,
+  buckets: List<Bucket>,
+
+  // The groups whose buckets were full. A page could choose values whose hashes collide, but they
+  // would only end up here, and a Map's hash has a secret seed.
   overflow: Map<Words, GroupId>,
 
   // How many more entries can be added before the table is rebuilt.
@@ -36,7 +38,7 @@ internal type Directory {
 }
 
 internal fn Directory.new() -> Directory {
-  Directory { entries: List.filled(longest_search, Entry {}), overflow: Map(), room: 0, listed: [] }
+  Directory { buckets: [], overflow: Map(), room: 0, listed: [] }
 }
 
 inline fn hash_of(words: Words) -> u64 {
@@ -83,47 +85,37 @@ internal inline fn Directory.find_or_add_each(
 
 inline fn Directory.start_search(edit self, words: Words, bit: Lane64) {
   @hashes[bit] = hash_of(words)
-  @entries.prefetch(@home(@hashes[bit]))
+  @buckets.prefetch(@home(@hashes[bit]))
 }
 
-// The group that a search will most likely find.
+// The group that a search will most likely find, or else 0. It has no branches.
 inline fn Directory.guess(self, hash: u64) -> GroupId {
-  for entry in @entries[@home(hash)..][..longest_search] {
-    if (entry.tag == 0) | (entry.tag == tag_of(hash)) { return entry.id }
-  }
-
-  0
+  bucket = @buckets[@home(hash)]
+  matches = bucket.with_tag(tag_of(hash))
+  bucket.ids[matches.trailing_zeros() % 16] * u32(matches != 0)
 }
 
 // Returns the listed group that equals this one. If there's none, it lists this one.
 inline fn Directory.find_or_add(edit self, groups: [Words], id: GroupId, hash: u64) -> GroupId {
   (home, tag) = (@home(hash), tag_of(hash))
-  for at in home..home + longest_search {
-    entry = @entries[at]
-    if entry.tag == 0 {
-      @room -= 1
-    } else if entry.tag != tag {
-      continue
-    } else if @has(entry.id) and groups[entry.id] == groups[id] {
-      return entry.id
-    } else {
-      @retire_if_stale(groups, at)
-      continue
-    }
+  var matches = @buckets[home].with_tag(tag), at = @buckets[home].with_tag(0).trailing_zeros()
+  is_full = at >= bucket_size
+  while matches != 0 {
+    entry = matches.trailing_zeros()
+    other = @buckets[home].ids[entry]
+    if @has(other) and are_equal(groups[other], groups[id]) { return other }
 
-    @entries[at] = Entry { tag, id }
-    @mark_listed(id)
-    return id
+    // A group that keeps being freed and made again would otherwise fill its bucket.
+    if not @has(other) or @home(hash_of(groups[other])) != home { at = entry }
+    matches &= matches - 1
   }
 
-  @find_or_add_in_overflow(groups, id)
-}
+  if is_full { return @find_or_add_in_overflow(groups, id) }
 
-// A group that keeps being freed and made again would leave a trail of entries with its tag, and
-// each would cost a look at a group. No hash has an even tag.
-fn Directory.retire_if_stale(edit self, groups: [Words], at: Int) {
-  Entry { tag, id } = @entries[at]
-  if not @has(id) or tag_of(hash_of(groups[id])) != tag { @entries[at].tag = 2 }
+  @room -= Int(@buckets[home].tags[at] == 0)
+  @buckets[home].put(at, tag, id)
+  @mark_listed(id)
+  id
 }
 
 fn Directory.find_or_add_in_overflow(edit self, groups: [Words], id: GroupId) -> GroupId {
@@ -138,14 +130,15 @@ fn Directory.find_or_add_in_overflow(edit self, groups: [Words], id: GroupId) ->
   id
 }
 
-// Makes a table that's at most a third full, with no stale entries.
-fn Directory.rebuild(edit self, groups: [Words]) {
+// Makes a table with no stale entries. Its buckets start with at most 4 entries on average, and it
+// lasts until they have 7. Few are full by then.
+simd fn Directory.rebuild(edit self, groups: [Words]) {
   hint.no_inline()
-  count = max(@listed.sum(word => word.count_ones()), @listed.size) + 8
-  @entries.clear()
-  @entries.grow_to(3 * count + longest_search, Entry {})
+  size = groups.size / 4 + 4
+  @buckets.clear()
+  @buckets.grow_to(size, Bucket {})
   @overflow = Map()
-  @room = count
+  @room = 7 * size - @listed.sum(word => word.count_ones())
 
   for block in 0..@listed.size {
     each_bit(@listed.get(block + 1) else 0, bit => groups.prefetch((block + 1) * 64 + bit))
@@ -155,24 +148,23 @@ fn Directory.rebuild(edit self, groups: [Words]) {
 }
 
 inline fn Directory.add_distinct(edit self, groups: [Words], id: GroupId, hash: u64) {
-  home = @home(hash)
-  for edit entry in @entries[home..][..longest_search] {
-    if entry.tag == 0 {
-      entry = Entry { tag: tag_of(hash), id }
-      return
-    }
-  }
-
-  @overflow[groups[id]] = id
+  edit bucket = @buckets[@home(hash)]
+  at = bucket.with_tag(0).trailing_zeros()
+  if at < bucket_size { bucket.put(at, tag_of(hash), id) } else { @overflow[groups[id]] = id }
 }
 
 fn Directory.mark_listed(edit self, id: GroupId) { @listed[id / 64] |= u64(1) << (id % 64) }
 
-// Where a search starts. The table goes on past the last home, so no search has to wrap around.
-inline fn Directory.home(self, hash: u64) -> Int {
-  Int(hash.mul_high(u64(@entries.size - longest_search)))
+inline fn Directory.home(self, hash: u64) -> Int { Int(hash.mul_high(u64(@buckets.size))) }
+
+// A mask of the entries that have this tag.
+inline fn Bucket.with_tag(self, tag: u8) -> u16 { bitmask_x16(at => @tags[at] == tag) }
+
+inline fn Bucket.put(edit self, at: Int, tag: u8, id: GroupId) {
+  @tags[at] = tag
+  @ids[at] = id
 }
 
-fn tag_of(hash: u64) -> u32 { u32.wrap(hash) | 1 }
+fn tag_of(hash: u64) -> u8 { max(u8.wrap(hash), 1) }
 
 inline fn mixed(a: u64, b: u64) -> u64 { (a *% b) ^ a.mul_high(b) }

@@ -49,6 +49,11 @@ internal inline fn differ_under(mask: Words, a: Words, b: Words) -> Bool {
   found != 0
 }
 
+// This is quicker than ==, which makes a call.
+internal inline fn are_equal(a: Words, b: Words) -> Bool {
+  not differ_under([u64.max_value(); words_per_group], a, b)
+}
+
 inline fn Field.loaded_from(self, word: u64) -> u64 { (word >> @shift) & @largest() }
 
 inline fn Field.stored_in(self, word: u64, value: u64) -> u64 {

@@ -151,7 +151,7 @@ internal fn Pool.join_all(edit self, edit references: [GroupId]) {
 }
 
 // Joins the 64 groups from this id on.
-fn Pool.join_block(edit self, first: Int, edit successors: [GroupId]) {
+simd fn Pool.join_block(edit self, first: Int, edit successors: [GroupId]) {
   var live: u64 = 0
   for bit, count in @holder_counts[first..].first_items(64) {
     live |= u64(count > 0) << bit

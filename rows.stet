@@ -190,7 +190,7 @@ fn Rows.hold_before_write(edit self, node: NodeId, slot: u32) {
   if @slot_count > bits_per_word { @hold(node, held_bit(slot)) }
 }
 
-internal fn Rows.join(edit self, node: NodeId) {
+internal simd fn Rows.join(edit self, node: NodeId) {
   @end_loan()
   (row, size) = (@cell(node, 0), Int(@slot_count))
 
