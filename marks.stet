@@ -1,28 +1,26 @@
-// A few words of bits for each node. The same word of neighboring nodes is stored together, since a
-// walk reads one word of many nodes.
+// A few words of bits for each node. The same word of neighboring nodes is stored together, in a
+// tile, since an inherited change reads one word of many nodes.
 
+import masks { bitmask_x64 }
 import ./tree { NodeId }
 
-const nodes_per_tile = 64
+internal const nodes_per_tile = 64
 
-// Properties have 32-bit ids, and need at most a bit each.
-internal type WordCount = Int where 1 <= it <= 1 << 27
+type Tile = [u64; nodes_per_tile]
 
-internal type Marks { words: List<u64>, internal readonly words_per_node: WordCount }
+internal type Marks { tiles: List<Tile>, internal readonly words_per_node: u32 }
 
-internal fn Marks.new(words_per_node: WordCount) -> Marks { Marks { words: [], words_per_node } }
+internal fn Marks.new(words_per_node: u32) -> Marks { Marks { tiles: [], words_per_node } }
 
 // Sets all of a node's words, and makes room for them if the node is new.
 internal inline fn Marks.fill(edit self, node: NodeId, value: u64) {
-  if @index(node, 0) >= @words.size {
-    @words.grow_to((Int(node) / nodes_per_tile + 1) * nodes_per_tile * @words_per_node, 0)
-  }
-
-  for word in 0..@words_per_node { @words[@index(node, u32(word))] = value }
+  (first, end) = (@tile(node, 0), @tile(node, @words_per_node))
+  if end > @tiles.size { @tiles.grow_to(end, [0; nodes_per_tile]) }
+  for edit tile in @tiles[first..end] { tile[node % nodes_per_tile] = value }
 }
 
 internal inline fn Marks.word(self, node: NodeId, word: u32) -> edit u64 {
-  @words[@index(node, word)]
+  @tiles[@tile(node, word)][node % nodes_per_tile]
 }
 
 internal inline fn Marks.has(self, node: NodeId, bit: u32) -> Bool {
@@ -37,11 +35,22 @@ internal inline fn Marks.remove(edit self, node: NodeId, bit: u32) {
   @word(node, bit / 64) &= ~(u64(1) << (bit % 64))
 }
 
-// The node needn't exist.
-internal inline fn Marks.prefetch(self, node: NodeId, word: u32) {
-  @words.prefetch(@index(node, word))
+// A mask of the nodes in this one's tile that have the bit.
+internal inline fn Marks.in_tile(self, node: NodeId, bit: u32) -> u64 {
+  tile = @tiles[@tile(node, bit / 64)]
+  mask = u64(1) << (bit % 64)
+  bitmask_x64(at => tile[at] & mask != 0)
 }
 
-inline fn Marks.index(self, node: NodeId, word: u32) -> Int {
-  (Int(node / nodes_per_tile) * @words_per_node + word) * nodes_per_tile + node % nodes_per_tile
+// For these two, the node needn't exist.
+internal inline fn Marks.prefetch(self, node: Size, word: u32) {
+  if @tiles.get(@tile(node, word)) is some(tile) { tile.prefetch(node % nodes_per_tile) }
+}
+
+internal inline fn Marks.prefetch_tile(self, node: Size, word: u32) {
+  @tiles.prefetch(@tile(node, word))
+}
+
+inline fn Marks.tile(self, node: Size, word: u32) -> Int {
+  node / nodes_per_tile * @words_per_node + word
 }

@@ -147,7 +147,10 @@ internal fn Pool.join_all(edit self, edit references: [GroupId]) {
   for first in 0..@groups.size by 64 { @join_block(first, edit successors) }
   if @size() == size_before { return }
 
-  for edit id in references { id = successors[id] }
+  for first in 0..references.size by 16 {
+    references.prefetch(first + 1024)
+    for edit id in references[first..].first_items(16) { id = successors[id] }
+  }
 }
 
 // Joins the 64 groups from this id on.

@@ -6,12 +6,13 @@
 // the pool.
 
 import hint
+import ./followers { Affected, Change }
 import ./group { GroupId, bits_per_word }
 import ./layout { Layout, Place, Work }
 import ./marks { Marks }
 import ./pool { Holder, Pool }
 import ./set_bits { each_bit }
-import ./tree { Element, NodeId, OwnAncestor, Tree, top, walk_lookahead }
+import ./tree { Element, NodeId, OwnAncestor, Tree, top }
 
 // This word of a node's marks has a bit for each slot that it holds. Slots that are 64 apart share
 // a bit, and are held together. The other words say which inherited values are the node's own.
@@ -37,8 +38,8 @@ internal type Rows {
   borrower: NodeId = top,
   lender: NodeId = top,
 
-  // These are empty between calls.
-  selected: List<NodeId> = [],
+  // These are only kept to reuse their memory.
+  affected: Affected = Affected {},
   holders: List<Holder> = [],
   released: List<GroupId> = [],
 }
@@ -48,10 +49,10 @@ internal fn Rows.new(layout: Layout) -> Rows {
   var ids = layout.slots.map(slot => pool.add(slot.initial))
   pool.join_all(edit ids)
 
-  var marks = Marks.new(layout.marks_per_node().ceil_div(bits_per_word))
+  var marks = Marks.new(u32(layout.marks_per_node().ceil_div(bits_per_word)))
   marks.fill(top, u64.max_value())
   for index, slot in layout.slots {
-    if slot.is_inherited { inherited_bits |= held_bit(u32(index)) }
+    if slot.is_inherited { inherited_bits |= slot_bit(u32(index)) }
   }
 
   inherited_masks = layout.slots.map(slot => if slot.is_inherited { u32.max_value() } else { 0 })
@@ -141,7 +142,7 @@ internal fn Rows.move(edit self, node: NodeId, parent: NodeId) fails OwnAncestor
   @tree.move(node, parent)
   for slot in 0..@slot_count {
     if @inherited_masks[slot] != 0 and @row(node)[slot] != @row(parent)[slot] {
-      @hold(node, held_bit(u32(slot)))
+      @hold(node, slot_bit(u32(slot)))
     }
   }
 }
@@ -175,8 +176,8 @@ simd fn Rows.write(edit self, node: NodeId, place: Place, value: u64) {
 
   edit id = @ids[@cell(node, place.slot)]
   edit held = @marks.word(node, held_word)
-  if held & held_bit(place.slot) == 0 {
-    held |= held_bit(place.slot)
+  if held & slot_bit(place.slot) == 0 {
+    held |= slot_bit(place.slot)
     id = @pool.changed_copy(id, place.field, value)
   } else {
     id = @pool.write(id, place.field, value)
@@ -186,8 +187,8 @@ simd fn Rows.write(edit self, node: NodeId, place: Place, value: u64) {
 // A snapshot has to keep the group as it was, and slots that share a bit have to be held together.
 fn Rows.hold_before_write(edit self, node: NodeId, slot: u32) {
   hint.no_inline()
-  if @borrower != top { @hold(@borrower, held_bit(slot)) }
-  if @slot_count > bits_per_word { @hold(node, held_bit(slot)) }
+  if @borrower != top { @hold(@borrower, slot_bit(slot)) }
+  if @slot_count > bits_per_word { @hold(node, slot_bit(slot)) }
 }
 
 internal simd fn Rows.join(edit self, node: NodeId) {
@@ -272,53 +273,40 @@ fn Rows.stop_lending(edit self, node: NodeId, bits: u64) {
 
 // Writes to the groups that root and its followers hold. A node that has its own value shields all
 // that's below it.
-fn Rows.pass_down(edit self, root: NodeId, place: Place, value: u64) {
+simd fn Rows.pass_down(edit self, root: NodeId, place: Place, value: u64) {
   hint.no_inline()
   (size, slot) = (Int(@slot_count), place.slot)
-  @hold(root, held_bit(slot))
-  @select_affected(root, place)
-  for node in @selected.first_items(lookahead) { @ids.prefetch(node * size + slot) }
-  for at in 0..@selected.size {
-    if @selected.get(at + lookahead) is some(later) { @ids.prefetch(later * size + slot) }
-    node = @selected[at]
-    if node != root and @is_own(node, place) {
-      @hold(node, held_bit(slot))
-    } else {
-      @holders.push(Holder { node, id: @ids[node * size + slot] })
-    }
+  @hold(root, slot_bit(slot))
+  @affected.find(edit @tree, @marks, Change {
+    root,
+    own_bit: place.own_bit,
+    held_bit: slot % bits_per_word,
+  })
+
+  while @affected.borrowers.pop() is some(node) { @hold(node, slot_bit(slot)) }
+
+  nodes = @affected.holders
+  for node in nodes.first_items(lookahead) { @ids.prefetch(node * size + slot) }
+  for at, node in nodes {
+    if nodes.get(at + lookahead) is some(later) { @ids.prefetch(later * size + slot) }
+    @holders.push(Holder { node, id: @ids[node * size + slot] })
   }
 
-  @selected.clear()
   @pool.write_each(edit @holders, place.field, value)
 
   // These have a copy now, and so must the nodes that borrow from them.
   while @holders.pop() is some(holder) {
     @ids[holder.node * size + slot] = holder.id
     @tree.walk(holder.node, node => {
-      borrows = @marks.word(node, held_word) & held_bit(slot) == 0
-      if borrows { @ids[node * size + slot] = holder.id }
-      borrows
+      if @marks.word(node, held_word) & slot_bit(slot) != 0 { return :skip }
+
+      @ids[node * size + slot] = holder.id
+      :enter
     })
   }
 }
 
-// Selects root and its followers that hold their group for this property. It also selects their
-// children that have their own value in a borrowed group, since those can't borrow it any longer.
-simd fn Rows.select_affected(edit self, root: NodeId, place: Place) {
-  (own_bit, held) = (place.own_bit, place.slot % bits_per_word)
-  @tree.select(
-    root,
-    edit @selected,
-    enters: node => not @marks.has(node, own_bit),
-    is_wanted: node => @marks.has(node, held) != @marks.has(node, own_bit),
-    prefetch: node => {
-      @marks.prefetch(node, held_word)
-      @marks.prefetch(node, own_bit / bits_per_word)
-    },
-  )
-}
-
-inline fn held_bit(slot: u32) -> u64 { u64(1) << (slot % bits_per_word) }
+inline fn slot_bit(slot: u32) -> u64 { u64(1) << (slot % bits_per_word) }
 
 inline fn first_bits(count: Int) -> u64 {
   if count >= bits_per_word { u64.max_value() } else { (u64(1) << count) - 1 }

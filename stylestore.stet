@@ -110,6 +110,8 @@ pub fn Styles.unset(edit self, element: Element, property: Property) -> Work {
   require @has(element), @layout.has(property)
 
   place = @layout.places[property.index]
+  if place.is_inherited() & (not @rows.is_own(element.node, place)) { return :nothing }
+
   source = if place.is_inherited() { @rows.tree.parent(element.node) } else { top }
   @rows.unmark_own(element.node, place)
   @rows.change(element.node, place, @rows.value(source, place))

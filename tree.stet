@@ -1,7 +1,5 @@
 // The elements and their family links. Nothing here recurses, so a tree can be of any depth.
 
-import hint
-
 // Refers to an element. Nothing ties it to its tree, so use it only with the one that it came from.
 pub type Element { internal readonly node: NodeId, generation: u32 } where generation % 2 == 1
 
@@ -39,7 +37,9 @@ type Node {
 
 internal type Tree {
   nodes: List<Node> = [Node {}],
-  parents: List<NodeId> = [top],
+
+  // A vacant node's parent is the top.
+  internal readonly parents: List<NodeId> = [top],
   vacant: List<NodeId> = [],
   internal readonly size: Size = 0,
 
@@ -81,7 +81,7 @@ internal inline fn Tree.remove(edit self, root: NodeId, removed: fn([NodeId])) {
   @vacant.push(root)
   walk_under(@nodes, edit @stack, root, node => {
     @vacant.push(node)
-    true
+    :enter
   })
 
   removed(@vacant[start..])
@@ -121,87 +121,12 @@ internal fn Tree.move(edit self, node: NodeId, parent: NodeId) fails OwnAncestor
   @link(node, parent)
 }
 
-// Visits root's descendants in document order, but leaves out those of a node if `enter` returns
-// false for it.
-internal inline fn Tree.walk(edit self, root: NodeId, enter: fn(NodeId) -> Bool) {
-  walk_under(@nodes, edit @stack, root, enter)
-}
+// Whether a walk goes into a node's descendants, passes over them or ends.
+internal type Step = enter | skip | stop
 
-// Fills an empty list with root, and the wanted nodes among those that a walk from it would visit.
-// A sweep of the whole tree is several times faster for each node, so a walk that gets long gives
-// way to one. It does so sooner if root has no parent, as that's likely to be the page's root.
-internal inline fn Tree.select(
-  edit self,
-  root: NodeId,
-  edit found: List<NodeId>,
-  enters: fn(NodeId) -> Bool,
-  is_wanted: fn(NodeId) -> Bool,
-  prefetch: fn(NodeId),
-) {
-  found.grow_to(16, root)
-  var count = 1, steps_left = 8 + @nodes.size / if @parents[root] == top { 128 } else { 8 }
-  walk_under(@nodes, edit @stack, root, node => {
-    if steps_left == 0 { return false }
-
-    steps_left -= 1
-    prefetch(node +% walk_lookahead)
-    count = put_if(edit found, count, node, is_wanted(node))
-    enters(node)
-  })
-
-  if steps_left == 0 {
-    count = sweep(@parents, root, edit found, enters, is_wanted, prefetch)
-  }
-
-  found.truncate(count)
-}
-
-// What a sweep knows about a node.
-const outside: u8 = 0
-const entered: u8 = 1
-const unknown: u8 = 2
-
-// Visits every node in the order of their ids, which mostly puts a parent before its children.
-inline fn sweep(
-  parents: [NodeId],
-  root: NodeId,
-  edit found: List<NodeId>,
-  enters: fn(NodeId) -> Bool,
-  is_wanted: fn(NodeId) -> Bool,
-  prefetch: fn(NodeId),
-) -> Int {
-  var states = List.filled(parents.size, unknown), path = List<NodeId>(), count = 1
-  states[top] = outside
-  states[root] = entered
-  for (first, end) in [(1, Int(root)), (Int(root) + 1, parents.size)] {
-    for index in first..end {
-      (node, parent) = (u32(index), parents[index])
-      if states[parent] == unknown {
-        hint.cold_path()
-        var ancestor = parent
-        while states[ancestor] == unknown {
-          path.push(ancestor)
-          ancestor = parents[ancestor]
-        }
-
-        while path.pop() is some(at) { states[at] = states[parents[at]] & u8(enters(at)) }
-      }
-
-      prefetch(node +% 512)
-      above = states[parent]
-      states[node] = above & u8(enters(node))
-      count = put_if(edit found, count, node, (above == entered) & is_wanted(node))
-    }
-  }
-
-  count
-}
-
-// Adds a node after the first `count` without a branch on the condition, and returns the new count.
-inline fn put_if(edit list: List<NodeId>, count: Int, node: NodeId, condition: Bool) -> Int {
-  if count >= list.size { list.grow_by(list.size, top) }
-  list[count] = node
-  count + Int(condition)
+// Visits root's descendants in document order.
+internal inline fn Tree.walk(edit self, root: NodeId, visit: fn(NodeId) -> Step) {
+  walk_under(@nodes, edit @stack, root, visit)
 }
 
 // The shape of a page can't be predicted, so this chooses each step without a branch.
@@ -209,7 +134,7 @@ inline fn walk_under(
   nodes: [Node],
   edit stack: List<NodeId>,
   root: NodeId,
-  enter: fn(NodeId) -> Bool,
+  visit: fn(NodeId) -> Step,
 ) {
   var node = nodes[root].first_child, depth = 1
   while node != top {
@@ -219,14 +144,17 @@ inline fn walk_under(
     stack[depth] = next
     depth += Int(next != top)
     after = stack[depth - 1]
-    if enter(node) {
-      is_leaf = u32(first_child == top)
-      node = first_child | (after & (0 -% is_leaf))
-      depth -= is_leaf
-    } else {
-      hint.cold_path()
-      node = after
-      depth -= 1
+    match visit(node) {
+      :enter => {
+        is_leaf = u32(first_child == top)
+        node = first_child | (after & (0 -% is_leaf))
+        depth -= is_leaf
+      }
+      :skip => {
+        node = after
+        depth -= 1
+      }
+      :stop => return
     }
   }
 }

@@ -2,7 +2,7 @@ fn Tree.descendants(edit self, root: NodeId) -> List<NodeId> {
   var found = List<NodeId>()
   @walk(root, node => {
     found.push(node)
-    true
+    :enter
   })
 
   found

@@ -1,0 +1,24 @@
+import random
+import ./tree { OwnAncestor }
+
+// Moves and removals leave the nodes in no order, and some of them vacant.
+test "a sweep finds what a walk does" (seed: u64) {
+  var rng = random.new(seed), tree = Tree.new(), marks = Marks.new(2), live = List<NodeId>()
+  marks.fill(top, 0)
+  for _ in 0..1 + rng.below(200) {
+    node = tree.add(rng.choice(live) else top).node
+    marks.fill(node, rng.next() & rng.next())
+    live.push(node)
+    tree.move(live[rng.below(live.size)], rng.choice(live) else top) catch OwnAncestor {} {}
+  }
+
+  root = live[rng.below(live.size)]
+  tree.remove(tree.add(root).node, nodes => marks.fill(nodes[0], 1 << 5))
+
+  change = Change { root, own_bit: 70, held_bit: 5 }
+  var walked = Affected {}, swept = Affected {}
+  expect walked.walk(edit tree, marks, change, steps: 1000)
+  swept.sweep(tree.parents, marks, change)
+  expect swept.holders.sorted() == walked.holders.sorted()
+  expect swept.borrowers.sorted() == walked.borrowers.sorted()
+}
