@@ -85,16 +85,16 @@ internal inline fn Pool.changed_copy(
 // Changes a field for many holders, none of which has the value yet. A group is only copied if it
 // has other holders too, and then just once. It leaves in the list the holders that got a copy.
 internal fn Pool.write_each(edit self, edit holders: List<Holder>, field: Field, value: u64) {
-  for holder in holders.first_items(lookahead) { @prefetch(holder.id) }
+  @write_private(edit holders, field, value)
 
-  // Each lets go of its group for now, so a count that reaches 0 shows that there are no others.
+  // The rest let go for now, so a count that reaches 0 shows that a group has no other holders.
   for at, holder in holders {
     if holders.get(at + lookahead) is some(later) { @prefetch(later.id) }
     @holder_counts[holder.id] -= 1
     if @holder_counts[holder.id] == 0 { @store(holder.id, field, value) }
   }
 
-  var copies = Map<GroupId, GroupId>(), copied = 0
+  var copied = 0
   for at in 0..holders.size {
     if holders.get(at + lookahead) is some(later) { @holder_counts.prefetch(later.id) }
     if @holder_counts[holders[at].id] > 0 {
@@ -105,13 +105,40 @@ internal fn Pool.write_each(edit self, edit holders: List<Holder>, field: Field,
 
   for holder in holders[copied..] { @hold(holder.id) }
   holders.truncate(copied)
-  for edit holder in holders {
+  @give_copies(edit holders, field, value)
+}
+
+// Writes to each group that has only one holder, and takes that holder off the list.
+inline fn Pool.write_private(edit self, edit holders: List<Holder>, field: Field, value: u64) {
+  for holder in holders.first_items(lookahead) { @prefetch(holder.id) }
+  var kept = 0
+  for at in 0..holders.size {
+    if holders.get(at + lookahead) is some(later) { @prefetch(later.id) }
+    holder = holders[at]
+    if @holder_counts[holder.id] == 1 {
+      @store(holder.id, field, value)
+    } else {
+      holders[kept] = holder
+      kept += 1
+    }
+  }
+
+  holders.truncate(kept)
+}
+
+// Holders that have let go of the same group get the same copy.
+inline fn Pool.give_copies(edit self, edit holders: [Holder], field: Field, value: u64) {
+  var copies = Map<GroupId, GroupId>()
+  last = holders.size - 1
+  for at, edit holder in holders {
     if copies.get(holder.id) is some(made) {
       @hold(made)
       holder.id = made
     } else {
       made = @changed_copy(holder.id, field, value)
-      if copied > 1 { copies[holder.id] = made }
+
+      // There's usually one holder, and then the Map needn't allocate.
+      if at < last { copies[holder.id] = made }
       holder.id = made
     }
   }

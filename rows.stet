@@ -293,17 +293,32 @@ simd fn Rows.pass_down(edit self, root: NodeId, place: Place, value: u64) {
   }
 
   @pool.write_each(edit @holders, place.field, value)
-
-  // These have a copy now, and so must the nodes that borrow from them.
   while @holders.pop() is some(holder) {
-    @ids[holder.node * size + slot] = holder.id
-    @tree.walk(holder.node, node => {
-      if @marks.word(node, held_word) & slot_bit(slot) != 0 { return :skip }
-
-      @ids[node * size + slot] = holder.id
-      :enter
-    })
+    if @holders.get(@holders.size - 6) is some(later) { @prefetch_borrowers(later.node, slot) }
+    @lend_copy(holder, slot)
   }
+}
+
+// Stores a holder's new group in its row, and in those of the nodes that borrow from it.
+inline fn Rows.lend_copy(edit self, holder: Holder, slot: u32) {
+  size = Int(@slot_count)
+  @ids[holder.node * size + slot] = holder.id
+  @tree.walk(holder.node, node => {
+    @marks.prefetch(Int(node) + 16, held_word)
+    if @marks.word(node, held_word) & slot_bit(slot) != 0 { return :skip }
+
+    @ids.prefetch(node * size + slot)
+    @ids[node * size + slot] = holder.id
+    :enter
+  })
+}
+
+// A node's first child is usually the next node.
+inline fn Rows.prefetch_borrowers(self, node: NodeId, slot: u32) {
+  @ids.prefetch(@cell(node, slot))
+  @ids.prefetch(@cell(node, slot) + @slot_count)
+  @tree.prefetch(node)
+  @marks.prefetch(Int(node) + 1, held_word)
 }
 
 inline fn slot_bit(slot: u32) -> u64 { u64(1) << (slot % bits_per_word) }

@@ -109,9 +109,10 @@ internal inline fn Tree.remove_leaf(edit self, node: NodeId) {
   if @nodes[node].generation < last_generation { @vacant.push(node) }
 }
 
+// This takes in the next few nodes, which tend to be its descendants.
 internal inline fn Tree.prefetch(self, node: NodeId) {
   @nodes.prefetch(Int(node) + 4)
-  @parents.prefetch(node)
+  @nodes.prefetch(node)
 }
 
 // Gives a node a new parent. A move that's refused changes nothing.
