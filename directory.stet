@@ -130,15 +130,18 @@ fn Directory.find_or_add_in_overflow(edit self, groups: [Words], id: GroupId) ->
   id
 }
 
-// Makes a table with no stale entries. Its buckets start with at most 4 entries on average, and it
+// Makes a table with no stale entries. Its buckets start with at most 3 entries on average, and it
 // lasts until they have 7. Few are full by then.
 simd fn Directory.rebuild(edit self, groups: [Words]) {
   hint.no_inline()
-  size = groups.size / 4 + 4
+  count = @listed.sum(word => word.count_ones())
+
+  // A smaller table than these would have to be rebuilt too often.
+  size = max(count / 3 + 4, max(@buckets.size, @listed.size))
   @buckets.clear()
   @buckets.grow_to(size, Bucket {})
   @overflow = Map()
-  @room = 7 * size - @listed.sum(word => word.count_ones())
+  @room = 7 * size - count
 
   for block in 0..@listed.size {
     each_bit(@listed.get(block + 1) else 0, bit => groups.prefetch((block + 1) * 64 + bit))

@@ -27,7 +27,7 @@ const unknown: u8 = 2
 // A sweep of the whole tree is several times faster for each node than a walk, so a walk that gets
 // long gives way to one. It does so sooner if it starts from what may be the page's root.
 internal inline fn Affected.find(edit self, edit tree: Tree, marks: Marks, change: Change) {
-  longest_walk = 8 + tree.parents.size / if tree.parent(change.root) == top { 128 } else { 8 }
+  longest_walk = 8 + tree.parents.size / if tree.parent(change.root) == top { 32 } else { 8 }
   if not @walk(edit tree, marks, change, longest_walk) { @sweep(tree.parents, marks, change) }
 }
 

@@ -8,7 +8,7 @@
 import hint
 import ./followers { Affected, Change }
 import ./group { GroupId, bits_per_word }
-import ./layout { Layout, Place, Work }
+import ./layout { Layout, Place, Slot, Work }
 import ./marks { Marks }
 import ./pool { Holder, Pool }
 import ./set_bits { each_bit }
@@ -29,9 +29,9 @@ internal type Rows {
   slot_count: u32,
   marks: Marks,
 
-  // For each slot, this is all ones if it's inherited, and otherwise 0.
+  // These both say which slots are inherited: by all ones or 0 for each, and by a bit for each.
   inherited_masks: List<u32>,
-  inherited_bits: u64,
+  inherited_bits: List<u64>,
 
   // The latest snapshot borrows from its source, until something could change one of those groups.
   // Most are removed before they hold more than one or two. Both are the top if there's no loan.
@@ -45,14 +45,18 @@ internal type Rows {
 }
 
 internal fn Rows.new(layout: Layout) -> Rows {
-  var pool = Pool.new(), inherited_bits: u64 = 0
+  var pool = Pool.new()
   var ids = layout.slots.map(slot => pool.add(slot.initial))
   pool.join_all(edit ids)
 
   var marks = Marks.new(u32(layout.marks_per_node().ceil_div(bits_per_word)))
   marks.fill(top, u64.max_value())
+
+  var inherited_bits = List.filled(ids.size.ceil_div(bits_per_word), u64(0))
   for index, slot in layout.slots {
-    if slot.is_inherited { inherited_bits |= slot_bit(u32(index)) }
+    if slot.is_inherited {
+      inherited_bits[index / bits_per_word] |= slot_bit(u32(index))
+    }
   }
 
   inherited_masks = layout.slots.map(slot => if slot.is_inherited { u32.max_value() } else { 0 })
@@ -99,10 +103,26 @@ internal inline fn Rows.snapshot(edit self, source: NodeId) -> Element {
   element
 }
 
-// A mask of the slots in which two nodes might have different groups.
-internal inline fn Rows.suspects(self, a: NodeId, b: NodeId) -> u64? {
-  is_loan = (a == @borrower and b == @lender) or (b == @borrower and a == @lender)
-  if is_loan { @marks.word(@borrower, held_word) } else { none }
+// Returns the most expensive work that's needed by the differences between two nodes.
+internal inline fn Rows.compare(self, a: NodeId, b: NodeId, slots: [Slot]) -> Work {
+  var work = Work.nothing
+  (row_a, row_b, groups) = (@row(a), @row(b), @pool.groups[..])
+  if (a == @borrower and b == @lender) or (b == @borrower and a == @lender) {
+    // A snapshot can't differ from its source in a group that it still borrows.
+    each_slot(@marks.word(@borrower, held_word), slots.size, index => {
+      work = work.costlier(slots[index].compare(groups[row_a[index]], groups[row_b[index]]))
+    })
+
+    return work
+  }
+
+  for index, slot in slots {
+    if row_a[index] == row_b[index] { continue }
+    work = work.costlier(slot.compare(groups[row_a[index]], groups[row_b[index]]))
+    if work == :geometry { break }
+  }
+
+  work
 }
 
 internal fn Rows.remove(edit self, root: NodeId) {
@@ -137,7 +157,8 @@ fn Rows.remove_subtree(edit self, root: NodeId) {
   })
 }
 
-// Gives a node a new parent, and leaves its values for the caller to change.
+// Gives a node a new parent, and leaves its values for the caller to change. It has to hold any
+// group that it can't borrow from that parent.
 internal fn Rows.move(edit self, node: NodeId, parent: NodeId) fails OwnAncestor {
   @tree.move(node, parent)
   for slot in 0..@slot_count {
@@ -193,17 +214,18 @@ fn Rows.hold_before_write(edit self, node: NodeId, slot: u32) {
 
 internal simd fn Rows.join(edit self, node: NodeId) {
   @end_loan()
-  (row, size) = (@cell(node, 0), Int(@slot_count))
+  for word in 0..@inherited_bits.size {
+    (first, inherited) = (word * bits_per_word, @inherited_bits[word])
+    start = @cell(node, u32(first))
 
-  // Any other group is an initial one, and those are joined already.
-  candidates = @marks.word(node, held_word) | @inherited_bits
-  for first in 0..size by bits_per_word {
-    with_equals = @pool.find_equals(@ids[row + first..], candidates & first_bits(size - first))
+    // Any other group is an initial one, and those are joined already.
+    held = @marks.word(node, held_word) & first_bits(@slot_count - first)
+    with_equals = @pool.find_equals(@ids[start..], held | inherited)
     if with_equals == 0 { continue }
 
     @hold(node, with_equals)
-    if @tree.has_children(node) { @stop_lending(node, with_equals & @inherited_bits) }
-    @pool.trade_for_equals(edit @ids[row + first..], with_equals)
+    if @tree.has_children(node) { @stop_lending(node, with_equals & inherited) }
+    @pool.trade_for_equals(edit @ids[start..], with_equals)
   }
 }
 
@@ -228,13 +250,12 @@ inline fn Rows.prefetch_node(self, node: NodeId) {
 }
 
 inline fn Rows.prefetch_groups(self, node: NodeId) {
-  row = @row(node)
-  each_slot(@inherited_bits, row.size, slot => @pool.groups.prefetch(row[slot]))
-  each_slot(
-    @marks.word(node, held_word) & ~@inherited_bits,
-    row.size,
-    slot => @pool.groups.prefetch(row[slot]),
-  )
+  for word, inherited in @inherited_bits {
+    ids = @row(node)[word * bits_per_word..]
+    held = @marks.word(node, held_word) & first_bits(ids.size)
+    each_bit(inherited, bit => @pool.groups.prefetch(ids[bit]))
+    each_bit(held & ~inherited, bit => @pool.groups.prefetch(ids[bit]))
+  }
 }
 
 inline fn Rows.cell(self, node: NodeId, slot: u32) -> Int { Int(node) * @slot_count + slot }
@@ -327,7 +348,7 @@ inline fn first_bits(count: Int) -> u64 {
   if count >= bits_per_word { u64.max_value() } else { (u64(1) << count) - 1 }
 }
 
-internal inline fn each_slot(bits: u64, slot_count: Int, visit: fn(Int)) {
+inline fn each_slot(bits: u64, slot_count: Int, visit: fn(Int)) {
   for first in 0..slot_count by bits_per_word {
     each_bit(bits & first_bits(slot_count - first), bit => visit(first + bit))
   }

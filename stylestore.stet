@@ -4,7 +4,7 @@ pub module
 
 import ./group { differ_under }
 import ./layout
-import ./rows { Rows, each_slot }
+import ./rows { Rows }
 import ./tree { NodeId, top }
 
 pub type Declaration = layout.Declaration
@@ -121,29 +121,7 @@ pub fn Styles.unset(edit self, element: Element, property: Property) -> Work {
 pub fn Styles.compare(self, a: Element, b: Element) -> Work {
   require @has(a), @has(b)
 
-  var work = Work.nothing
-  (row_a, row_b) = (@rows.row(a.node), @rows.row(b.node))
-  if @rows.suspects(a.node, b.node) is some(bits) {
-    each_slot(bits, row_a.size, index => {
-      work = work.costlier(
-        @layout.slots[index].compare(
-          @rows.pool.groups[row_a[index]],
-          @rows.pool.groups[row_b[index]],
-        )
-      )
-    })
-
-    return work
-  }
-
-  for index, slot in @layout.slots {
-    if row_a[index] == row_b[index] { continue }
-    work =
-      work.costlier(slot.compare(@rows.pool.groups[row_a[index]], @rows.pool.groups[row_b[index]]))
-    if work == :geometry { break }
-  }
-
-  work
+  @rows.compare(a.node, b.node, @layout.slots)
 }
 
 // Makes an element share each of its groups that equals one of the initial values, or one that was

@@ -42,6 +42,11 @@ test "a node is retired before its generation can wrap around" {
   }
 
   last = tree.add(top)
-  tree.remove(last.node, _ => {})
+  if each(true, false) {
+    tree.remove(last.node, _ => {})
+  } else {
+    tree.remove_leaf(last.node)
+  }
+
   expect last.node == 1 and tree.add(top).node == 2
 }
