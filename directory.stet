@@ -59,7 +59,7 @@ internal fn Directory.has(self, id: GroupId) -> Bool { (@listed[id / 64] >> (id 
 internal fn Directory.remove(edit self, id: GroupId) { @listed[id / 64] &= ~(u64(1) << (id % 64)) }
 
 // Does `find_or_add` for the group of each bit in the mask, unless it's listed. Returns the bits of
-// those that have an equal, and leaves the equals in `found`. It makes three passes, so that the
+// those that have an equal, and leaves the equals in `found`. It works in passes, so that the
 // groups all wait for memory at the same time.
 internal inline fn Directory.find_or_add_each(
   edit self,

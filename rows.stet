@@ -178,7 +178,7 @@ internal inline fn Rows.unmark_own(edit self, node: NodeId, place: Place) {
 
 // Gives a value to a node and to the descendants that follow it, and returns the work this causes.
 internal inline fn Rows.change(edit self, node: NodeId, place: Place, value: u64) -> Work {
-  tested claim if (old self).value(node, place) == value {
+  claim if (old self).value(node, place) == value {
     result == :nothing and identical(self, old self)
   } else {
     result == place.work
@@ -348,6 +348,7 @@ inline fn first_bits(count: Int) -> u64 {
   if count >= bits_per_word { u64.max_value() } else { (u64(1) << count) - 1 }
 }
 
+// Visits every slot that has one of these bits.
 inline fn each_slot(bits: u64, slot_count: Int, visit: fn(Int)) {
   for first in 0..slot_count by bits_per_word {
     each_bit(bits & first_bits(slot_count - first), bit => visit(first + bit))

@@ -2,10 +2,10 @@
 
 pub module
 
-import ./group { differ_under }
+import ./group
 import ./layout
 import ./rows { Rows }
-import ./tree { NodeId, top }
+import ./tree { top }
 
 pub type Declaration = layout.Declaration
 pub type DuplicateName = layout.DuplicateName
@@ -85,13 +85,13 @@ pub fn Styles.set(edit self, element: Element, property: Property, value: u64) -
     fails TooWide {
   require @has(element), @layout.has(property)
 
-  tested claim fails == (value > @layout.places[property.index].field.largest())
-  tested claim if fails { identical(self, old self) }
-  tested claim if succeeds and (old self).get(element, property) == value {
+  claim fails == (value > @layout.places[property.index].field.largest())
+  claim if fails { identical(self, old self) }
+  claim if succeeds and (old self).get(element, property) == value {
     result == :nothing and @has_same_groups(old self)
   }
 
-  tested claim if succeeds and (old self).get(element, property) != value {
+  claim if succeeds and (old self).get(element, property) != value {
     result == @layout.places[property.index].work
   }
 
