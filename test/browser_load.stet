@@ -1,5 +1,5 @@
 // Times a browser's work on one very large page, as an ordinary caller of the package. Every answer
-// goes into a checksum. An argument of `tiny` or `scattered` chooses another page.
+// goes into a checksum. An argument of `usual`, `scattered` or `tiny` runs just that page.
 
 import random { Rng }
 import stylestore { Declaration, Element, Layout, Property, Styles, Width, Work }
@@ -284,14 +284,10 @@ fn print_time(name: Str, time: Duration) {
   Console.print("{name.pad_end(12)}{(time.float_seconds() * 1000.0).to_fixed(1).pad_start(9)} ms")
 }
 
-fn main() -> u8 {
-  load = Load.from_name(if Env.args() is [given] { "{given}" } else { "usual" }) else {
-    Log.line("the load has to be usual, scattered or tiny")
-    return 2
-  }
-
+// Returns whether every answer was right.
+fn time_load(load: Load) -> Bool {
   var page = Page.new(load)
-  Console.print("{page.styles.layout.groups_per_element()} groups for each element")
+  Console.print("The {load.name} page: {page.styles.layout.groups_per_element()} groups each")
   start = Clock.monotonic()
   var watch = Stopwatch { last: start, totals: List.filled(Phase.all.size, 0s) }
   page.run(load, edit watch)
@@ -299,8 +295,17 @@ fn main() -> u8 {
   print_time("total", watch.last - start)
   if page.checksum != load.checksum {
     Log.line("an answer was wrong, since the checksum is 0x{page.checksum.hex(16)}")
-    return 1
   }
 
-  0
+  page.checksum == load.checksum
+}
+
+fn main() -> u8 {
+  chosen = Load.all.filter(load => Env.args() is not [given] or "{given}" == load.name)
+  if chosen.is_empty() {
+    Log.line("the load has to be usual, scattered or tiny")
+    return 2
+  }
+
+  if chosen.all(load => time_load(load)) { 0 } else { 1 }
 }
