@@ -6,6 +6,9 @@
   copied for that.
 - **What does a comparison compare?** Here it's the values of two elements. To compare an element
   with its past, take a snapshot first. A comparison doesn't look at descendants.
+- **Is `copy_count` an answer that has to stay the same between versions?** Here it counts the copies
+  that were really made, so tuning has lowered it. Values, work, `shares` and `group_count` are
+  unchanged.
 
 ## Rules that must always hold
 1. An element reads back exactly the value that I gave it, and its other properties stay as they were.
@@ -24,6 +27,8 @@
 - Names of properties are compared exactly, so `Color` isn't `color`.
 - Groups are joined only on request. An element that's set back to its parent's values, or moved,
   may keep a private group until then.
+- An inherited change copies a group only if something that doesn't get the change also uses it.
+  Otherwise the group is changed in place, however many elements share it, and `copy_count` stays.
 - Joining goes by a group's bits alone, so one group can serve different properties, and
   `group_count` can be less than `groups_per_element`.
 - `Styles.new` takes its own copy of the layout. Using a property that was declared later panics.

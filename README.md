@@ -51,18 +51,34 @@ A value is an unsigned number, and two are equal if their bits are. Store a floa
 Passing a removed element panics. Nothing ties an `Element` or a `Property` to where it came from, so don't use one with an unrelated `Styles` or `Layout`.
 
 ## Speed
-test/large_page.stet styles a million elements with 600 properties, in 23 groups each. To run it, build it with `stet build test/large_page.stet -o tmp/large_page`. These are typical times on one core of a shared x86-64 machine.
+These are typical times on one core of a shared x86-64 machine, where a cache miss takes over 200 ns and runs vary by a quarter. To run a benchmark, build it, as in `stet build test/browser_load.stet -o tmp/browser_load`.
+
+test/browser_load.stet does a browser's work on a page of 500,000 elements with 600 properties, in 40 groups each. It peaks at 190 MB. Its times include the caller's own work.
+
+| Work | Time | For each |
+|-|-:|-:|
+| Add, style and join 1.5 million elements | 2.0 s | 1.3 µs |
+| Restyle 2 million random elements, each with a snapshot | 3.7 s | 1.9 µs |
+| Move 2,000 subtrees of 500 elements | 0.23 s | 115 µs |
+| Remove 2,000 such subtrees, and then the page | 0.22 s | 150 ns an element |
+| Set 200 inherited values at the root | 1.2 s | 6 ms |
+| `join_all`, 10 times | 0.7 s | 70 ms |
+
+test/large_page.stet times single calls on a million elements in document order, with 23 groups each.
 
 | Call | Time |
 |-|-:|
 | `get` | 3 ns |
-| `set`, to the same value | 8 ns |
-| `set`, with its copies and inheritance | 130 ns |
-| `compare` | 26 ns, against 700 ns for reading a property at a time |
-| `add`, or `remove` for each element | 85 ns |
-| `join_all`, for each element | 105 ns |
+| `set`, to the same value | 15 ns |
+| `set`, with its copies and inheritance | 64 ns |
+| `compare` | 43 ns, against 1119 ns for reading a property at a time |
+| `add` | 85 ns |
+| `remove`, for each element | 43 ns |
+| `join_all`, for each element | 82 ns |
 
-An element takes 136 bytes there, plus 80 for each private group. The whole run peaks at 280 MB, before 1.5 million groups are joined into 174. Freed memory is reused, but isn't given back.
+An element takes 144 bytes there, plus 72 for each private group. The whole run peaks at 280 MB, before 1.5 million groups are joined into 174. Freed memory is reused, but isn't given back.
+
+A snapshot is cheapest if you remove it before you take another, join anything or remove anything else.
 
 ## What's proved
 - `set` with the value that an element already has copies no group, changes none, and reports no work. With another value, it reports the work that the layout holds for that property.
@@ -70,4 +86,4 @@ An element takes 136 bytes there, plus 80 for each private group. The whole run 
 - Within one group, a stored field reads back as it was written, and fields that don't overlap it keep their values. That the layout's fields never overlap is only tested.
 - The masked comparison of two groups finds a difference exactly when there's one under the mask. Building the masks, and `compare` as a whole, are only tested.
 
-The rest is only tested: that changing one element alters no other except by inheritance, that inherited properties have their own groups, that joining changes no value, and that unused groups are freed. tests/model.tests runs random steps on random layouts, beside a plain model that has no groups. Indexes, counts and removed elements are checked at run time.
+The rest is only tested: that changing one element alters no other except by inheritance, that inherited properties have their own groups, that joining changes no value, and that unused groups are freed. tests/model.tests runs random steps on random layouts, beside a plain model that has no groups. sharing.tests does the same with a plain version that has groups, to check exactly which are shared and copied. Indexes, counts and removed elements are checked at run time.
