@@ -3,7 +3,6 @@
 // Taking a group off only clears a bit. Its entry stays in the table until it's overwritten or the
 // table is rebuilt, so an entry is a guess that has to be checked against the group.
 
-import hint
 import masks { Lane64, bitmask_x16 }
 import ./group { GroupId, Words, are_equal, words_per_group }
 import ./set_bits { each_bit }
@@ -119,7 +118,6 @@ inline fn Directory.find_or_add(edit self, groups: [Words], id: GroupId, hash: u
 }
 
 fn Directory.find_or_add_in_overflow(edit self, groups: [Words], id: GroupId) -> GroupId {
-  hint.no_inline()
   if @overflow.get(groups[id]) is some(found) and @has(found) and groups[found] == groups[id] {
     return found
   }
@@ -133,7 +131,6 @@ fn Directory.find_or_add_in_overflow(edit self, groups: [Words], id: GroupId) ->
 // Makes a table with no stale entries. Its buckets start with at most 3 entries on average, and it
 // lasts until they have 7. Few are full by then.
 simd fn Directory.rebuild(edit self, groups: [Words]) {
-  hint.no_inline()
   count = @listed.sum(word => word.count_ones())
 
   // A smaller table than these would have to be rebuilt too often.

@@ -1,7 +1,6 @@
 // Finds the nodes that a change to an inherited property has to touch. A descendant follows the
 // changed node unless it has its own value, or is below one that has.
 
-import hint
 import masks { bitmask_x64 }
 import ./marks { Marks, nodes_per_tile }
 import ./set_bits { each_bit }
@@ -67,7 +66,6 @@ inline fn Affected.walk(
 
 // Visits every node in the order of their ids, which mostly puts a parent before its children.
 simd fn Affected.sweep(edit self, parents: [NodeId], marks: Marks, change: Change) {
-  hint.no_inline()
   Change { root, own_bit, held_bit } = change
   @start(root)
   var states = List.filled(parents.size, unknown)
@@ -97,7 +95,6 @@ simd fn Affected.sweep(edit self, parents: [NodeId], marks: Marks, change: Chang
 
 // Works out the state of a node that the sweep hasn't come to yet, and those of its ancestors.
 fn resolve(edit states: [u8], parents: [NodeId], marks: Marks, own_bit: u32, node: NodeId) {
-  hint.no_inline()
   var path = List<NodeId>(), ancestor = node
   while states[ancestor] == unknown {
     path.push(ancestor)

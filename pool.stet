@@ -1,7 +1,6 @@
 // Owns the groups, counts the holders of each, copies a shared one when it's changed, and joins
 // equal ones.
 
-import hint
 import ./directory { Directory }
 import ./group { Field, GroupId, Words, zeros }
 import ./set_bits { each_bit }
@@ -225,7 +224,6 @@ inline fn Pool.allocate(edit self) -> GroupId {
 }
 
 fn Pool.grow(edit self) -> GroupId {
-  hint.no_inline()
   id = u32.of(@groups.size) else panic("there are too many groups for a 32-bit id")
   @groups.push(zeros)
   @holder_counts.push(0)

@@ -5,7 +5,6 @@
 // only counts the groups that a node holds. So most nodes come, go and inherit without touching
 // the pool.
 
-import hint
 import ./followers { Affected, Change }
 import ./group { GroupId, bits_per_word }
 import ./layout { Layout, Place, Slot, Work }
@@ -135,7 +134,6 @@ internal fn Rows.remove(edit self, root: NodeId) {
 }
 
 fn Rows.remove_subtree(edit self, root: NodeId) {
-  hint.no_inline()
   size = Int(@slot_count)
   @tree.remove(root, nodes => {
     for at, node in nodes {
@@ -191,7 +189,6 @@ internal inline fn Rows.change(edit self, node: NodeId, place: Place, value: u64
 }
 
 simd fn Rows.write(edit self, node: NodeId, place: Place, value: u64) {
-  hint.no_inline()
   if @borrower != top or @slot_count > bits_per_word { @hold_before_write(node, place.slot) }
   if place.is_inherited() & @tree.has_children(node) { return @pass_down(node, place, value) }
 
@@ -207,7 +204,6 @@ simd fn Rows.write(edit self, node: NodeId, place: Place, value: u64) {
 
 // A snapshot has to keep the group as it was, and slots that share a bit have to be held together.
 fn Rows.hold_before_write(edit self, node: NodeId, slot: u32) {
-  hint.no_inline()
   if @borrower != top { @hold(@borrower, slot_bit(slot)) }
   if @slot_count > bits_per_word { @hold(node, slot_bit(slot)) }
 }
@@ -282,7 +278,6 @@ inline fn Rows.hold(edit self, node: NodeId, bits: u64) {
 
 // Makes a node's children hold the groups of these slots, so that the node can let go of them.
 fn Rows.stop_lending(edit self, node: NodeId, bits: u64) {
-  hint.no_inline()
   if bits == 0 { return }
 
   var child = @tree.first_child(node)
@@ -295,7 +290,6 @@ fn Rows.stop_lending(edit self, node: NodeId, bits: u64) {
 // Writes to the groups that root and its followers hold. A node that has its own value shields all
 // that's below it.
 simd fn Rows.pass_down(edit self, root: NodeId, place: Place, value: u64) {
-  hint.no_inline()
   (size, slot) = (Int(@slot_count), place.slot)
   @hold(root, slot_bit(slot))
   @affected.find(edit @tree, @marks, Change {
