@@ -40,9 +40,22 @@ internal fn Field.store(self, edit words: Words, value: u64) {
   words[@word] = @stored_in(words[@word], value)
 }
 
+// Makes a mask find the differences in this field too, and no others.
+internal fn Field.add_to(self, edit mask: Words) {
+  claim every a: Words {
+    every b: Words {
+      is_different_under(mask, a, b) == (is_different_under(old mask, a, b) or @load(a) != @load(b))
+    }
+  } by {
+    wider_mask(self, (old mask)[@word], a[@word], b[@word])
+  }
+
+  mask[@word] |= @mask()
+}
+
 // Whether two groups differ in any bit of the mask. It has no branches, so it can be vectorized.
 internal inline fn differ_under(mask: Words, a: Words, b: Words) -> Bool {
-  claim result == any word in 0..words_per_group { (a[word] ^ b[word]) & mask[word] != 0 }
+  claim result == is_different_under(mask, a, b)
 
   var found: u64 = 0
   for word in 0..words_per_group { found |= (a[word] ^ b[word]) & mask[word] }
@@ -51,6 +64,8 @@ internal inline fn differ_under(mask: Words, a: Words, b: Words) -> Bool {
 
 // This is quicker than ==, which makes a call.
 internal inline fn are_equal(a: Words, b: Words) -> Bool {
+  claim result == (a == b)
+
   not differ_under([u64.max_value(); words_per_group], a, b)
 }
 
@@ -62,6 +77,18 @@ inline fn Field.stored_in(self, word: u64, value: u64) -> u64 {
 
 internal spec fn Field.is_apart_from(self, other: Field) -> Bool {
   @word != other.word or @shift + @width <= other.shift or other.shift + other.width <= @shift
+}
+
+internal spec fn is_different_under(mask: Words, a: Words, b: Words) -> Bool {
+  opaque
+  any word in 0..words_per_group { (a[word] ^ b[word]) & mask[word] != 0 }
+}
+
+proof fn wider_mask(field: Field, mask: u64, a: u64, b: u64) {
+  claim ((a ^ b) & (mask | field.mask()) != 0)
+    == ((a ^ b) & mask != 0 or field.loaded_from(a) != field.loaded_from(b))
+
+  mask_finds_difference(field, a, b)
 }
 
 proof fn neighbor_is_kept(field: Field, other: Field, word: u64, value: u64) {

@@ -1,6 +1,8 @@
 // Gives each declared property a field in one of an element's groups.
 
-import ./group { Field, Width, Words, bits_per_word, differ_under, largest_value, zeros }
+import ./group {
+  Field, Width, Words, bits_per_word, differ_under, is_different_under, largest_value, zeros,
+}
 
 // What a browser has to do when a property changes, from the cheapest to the most expensive.
 pub type Work = nothing | repaint | geometry
@@ -49,12 +51,6 @@ internal data Slot {
   repaint_mask: Words = zeros,
 }
 
-// The most expensive work that's needed by the differences between two of the slot's groups.
-internal inline fn Slot.compare(self, a: Words, b: Words) -> Work {
-  if differ_under(@geometry_mask, a, b) { return :geometry }
-  if differ_under(@repaint_mask, a, b) { :repaint } else { :nothing }
-}
-
 // All that a read or a write needs to know about a property.
 internal data Place {
   slot: u32,
@@ -72,9 +68,9 @@ const spare_bit = bits_per_word
 internal inline fn Place.is_inherited(self) -> Bool { @own_bit != spare_bit }
 
 pub type Layout {
-  internal slots: List<Slot>,
-  internal places: List<Place>,
-  internal inherited: List<Place>,
+  internal readonly slots: List<Slot>,
+  internal readonly places: List<Place>,
+  internal readonly inherited: List<Place>,
 
   // These are in the order of the places.
   properties: Map<Text, Property>,
@@ -82,6 +78,21 @@ pub type Layout {
   // The slot that's being filled, by its family and whether it's inherited.
   open_slots: Map<(Text, Bool), u32>,
 }
+  claim every place in @places {
+    place.slot < @slots.size and @slots[place.slot].has_allotted(place.field)
+  }
+  // No group holds both an inherited property and one that isn't.
+  claim every place in @places { place.is_inherited() == @slots[place.slot].is_inherited }
+  claim every kind, slot in @open_slots {
+    slot < @slots.size and @slots[slot].is_inherited == kind.1
+  }
+  // No two properties overlap.
+  claim every i, a in @places {
+    every j, b in @places { i == j or a.is_apart_from(b) }
+  }
+  claim every place in @places { spare_bit <= place.own_bit <= spare_bit + @inherited.size }
+  claim @inherited == @places.filter(place => place.is_inherited())
+  claim every index, slot in @slots { slot.has_masks_for(@places, index) }
 
 pub fn Layout.new() -> Layout {
   Layout { slots: [], places: [], inherited: [], properties: Map(), open_slots: Map() }
@@ -90,16 +101,39 @@ pub fn Layout.new() -> Layout {
 // Adds a property. A declaration that's refused changes nothing.
 pub fn Layout.declare(edit self, declaration: Declaration) -> Property
     fails DuplicateName | TooWide {
+  claim fails
+    == ((old self).find(declaration.name) is not none
+      or declaration.initial >= pow2(declaration.bits))
+  claim if fails { identical(self, old self) }
+  claim if succeeds {
+    result.index == old @places.size
+      and @places.size == old @places.size + 1
+      and @is_as_declared(@places[result.index], declaration)
+  }
+
+  // Earlier properties stay as they were declared.
+  claim (old @places).is_prefix_of(@places)
+  claim every place in old @places { @initial(place) == (old self).initial(place) }
+
   Declaration { name, bits, work, initial, .. } = declaration
   if @properties.has(name) { fail DuplicateName { name } }
   if initial > largest_value(bits) { fail TooWide { name, bits, value: initial } }
 
   slot = @slot_with_room(declaration)
+  spec before = self
   field = @slots[slot].add_field(declaration)
   property = Property { index: u32(@places.size) }
   own_bit = spare_bit + if declaration.is_inherited { 1 + @inherited.size } else { 0 }
   place = Place { slot, field, work, own_bit: u32(own_bit) }
   @places.push(place)
+  prove every index, each in @slots { each.has_masks_for(@places, index) } by {
+    earlier = before.slots[index]
+    mask_stays_exact(
+      earlier.geometry_mask, each.geometry_mask, before.places, place, index, :geometry,
+    )
+    mask_stays_exact(earlier.repaint_mask, each.repaint_mask, before.places, place, index, :repaint)
+  }
+
   if declaration.is_inherited { @inherited.push(place) }
   @properties[name] = property
   property
@@ -119,8 +153,20 @@ pub fn Layout.groups_per_element(self) -> Size { @slots.size }
 
 internal fn Layout.marks_per_node(self) -> Int { spare_bit + 1 + @inherited.size }
 
+// The most expensive work that's needed by the differences between two of a slot's groups.
+internal inline fn Layout.compare(self, slot: Size, a: Words, b: Words) -> Work {
+  claim result == work_for(@needs(slot, a, b, :geometry), @needs(slot, a, b, :repaint))
+
+  Slot { geometry_mask, repaint_mask, .. } = @slots[slot]
+  if differ_under(geometry_mask, a, b) { return :geometry }
+  if differ_under(repaint_mask, a, b) { :repaint } else { :nothing }
+}
+
 // Only a family's latest slot is tried, so properties that are declared together stay together.
 fn Layout.slot_with_room(edit self, declaration: Declaration) -> u32 {
+  claim result < @slots.size and @slots[result].is_inherited == declaration.is_inherited
+  claim (old @slots).is_prefix_of(@slots)
+
   kind = (declaration.family, declaration.is_inherited)
   if @open_slots.get(kind) is some(open)
       and @slots[open].word_with_room(declaration.bits) is not none {
@@ -138,15 +184,106 @@ fn Slot.word_with_room(self, bits: Width) -> Int? {
 }
 
 fn Slot.add_field(edit self, declaration: Declaration) -> Field {
+  claim result.width == declaration.bits and result.load(@initial) == declaration.initial
+  claim @has_allotted(result)
+  claim every other: Field {
+    if (old self).has_allotted(other) {
+      @has_allotted(other)
+        and result.is_apart_from(other)
+        and other.load(@initial) == other.load(old @initial)
+    }
+  }
+
+  claim is_widened(old @geometry_mask, @geometry_mask, result, declaration.work == :geometry)
+  claim is_widened(old @repaint_mask, @repaint_mask, result, declaration.work == :repaint)
+
   word = @word_with_room(declaration.bits) else panic("the slot was chosen for having room")
   field = Field { word: u8(word), shift: @used_bits[word], width: u8(declaration.bits) }
   @used_bits[word] += field.width
   field.store(edit @initial, declaration.initial)
   match declaration.work {
-    :geometry => @geometry_mask[word] |= field.mask()
-    :repaint => @repaint_mask[word] |= field.mask()
+    :geometry => field.add_to(edit @geometry_mask)
+    :repaint => field.add_to(edit @repaint_mask)
     :nothing => {}
   }
 
   field
+}
+
+internal spec fn work_for(needs_geometry: Bool, needs_repaint: Bool) -> Work {
+  if needs_geometry { :geometry } else if needs_repaint { :repaint } else { :nothing }
+}
+
+// Whether two of a slot's groups differ in a property that needs this work.
+internal spec fn Layout.needs(self, slot: Int, a: Words, b: Words, work: Work) -> Bool {
+  differ_in_any(@places, slot, a, b, work)
+}
+
+spec fn differ_in_any(places: [Place], slot: Int, a: Words, b: Words, work: Work) -> Bool {
+  any place in places {
+    place.slot == slot and place.work == work and place.field.load(a) != place.field.load(b)
+  }
+}
+
+internal spec fn Layout.initial(self, place: Place) -> u64 {
+  require place.slot < @slots.size
+
+  place.field.load(@slots[place.slot].initial)
+}
+
+spec fn Layout.is_as_declared(self, place: Place, declaration: Declaration) -> Bool {
+  require place.slot < @slots.size
+
+  place.field.width == declaration.bits
+    and place.work == declaration.work
+    and place.is_inherited() == declaration.is_inherited
+    and @initial(place) == declaration.initial
+}
+
+spec fn Slot.has_allotted(self, field: Field) -> Bool {
+  field.shift + field.width <= @used_bits[field.word]
+}
+
+internal spec fn Place.is_apart_from(self, other: Place) -> Bool {
+  (@slot != other.slot or @field.is_apart_from(other.field))
+    and (@own_bit != other.own_bit or not @is_inherited())
+}
+
+spec fn Slot.has_masks_for(self, places: [Place], index: Int) -> Bool {
+  is_mask_for(@geometry_mask, places, index, :geometry)
+    and is_mask_for(@repaint_mask, places, index, :repaint)
+}
+
+// Two groups differ under the mask exactly when they differ in a property of this slot that needs
+// this work.
+spec fn is_mask_for(mask: Words, places: [Place], slot: Int, work: Work) -> Bool {
+  opaque
+  every a: Words {
+    every b: Words {
+      is_different_under(mask, a, b) == differ_in_any(places, slot, a, b, work)
+    }
+  }
+}
+
+spec fn is_widened(before: Words, after: Words, field: Field, is_added: Bool) -> Bool {
+  every a: Words {
+    every b: Words {
+      is_different_under(after, a, b)
+        == (is_different_under(before, a, b) or (is_added and field.load(a) != field.load(b)))
+    }
+  }
+}
+
+proof fn mask_stays_exact(
+  before: Words,
+  after: Words,
+  places: [Place],
+  added: Place,
+  slot: Int,
+  work: Work,
+) {
+  require is_mask_for(before, places, slot, work)
+  require is_widened(before, after, added.field, added.slot == slot and added.work == work)
+
+  claim is_mask_for(after, places + [added], slot, work)
 }

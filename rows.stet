@@ -7,7 +7,7 @@
 
 import ./followers { Affected, Change }
 import ./group { GroupId, bits_per_word }
-import ./layout { Layout, Place, Slot, Work }
+import ./layout { Layout, Place, Work }
 import ./marks { Marks }
 import ./pool { Holder, Pool }
 import ./set_bits { each_bit }
@@ -103,21 +103,21 @@ internal inline fn Rows.snapshot(edit self, source: NodeId) -> Element {
 }
 
 // Returns the most expensive work that's needed by the differences between two nodes.
-internal inline fn Rows.compare(self, a: NodeId, b: NodeId, slots: [Slot]) -> Work {
+internal inline fn Rows.compare(self, a: NodeId, b: NodeId, layout: Layout) -> Work {
   var work = Work.nothing
   (row_a, row_b, groups) = (@row(a), @row(b), @pool.groups[..])
   if (a == @borrower and b == @lender) or (b == @borrower and a == @lender) {
     // A snapshot can't differ from its source in a group that it still borrows.
-    each_slot(@marks.word(@borrower, held_word), slots.size, index => {
-      work = work.costlier(slots[index].compare(groups[row_a[index]], groups[row_b[index]]))
+    each_slot(@marks.word(@borrower, held_word), @slot_count, index => {
+      work = work.costlier(layout.compare(index, groups[row_a[index]], groups[row_b[index]]))
     })
 
     return work
   }
 
-  for index, slot in slots {
+  for index in 0..@slot_count {
     if row_a[index] == row_b[index] { continue }
-    work = work.costlier(slot.compare(groups[row_a[index]], groups[row_b[index]]))
+    work = work.costlier(layout.compare(index, groups[row_a[index]], groups[row_b[index]]))
     if work == :geometry { break }
   }
 

@@ -121,7 +121,7 @@ pub fn Styles.unset(edit self, element: Element, property: Property) -> Work {
 pub fn Styles.compare(self, a: Element, b: Element) -> Work {
   require @has(a), @has(b)
 
-  @rows.compare(a.node, b.node, @layout.slots)
+  @rows.compare(a.node, b.node, @layout)
 }
 
 // Makes an element share each of its groups that equals one of the initial values, or one that was
