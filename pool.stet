@@ -1,6 +1,7 @@
 // Owns the groups, counts the holders of each, copies a shared one when it's changed, and joins
 // equal ones.
 
+import masks { Lane64 }
 import ./directory { Directory }
 import ./group { Field, GroupId, Words, zeros }
 import ./set_bits { each_bit }
@@ -144,7 +145,7 @@ inline fn Pool.give_copies(edit self, edit holders: [Holder], field: Field, valu
 }
 
 // Looks for a listed equal of each id that has a bit in the mask, and lists those that have none.
-// Returns the bits of the others, for `trade_for_equals`.
+// Returns the bits of the others, for `trade_for_equal`.
 internal inline fn Pool.find_equals(edit self, ids: [GroupId], mask: u64) -> u64 {
   @listed.find_or_add_each(
     @groups,
@@ -157,26 +158,20 @@ internal inline fn Pool.find_equals(edit self, ids: [GroupId], mask: u64) -> u64
   )
 }
 
-// Trades a holder's groups for the equals that were just found.
-internal inline fn Pool.trade_for_equals(edit self, edit ids: [GroupId], mask: u64) {
-  each_bit(mask, bit => {
-    equal = @listed.found[bit]
-    @hold(equal)
-    @release(replace(edit ids[bit], equal))
-  })
+// Trades a holder's group for the equal that was just found for this bit, and returns that.
+internal inline fn Pool.trade_for_equal(edit self, id: GroupId, bit: Lane64) -> GroupId {
+  equal = @listed.found[bit]
+  @hold(equal)
+  @release(id)
+  equal
 }
 
-// Joins every group, and redirects the references to each one that's freed.
-internal fn Pool.join_all(edit self, edit references: [GroupId]) {
+// Joins every group. Returns the group that stands for each one now, or none if none was freed.
+internal fn Pool.join_all(edit self) -> List<GroupId>? {
   size_before = @size()
   var successors = List.filled_by(@groups.size, id => u32(id))
   for first in 0..@groups.size by 64 { @join_block(first, edit successors) }
-  if @size() == size_before { return }
-
-  for first in 0..references.size by 16 {
-    references.prefetch(first + 1024)
-    for edit id in references[first..].first_items(16) { id = successors[id] }
-  }
+  if @size() == size_before { none } else { successors }
 }
 
 // Joins the 64 groups from this id on.

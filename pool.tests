@@ -3,10 +3,7 @@ import ./group { zeros }
 const low_byte = Field { word: 0, shift: 0, width: 8 }
 
 fn Pool.join(edit self, id: GroupId) -> GroupId {
-  var ids = [id]
-  with_equals = @find_equals(ids, 1)
-  @trade_for_equals(edit ids, with_equals)
-  ids[0]
+  if @find_equals([id], 1) == 0 { id } else { @trade_for_equal(id, 0) }
 }
 
 test "a group with one holder is changed in place" {
@@ -87,8 +84,9 @@ test "nothing is joined to a group that has since been changed or freed" {
 // The directory has to grow several times on the way.
 test "joining every group leaves one of each, and keeps the words of each reference" {
   var pool = Pool.new()
-  var references = List.filled_by(1000, n => pool.add([u64(n % 300); 8]))
-  pool.join_all(edit references)
+  originals = List.filled_by(1000, n => pool.add([u64(n % 300); 8]))
+  successors = pool.join_all() else panic("some of the groups are equal")
+  references = originals.map(id => successors[id])
   expect pool.size() == 300
   for n, id in references {
     expect pool.groups[id] == [u64(n % 300); 8]

@@ -6,6 +6,7 @@
 // the pool.
 
 import ./followers { Affected, Change }
+import ./grid { Grid }
 import ./group { GroupId, bits_per_word }
 import ./layout { Layout, Place, Work }
 import ./marks { Marks }
@@ -24,8 +25,7 @@ const lookahead = 32
 internal type Rows {
   internal readonly tree: Tree,
   internal readonly pool: Pool,
-  internal readonly ids: List<GroupId>,
-  slot_count: u32,
+  internal readonly ids: Grid,
   marks: Marks,
 
   // These both say which slots are inherited: by all ones or 0 for each, and by a bit for each.
@@ -45,13 +45,13 @@ internal type Rows {
 
 internal fn Rows.new(layout: Layout) -> Rows {
   var pool = Pool.new()
-  var ids = layout.slots.map(slot => pool.add(slot.initial))
-  pool.join_all(edit ids)
+  var ids = Grid.new(layout.slots.map(slot => pool.add(slot.initial)))
+  if pool.join_all() is some(successors) { ids.redirect(successors) }
 
   var marks = Marks.new(u32(layout.marks_per_node().ceil_div(bits_per_word)))
   marks.fill(top, u64.max_value())
 
-  var inherited_bits = List.filled(ids.size.ceil_div(bits_per_word), u64(0))
+  var inherited_bits = List.filled(layout.slots.size.ceil_div(bits_per_word), u64(0))
   for index, slot in layout.slots {
     if slot.is_inherited {
       inherited_bits[index / bits_per_word] |= slot_bit(u32(index))
@@ -59,23 +59,11 @@ internal fn Rows.new(layout: Layout) -> Rows {
   }
 
   inherited_masks = layout.slots.map(slot => if slot.is_inherited { u32.max_value() } else { 0 })
-  Rows {
-    tree: Tree.new(),
-    pool,
-    slot_count: u32(ids.size),
-    ids,
-    marks,
-    inherited_masks,
-    inherited_bits,
-  }
-}
-
-internal inline fn Rows.row(self, node: NodeId) -> [GroupId] {
-  @ids[@cell(node, 0)..][..@slot_count]
+  Rows { tree: Tree.new(), pool, ids, marks, inherited_masks, inherited_bits }
 }
 
 internal inline fn Rows.value(self, node: NodeId, place: Place) -> u64 {
-  place.field.load(@pool.groups[@ids[@cell(node, place.slot)]])
+  place.field.load(@pool.groups[@ids.get(node, place.slot)])
 }
 
 internal inline fn Rows.is_own(self, node: NodeId, place: Place) -> Bool {
@@ -84,11 +72,7 @@ internal inline fn Rows.is_own(self, node: NodeId, place: Place) -> Bool {
 
 internal fn Rows.add(edit self, parent: NodeId) -> Element {
   element = @add_node(parent, own_words: 0)
-  (row, parent_row) = (@cell(element.node, 0), @cell(parent, 0))
-  for slot, mask in @inherited_masks {
-    @ids[row + slot] = (@ids[parent_row + slot] & mask) | (@ids[slot] & ~mask)
-  }
-
+  @ids.blend_row(parent, element.node, @inherited_masks)
   element
 }
 
@@ -98,24 +82,24 @@ internal inline fn Rows.snapshot(edit self, source: NodeId) -> Element {
   element = @add_node(top, own_words: u64.max_value())
   (@borrower, @lender) = (element.node, source)
   @prefetch_groups(source)
-  @ids.copy_items(@cell(source, 0), @cell(element.node, 0), @slot_count)
+  @ids.copy_row(source, element.node)
   element
 }
 
 // Returns the most expensive work that's needed by the differences between two nodes.
 internal inline fn Rows.compare(self, a: NodeId, b: NodeId, layout: Layout) -> Work {
   var work = Work.nothing
-  (row_a, row_b, groups) = (@row(a), @row(b), @pool.groups[..])
+  (row_a, row_b, groups) = (@ids.row(a), @ids.row(b), @pool.groups[..])
   if (a == @borrower and b == @lender) or (b == @borrower and a == @lender) {
     // A snapshot can't differ from its source in a group that it still borrows.
-    each_slot(@marks.word(@borrower, held_word), @slot_count, index => {
+    each_slot(@marks.word(@borrower, held_word), @ids.slot_count, index => {
       work = work.costlier(layout.compare(index, groups[row_a[index]], groups[row_b[index]]))
     })
 
     return work
   }
 
-  for index in 0..@slot_count {
+  for index in 0..@ids.slot_count {
     if row_a[index] == row_b[index] { continue }
     work = work.costlier(layout.compare(index, groups[row_a[index]], groups[row_b[index]]))
     if work == :geometry { break }
@@ -128,24 +112,26 @@ internal fn Rows.remove(edit self, root: NodeId) {
   if root == @borrower { (@borrower, @lender) = (top, top) } else { @end_loan() }
   if @tree.has_children(root) { return @remove_subtree(root) }
 
-  row = @cell(root, 0)
-  each_slot(@marks.word(root, held_word), @slot_count, slot => @pool.release(@ids[row + slot]))
+  each_slot(
+    @marks.word(root, held_word),
+    @ids.slot_count,
+    slot => @pool.release(@ids.get(root, slot)),
+  )
   @tree.remove_leaf(root)
 }
 
 fn Rows.remove_subtree(edit self, root: NodeId) {
-  size = Int(@slot_count)
   @tree.remove(root, nodes => {
     for at, node in nodes {
       if nodes.get(at + lookahead) is some(later) {
         @marks.prefetch(later, held_word)
-        prefetch_row(@ids, later * size, size)
+        @ids.prefetch_row(later)
       }
 
       each_slot(
         @marks.word(node, held_word),
-        size,
-        slot => @released.push(@ids[node * size + slot]),
+        @ids.slot_count,
+        slot => @released.push(@ids.get(node, slot)),
       )
       if @released.size >= 1024 or at == nodes.size - 1 {
         @pool.release_each(@released)
@@ -159,8 +145,8 @@ fn Rows.remove_subtree(edit self, root: NodeId) {
 // group that it can't borrow from that parent.
 internal fn Rows.move(edit self, node: NodeId, parent: NodeId) fails OwnAncestor {
   @tree.move(node, parent)
-  for slot in 0..@slot_count {
-    if @inherited_masks[slot] != 0 and @row(node)[slot] != @row(parent)[slot] {
+  for slot in 0..@ids.slot_count {
+    if @inherited_masks[slot] != 0 and @ids.get(node, slot) != @ids.get(parent, slot) {
       @hold(node, slot_bit(u32(slot)))
     }
   }
@@ -189,45 +175,46 @@ internal inline fn Rows.change(edit self, node: NodeId, place: Place, value: u64
 }
 
 simd fn Rows.write(edit self, node: NodeId, place: Place, value: u64) {
-  if @borrower != top or @slot_count > bits_per_word { @hold_before_write(node, place.slot) }
+  if @borrower != top or @ids.slot_count > bits_per_word { @hold_before_write(node, place.slot) }
   if place.is_inherited() & @tree.has_children(node) { return @pass_down(node, place, value) }
 
-  edit id = @ids[@cell(node, place.slot)]
-  edit held = @marks.word(node, held_word)
+  id = @ids.get(node, place.slot)
+  held = @marks.word(node, held_word)
   if held & slot_bit(place.slot) == 0 {
-    held |= slot_bit(place.slot)
-    id = @pool.changed_copy(id, place.field, value)
+    @marks.set_word(node, held_word, held | slot_bit(place.slot))
+    @ids.set(node, place.slot, @pool.changed_copy(id, place.field, value))
   } else {
-    id = @pool.write(id, place.field, value)
+    @ids.set(node, place.slot, @pool.write(id, place.field, value))
   }
 }
 
 // A snapshot has to keep the group as it was, and slots that share a bit have to be held together.
 fn Rows.hold_before_write(edit self, node: NodeId, slot: u32) {
   if @borrower != top { @hold(@borrower, slot_bit(slot)) }
-  if @slot_count > bits_per_word { @hold(node, slot_bit(slot)) }
+  if @ids.slot_count > bits_per_word { @hold(node, slot_bit(slot)) }
 }
 
 internal simd fn Rows.join(edit self, node: NodeId) {
   @end_loan()
   for word in 0..@inherited_bits.size {
     (first, inherited) = (word * bits_per_word, @inherited_bits[word])
-    start = @cell(node, u32(first))
 
     // Any other group is an initial one, and those are joined already.
-    held = @marks.word(node, held_word) & first_bits(@slot_count - first)
-    with_equals = @pool.find_equals(@ids[start..], held | inherited)
+    held = @marks.word(node, held_word) & first_bits(@ids.slot_count - first)
+    with_equals = @pool.find_equals(@ids.row(node)[first..], held | inherited)
     if with_equals == 0 { continue }
 
     @hold(node, with_equals)
     if @tree.has_children(node) { @stop_lending(node, with_equals & inherited) }
-    @pool.trade_for_equals(edit @ids[start..], with_equals)
+    each_bit(with_equals, bit => {
+      @ids.set(node, first + bit, @pool.trade_for_equal(@ids.get(node, first + bit), bit))
+    })
   }
 }
 
 internal fn Rows.join_all(edit self) {
   @end_loan()
-  @pool.join_all(edit @ids)
+  if @pool.join_all() is some(successors) { @ids.redirect(successors) }
 }
 
 inline fn Rows.end_loan(edit self) {
@@ -240,40 +227,37 @@ inline fn Rows.end_loan(edit self) {
 // A snapshot's source is about to be restyled, and is seldom in the cache. Asking for all of it at
 // once takes two trips to memory in place of a dozen.
 inline fn Rows.prefetch_node(self, node: NodeId) {
-  prefetch_row(@ids, @cell(node, 0), @slot_count)
+  @ids.prefetch_row(node)
   for word in 0..@marks.words_per_node { @marks.prefetch(node, u32(word)) }
   @tree.prefetch(node)
 }
 
 inline fn Rows.prefetch_groups(self, node: NodeId) {
   for word, inherited in @inherited_bits {
-    ids = @row(node)[word * bits_per_word..]
+    ids = @ids.row(node)[word * bits_per_word..]
     held = @marks.word(node, held_word) & first_bits(ids.size)
     each_bit(inherited, bit => @pool.groups.prefetch(ids[bit]))
     each_bit(held & ~inherited, bit => @pool.groups.prefetch(ids[bit]))
   }
 }
 
-inline fn Rows.cell(self, node: NodeId, slot: u32) -> Int { Int(node) * @slot_count + slot }
-
 // Adds a node that holds nothing, and leaves its row for the caller to fill in.
 inline fn Rows.add_node(edit self, parent: NodeId, own_words: u64) -> Element {
   element = @tree.add(parent)
-  @ids.grow_to(@cell(element.node, @slot_count), 0)
+  @ids.make_room_for(element.node)
   @marks.fill(element.node, own_words)
-  @marks.word(element.node, held_word) = 0
+  @marks.set_word(element.node, held_word, 0)
   element
 }
 
 // Makes a node hold the groups of these slots, if it only borrows them.
 inline fn Rows.hold(edit self, node: NodeId, bits: u64) {
-  edit held = @marks.word(node, held_word)
+  held = @marks.word(node, held_word)
   borrowed = bits & ~held
   if borrowed == 0 { return }
 
-  held |= bits
-  row = @cell(node, 0)
-  each_slot(borrowed, @slot_count, slot => @pool.hold(@ids[row + slot]))
+  @marks.set_word(node, held_word, held | bits)
+  each_slot(borrowed, @ids.slot_count, slot => @pool.hold(@ids.get(node, slot)))
 }
 
 // Makes a node's children hold the groups of these slots, so that the node can let go of them.
@@ -290,7 +274,7 @@ fn Rows.stop_lending(edit self, node: NodeId, bits: u64) {
 // Writes to the groups that root and its followers hold. A node that has its own value shields all
 // that's below it.
 simd fn Rows.pass_down(edit self, root: NodeId, place: Place, value: u64) {
-  (size, slot) = (Int(@slot_count), place.slot)
+  slot = place.slot
   @hold(root, slot_bit(slot))
   @affected.find(edit @tree, @marks, Change {
     root,
@@ -301,10 +285,10 @@ simd fn Rows.pass_down(edit self, root: NodeId, place: Place, value: u64) {
   while @affected.borrowers.pop() is some(node) { @hold(node, slot_bit(slot)) }
 
   nodes = @affected.holders
-  for node in nodes.first_items(lookahead) { @ids.prefetch(node * size + slot) }
+  for node in nodes.first_items(lookahead) { @ids.prefetch(node, slot) }
   for at, node in nodes {
-    if nodes.get(at + lookahead) is some(later) { @ids.prefetch(later * size + slot) }
-    @holders.push(Holder { node, id: @ids[node * size + slot] })
+    if nodes.get(at + lookahead) is some(later) { @ids.prefetch(later, slot) }
+    @holders.push(Holder { node, id: @ids.get(node, slot) })
   }
 
   @pool.write_each(edit @holders, place.field, value)
@@ -316,22 +300,21 @@ simd fn Rows.pass_down(edit self, root: NodeId, place: Place, value: u64) {
 
 // Stores a holder's new group in its row, and in those of the nodes that borrow from it.
 inline fn Rows.lend_copy(edit self, holder: Holder, slot: u32) {
-  size = Int(@slot_count)
-  @ids[holder.node * size + slot] = holder.id
+  @ids.set(holder.node, slot, holder.id)
   @tree.walk(holder.node, node => {
     @marks.prefetch(Int(node) + 16, held_word)
     if @marks.word(node, held_word) & slot_bit(slot) != 0 { return :skip }
 
-    @ids.prefetch(node * size + slot)
-    @ids[node * size + slot] = holder.id
+    @ids.prefetch(node, slot)
+    @ids.set(node, slot, holder.id)
     :enter
   })
 }
 
 // A node's first child is usually the next node.
 inline fn Rows.prefetch_borrowers(self, node: NodeId, slot: u32) {
-  @ids.prefetch(@cell(node, slot))
-  @ids.prefetch(@cell(node, slot) + @slot_count)
+  @ids.prefetch(node, slot)
+  @ids.prefetch(node, Int(slot) + @ids.slot_count)
   @tree.prefetch(node)
   @marks.prefetch(Int(node) + 1, held_word)
 }
@@ -347,10 +330,4 @@ inline fn each_slot(bits: u64, slot_count: Int, visit: fn(Int)) {
   for first in 0..slot_count by bits_per_word {
     each_bit(bits & first_bits(slot_count - first), bit => visit(first + bit))
   }
-}
-
-// A cache line has 16 ids, and a row may start anywhere in one.
-inline fn prefetch_row(ids: [GroupId], row: Int, size: Int) {
-  for at in row..row + size by 16 { ids.prefetch(at) }
-  ids.prefetch(row + size - 1)
 }

@@ -140,7 +140,7 @@ pub fn Styles.shares(self, a: Element, b: Element, property: Property) -> Bool {
   require @has(a), @has(b), @layout.has(property)
 
   slot = @layout.places[property.index].slot
-  @rows.row(a.node)[slot] == @rows.row(b.node)[slot]
+  @rows.ids.get(a.node, slot) == @rows.ids.get(b.node, slot)
 }
 
 pub fn Styles.element_count(self) -> Size { @rows.tree.size }
