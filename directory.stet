@@ -5,7 +5,7 @@
 
 import masks { Lane64, bitmask_x16 }
 import ./group { GroupId, Words, are_equal, words_per_group }
-import ./set_bits { each_bit }
+import ./set_bits { SetBits }
 
 const bucket_size = 12
 
@@ -70,14 +70,14 @@ internal inline fn Directory.find_or_add_each(
   if @room <= 0 { @rebuild(groups) }
 
   var unlisted: u64 = 0, with_equals: u64 = 0
-  each_bit(mask, bit => { unlisted |= u64(not @has(id_of(bit))) << bit })
-  each_bit(unlisted, bit => @start_search(groups[id_of(bit)], bit))
-  each_bit(unlisted, bit => prefetch_equal(@guess(@hashes[bit])))
-  each_bit(unlisted, bit => {
+  for bit in SetBits(mask) { unlisted |= u64(not @has(id_of(bit))) << bit }
+  for bit in SetBits(unlisted) { @start_search(groups[id_of(bit)], bit) }
+  for bit in SetBits(unlisted) { prefetch_equal(@guess(@hashes[bit])) }
+  for bit in SetBits(unlisted) {
     id = id_of(bit)
     @found[bit] = @find_or_add(groups, id, @hashes[bit])
     with_equals |= u64(@found[bit] != id) << bit
-  })
+  }
 
   with_equals
 }
@@ -141,9 +141,11 @@ simd fn Directory.rebuild(edit self, groups: [Words]) {
   @room = 7 * size - count
 
   for block in 0..@listed.size {
-    each_bit(@listed.get(block + 1) else 0, bit => groups.prefetch((block + 1) * 64 + bit))
-    each_bit(@listed[block], bit => @start_search(groups[block * 64 + bit], bit))
-    each_bit(@listed[block], bit => @add_distinct(groups, u32(block * 64 + bit), @hashes[bit]))
+    for bit in SetBits(@listed.get(block + 1) else 0) { groups.prefetch((block + 1) * 64 + bit) }
+    for bit in SetBits(@listed[block]) { @start_search(groups[block * 64 + bit], bit) }
+    for bit in SetBits(@listed[block]) {
+      @add_distinct(groups, u32(block * 64 + bit), @hashes[bit])
+    }
   }
 }
 

@@ -3,7 +3,7 @@
 
 import masks { bitmask_x64 }
 import ./marks { Marks, nodes_per_tile }
-import ./set_bits { each_bit }
+import ./set_bits { SetBits }
 import ./tree { NodeId, Tree, top, walk_lookahead }
 
 // The changed node, and the marks that say if a node has its own value and if it holds the group.
@@ -88,8 +88,8 @@ simd fn Affected.sweep(edit self, parents: [NodeId], marks: Marks, change: Chang
     }
 
     below_follower = bitmask_x64(at => reached[at] == follows)
-    each_bit(below_follower & holding & ~owning, at => @holders.push(u32(first + at)))
-    each_bit(below_follower & owning & ~holding, at => @borrowers.push(u32(first + at)))
+    for at in SetBits(below_follower & holding & ~owning) { @holders.push(u32(first + at)) }
+    for at in SetBits(below_follower & owning & ~holding) { @borrowers.push(u32(first + at)) }
   }
 }
 

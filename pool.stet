@@ -4,7 +4,7 @@
 import masks { Lane64 }
 import ./directory { Directory }
 import ./group { Field, GroupId, Words, zeros }
-import ./set_bits { each_bit }
+import ./set_bits { SetBits }
 
 // How many items ahead a loop prefetches.
 const lookahead = 24
@@ -192,12 +192,12 @@ simd fn Pool.join_block(edit self, first: Int, edit successors: [GroupId]) {
     },
   )
 
-  each_bit(freed, bit => {
+  for bit in SetBits(freed) {
     (id, equal) = (u32(first + bit), @listed.found[bit])
     @holder_counts[equal] += replace(edit @holder_counts[id], 0)
     successors[id] = equal
     @vacant.push(id)
-  })
+  }
 }
 
 inline fn Pool.prefetch(self, id: GroupId) {

@@ -11,7 +11,7 @@ import ./group { GroupId, bits_per_word }
 import ./layout { Layout, Place, Work }
 import ./marks { Marks }
 import ./pool { Holder, Pool }
-import ./set_bits { each_bit }
+import ./set_bits { SetBits, Slots, first_bits, slot_bit }
 import ./tree { Element, NodeId, OwnAncestor, Tree, top }
 
 // This word of a node's marks has a bit for each slot that it holds. Slots that are 64 apart share
@@ -53,9 +53,7 @@ internal fn Rows.new(layout: Layout) -> Rows {
 
   var inherited_bits = List.filled(layout.slots.size.ceil_div(bits_per_word), u64(0))
   for index, slot in layout.slots {
-    if slot.is_inherited {
-      inherited_bits[index / bits_per_word] |= slot_bit(u32(index))
-    }
+    if slot.is_inherited { inherited_bits[index / bits_per_word] |= slot_bit(index) }
   }
 
   inherited_masks = layout.slots.map(slot => if slot.is_inherited { u32.max_value() } else { 0 })
@@ -92,9 +90,9 @@ internal inline fn Rows.compare(self, a: NodeId, b: NodeId, layout: Layout) -> W
   (row_a, row_b, groups) = (@ids.row(a), @ids.row(b), @pool.groups[..])
   if (a == @borrower and b == @lender) or (b == @borrower and a == @lender) {
     // A snapshot can't differ from its source in a group that it still borrows.
-    each_slot(@marks.word(@borrower, held_word), @ids.slot_count, index => {
+    for index in Slots(@marks.word(@borrower, held_word), @ids.slot_count) {
       work = work.costlier(layout.compare(index, groups[row_a[index]], groups[row_b[index]]))
-    })
+    }
 
     return work
   }
@@ -112,11 +110,10 @@ internal fn Rows.remove(edit self, root: NodeId) {
   if root == @borrower { (@borrower, @lender) = (top, top) } else { @end_loan() }
   if @tree.has_children(root) { return @remove_subtree(root) }
 
-  each_slot(
-    @marks.word(root, held_word),
-    @ids.slot_count,
-    slot => @pool.release(@ids.get(root, slot)),
-  )
+  for slot in Slots(@marks.word(root, held_word), @ids.slot_count) {
+    @pool.release(@ids.get(root, slot))
+  }
+
   @tree.remove_leaf(root)
 }
 
@@ -128,11 +125,10 @@ fn Rows.remove_subtree(edit self, root: NodeId) {
         @ids.prefetch_row(later)
       }
 
-      each_slot(
-        @marks.word(node, held_word),
-        @ids.slot_count,
-        slot => @released.push(@ids.get(node, slot)),
-      )
+      for slot in Slots(@marks.word(node, held_word), @ids.slot_count) {
+        @released.push(@ids.get(node, slot))
+      }
+
       if @released.size >= 1024 or at == nodes.size - 1 {
         @pool.release_each(@released)
         @released.clear()
@@ -147,7 +143,7 @@ internal fn Rows.move(edit self, node: NodeId, parent: NodeId) fails OwnAncestor
   @tree.move(node, parent)
   for slot in 0..@ids.slot_count {
     if @inherited_masks[slot] != 0 and @ids.get(node, slot) != @ids.get(parent, slot) {
-      @hold(node, slot_bit(u32(slot)))
+      @hold(node, slot_bit(slot))
     }
   }
 }
@@ -206,9 +202,9 @@ internal simd fn Rows.join(edit self, node: NodeId) {
 
     @hold(node, with_equals)
     if @tree.has_children(node) { @stop_lending(node, with_equals & inherited) }
-    each_bit(with_equals, bit => {
+    for bit in SetBits(with_equals) {
       @ids.set(node, first + bit, @pool.trade_for_equal(@ids.get(node, first + bit), bit))
-    })
+    }
   }
 }
 
@@ -236,8 +232,8 @@ inline fn Rows.prefetch_groups(self, node: NodeId) {
   for word, inherited in @inherited_bits {
     ids = @ids.row(node)[word * bits_per_word..]
     held = @marks.word(node, held_word) & first_bits(ids.size)
-    each_bit(inherited, bit => @pool.groups.prefetch(ids[bit]))
-    each_bit(held & ~inherited, bit => @pool.groups.prefetch(ids[bit]))
+    for bit in SetBits(inherited) { @pool.groups.prefetch(ids[bit]) }
+    for bit in SetBits(held & ~inherited) { @pool.groups.prefetch(ids[bit]) }
   }
 }
 
@@ -257,7 +253,7 @@ inline fn Rows.hold(edit self, node: NodeId, bits: u64) {
   if borrowed == 0 { return }
 
   @marks.set_word(node, held_word, held | bits)
-  each_slot(borrowed, @ids.slot_count, slot => @pool.hold(@ids.get(node, slot)))
+  for slot in Slots(borrowed, @ids.slot_count) { @pool.hold(@ids.get(node, slot)) }
 }
 
 // Makes a node's children hold the groups of these slots, so that the node can let go of them.
@@ -317,17 +313,4 @@ inline fn Rows.prefetch_borrowers(self, node: NodeId, slot: u32) {
   @ids.prefetch(node, Int(slot) + @ids.slot_count)
   @tree.prefetch(node)
   @marks.prefetch(Int(node) + 1, held_word)
-}
-
-inline fn slot_bit(slot: u32) -> u64 { u64(1) << (slot % bits_per_word) }
-
-inline fn first_bits(count: Int) -> u64 {
-  if count >= bits_per_word { u64.max_value() } else { (u64(1) << count) - 1 }
-}
-
-// Visits every slot that has one of these bits.
-inline fn each_slot(bits: u64, slot_count: Int, visit: fn(Int)) {
-  for first in 0..slot_count by bits_per_word {
-    each_bit(bits & first_bits(slot_count - first), bit => visit(first + bit))
-  }
 }
