@@ -18,7 +18,7 @@ test "it finds what a plain Map does, even if every hash is the same" (seed: u64
     directory.remove(id)
     groups[id] = sample(rng.below(200), collides)
     if rng.below(4) > 0 {
-      has_equal = directory.find_or_add_each(groups, 1, _ => id, _ => {}) != 0
+      has_equal = directory.find_or_add_each(groups, 1, [id], _ => {}) != 0
       found = if has_equal { directory.found[0] } else { id }
       expect found == plain.get_or_insert(groups[id], id)
     }

@@ -147,15 +147,10 @@ inline fn Pool.give_copies(edit self, edit holders: [Holder], field: Field, valu
 // Looks for a listed equal of each id that has a bit in the mask, and lists those that have none.
 // Returns the bits of the others, for `trade_for_equal`.
 internal inline fn Pool.find_equals(edit self, ids: [GroupId], mask: u64) -> u64 {
-  @listed.find_or_add_each(
-    @groups,
-    mask,
-    bit => ids[bit],
-    equal => {
-      @groups.prefetch(equal)
-      @holder_counts.prefetch(equal)
-    },
-  )
+  @listed.find_or_add_each(@groups, mask, ids, equal => {
+    @groups.prefetch(equal)
+    @holder_counts.prefetch(equal)
+  })
 }
 
 // Trades a holder's group for the equal that was just found for this bit, and returns that.
@@ -182,15 +177,10 @@ simd fn Pool.join_block(edit self, first: Int, edit successors: [GroupId]) {
     @groups.prefetch(first + 64 + bit)
   }
 
-  freed = @listed.find_or_add_each(
-    @groups,
-    live,
-    bit => u32(first + bit),
-    equal => {
-      @groups.prefetch(equal)
-      @holder_counts.prefetch(equal)
-    },
-  )
+  freed = @listed.find_or_add_each(@groups, live, successors[first..], equal => {
+    @groups.prefetch(equal)
+    @holder_counts.prefetch(equal)
+  })
 
   for bit in SetBits(freed) {
     (id, equal) = (u32(first + bit), @listed.found[bit])

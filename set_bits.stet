@@ -26,6 +26,14 @@ pub SetBits is Iterator {
   }
 }
 
+internal inline fn with_bit_if(mask: u64, bit: Lane64, is_set: Bool) -> u64 {
+  claim every k in 0..64 {
+    has_bit(result, k) == (has_bit(mask, k) or (is_set and k == bit))
+  }
+
+  mask | (u64(is_set) << bit)
+}
+
 // Slots that are 64 apart share a bit.
 internal inline fn slot_bit(slot: Size) -> u64 {
   claim every k in 0..64 { has_bit(result, k) == (k == slot % bits_per_word) }
