@@ -30,6 +30,7 @@ internal fn Field.load(self, words: Words) -> u64 { @loaded_from(words[@word]) }
 internal fn Field.store(self, edit words: Words, value: u64) {
   require value <= @largest()
 
+  claim words == @stored(old words, value)
   claim @load(words) == value
   claim every other: Field {
     if @is_apart_from(other) { other.load(words) == other.load(old words) }
@@ -79,6 +80,14 @@ internal spec fn Field.is_apart_from(self, other: Field) -> Bool {
   @word != other.word or @shift + @width <= other.shift or other.shift + other.width <= @shift
 }
 
+// A group's words once this field has that value.
+internal spec fn Field.stored(self, words: Words, value: u64) -> Words {
+  opaque
+  var changed = words
+  changed[@word] = @stored_in(words[@word], value)
+  changed
+}
+
 internal spec fn is_different_under(mask: Words, a: Words, b: Words) -> Bool {
   opaque
   any word in 0..words_per_group { (a[word] ^ b[word]) & mask[word] != 0 }
@@ -104,4 +113,11 @@ proof fn neighbor_is_kept(field: Field, other: Field, word: u64, value: u64) {
 
 proof fn mask_finds_difference(field: Field, a: u64, b: u64) {
   claim ((a ^ b) & field.mask() == 0) == (field.loaded_from(a) == field.loaded_from(b)) by bits
+}
+
+internal proof fn storing_again(field: Field, words: Words) {
+  claim field.stored(words, field.load(words)) == words
+
+  word = words[field.word]
+  prove field.stored_in(word, field.loaded_from(word)) == word by bits
 }

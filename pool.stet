@@ -1,16 +1,19 @@
 // Owns the groups, counts the holders of each, copies a shared one when it's changed, and joins
 // equal ones.
 
+part proofs/pool
+
 import masks { Lane64 }
 import ./directory { Directory }
-import ./group { Field, GroupId, Words, zeros }
+import ./group { Field, GroupId, Words, storing_again, zeros }
+import ./ledger { Cell, Ledger, holders_are_counted, only_holder }
 import ./set_bits { SetBits }
 
 // How many items ahead a loop prefetches.
 const lookahead = 24
 
-// A reference to a group. The pool doesn't look at the node.
-internal data Holder { node: u32, id: GroupId = 0 }
+// A cell, and the group that it holds.
+internal data Holder { cell: Cell, id: GroupId }
 
 internal type Pool {
   internal readonly groups: List<Words> = [],
@@ -23,45 +26,91 @@ internal type Pool {
   // only has to look up the groups that were written since the last one.
   listed: Directory,
   internal readonly copy_count: Size = 0,
+
+  // The cells that the counts stand for. Only this reads a method's `cell`, so that costs nothing.
+  ledger: ProofOnly<Ledger> = proof_only(Ledger.new()),
 }
 
-internal fn Pool.new() -> Pool { Pool { listed: Directory.new() } }
+internal fn Pool.new() -> Pool {
+  claim result.is_valid() and every cell: Cell { result.held_by(cell) is none }
+
+  Pool { listed: Directory.new() }
+}
 
 // The number of groups that are in use.
 internal fn Pool.size(self) -> Int { @groups.size - @vacant.size }
 
 // Returns the only reference to a new group.
-internal fn Pool.add(edit self, words: Words) -> GroupId {
-  id = @allocate()
+internal fn Pool.add(edit self, cell: Cell, words: Words) -> GroupId {
+  proved require @is_valid(), @held_by(cell) is none
+
+  claim @is_valid() and @has_changed_hold(old self, cell, result)
+  claim @keeps_used_groups(old self) and @groups.get(result) == words
+
+  id = @allocate(cell)
   @groups[id] = words
   id
 }
 
-internal inline fn Pool.hold(edit self, id: GroupId) { @holder_counts[id] += 1 }
+internal inline fn Pool.hold(edit self, cell: Cell, id: GroupId) {
+  proved require @is_valid(), @held_by(cell) is none, @is_used(id)
 
-internal inline fn Pool.release(edit self, id: GroupId) {
-  @holder_counts[id] -= 1
+  claim @is_valid() and @has_changed_hold(old self, cell, id) and @uses_same_groups(old self)
+
+  @count_in(cell, id)
+}
+
+internal inline fn Pool.release(edit self, cell: Cell, id: GroupId) {
+  proved require @is_valid(), @held_by(cell) == id
+
+  claim @is_valid() and @has_changed_hold(old self, cell, none)
+  claim every other: GroupId {
+    other == id or @is_joined(other) == (old self).is_joined(other)
+  }
+
+  @count_out(cell, id)
   if @holder_counts[id] == 0 {
     @listed.remove(id)
     @vacant.push(id)
   }
 }
 
-internal fn Pool.release_each(edit self, ids: [GroupId]) {
-  for id in ids.first_items(lookahead) { @holder_counts.prefetch(id) }
-  for at, id in ids {
-    if ids.get(at + lookahead) is some(later) { @holder_counts.prefetch(later) }
-    @release(id)
+internal fn Pool.release_each(edit self, holders: [Holder]) {
+  proved require @is_valid(), @has_holders(holders)
+
+  claim @is_valid() and @has_dropped(old self, holders)
+
+  for holder in holders.first_items(lookahead) { @holder_counts.prefetch(holder.id) }
+  for at, holder in holders {
+    invariant @is_valid() and @has_dropped(old self, holders[..at])
+
+    if holders.get(at + lookahead) is some(later) { @holder_counts.prefetch(later.id) }
+    @release(holder.cell, holder.id)
   }
 }
 
 // Changes a field for one holder of a group, and returns the group that it holds afterward.
-internal inline fn Pool.write(edit self, id: GroupId, field: Field, value: u64) -> GroupId {
+internal inline fn Pool.write(
+  edit self,
+  cell: Cell,
+  id: GroupId,
+  field: Field,
+  value: u64,
+) -> GroupId {
+  proved require @is_valid(), @held_by(cell) == id
+
+  claim @is_valid() and @has_changed_hold(old self, cell, result)
+  claim every other: Cell {
+    @words_of(other) == (old self).words_after(other, other == cell, field, value)
+  }
+
+  proof storing_again(field, @groups.get(id) else zeros)
+  proof if @ledger.count(id) <= 1 { only_holder(@ledger, cell, id) }
   if field.load(@groups[id]) == value { return id }
 
   if @holder_counts[id] > 1 {
-    @holder_counts[id] -= 1
-    return @changed_copy(id, field, value)
+    @count_out(cell, id)
+    return @changed_copy(cell, id, field, value)
   }
 
   @store(id, field, value)
@@ -71,12 +120,18 @@ internal inline fn Pool.write(edit self, id: GroupId, field: Field, value: u64) 
 // Returns the only reference to a copy that has this value.
 internal inline fn Pool.changed_copy(
   edit self,
+  cell: Cell,
   original: GroupId,
   field: Field,
   value: u64,
 ) -> GroupId {
+  proved require @is_valid(), @held_by(cell) is none, @is_used(original)
+
+  claim @is_valid() and @has_changed_hold(old self, cell, result) and @keeps_used_groups(old self)
+  claim @groups.get(result) == field.stored((old @groups)[original], value)
+
   @copy_count += 1
-  id = @allocate()
+  id = @allocate(cell)
   @groups[id] = @groups[original]
   field.store(edit @groups[id], value)
   id
@@ -90,7 +145,7 @@ internal fn Pool.write_each(edit self, edit holders: List<Holder>, field: Field,
   // The rest let go for now, so a count that reaches 0 shows that a group has no other holders.
   for at, holder in holders {
     if holders.get(at + lookahead) is some(later) { @prefetch(later.id) }
-    @holder_counts[holder.id] -= 1
+    @count_out(holder.cell, holder.id)
     if @holder_counts[holder.id] == 0 { @store(holder.id, field, value) }
   }
 
@@ -103,7 +158,7 @@ internal fn Pool.write_each(edit self, edit holders: List<Holder>, field: Field,
     }
   }
 
-  for holder in holders[copied..] { @hold(holder.id) }
+  for holder in holders[copied..] { @count_in(holder.cell, holder.id) }
   holders.truncate(copied)
   @give_copies(edit holders, field, value)
 }
@@ -132,10 +187,10 @@ inline fn Pool.give_copies(edit self, edit holders: [Holder], field: Field, valu
   last = holders.size - 1
   for at, edit holder in holders {
     if copies.get(holder.id) is some(made) {
-      @hold(made)
+      @hold(holder.cell, made)
       holder.id = made
     } else {
-      made = @changed_copy(holder.id, field, value)
+      made = @changed_copy(holder.cell, holder.id, field, value)
 
       // There's usually one holder, and then the Map needn't allocate.
       if at < last { copies[holder.id] = made }
@@ -154,10 +209,15 @@ internal inline fn Pool.find_equals(edit self, ids: [GroupId], mask: u64) -> u64
 }
 
 // Trades a holder's group for the equal that was just found for this bit, and returns that.
-internal inline fn Pool.trade_for_equal(edit self, id: GroupId, bit: Lane64) -> GroupId {
+internal inline fn Pool.trade_for_equal(
+  edit self,
+  cell: Cell,
+  id: GroupId,
+  bit: Lane64,
+) -> GroupId {
   equal = @listed.found[bit]
-  @hold(equal)
-  @release(id)
+  @release(cell, id)
+  @hold(cell, equal)
   equal
 }
 
@@ -195,16 +255,36 @@ inline fn Pool.prefetch(self, id: GroupId) {
   @holder_counts.prefetch(id)
 }
 
+inline fn Pool.count_in(edit self, cell: Cell, id: GroupId) {
+  @holder_counts[id] += 1
+  @ledger = proof_only(@ledger.with_hold(cell, id))
+}
+
+inline fn Pool.count_out(edit self, cell: Cell, id: GroupId) {
+  @holder_counts[id] -= 1
+  @ledger = proof_only(@ledger.with_hold(cell, none))
+}
+
 inline fn Pool.store(edit self, id: GroupId, field: Field, value: u64) {
   @listed.remove(id)
   field.store(edit @groups[id], value)
 }
 
 // Returns a group with one holder, and leaves its words for the caller to fill in.
-inline fn Pool.allocate(edit self) -> GroupId {
+inline fn Pool.allocate(edit self, cell: Cell) -> GroupId {
+  proved require @is_valid(), @held_by(cell) is none
+
+  claim @is_valid() and @has_changed_hold(old self, cell, result) and @keeps_used_groups(old self)
+  claim not (old self).is_used(result) and not @is_joined(result)
+
+  // A group that nothing uses is taken before any more memory is.
+  claim @groups.size == old @groups.size
+    or every id in 0..old @groups.size { (old self).is_used(id) }
+
   if @vacant.get(@vacant.size - 8) is some(later) { @prefetch(later) }
   id = @vacant.pop() else { @grow() }
   @holder_counts[id] = 1
+  @ledger = proof_only(@ledger.with_hold(cell, id))
   id
 }
 

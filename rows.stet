@@ -9,6 +9,7 @@ import ./followers { Affected, Change }
 import ./grid { Grid }
 import ./group { GroupId, bits_per_word }
 import ./layout { Layout, Place, Work }
+import ./ledger { Cell }
 import ./marks { Marks }
 import ./pool { Holder, Pool }
 import ./set_bits { SetBits, Slots, first_bits, slot_bit }
@@ -40,12 +41,13 @@ internal type Rows {
   // These are only kept to reuse their memory.
   affected: Affected = Affected {},
   holders: List<Holder> = [],
-  released: List<GroupId> = [],
 }
 
 internal fn Rows.new(layout: Layout) -> Rows {
   var pool = Pool.new()
-  var ids = Grid.new(layout.slots.map(slot => pool.add(slot.initial)))
+  var ids = Grid.new(
+    List.filled_by(layout.slots.size, slot => pool.add(Cell(top, slot), layout.slots[slot].initial))
+  )
   if pool.join_all() is some(successors) { ids.redirect(successors) }
 
   var marks = Marks.new(u32(layout.marks_per_node().ceil_div(bits_per_word)))
@@ -111,7 +113,7 @@ internal fn Rows.remove(edit self, root: NodeId) {
   if @tree.has_children(root) { return @remove_subtree(root) }
 
   for slot in Slots(@marks.word(root, held_word), @ids.slot_count) {
-    @pool.release(@ids.get(root, slot))
+    @pool.release(Cell(root, slot), @ids.get(root, slot))
   }
 
   @tree.remove_leaf(root)
@@ -126,12 +128,12 @@ fn Rows.remove_subtree(edit self, root: NodeId) {
       }
 
       for slot in Slots(@marks.word(node, held_word), @ids.slot_count) {
-        @released.push(@ids.get(node, slot))
+        @holders.push(Holder { cell: Cell(node, slot), id: @ids.get(node, slot) })
       }
 
-      if @released.size >= 1024 or at == nodes.size - 1 {
-        @pool.release_each(@released)
-        @released.clear()
+      if @holders.size >= 1024 or at == nodes.size - 1 {
+        @pool.release_each(@holders)
+        @holders.clear()
       }
     }
   })
@@ -178,9 +180,9 @@ simd fn Rows.write(edit self, node: NodeId, place: Place, value: u64) {
   held = @marks.word(node, held_word)
   if held & slot_bit(place.slot) == 0 {
     @marks.set_word(node, held_word, held | slot_bit(place.slot))
-    @ids.set(node, place.slot, @pool.changed_copy(id, place.field, value))
+    @ids.set(node, place.slot, @pool.changed_copy(Cell(node, place.slot), id, place.field, value))
   } else {
-    @ids.set(node, place.slot, @pool.write(id, place.field, value))
+    @ids.set(node, place.slot, @pool.write(Cell(node, place.slot), id, place.field, value))
   }
 }
 
@@ -203,7 +205,11 @@ internal simd fn Rows.join(edit self, node: NodeId) {
     @hold(node, with_equals)
     if @tree.has_children(node) { @stop_lending(node, with_equals & inherited) }
     for bit in SetBits(with_equals) {
-      @ids.set(node, first + bit, @pool.trade_for_equal(@ids.get(node, first + bit), bit))
+      @ids.set(
+        node,
+        first + bit,
+        @pool.trade_for_equal(Cell(node, first + bit), @ids.get(node, first + bit), bit),
+      )
     }
   }
 }
@@ -253,7 +259,9 @@ inline fn Rows.hold(edit self, node: NodeId, bits: u64) {
   if borrowed == 0 { return }
 
   @marks.set_word(node, held_word, held | bits)
-  for slot in Slots(borrowed, @ids.slot_count) { @pool.hold(@ids.get(node, slot)) }
+  for slot in Slots(borrowed, @ids.slot_count) {
+    @pool.hold(Cell(node, slot), @ids.get(node, slot))
+  }
 }
 
 // Makes a node's children hold the groups of these slots, so that the node can let go of them.
@@ -284,20 +292,20 @@ simd fn Rows.pass_down(edit self, root: NodeId, place: Place, value: u64) {
   for node in nodes.first_items(lookahead) { @ids.prefetch(node, slot) }
   for at, node in nodes {
     if nodes.get(at + lookahead) is some(later) { @ids.prefetch(later, slot) }
-    @holders.push(Holder { node, id: @ids.get(node, slot) })
+    @holders.push(Holder { cell: Cell(node, slot), id: @ids.get(node, slot) })
   }
 
   @pool.write_each(edit @holders, place.field, value)
   while @holders.pop() is some(holder) {
-    if @holders.get(@holders.size - 6) is some(later) { @prefetch_borrowers(later.node, slot) }
+    if @holders.get(@holders.size - 6) is some(later) { @prefetch_borrowers(later.cell.node, slot) }
     @lend_copy(holder, slot)
   }
 }
 
 // Stores a holder's new group in its row, and in those of the nodes that borrow from it.
 inline fn Rows.lend_copy(edit self, holder: Holder, slot: u32) {
-  @ids.set(holder.node, slot, holder.id)
-  @tree.walk(holder.node, node => {
+  @ids.set(holder.cell.node, slot, holder.id)
+  @tree.walk(holder.cell.node, node => {
     @marks.prefetch(Int(node) + 16, held_word)
     if @marks.word(node, held_word) & slot_bit(slot) != 0 { return :skip }
 

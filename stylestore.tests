@@ -47,10 +47,15 @@ test "elements share a group until one of them changes it" {
 
 test "a value that's too wide is refused, and changes nothing" {
   var page = new_page()
-  a = page.styles.add()
-  before = page.styles
+  parent = page.styles.add()
+  a = page.styles.add(parent)
   expect page.styles.set(a, page.cursor, 32) fails TooWide { name: "cursor", bits: 5, value: 32 }
-  expect page.styles == before
+  expect page.styles.get(a, page.cursor) == 0 and page.styles.copy_count() == 0
+  expect page.styles.shares(a, parent, page.cursor)
+
+  // It still follows its parent.
+  _ = page.styles.set(parent, page.cursor, 31)
+  expect page.styles.get(a, page.cursor) == 31
 }
 
 test "a new element gets nothing from the removed one that it replaces" {
@@ -209,10 +214,12 @@ test "a moved element keeps its own values, and inherits the rest from its new p
 test "an element can't become its own ancestor" {
   var page = new_page()
   body = page.styles.add()
-  text = page.styles.add(page.styles.add(body))
-  before = page.styles
+  line = page.styles.add(body)
+  text = page.styles.add(line)
   expect page.styles.move(body, each(body, text)) fails OwnAncestor {}
-  expect page.styles == before
+  expect [body, line, text].map(each => page.styles.parent(each)) == [none, body, line]
+  _ = page.styles.set(body, page.color, 7)
+  expect page.styles.get(text, page.color) == 7 and page.styles.copy_count() == 1
 }
 
 test "a removed element can't be used to reach the one that replaced it" {
