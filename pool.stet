@@ -105,7 +105,6 @@ internal inline fn Pool.write(
   }
 
   proof storing_again(field, @groups.get(id) else zeros)
-  proof if @ledger.count(id) <= 1 { only_holder(@ledger, cell, id) }
   if field.load(@groups[id]) == value { return id }
 
   if @holder_counts[id] > 1 {
@@ -113,8 +112,20 @@ internal inline fn Pool.write(
     return @changed_copy(cell, id, field, value)
   }
 
-  @store(id, field, value)
+  @store_for_only_holder(cell, id, field, value)
   id
+}
+
+inline fn Pool.store_for_only_holder(edit self, cell: Cell, id: GroupId, field: Field, value: u64) {
+  proved require @is_valid(), @held_by(cell) == id, @ledger.count(id) <= 1
+
+  claim @is_valid()
+  claim every other: Cell {
+    @words_of(other) == (old self).words_after(other, other == cell, field, value)
+  }
+
+  proof only_holder(@ledger, cell, id)
+  @store(id, field, value)
 }
 
 // Returns the only reference to a copy that has this value.
@@ -140,38 +151,120 @@ internal inline fn Pool.changed_copy(
 // Changes a field for many holders, none of which has the value yet. A group is only copied if it
 // has other holders too, and then just once. It leaves in the list the holders that got a copy.
 internal fn Pool.write_each(edit self, edit holders: List<Holder>, field: Field, value: u64) {
+  proved require @is_valid(), @has_holders(holders)
+
+  claim @is_valid() and @has_holders(holders) and @has_moved_only(old self, holders)
+  claim every cell: Cell {
+    @words_of(cell) == (old self).words_after(cell, is_among(old holders, cell), field, value)
+  }
+
   @write_private(edit holders, field, value)
 
   // The rest let go for now, so a count that reaches 0 shows that a group has no other holders.
-  for at, holder in holders {
-    if holders.get(at + lookahead) is some(later) { @prefetch(later.id) }
-    @count_out(holder.cell, holder.id)
-    if @holder_counts[holder.id] == 0 { @store(holder.id, field, value) }
+  spec before = self
+  @let_go(holders, field, value)
+  copied = @put_shared_first(edit holders)
+  prove before.has_holders(holders) and @has_dropped(before, holders)
+  @take_back(holders[copied..])
+  prove every at, holder in holders { @is_used(holder.id) } by {
+    prove if at >= copied { @held_by(holders[copied..][at - copied].cell) == holder.id }
   }
 
-  var copied = 0
-  for at in 0..holders.size {
-    if holders.get(at + lookahead) is some(later) { @holder_counts.prefetch(later.id) }
-    if @holder_counts[holders[at].id] > 0 {
-      holders.swap(at, copied)
-      copied += 1
-    }
+  prove every id: GroupId { @is_used(id) == before.is_used(id) } by {
+    prove if @ledger.any_holder(id) is some(cell) { before.held_by(cell) == id }
+    prove if before.ledger.any_holder(id) is some(cell) { @is_used(id) }
   }
 
-  for holder in holders[copied..] { @count_in(holder.cell, holder.id) }
+  prove every cell: Cell {
+    is_among(holders, cell)
+      == (is_among(holders[..copied], cell) or is_among(holders[copied..], cell))
+  }
+
+  prove every holder in holders[copied..] {
+    @words_of(holder.cell) == before.words_after(holder.cell, true, field, value)
+  }
+
+  prove every cell: Cell {
+    is_among(holders, cell) or @words_of(cell) == before.words_of(cell)
+  }
+
+  prove every holder in holders[..copied] { before.words_of(holder.cell) == @words(holder.id) }
   holders.truncate(copied)
   @give_copies(edit holders, field, value)
 }
 
+// Writes to each group that this leaves with no holder. Those aren't freed, so take them back.
+inline fn Pool.let_go(edit self, holders: [Holder], field: Field, value: u64) {
+  proved require @is_counted(), @has_holders(holders)
+
+  claim @has_let_go(old self, holders, field, value)
+
+  for at, holder in holders {
+    invariant @has_let_go(old self, holders[..at], field, value)
+
+    if holders.get(at + lookahead) is some(later) { @prefetch(later.id) }
+    @count_out(holder.cell, holder.id)
+    if @holder_counts[holder.id] == 0 { @store(holder.id, field, value) }
+    proof holders_are_counted(@ledger)
+  }
+}
+
+// Moves to the front the holders whose groups are still in use, and returns how many they are.
+inline fn Pool.put_shared_first(self, edit holders: [Holder]) -> Size {
+  proved require @is_counted()
+
+  claim is_permutation(holders, old holders) and result <= holders.size
+  claim every at, holder in holders { @is_used(holder.id) == (at < result) }
+
+  var shared: Size = 0
+  for at in 0..holders.size {
+    invariant is_permutation(holders, old holders) and shared <= at
+    invariant every done in 0..at { @is_used(holders[done].id) == (done < shared) }
+
+    if holders.get(at + lookahead) is some(later) { @holder_counts.prefetch(later.id) }
+    if @holder_counts[holders[at].id] > 0 {
+      holders.swap(at, shared)
+      shared += 1
+    }
+  }
+
+  shared
+}
+
+inline fn Pool.take_back(edit self, holders: [Holder]) {
+  proved require @is_counted(), @are_empty_handed(holders)
+
+  claim @is_counted() and @has_holders(holders) and @has_moved_only(old self, holders)
+  claim @keeps_used_groups(old self)
+
+  for at, holder in holders {
+    invariant @is_counted()
+      and @has_holders(holders[..at])
+      and @has_moved_only(old self, holders[..at])
+    invariant @keeps_used_groups(old self)
+
+    @count_in(holder.cell, holder.id)
+  }
+}
+
 // Writes to each group that has only one holder, and takes that holder off the list.
 inline fn Pool.write_private(edit self, edit holders: List<Holder>, field: Field, value: u64) {
+  proved require @is_valid(), @has_holders(holders)
+
+  claim @is_valid() and @has_written_all_but(old self, old holders, holders, field, value)
+
   for holder in holders.first_items(lookahead) { @prefetch(holder.id) }
   var kept = 0
   for at in 0..holders.size {
+    invariant 0 <= kept <= at
+      and every later in at..holders.size { holders[later] == (old holders)[later] }
+    invariant @is_valid()
+    invariant @has_written_all_but(old self, (old holders)[..at], holders[..kept], field, value)
+
     if holders.get(at + lookahead) is some(later) { @prefetch(later.id) }
     holder = holders[at]
     if @holder_counts[holder.id] == 1 {
-      @store(holder.id, field, value)
+      @store_for_only_holder(holder.cell, holder.id, field, value)
     } else {
       holders[kept] = holder
       kept += 1
@@ -183,9 +276,21 @@ inline fn Pool.write_private(edit self, edit holders: List<Holder>, field: Field
 
 // Holders that have let go of the same group get the same copy.
 inline fn Pool.give_copies(edit self, edit holders: [Holder], field: Field, value: u64) {
+  proved require @is_valid(), @are_empty_handed(holders)
+  proved require every holder in holders { @is_used(holder.id) }
+
+  claim @is_valid() and @has_given_copies(old self, old holders, holders, field, value)
+
   var copies = Map<GroupId, GroupId>()
   last = holders.size - 1
   for at, edit holder in holders {
+    invariant every later in at..holders.size { holders[later] == (old holders)[later] }
+    invariant @is_valid()
+    invariant @has_given_copies(old self, (old holders)[..at], holders[..at], field, value)
+    invariant every original, made in copies {
+      @is_used(made) and @words(made) == field.stored((old self).words(original), value)
+    }
+
     if copies.get(holder.id) is some(made) {
       @hold(holder.cell, made)
       holder.id = made

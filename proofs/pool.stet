@@ -82,3 +82,58 @@ internal spec fn are_distinct(holders: [Holder]) -> Bool {
 internal spec fn is_among(holders: [Holder], cell: Cell) -> Bool {
   any holder in holders { holder.cell == cell }
 }
+
+spec fn Pool.are_empty_handed(self, holders: [Holder]) -> Bool {
+  are_distinct(holders) and every holder in holders { @held_by(holder.cell) is none }
+}
+
+// Every other cell holds the group that it did before.
+internal spec fn Pool.has_moved_only(self, before: Pool, holders: [Holder]) -> Bool {
+  every cell: Cell {
+    is_among(holders, cell) or @held_by(cell) == before.held_by(cell)
+  }
+}
+
+spec fn Pool.has_let_go(self, before: Pool, holders: [Holder], field: Field, value: u64) -> Bool {
+  @is_counted()
+    and @has_dropped(before, holders)
+    and @groups.size == before.groups.size
+    and every id, words in before.groups {
+      @groups[id]
+        == if before.is_used(id) and not @is_used(id) { field.stored(words, value) } else { words }
+    }
+}
+
+spec fn Pool.has_written_all_but(
+  self,
+  before: Pool,
+  all: [Holder],
+  left: [Holder],
+  field: Field,
+  value: u64,
+) -> Bool {
+  @has_holders(left)
+    and (every holder in left { is_among(all, holder.cell) })
+    and every cell: Cell {
+      is_written = is_among(all, cell) and not is_among(left, cell)
+      @words_of(cell) == before.words_after(cell, is_written, field, value)
+    }
+}
+
+spec fn Pool.has_given_copies(
+  self,
+  before: Pool,
+  asked: [Holder],
+  given: [Holder],
+  field: Field,
+  value: u64,
+) -> Bool {
+  @keeps_used_groups(before)
+    and @has_moved_only(before, asked)
+    and given.size == asked.size
+    and every at, holder in given {
+      holder.cell == asked[at].cell
+        and @held_by(holder.cell) == holder.id
+        and @words(holder.id) == field.stored(before.words(asked[at].id), value)
+    }
+}
