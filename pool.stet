@@ -7,7 +7,7 @@ import masks { Lane64 }
 import ./directory { Directory }
 import ./group { Field, GroupId, Words, storing_again, zeros }
 import ./ledger { Cell, Ledger, holders_are_counted, only_holder }
-import ./set_bits { SetBits }
+import ./set_bits { SetBits, with_bit_if }
 
 // How many items ahead a loop prefetches.
 const lookahead = 24
@@ -38,7 +38,15 @@ internal fn Pool.new() -> Pool {
 }
 
 // The number of groups that are in use.
-internal fn Pool.size(self) -> Int { @groups.size - @vacant.size }
+internal fn Pool.size(self) -> Int {
+  claim if @is_valid() {
+    result == range_list(0, @groups.size).count(id => @is_used(id))
+  } by {
+    vacant_ones_are_counted(self, @groups.size)
+  }
+
+  @groups.size - @vacant.size
+}
 
 // Returns the only reference to a new group.
 internal fn Pool.add(edit self, cell: Cell, words: Words) -> GroupId {
@@ -64,9 +72,8 @@ internal inline fn Pool.release(edit self, cell: Cell, id: GroupId) {
   proved require @is_valid(), @held_by(cell) == id
 
   claim @is_valid() and @has_changed_hold(old self, cell, none)
-  claim every other: GroupId {
-    other == id or @is_joined(other) == (old self).is_joined(other)
-  }
+  claim @keeps_joins(old self)
+  claim every other: Int { other == id or @is_used(other) == (old self).is_used(other) }
 
   @count_out(cell, id)
   if @holder_counts[id] == 0 {
@@ -78,11 +85,11 @@ internal inline fn Pool.release(edit self, cell: Cell, id: GroupId) {
 internal fn Pool.release_each(edit self, holders: [Holder]) {
   proved require @is_valid(), @has_holders(holders)
 
-  claim @is_valid() and @has_dropped(old self, holders)
+  claim @is_valid() and @has_dropped(old self, holders) and @keeps_joins(old self)
 
   for holder in holders.first_items(lookahead) { @holder_counts.prefetch(holder.id) }
   for at, holder in holders {
-    invariant @is_valid() and @has_dropped(old self, holders[..at])
+    invariant @is_valid() and @has_dropped(old self, holders[..at]) and @keeps_joins(old self)
 
     if holders.get(at + lookahead) is some(later) { @holder_counts.prefetch(later.id) }
     @release(holder.cell, holder.id)
@@ -100,9 +107,7 @@ internal inline fn Pool.write(
   proved require @is_valid(), @held_by(cell) == id
 
   claim @is_valid() and @has_changed_hold(old self, cell, result)
-  claim every other: Cell {
-    @words_of(other) == (old self).words_after(other, other == cell, field, value)
-  }
+  claim every other: Cell { @has_written(old self, other, other == cell, field, value) }
 
   proof storing_again(field, @groups.get(id) else zeros)
   if field.load(@groups[id]) == value { return id }
@@ -120,9 +125,7 @@ inline fn Pool.store_for_only_holder(edit self, cell: Cell, id: GroupId, field: 
   proved require @is_valid(), @held_by(cell) == id, @ledger.count(id) <= 1
 
   claim @is_valid()
-  claim every other: Cell {
-    @words_of(other) == (old self).words_after(other, other == cell, field, value)
-  }
+  claim every other: Cell { @has_written(old self, other, other == cell, field, value) }
 
   proof only_holder(@ledger, cell, id)
   @store(id, field, value)
@@ -155,7 +158,7 @@ internal fn Pool.write_each(edit self, edit holders: List<Holder>, field: Field,
 
   claim @is_valid() and @has_holders(holders) and @has_moved_only(old self, holders)
   claim every cell: Cell {
-    @words_of(cell) == (old self).words_after(cell, is_among(old holders, cell), field, value)
+    @has_written(old self, cell, is_among(old holders, cell), field, value)
   }
 
   @write_private(edit holders, field, value)
@@ -307,6 +310,23 @@ inline fn Pool.give_copies(edit self, edit holders: [Holder], field: Field, valu
 // Looks for a listed equal of each id that has a bit in the mask, and lists those that have none.
 // Returns the bits of the others, for `trade_for_equal`.
 internal inline fn Pool.find_equals(edit self, ids: [GroupId], mask: u64) -> u64 {
+  proved require @is_valid(),
+    every bit, id in ids {
+      if has_bit(mask, bit) { @is_used(id) }
+    }
+
+  claim @is_valid() and every id: Int {
+    if (old self).is_joined(id) { @is_joined(id) }
+  }
+
+  claim every bit in 0..64 {
+    if has_bit(result, bit) {
+      has_bit(mask, bit) and bit < ids.size and @has_found_equal(ids[bit], bit)
+    } else if has_bit(mask, bit) {
+      bit < ids.size and @is_joined(ids[bit])
+    }
+  }
+
   @listed.find_or_add_each(@groups, mask, ids, equal => {
     @groups.prefetch(equal)
     @holder_counts.prefetch(equal)
@@ -320,6 +340,17 @@ internal inline fn Pool.trade_for_equal(
   id: GroupId,
   bit: Lane64,
 ) -> GroupId {
+  proved require @is_valid(), @held_by(cell) == id, @has_found_equal(id, bit)
+
+  claim @is_valid() and @has_changed_hold(old self, cell, result)
+  claim @words(result) == @words(id) and @is_joined(result)
+  claim every other: Int { @is_joined(other) == (old self).is_joined(other) }
+  claim every other: GroupId {
+    every k in 0..64 {
+      @has_found_equal(other, k) == (old self).has_found_equal(other, k)
+    }
+  }
+
   equal = @listed.found[bit]
   @release(cell, id)
   @hold(cell, equal)
@@ -328,31 +359,108 @@ internal inline fn Pool.trade_for_equal(
 
 // Joins every group. Returns the group that stands for each one now, or none if none was freed.
 internal fn Pool.join_all(edit self) -> List<GroupId>? {
-  size_before = @size()
-  var successors = List.filled_by(@groups.size, id => u32(id))
-  for first in 0..@groups.size by 64 { @join_block(first, edit successors) }
-  if @size() == size_before { none } else { successors }
+  proved require @is_valid()
+
+  claim @is_valid()
+  claim if result is some(successors) {
+    @has_joined(old self, successors, 0, pow2(32))
+  } else {
+    every cell: Cell {
+      @held_by(cell) == (old self).held_by(cell) and (@held_by(cell) is none or @holds_joined(cell))
+    }
+  }
+
+  var successors = List.filled_by(@groups.size, id => u32(id)), has_freed = false
+  for block in 0..@groups.size.ceil_div(64) {
+    invariant @is_valid() and @has_joined(old self, successors, 0, block * 64)
+    invariant every id, successor in successors {
+      successor == id or (has_freed and id < block * 64)
+    }
+
+    if @join_block(block * 64, edit successors) { has_freed = true }
+  }
+
+  if has_freed { successors } else { none }
 }
 
-// Joins the 64 groups from this id on.
-simd fn Pool.join_block(edit self, first: Int, edit successors: [GroupId]) {
-  var live: u64 = 0
+// Joins the 64 groups from this id on, and returns whether that freed any.
+simd fn Pool.join_block(edit self, first: Size, edit successors: [GroupId]) -> Bool {
+  proved require @is_valid(), successors.size == @groups.size
+  proved require every id in first..successors.size { successors[id] == id }
+
+  claim @is_valid() and @has_joined(old self, successors, first, first + 64)
+  claim every id: Int {
+    if (old self).is_joined(id) {
+      @is_joined(id) and successors.get(id) == (old successors).get(id)
+    }
+  }
+
+  claim every id, successor in successors {
+    successor == (old successors)[id] or (result and first <= id < first + 64)
+  }
+
+  freed = @find_equals(successors[first..], @used_in_block(first))
+  spec searched = self
+  for bit in SetBits(freed) {
+    invariant @is_valid() and every id: Int { @is_joined(id) == searched.is_joined(id) }
+    invariant every k in 0..64 {
+      if has_bit(_rest.mask, k) { has_bit(freed, k) and @is_used(first + k) }
+    }
+
+    invariant every id, successor in successors {
+      is_done = has_bit(freed, id - first) and not has_bit(_rest.mask, id - first)
+      successor == if is_done { @listed.found[id - first] } else { (old successors)[id] }
+    }
+
+    invariant every cell: Cell {
+      @held_by(cell)
+        == if searched.held_by(cell) is some(id) and id >= first {
+          successors.get(id)
+        } else {
+          searched.held_by(cell)
+        }
+    }
+
+    (id, equal) = (u32(first + bit), @listed.found[bit])
+    @hand_over(id, equal)
+    successors[id] = equal
+  }
+
+  freed != 0
+}
+
+inline fn Pool.used_in_block(self, first: Size) -> u64 {
+  proved require @is_valid()
+
+  claim every bit in 0..64 { has_bit(result, bit) == @is_used(first + bit) }
+
+  var used: u64 = 0
   for bit, count in @holder_counts[first..].first_items(64) {
-    live |= u64(count > 0) << bit
+    invariant every k in 0..64 { has_bit(used, k) == (k < bit and @is_used(first + k)) }
+
+    used = with_bit_if(used, bit, count > 0)
     @groups.prefetch(first + 64 + bit)
   }
 
-  freed = @listed.find_or_add_each(@groups, live, successors[first..], equal => {
-    @groups.prefetch(equal)
-    @holder_counts.prefetch(equal)
-  })
+  used
+}
 
-  for bit in SetBits(freed) {
-    (id, equal) = (u32(first + bit), @listed.found[bit])
-    @holder_counts[equal] += replace(edit @holder_counts[id], 0)
-    successors[id] = equal
-    @vacant.push(id)
+// Gives all of a group's holders to its successor, and frees it.
+inline fn Pool.hand_over(edit self, id: GroupId, successor: GroupId) {
+  proved require @is_valid(), @is_used(id), not @is_joined(id), @is_joined(successor)
+
+  claim @is_valid() and every other: Int {
+    @is_used(other) == ((old self).is_used(other) and other != id)
   }
+
+  claim every cell: Cell {
+    @held_by(cell)
+      == if (old self).held_by(cell) == id { successor } else { (old self).held_by(cell) }
+  }
+
+  @holder_counts[successor] += replace(edit @holder_counts[id], 0)
+  @ledger = proof_only(@ledger.with_holds_moved(id, successor))
+  @vacant.push(id)
 }
 
 inline fn Pool.prefetch(self, id: GroupId) {

@@ -24,6 +24,22 @@ internal spec fn Pool.words_after(
   if is_written { field.stored(words, value) } else { words }
 }
 
+internal spec fn Pool.has_written(
+  self,
+  before: Pool,
+  cell: Cell,
+  is_written: Bool,
+  field: Field,
+  value: u64,
+) -> Bool {
+  @words_of(cell) == before.words_after(cell, is_written, field, value)
+    and (is_written or @holds_joined(cell) == before.holds_joined(cell))
+}
+
+internal spec fn Pool.holds_joined(self, cell: Cell) -> Bool {
+  @held_by(cell) is some(id) and @is_joined(id)
+}
+
 // A group is vacant exactly when no cell holds it.
 internal spec fn Pool.is_valid(self) -> Bool {
   opaque
@@ -54,7 +70,9 @@ internal spec fn Pool.has_changed_hold(self, before: Pool, cell: Cell, held: Gro
 
 internal spec fn Pool.keeps_used_groups(self, before: Pool) -> Bool {
   every id: Int {
-    if before.is_used(id) { @is_used(id) and @words(id) == before.words(id) }
+    if before.is_used(id) {
+      @is_used(id) and @words(id) == before.words(id) and @is_joined(id) == before.is_joined(id)
+    }
   }
 }
 
@@ -96,6 +114,7 @@ internal spec fn Pool.has_moved_only(self, before: Pool, holders: [Holder]) -> B
 
 spec fn Pool.has_let_go(self, before: Pool, holders: [Holder], field: Field, value: u64) -> Bool {
   @is_counted()
+    and @keeps_joins(before)
     and @has_dropped(before, holders)
     and @groups.size == before.groups.size
     and every id, words in before.groups {
@@ -116,7 +135,7 @@ spec fn Pool.has_written_all_but(
     and (every holder in left { is_among(all, holder.cell) })
     and every cell: Cell {
       is_written = is_among(all, cell) and not is_among(left, cell)
-      @words_of(cell) == before.words_after(cell, is_written, field, value)
+      @has_written(before, cell, is_written, field, value)
     }
 }
 
@@ -136,4 +155,66 @@ spec fn Pool.has_given_copies(
         and @held_by(holder.cell) == holder.id
         and @words(holder.id) == field.stored(before.words(asked[at].id), value)
     }
+}
+
+internal spec fn Pool.keeps_joins(self, before: Pool) -> Bool {
+  every id: Int {
+    if @is_used(id) { @is_joined(id) == before.is_joined(id) }
+  }
+}
+
+// The latest search found, for this bit, a joined group that equals this one.
+internal spec fn Pool.has_found_equal(self, id: GroupId, bit: Int) -> Bool {
+  @listed.found.get(bit) is some(equal)
+    and @is_joined(equal)
+    and not @is_joined(id)
+    and @words(equal) == @words(id)
+}
+
+// Each holder of a group from `first` to `end` now holds its successor, which is an equal group
+// that's joined. No other holder has moved.
+internal spec fn Pool.has_joined(
+  self,
+  before: Pool,
+  successors: [GroupId],
+  first: Int,
+  end: Int,
+) -> Bool {
+  every cell: Cell {
+    if before.held_by(cell) is some(id) and first <= id < end {
+      @held_by(cell) == successors.get(id)
+        and @holds_joined(cell)
+        and @words_of(cell) == before.words_of(cell)
+    } else {
+      @held_by(cell) == before.held_by(cell)
+    }
+  }
+}
+
+internal proof fn joined_groups_differ(pool: Pool, a: GroupId, b: GroupId) {
+  require pool.is_valid()
+
+  claim if pool.is_joined(a) and pool.is_joined(b) and pool.words(a) == pool.words(b) { a == b }
+}
+
+proof fn vacant_ones_are_counted(pool: Pool, end: Int) {
+  require pool.is_valid(), 0 <= end <= pool.groups.size
+  decreases end
+
+  claim range_list(0, end).count(id => pool.is_used(id)) + pool.vacant.count(id => id < end) == end
+
+  if end > 0 {
+    vacant_ones_are_counted(pool, end - 1)
+    one_more_below(pool.vacant, u32(end - 1))
+  }
+}
+
+proof fn one_more_below(ids: [GroupId], last: GroupId) {
+  require every i, a in ids {
+    every j, b in ids { i == j or a != b }
+  }
+
+  claim ids.count(id => id < last + 1) == ids.count(id => id < last) + Int(ids.has(last))
+
+  if ids.size > 0 { one_more_below(ids[..ids.size - 1], last) }
 }
