@@ -1,7 +1,10 @@
 // The elements and their family links. Nothing here recurses, so a tree can be of any depth.
 
+part proofs/tree
+
 // Refers to an element. Nothing ties it to its tree, so use it only with the one that it came from.
-pub type Element { internal readonly node: NodeId, generation: u32 } where generation % 2 == 1
+pub type Element { internal readonly node: NodeId, internal readonly generation: u32 }
+  where generation % 2 == 1
 
 Element is Equal
 
@@ -42,14 +45,21 @@ internal type Tree {
   internal readonly parents: List<NodeId> = [top],
   vacant: List<NodeId> = [],
   internal readonly size: Size = 0,
+  order: ProofOnly<Order> = proof_only(Order {}),
 
   // The siblings that a walk has yet to come back to. The first is always the top, which ends it.
   stack: List<NodeId> = [top],
 }
 
-internal fn Tree.new() -> Tree { Tree {} }
+internal fn Tree.new() -> Tree {
+  claim result.is_valid() and every node: NodeId { result.generation(node) == 0 }
+
+  Tree {}
+}
 
 internal fn Tree.has(self, element: Element) -> Bool {
+  claim result == (@generation(element.node) == element.generation)
+
   @nodes.get(element.node) is some(node) and node.generation == element.generation
 }
 
@@ -59,7 +69,13 @@ internal fn Tree.element(self, node: NodeId) -> Element {
 
 internal fn Tree.parent(self, node: NodeId) -> NodeId { @parents[node] }
 
-internal fn Tree.has_children(self, node: NodeId) -> Bool { @nodes[node].first_child != top }
+internal fn Tree.has_children(self, node: NodeId) -> Bool {
+  claim if @is_valid() and @is_live(node) and not result {
+    every each: NodeId { @parent_of(each) != node }
+  }
+
+  @nodes[node].first_child != top
+}
 
 internal fn Tree.first_child(self, node: NodeId) -> NodeId { @nodes[node].first_child }
 
@@ -67,8 +83,16 @@ internal fn Tree.next_sibling(self, node: NodeId) -> NodeId { @nodes[node].next 
 
 // The new element has a vacant node, or else the one after the highest so far.
 internal fn Tree.add(edit self, parent: NodeId) -> Element {
+  proved require @is_valid(), parent == top or @is_live(parent)
+
+  claim @is_valid() and @has_added(old self, result, parent)
+  claim every node: NodeId {
+    node == result.node or (old self).rank(node) == @rank(node) < @rank(result.node)
+  }
+
   node = @vacant.pop() else { @add_node() }
   @nodes[node] = Node { generation: @nodes[node].generation + 1 }
+  @order = proof_only(@order.with_highest(node))
   @link(node, parent)
   @size += 1
   @element(node)
@@ -102,9 +126,19 @@ internal inline fn Tree.remove(edit self, root: NodeId, removed: fn([NodeId])) {
 }
 
 internal inline fn Tree.remove_leaf(edit self, node: NodeId) {
+  proved require @is_valid(), @is_live(node), every each: NodeId { @parent_of(each) != node }
+
+  claim @is_valid() and @has_removed(old self, node)
+  claim every each: NodeId {
+    @is_live(each) == ((old self).is_live(each) and each != node)
+  }
+
+  prove every each: NodeId { @is_under(each, node) == (each == node) } by {
+    leaf_is_its_subtree(self, node, each)
+  }
+
   @unlink(node)
   @size -= 1
-  @parents[node] = top
   @nodes[node].generation += 1
   if @nodes[node].generation < last_generation { @vacant.push(node) }
 }
@@ -117,7 +151,14 @@ internal inline fn Tree.prefetch(self, node: NodeId) {
 
 // Gives a node a new parent. A move that's refused changes nothing.
 internal fn Tree.move(edit self, node: NodeId, parent: NodeId) fails OwnAncestor {
+  proved require @is_valid(), @is_live(node), parent == top or @is_live(parent)
+
+  claim fails == (old self).is_under(parent, node)
+  claim if fails { identical(self, old self) } else { @has_changed_parent(old self, node, parent) }
+  claim @is_valid() and @has_same_elements(old self)
+
   if @is_within(parent, node) { fail OwnAncestor {} }
+  @order = proof_only(@order_with_raised(node))
   @unlink(node)
   @link(node, parent)
 }
@@ -161,20 +202,42 @@ inline fn walk_under(
 }
 
 fn Tree.is_within(self, node: NodeId, root: NodeId) -> Bool {
+  proved require @is_rooted(), root != top
+
+  claim result == @is_under(node, root)
+
   var at = node
-  while at != root and at != top { at = @parents[at] }
+  while at != root and at != top {
+    invariant @is_under(at, root) == @is_under(node, root)
+
+    at = @parents[at]
+  }
+
   at == root
 }
 
 fn Tree.add_node(edit self) -> NodeId {
+  proved require @is_valid()
+
+  claim @is_valid() and result == old @nodes.size and @nodes.size == result + 1
+  claim @has_same_elements(old self) and @has_changed_parent(old self, result, top)
+  claim every node: NodeId { @rank(node) == (old self).rank(node) }
+
   node = u32.of(@nodes.size) else panic("there are too many elements for a 32-bit id")
   @nodes.push(Node {})
   @parents.push(top)
+  @order = proof_only(@order.with_room())
   node
 }
 
 // Nothing walks from the top, so it keeps no list of children.
 inline fn Tree.link(edit self, node: NodeId, parent: NodeId) {
+  proved require @is_valid(), @is_live(node), @parent_of(node) == top
+  proved require parent == top or @is_live(parent), @rank(parent) < @rank(node)
+
+  claim @is_valid() and @has_same_elements(old self) and @has_changed_parent(old self, node, parent)
+  claim @order.ranks == old @order.ranks
+
   @parents[node] = parent
   if parent == top { return }
 
@@ -187,11 +250,16 @@ inline fn Tree.link(edit self, node: NodeId, parent: NodeId) {
     last = replace(edit @nodes[first].previous, node)
     @nodes[last].next = node
     @nodes[node].previous = last
+    @order = proof_only(@order.with_position(node, @position(last) + 1))
   }
 }
 
 inline fn Tree.unlink(edit self, node: NodeId) {
-  parent = @parents[node]
+  proved require @is_valid(), @is_live(node)
+
+  claim @is_valid() and @has_same_elements(old self) and @has_changed_parent(old self, node, top)
+
+  parent = replace(edit @parents[node], top)
   if parent == top { return }
 
   Node { next, previous, .. } = @nodes[node]
