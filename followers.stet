@@ -4,7 +4,8 @@
 import masks { bitmask_x64 }
 import ./marks { Marks, nodes_per_tile }
 import ./set_bits { SetBits }
-import ./tree { NodeId, Tree, top, walk_lookahead }
+import ./tree { NodeId, Tree, top }
+import ./walk { Walk, walk_lookahead }
 
 // The changed node, and the marks that say if a node has its own value and if it holds the group.
 internal data Change { root: NodeId, own_bit: u32, held_bit: u32 }
@@ -16,6 +17,7 @@ internal data Affected {
 
   // The children of the root or a follower that have their own value, in a group that they borrow.
   borrowers: List<NodeId> = [],
+  stack: List<NodeId> = [],
 }
 
 // What a sweep knows about a node.
@@ -25,9 +27,9 @@ const unknown: u8 = 2
 
 // A sweep of the whole tree is several times faster for each node than a walk, so a walk that gets
 // long gives way to one. It does so sooner if it starts from what may be the page's root.
-internal inline fn Affected.find(edit self, edit tree: Tree, marks: Marks, change: Change) {
+internal inline fn Affected.find(edit self, tree: Tree, marks: Marks, change: Change) {
   longest_walk = 8 + tree.parents.size / if tree.parent(change.root) == top { 32 } else { 8 }
-  if not @walk(edit tree, marks, change, longest_walk) { @sweep(tree.parents, marks, change) }
+  if not @walk(tree, marks, change, longest_walk) { @sweep(tree.parents, marks, change) }
 }
 
 inline fn Affected.start(edit self, root: NodeId) {
@@ -37,31 +39,25 @@ inline fn Affected.start(edit self, root: NodeId) {
 }
 
 // Returns false if it ran out of steps.
-inline fn Affected.walk(
-  edit self,
-  edit tree: Tree,
-  marks: Marks,
-  change: Change,
-  steps: Int,
-) -> Bool {
+inline fn Affected.walk(edit self, tree: Tree, marks: Marks, change: Change, steps: Int) -> Bool {
   @start(change.root)
-  var steps_left = steps
-  tree.walk(change.root, node => {
-    if steps_left == 0 { return :stop }
+  var cursor = Walk(tree, edit @stack, change.root)
+  for _ in 0..steps {
+    node = cursor.node
+    if node == top { return true }
 
-    steps_left -= 1
     marks.prefetch(Int(node) + walk_lookahead, change.own_bit / 64)
     marks.prefetch(Int(node) + walk_lookahead, change.held_bit / 64)
     if marks.has(node, change.own_bit) {
       if not marks.has(node, change.held_bit) { @borrowers.push(node) }
-      return :skip
+      cursor.step(tree, edit @stack, enters: false)
+    } else {
+      if marks.has(node, change.held_bit) { @holders.push(node) }
+      cursor.step(tree, edit @stack, enters: true)
     }
+  }
 
-    if marks.has(node, change.held_bit) { @holders.push(node) }
-    :enter
-  })
-
-  steps_left > 0
+  false
 }
 
 // Visits every node in the order of their ids, which mostly puts a parent before its children.

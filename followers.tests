@@ -13,11 +13,13 @@ test "a sweep finds what a walk does" (seed: u64) {
   }
 
   root = live[rng.below(live.size)]
-  tree.remove(tree.add(root).node, nodes => marks.fill(nodes[0], 1 << 5))
+  vacant = tree.add(root).node
+  marks.fill(vacant, 1 << 5)
+  tree.remove(vacant, [vacant])
 
   change = Change { root, own_bit: 70, held_bit: 5 }
   var walked = Affected {}, swept = Affected {}
-  expect walked.walk(edit tree, marks, change, steps: 1000)
+  expect walked.walk(tree, marks, change, steps: 1000)
   swept.sweep(tree.parents, marks, change)
   expect swept.holders.sorted() == walked.holders.sorted()
   expect swept.borrowers.sorted() == walked.borrowers.sorted()

@@ -14,6 +14,7 @@ import ./marks { Marks }
 import ./pool { Holder, Pool }
 import ./set_bits { SetBits, Slots, first_bits, slot_bit }
 import ./tree { Element, NodeId, OwnAncestor, Tree, top }
+import ./walk { Walk, list_subtree }
 
 // This word of a node's marks has a bit for each slot that it holds. Slots that are 64 apart share
 // a bit, and are held together. The other words say which inherited values are the node's own.
@@ -41,6 +42,8 @@ internal type Rows {
   // These are only kept to reuse their memory.
   affected: Affected = Affected {},
   holders: List<Holder> = [],
+  removed: List<NodeId> = [],
+  stack: List<NodeId> = [],
 }
 
 internal fn Rows.new(layout: Layout) -> Rows {
@@ -120,23 +123,23 @@ internal fn Rows.remove(edit self, root: NodeId) {
 }
 
 fn Rows.remove_subtree(edit self, root: NodeId) {
-  @tree.remove(root, nodes => {
-    for at, node in nodes {
-      if nodes.get(at + lookahead) is some(later) {
-        @marks.prefetch(later, held_word)
-        @ids.prefetch_row(later)
-      }
-
-      for slot in Slots(@marks.word(node, held_word), @ids.slot_count) {
-        @holders.push(Holder { cell: Cell(node, slot), id: @ids.get(node, slot) })
-      }
-
-      if @holders.size >= 1024 or at == nodes.size - 1 {
-        @pool.release_each(@holders)
-        @holders.clear()
-      }
+  list_subtree(@tree, edit @stack, root, edit @removed)
+  @tree.remove(root, @removed)
+  for at, node in @removed {
+    if @removed.get(at + lookahead) is some(later) {
+      @marks.prefetch(later, held_word)
+      @ids.prefetch_row(later)
     }
-  })
+
+    for slot in Slots(@marks.word(node, held_word), @ids.slot_count) {
+      @holders.push(Holder { cell: Cell(node, slot), id: @ids.get(node, slot) })
+    }
+
+    if @holders.size >= 1024 or at == @removed.size - 1 {
+      @pool.release_each(@holders)
+      @holders.clear()
+    }
+  }
 }
 
 // Gives a node a new parent, and leaves its values for the caller to change. It has to hold any
@@ -280,7 +283,7 @@ fn Rows.stop_lending(edit self, node: NodeId, bits: u64) {
 simd fn Rows.pass_down(edit self, root: NodeId, place: Place, value: u64) {
   slot = place.slot
   @hold(root, slot_bit(slot))
-  @affected.find(edit @tree, @marks, Change {
+  @affected.find(@tree, @marks, Change {
     root,
     own_bit: place.own_bit,
     held_bit: slot % bits_per_word,
@@ -305,14 +308,18 @@ simd fn Rows.pass_down(edit self, root: NodeId, place: Place, value: u64) {
 // Stores a holder's new group in its row, and in those of the nodes that borrow from it.
 inline fn Rows.lend_copy(edit self, holder: Holder, slot: u32) {
   @ids.set(holder.cell.node, slot, holder.id)
-  @tree.walk(holder.cell.node, node => {
+  var cursor = Walk(@tree, edit @stack, holder.cell.node)
+  while cursor.node != top {
+    node = cursor.node
     @marks.prefetch(Int(node) + 16, held_word)
-    if @marks.word(node, held_word) & slot_bit(slot) != 0 { return :skip }
+    is_borrower = @marks.word(node, held_word) & slot_bit(slot) == 0
+    if is_borrower {
+      @ids.prefetch(node, slot)
+      @ids.set(node, slot, holder.id)
+    }
 
-    @ids.prefetch(node, slot)
-    @ids.set(node, slot, holder.id)
-    :enter
-  })
+    cursor.step(@tree, edit @stack, enters: is_borrower)
+  }
 }
 
 // A node's first child is usually the next node.

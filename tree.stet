@@ -25,9 +25,6 @@ internal const top: NodeId = 0
 // A node that reaches this generation is never used again, since wrapping would revive old handles.
 const last_generation: u32 = 0xffff_fffe
 
-// A subtree's nodes tend to be in order, so a walk prefetches the one that's this far ahead.
-internal const walk_lookahead = 40
-
 // The generation is odd while the node is an element, and even while it's vacant.
 type Node {
   generation: u32 = 0,
@@ -46,9 +43,6 @@ internal type Tree {
   vacant: List<NodeId> = [],
   internal readonly size: Size = 0,
   order: ProofOnly<Order> = proof_only(Order {}),
-
-  // The siblings that a walk has yet to come back to. The first is always the top, which ends it.
-  stack: List<NodeId> = [top],
 }
 
 internal fn Tree.new() -> Tree {
@@ -77,9 +71,30 @@ internal fn Tree.has_children(self, node: NodeId) -> Bool {
   @nodes[node].first_child != top
 }
 
-internal fn Tree.first_child(self, node: NodeId) -> NodeId { @nodes[node].first_child }
+internal fn Tree.first_child(self, node: NodeId) -> NodeId {
+  claim if @is_valid() and @is_live(node) {
+    (result == top or @parent_of(result) == node) and every child: NodeId {
+      if @parent_of(child) == node { result != top and @position(result) <= @position(child) }
+    }
+  }
 
-internal fn Tree.next_sibling(self, node: NodeId) -> NodeId { @nodes[node].next }
+  @nodes[node].first_child
+}
+
+internal fn Tree.next_sibling(self, node: NodeId) -> NodeId {
+  claim if @is_valid() and @parent_of(node) != top {
+    (result == top
+        or (@parent_of(result) == @parent_of(node) and @position(result) > @position(node)))
+      and every sibling: NodeId {
+        if @parent_of(sibling) == @parent_of(node) and sibling != node {
+          @position(sibling) < @position(node)
+            or (result != top and @position(result) <= @position(sibling))
+        }
+      }
+  }
+
+  @nodes[node].next
+}
 
 // The new element has a vacant node, or else the one after the highest so far.
 internal fn Tree.add(edit self, parent: NodeId) -> Element {
@@ -98,31 +113,32 @@ internal fn Tree.add(edit self, parent: NodeId) -> Element {
   @element(node)
 }
 
-// Removes a node and its descendants, and calls `removed` once, with all of them.
-internal inline fn Tree.remove(edit self, root: NodeId, removed: fn([NodeId])) {
-  @unlink(root)
-  start = @vacant.size
-  @vacant.push(root)
-  walk_under(@nodes, edit @stack, root, node => {
-    @vacant.push(node)
-    :enter
-  })
+// Removes a node and its descendants, which the caller has listed.
+internal fn Tree.remove(edit self, root: NodeId, subtree: [NodeId]) {
+  proved require @is_valid(), @is_live(root), @is_subtree(root, subtree)
 
-  removed(@vacant[start..])
-  @size -= @vacant.size - start
+  claim @is_valid() and @has_removed(old self, root)
 
-  var kept = start
-  for at in start..@vacant.size {
-    node = @vacant[at]
-    @nodes[node].generation += 1
-    @parents[node] = top
-    @vacant[kept] = node
-    kept += Int(@nodes[node].generation < last_generation)
+  prove every node: NodeId {
+    subtree.has(node) == (node == root or (@is_live(node) and subtree.has(@parent_of(node))))
   }
 
+  @unlink(root)
+  @size -= subtree.size
+
   // They're reused from the end, so this keeps a subtree in order when it's built again.
-  @vacant.truncate(kept)
-  @vacant[start..].reverse()
+  spec unlinked = self
+  for at, node in reverse subtree {
+    invariant @knows_vacancies() and @has_vacated(unlinked, subtree[at..])
+
+    @vacate(node)
+  }
+}
+
+inline fn Tree.vacate(edit self, node: NodeId) {
+  @parents[node] = top
+  @nodes[node].generation += 1
+  if @nodes[node].generation < last_generation { @vacant.push(node) }
 }
 
 internal inline fn Tree.remove_leaf(edit self, node: NodeId) {
@@ -139,8 +155,7 @@ internal inline fn Tree.remove_leaf(edit self, node: NodeId) {
 
   @unlink(node)
   @size -= 1
-  @nodes[node].generation += 1
-  if @nodes[node].generation < last_generation { @vacant.push(node) }
+  @vacate(node)
 }
 
 // This takes in the next few nodes, which tend to be its descendants.
@@ -148,6 +163,9 @@ internal inline fn Tree.prefetch(self, node: NodeId) {
   @nodes.prefetch(Int(node) + 4)
   @nodes.prefetch(node)
 }
+
+// The node needn't exist.
+internal inline fn Tree.prefetch_links(self, node: Int) { @nodes.prefetch(node) }
 
 // Gives a node a new parent. A move that's refused changes nothing.
 internal fn Tree.move(edit self, node: NodeId, parent: NodeId) fails OwnAncestor {
@@ -161,44 +179,6 @@ internal fn Tree.move(edit self, node: NodeId, parent: NodeId) fails OwnAncestor
   @order = proof_only(@order_with_raised(node))
   @unlink(node)
   @link(node, parent)
-}
-
-// Whether a walk goes into a node's descendants, passes over them or ends.
-internal type Step = enter | skip | stop
-
-// Visits root's descendants in document order.
-internal inline fn Tree.walk(edit self, root: NodeId, visit: fn(NodeId) -> Step) {
-  walk_under(@nodes, edit @stack, root, visit)
-}
-
-// The shape of a page can't be predicted, so this chooses each step without a branch.
-inline fn walk_under(
-  nodes: [Node],
-  edit stack: List<NodeId>,
-  root: NodeId,
-  visit: fn(NodeId) -> Step,
-) {
-  var node = nodes[root].first_child, depth = 1
-  while node != top {
-    nodes.prefetch(Int(node) + walk_lookahead)
-    if depth == stack.size { stack.push(top) }
-    Node { first_child, next, .. } = nodes[node]
-    stack[depth] = next
-    depth += Int(next != top)
-    after = stack[depth - 1]
-    match visit(node) {
-      :enter => {
-        is_leaf = u32(first_child == top)
-        node = first_child | (after & (0 -% is_leaf))
-        depth -= is_leaf
-      }
-      :skip => {
-        node = after
-        depth -= 1
-      }
-      :stop => return
-    }
-  }
 }
 
 fn Tree.is_within(self, node: NodeId, root: NodeId) -> Bool {

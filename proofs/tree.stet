@@ -129,6 +129,16 @@ internal spec fn Tree.has_removed(self, before: Tree, root: NodeId) -> Bool {
   }
 }
 
+spec fn Tree.has_vacated(self, before: Tree, nodes: [NodeId]) -> Bool {
+  every node: NodeId {
+    if nodes.has(node) {
+      @generation(node) == before.generation(node) + 1 and @parent_of(node) == top
+    } else {
+      @links(node) == before.links(node) and @parent_of(node) == before.parent_of(node)
+    }
+  }
+}
+
 spec fn Order.with_room(self) -> Order {
   Order { ..self, ranks: @ranks + [0], positions: @positions + [0] }
 }
