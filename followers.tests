@@ -20,7 +20,7 @@ test "a sweep finds what a walk does" (seed: u64) {
   change = Change { root, own_bit: 70, held_bit: 5 }
   var walked = Affected {}, swept = Affected {}
   expect walked.walk(tree, marks, change, steps: 1000)
-  swept.sweep(tree.parents, marks, change)
+  swept.sweep(tree, marks, change)
   expect swept.holders.sorted() == walked.holders.sorted()
   expect swept.borrowers.sorted() == walked.borrowers.sorted()
 }
