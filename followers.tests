@@ -1,5 +1,4 @@
 import random
-import ./tree { OwnAncestor }
 
 // Moves and removals leave the nodes in no order, and some of them vacant.
 test "a sweep finds what a walk does" (seed: u64) {
@@ -9,7 +8,8 @@ test "a sweep finds what a walk does" (seed: u64) {
     node = tree.add(rng.choice(live) else top).node
     marks.fill(node, rng.next() & rng.next())
     live.push(node)
-    tree.move(live[rng.below(live.size)], rng.choice(live) else top) catch OwnAncestor {} {}
+    (moved, parent) = (live[rng.below(live.size)], rng.choice(live) else top)
+    if not tree.is_within(parent, moved) { tree.move(moved, parent) }
   }
 
   root = live[rng.below(live.size)]

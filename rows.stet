@@ -5,15 +5,17 @@
 // only counts the groups that a node holds. So most nodes come, go and inherit without touching
 // the pool.
 
+part proofs/rows
+
 import ./followers { Affected, Change }
 import ./grid { Grid }
-import ./group { GroupId, bits_per_word }
+import ./group { GroupId, Words, bits_per_word }
 import ./layout { Layout, Place, Work }
 import ./ledger { Cell }
 import ./marks { Marks }
-import ./pool { Holder, Pool }
-import ./set_bits { SetBits, Slots, first_bits, slot_bit }
-import ./tree { Element, NodeId, OwnAncestor, Tree, top }
+import ./pool { Holder, Pool, are_distinct, is_among }
+import ./set_bits { SetBits, Slots, first_bits, has_slot, slot_bit }
+import ./tree { Element, NodeId, OwnAncestor, Tree, has_no_repeats, top }
 import ./walk { Walk, list_subtree }
 
 // This word of a node's marks has a bit for each slot that it holds. Slots that are 64 apart share
@@ -28,7 +30,7 @@ internal type Rows {
   internal readonly tree: Tree,
   internal readonly pool: Pool,
   internal readonly ids: Grid,
-  marks: Marks,
+  internal readonly marks: Marks,
 
   // These both say which slots are inherited: by all ones or 0 for each, and by a bit for each.
   inherited_masks: List<u32>,
@@ -74,12 +76,27 @@ internal inline fn Rows.is_own(self, node: NodeId, place: Place) -> Bool {
 }
 
 internal fn Rows.add(edit self, parent: NodeId) -> Element {
+  proved require @is_valid(), @has_node(parent)
+
+  claim @is_valid() and @tree.has_added(old @tree, result, parent)
+  claim @keeps_words(old self) and @keeps_own_marks(old self) and @has_own_words(result.node, 0)
+  claim every slot in 0..@ids.slot_count {
+    @ids.at(result.node, slot) == @ids.at(if @is_inherited(slot) { parent } else { top }, slot)
+  }
+
   element = @add_node(parent, own_words: 0)
   @ids.blend_row(parent, element.node, @inherited_masks)
   element
 }
 
 internal inline fn Rows.snapshot(edit self, source: NodeId) -> Element {
+  proved require @is_valid(), @tree.is_live(source)
+
+  claim @is_valid() and @tree.has_added(old @tree, result, top)
+  claim @keeps_words(old self) and @keeps_own_marks(old self)
+  claim @has_own_words(result.node, u64.max_value())
+  claim every slot in 0..@ids.slot_count { @ids.at(result.node, slot) == @ids.at(source, slot) }
+
   @prefetch_node(source)
   @end_loan()
   element = @add_node(top, own_words: u64.max_value())
@@ -112,45 +129,158 @@ internal inline fn Rows.compare(self, a: NodeId, b: NodeId, layout: Layout) -> W
 }
 
 internal fn Rows.remove(edit self, root: NodeId) {
-  if root == @borrower { (@borrower, @lender) = (top, top) } else { @end_loan() }
+  proved require @is_valid(), @tree.is_live(root)
+
+  claim @is_valid() and @tree.has_removed(old @tree, root) and @keeps_own_marks(old self)
+
+  if root != @borrower { @end_loan() }
   if @tree.has_children(root) { return @remove_subtree(root) }
 
-  for slot in Slots(@marks.word(root, held_word), @ids.slot_count) {
-    @pool.release(Cell(root, slot), @ids.get(root, slot))
-  }
-
+  @release_row(root)
   @tree.remove_leaf(root)
+  (@borrower, @lender) = (top, top)
 }
 
 fn Rows.remove_subtree(edit self, root: NodeId) {
+  proved require @is_valid(), @tree.is_live(root), @borrower == top or @borrower == root
+
+  claim @is_valid() and @tree.has_removed(old @tree, root)
+
   list_subtree(@tree, edit @stack, root, edit @removed)
+  @release_removed()
   @tree.remove(root, @removed)
-  for at, node in @removed {
+  (@borrower, @lender) = (top, top)
+}
+
+inline fn Rows.release_row(edit self, node: NodeId) {
+  proved require @pool.is_valid(), @counts_rightly(), @tree.is_live(node)
+
+  claim @pool.is_valid() and @pool.keeps_joins(old @pool)
+  claim every cell: Cell {
+    @pool.held_by(cell) == if cell.node == node { none } else { (old @pool).held_by(cell) }
+  }
+
+  for slot in Slots(@marks.word(node, held_word), @ids.slot_count) {
+    invariant @pool.is_valid() and @pool.keeps_joins(old @pool)
+    invariant every cell: Cell {
+      @pool.held_by(cell)
+        == if cell.node != node {
+          (old @pool).held_by(cell)
+        } else if _rest.is_left(cell.slot) {
+          @id(cell)
+        } else {
+          none
+        }
+    }
+
+    @pool.release(Cell(node, slot), @ids.get(node, slot))
+  }
+}
+
+// Does `release_row` for each removed node, in batches.
+inline fn Rows.release_removed(edit self) {
+  proved require @pool.is_valid(), @counts_rightly()
+  proved require has_no_repeats(@removed), every node in @removed { @tree.is_live(node) }
+
+  claim @pool.is_valid() and @pool.keeps_joins(old @pool)
+  claim every cell: Cell {
+    @pool.held_by(cell) == if @removed.has(cell.node) { none } else { (old @pool).held_by(cell) }
+  }
+
+  @holders.clear()
+  for at in 0..@removed.size {
+    invariant @pool.is_valid() and @pool.keeps_joins(old @pool) and @pool.has_holders(@holders)
+    invariant every holder in @holders { @removed[..at].has(holder.cell.node) }
+    invariant every cell: Cell {
+      is_done = @removed[..at].has(cell.node) and not is_among(@holders, cell)
+      @pool.held_by(cell) == if is_done { none } else { (old @pool).held_by(cell) }
+    }
+
     if @removed.get(at + lookahead) is some(later) {
       @marks.prefetch(later, held_word)
       @ids.prefetch_row(later)
     }
 
-    for slot in Slots(@marks.word(node, held_word), @ids.slot_count) {
-      @holders.push(Holder { cell: Cell(node, slot), id: @ids.get(node, slot) })
-    }
-
-    if @holders.size >= 1024 or at == @removed.size - 1 {
+    @list_row(@removed[at])
+    if @holders.size >= 1024 {
       @pool.release_each(@holders)
       @holders.clear()
     }
+  }
+
+  @pool.release_each(@holders)
+}
+
+// Adds to `holders` each of a node's cells that holds its group.
+inline fn Rows.list_row(edit self, node: NodeId) {
+  proved require are_distinct(@holders), every holder in @holders { holder.cell.node != node }
+  proved require @tree.is_live(node)
+
+  claim are_distinct(@holders)
+  claim every holder in @holders {
+    (old @holders).has(holder) or (holder.cell.node == node and holder.id == @id(holder.cell))
+  }
+
+  claim every cell: Cell {
+    is_among(@holders, cell)
+      == if cell.node == node { @holds(cell) } else { is_among(old @holders, cell) }
+  }
+
+  for slot in Slots(@marks.word(node, held_word), @ids.slot_count) {
+    invariant are_distinct(@holders)
+    invariant every each: Int {
+      if _rest.is_left(each) { 0 <= each < @ids.slot_count and @holds_slot(node, each) }
+    }
+
+    invariant every holder in @holders {
+      (old @holders).has(holder) or (holder.cell.node == node and holder.id == @id(holder.cell))
+    }
+
+    invariant every cell: Cell {
+      is_among(@holders, cell)
+        == if cell.node == node {
+          @holds(cell) and not _rest.is_left(cell.slot)
+        } else {
+          is_among(old @holders, cell)
+        }
+    }
+
+    @holders.push(Holder { cell: Cell(node, slot), id: @ids.get(node, slot) })
   }
 }
 
 // Gives a node a new parent, and leaves its values for the caller to change. It has to hold any
 // group that it can't borrow from that parent.
 internal fn Rows.move(edit self, node: NodeId, parent: NodeId) fails OwnAncestor {
-  @tree.move(node, parent)
+  proved require @is_valid(), @tree.is_live(node), @has_node(parent)
+
+  claim fails == (old @tree).is_under(parent, node)
+  claim if fails {
+    identical(self, old self)
+  } else {
+    @tree.has_changed_parent(old @tree, node, parent)
+  }
+
+  claim @is_valid() and @tree.has_same_elements(old @tree) and @keeps_own_marks(old self)
+
+  if @tree.is_within(parent, node) { fail OwnAncestor {} }
+
+  // Otherwise a lender could be moved under its own snapshot, and each would borrow from the other.
+  @end_loan()
   for slot in 0..@ids.slot_count {
+    invariant @is_valid() and @keeps_own_marks(old self)
+    invariant every done in 0..slot {
+      @holds_slot(node, done)
+        or not @is_inherited(done)
+        or @ids.at(node, done) == @ids.at(parent, done)
+    }
+
     if @inherited_masks[slot] != 0 and @ids.get(node, slot) != @ids.get(parent, slot) {
       @hold(node, slot_bit(slot))
     }
   }
+
+  @tree.move(node, parent)
 }
 
 internal inline fn Rows.mark_own(edit self, node: NodeId, place: Place) {
@@ -223,6 +353,10 @@ internal fn Rows.join_all(edit self) {
 }
 
 inline fn Rows.end_loan(edit self) {
+  proved require @is_valid()
+
+  claim @is_valid() and @keeps_own_marks(old self) and @borrower == top
+
   if @borrower == top { return }
 
   @hold(@borrower, u64.max_value())
@@ -257,14 +391,48 @@ inline fn Rows.add_node(edit self, parent: NodeId, own_words: u64) -> Element {
 
 // Makes a node hold the groups of these slots, if it only borrows them.
 inline fn Rows.hold(edit self, node: NodeId, bits: u64) {
+  proved require @is_valid(), @tree.is_live(node)
+
+  claim @is_valid() and @keeps_own_marks(old self)
+  claim every each: NodeId {
+    every bit in 0..64 {
+      has_bit(@marks.at(each, held_word), bit)
+        == (has_bit((old @marks).at(each, held_word), bit) or (each == node and has_bit(bits, bit)))
+    }
+  }
+
   held = @marks.word(node, held_word)
   borrowed = bits & ~held
+  prove every bit in 0..64 {
+    has_bit(borrowed, bit) == (has_bit(bits, bit) and not has_bit(held, bit))
+  }
+
+  prove every bit in 0..64 {
+    has_bit(held | bits, bit) == (has_bit(bits, bit) or has_bit(held, bit))
+  }
+
+  proof zero_has_no_bits()
   if borrowed == 0 { return }
 
-  @marks.set_word(node, held_word, held | bits)
+  proof groups_are_in_use(self)
   for slot in Slots(borrowed, @ids.slot_count) {
+    invariant @pool.is_valid() and @pool.uses_same_groups(old @pool)
+    invariant every each: Int {
+      if _rest.is_left(each) { 0 <= each < @ids.slot_count and has_slot(borrowed, each) }
+    }
+
+    invariant every cell: Cell {
+      is_done = @has_cell(cell)
+        and cell.node == node
+        and has_slot(borrowed, cell.slot)
+        and not _rest.is_left(cell.slot)
+      @pool.held_by(cell) == if is_done { @id(cell) } else { (old @pool).held_by(cell) }
+    }
+
     @pool.hold(Cell(node, slot), @ids.get(node, slot))
   }
+
+  @marks.set_word(node, held_word, held | bits)
 }
 
 // Makes a node's children hold the groups of these slots, so that the node can let go of them.
@@ -292,6 +460,7 @@ simd fn Rows.pass_down(edit self, root: NodeId, place: Place, value: u64) {
   while @affected.borrowers.pop() is some(node) { @hold(node, slot_bit(slot)) }
 
   nodes = @affected.holders
+  @holders.clear()
   for node in nodes.first_items(lookahead) { @ids.prefetch(node, slot) }
   for at, node in nodes {
     if nodes.get(at + lookahead) is some(later) { @ids.prefetch(later, slot) }

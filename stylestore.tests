@@ -277,3 +277,20 @@ test "a group of initial values is never changed or freed, and is stored only on
   styles.remove(element)
   expect styles.get(styles.add(), left) == 0 and styles.group_count() == 1
 }
+
+test "an element can be moved under its own snapshot" {
+  var page = new_page()
+  body = page.styles.add()
+  _ = page.styles.set(body, page.color, 7)
+  text = page.styles.add(body)
+  before = page.styles.snapshot(text)
+  expect page.styles.move(text, before) == :nothing
+
+  // Both had only borrowed the body's group, which would now be freed and reused.
+  page.styles.remove(body)
+  _ = page.styles.set(page.styles.add(), page.color, 8)
+  expect page.styles.get(before, page.color) == 7 and page.styles.get(text, page.color) == 7
+
+  _ = page.styles.set(before, page.color, 9)
+  expect page.styles.get(text, page.color) == 9 and page.styles.compare(before, text) == :nothing
+}

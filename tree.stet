@@ -167,21 +167,18 @@ internal inline fn Tree.prefetch(self, node: NodeId) {
 // The node needn't exist.
 internal inline fn Tree.prefetch_links(self, node: Int) { @nodes.prefetch(node) }
 
-// Gives a node a new parent. A move that's refused changes nothing.
-internal fn Tree.move(edit self, node: NodeId, parent: NodeId) fails OwnAncestor {
+internal fn Tree.move(edit self, node: NodeId, parent: NodeId) {
   proved require @is_valid(), @is_live(node), parent == top or @is_live(parent)
+  proved require not @is_under(parent, node)
 
-  claim fails == (old self).is_under(parent, node)
-  claim if fails { identical(self, old self) } else { @has_changed_parent(old self, node, parent) }
-  claim @is_valid() and @has_same_elements(old self)
+  claim @is_valid() and @has_same_elements(old self) and @has_changed_parent(old self, node, parent)
 
-  if @is_within(parent, node) { fail OwnAncestor {} }
   @order = proof_only(@order_with_raised(node))
   @unlink(node)
   @link(node, parent)
 }
 
-fn Tree.is_within(self, node: NodeId, root: NodeId) -> Bool {
+internal fn Tree.is_within(self, node: NodeId, root: NodeId) -> Bool {
   proved require @is_rooted(), root != top
 
   claim result == @is_under(node, root)

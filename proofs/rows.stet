@@ -1,0 +1,127 @@
+// The terms that the rows' claims use, and the lemmas that follow a borrowed group to its holder.
+
+part of rows
+
+internal spec fn Rows.is_valid(self) -> Bool {
+  @is_sound() and every cell: Cell {
+    if cell.node == top and @has_cell(cell) { @pool.holds_joined(cell) }
+  }
+}
+
+spec fn Rows.is_sound(self) -> Bool {
+  @is_well_formed() and @pool.is_valid() and @counts_rightly() and @borrows_rightly()
+}
+
+spec fn Rows.is_well_formed(self) -> Bool {
+  @tree.is_valid()
+    and @marks.words_per_node > held_word
+    and @inherited_masks.size == @ids.slot_count
+    and do_agree(@inherited_masks, @inherited_bits)
+    and (every bit in 0..64 { has_bit(@marks.at(top, held_word), bit) })
+    and (every node: NodeId {
+      if @has_node(node) { @ids.has(node) }
+    })
+    and if @borrower == top {
+      @lender == top
+    } else {
+      @tree.is_live(@borrower)
+        and @tree.is_live(@lender)
+        and @tree.rank(@lender) < @tree.rank(@borrower)
+    }
+}
+
+spec fn do_agree(masks: [u32], bits: [u64]) -> Bool {
+  opaque
+  bits.size == (masks.size + 63) / 64
+    and (every mask in masks { mask == 0 or mask == u32.max_value() })
+    and every word, each in bits {
+      every bit in 0..64 {
+        has_bit(each, bit) == ((masks.get(word * 64 + bit) else 0) != 0)
+      }
+    }
+}
+
+// The pool counts exactly the cells that hold their group.
+spec fn Rows.counts_rightly(self) -> Bool {
+  every cell: Cell {
+    @pool.held_by(cell) == if @holds(cell) { @id(cell) } else { none }
+  }
+}
+
+// Every other cell has the group of the one that it borrows from.
+spec fn Rows.borrows_rightly(self) -> Bool {
+  every cell: Cell {
+    if @has_cell(cell) and not @holds(cell) { @id(cell) == @ids.at(@source(cell), cell.slot) }
+  }
+}
+
+spec fn Rows.source(self, cell: Cell) -> NodeId {
+  if cell.node == @borrower { return @lender }
+  if @is_inherited(cell.slot) { @tree.parent_of(cell.node) } else { top }
+}
+
+internal spec fn Rows.has_node(self, node: NodeId) -> Bool { node == top or @tree.is_live(node) }
+
+internal spec fn Rows.has_cell(self, cell: Cell) -> Bool {
+  @has_node(cell.node) and cell.slot < @ids.slot_count
+}
+
+spec fn Rows.holds(self, cell: Cell) -> Bool {
+  @has_cell(cell) and @holds_slot(cell.node, cell.slot)
+}
+
+spec fn Rows.holds_slot(self, node: NodeId, slot: Int) -> Bool {
+  has_slot(@marks.at(node, held_word), slot)
+}
+
+internal spec fn Rows.id(self, cell: Cell) -> GroupId { @ids.at(cell.node, cell.slot) }
+
+internal spec fn Rows.words(self, cell: Cell) -> Words { @pool.words(@id(cell)) }
+
+internal spec fn Rows.is_inherited(self, slot: Int) -> Bool {
+  (@inherited_masks.get(slot) else 0) != 0
+}
+
+// Each cell that's still there has the words that it had.
+internal spec fn Rows.keeps_words(self, before: Rows) -> Bool {
+  every cell: Cell {
+    if before.has_cell(cell) and @has_cell(cell) { @words(cell) == before.words(cell) }
+  }
+}
+
+// Each node that was there has the same values marked as its own.
+internal spec fn Rows.keeps_own_marks(self, before: Rows) -> Bool {
+  every node: NodeId {
+    every word in 1..@marks.words_per_node {
+      if before.has_node(node) { @marks.at(node, word) == before.marks.at(node, word) }
+    }
+  }
+}
+
+internal spec fn Rows.has_own_words(self, node: NodeId, value: u64) -> Bool {
+  every word in 1..@marks.words_per_node { @marks.at(node, word) == value }
+}
+
+// A borrowed group is never freed, since its chain of lenders ends at a holder.
+proof fn groups_are_in_use(rows: Rows) {
+  require rows.is_sound()
+
+  claim every cell: Cell {
+    if rows.has_cell(cell) { rows.pool.is_used(rows.id(cell)) }
+  } by {
+    group_is_in_use(rows, cell)
+  }
+}
+
+proof fn group_is_in_use(rows: Rows, cell: Cell) {
+  require rows.is_sound(), rows.has_cell(cell)
+  decreases rows.tree.rank(cell.node)
+
+  claim rows.pool.is_used(rows.id(cell))
+
+  if rows.holds(cell) {
+    prove rows.pool.held_by(cell) == rows.id(cell)
+  } else {
+    group_is_in_use(rows, Cell { ..cell, node: rows.source(cell) })
+  }
+}
