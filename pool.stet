@@ -157,6 +157,7 @@ internal fn Pool.write_each(edit self, edit holders: List<Holder>, field: Field,
   proved require @is_valid(), @has_holders(holders)
 
   claim @is_valid() and @has_holders(holders) and @has_moved_only(old self, holders)
+  claim every holder in holders { is_among(old holders, holder.cell) }
   claim every cell: Cell {
     @has_written(old self, cell, is_among(old holders, cell), field, value)
   }

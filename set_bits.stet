@@ -41,6 +41,12 @@ internal inline fn slot_bit(slot: Size) -> u64 {
   u64(1) << (slot % bits_per_word)
 }
 
+internal inline fn has_slot_bit(mask: u64, slot: Size) -> Bool {
+  claim result == has_slot(mask, slot)
+
+  mask & slot_bit(slot) != 0
+}
+
 internal spec fn has_slot(mask: u64, slot: Int) -> Bool { has_bit(mask, slot % bits_per_word) }
 
 internal inline fn first_bits(count: Int) -> u64 {

@@ -83,3 +83,25 @@ proof fn follower_was_entered(
     follower_was_entered(cursor, tree, marks, change, tree.parent_of(node))
   }
 }
+
+internal proof fn same_followers(
+  tree: Tree,
+  a: Marks,
+  b: Marks,
+  own_bit: u32,
+  root: NodeId,
+  node: NodeId,
+) {
+  require tree.is_rooted()
+  require every each: NodeId {
+    if tree.is_live(each) { a.is_set(each, own_bit) == b.is_set(each, own_bit) }
+  }
+
+  decreases tree.rank(node)
+
+  claim is_follower(tree, a, own_bit, root, node) == is_follower(tree, b, own_bit, root, node)
+
+  if tree.is_live(node) {
+    same_followers(tree, a, b, own_bit, root, tree.parent_of(node))
+  }
+}

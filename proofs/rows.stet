@@ -51,13 +51,13 @@ spec fn Rows.counts_rightly(self) -> Bool {
 // Every other cell has the group of the one that it borrows from.
 spec fn Rows.borrows_rightly(self) -> Bool {
   every cell: Cell {
-    if @has_cell(cell) and not @holds(cell) { @id(cell) == @ids.at(@source(cell), cell.slot) }
+    if @has_cell(cell) and not @holds(cell) { @id(cell) == @id(@source(cell)) }
   }
 }
 
-spec fn Rows.source(self, cell: Cell) -> NodeId {
-  if cell.node == @borrower { return @lender }
-  if @is_inherited(cell.slot) { @tree.parent_of(cell.node) } else { top }
+spec fn Rows.source(self, cell: Cell) -> Cell {
+  if cell.node == @borrower { return Cell { ..cell, node: @lender } }
+  Cell { ..cell, node: if @is_inherited(cell.slot) { @tree.parent_of(cell.node) } else { top } }
 }
 
 internal spec fn Rows.has_node(self, node: NodeId) -> Bool { node == top or @tree.is_live(node) }
@@ -102,6 +102,84 @@ internal spec fn Rows.has_own_words(self, node: NodeId, value: u64) -> Bool {
   every word in 1..@marks.words_per_node { @marks.at(node, word) == value }
 }
 
+internal spec fn Rows.has_place(self, place: Place) -> Bool {
+  place.slot < @ids.slot_count
+    and place.is_inherited() == @is_inherited(place.slot)
+    and bits_per_word <= place.own_bit < @marks.bits_per_node()
+}
+
+// Whether a change to the root's value is also a change to this node's.
+internal spec fn Rows.follows(self, node: NodeId, root: NodeId, place: Place) -> Bool {
+  require @tree.is_rooted()
+
+  if place.is_inherited() {
+    is_follower(@tree, @marks, place.own_bit, root, node)
+  } else {
+    node == root
+  }
+}
+
+spec fn Rows.is_reached(self, cell: Cell, root: NodeId, place: Place) -> Bool {
+  require @tree.is_rooted()
+
+  cell.slot == place.slot and @follows(cell.node, root, place)
+}
+
+// The root and its followers have the value in this field, and nothing else has changed.
+internal spec fn Rows.has_written(
+  self,
+  before: Rows,
+  root: NodeId,
+  place: Place,
+  value: u64,
+) -> Bool {
+  require @tree.is_rooted()
+
+  every cell: Cell {
+    if @has_cell(cell) { @is_right_after_write(before, cell, root, place, value) }
+  }
+}
+
+spec fn Rows.is_right_after_write(
+  self,
+  before: Rows,
+  cell: Cell,
+  root: NodeId,
+  place: Place,
+  value: u64,
+) -> Bool {
+  require @tree.is_rooted()
+
+  words = before.words(cell)
+  @words(cell)
+    == if @is_reached(cell, root, place) { place.field.stored(words, value) } else { words }
+}
+
+// No group is lent between a cell that the change reaches and one that it doesn't.
+spec fn Rows.is_fenced(self, root: NodeId, place: Place) -> Bool {
+  require @tree.is_rooted()
+
+  every cell: Cell {
+    if @has_cell(cell) and not @holds(cell) {
+      @is_reached(cell, root, place) == @is_reached(@source(cell), root, place)
+    }
+  }
+}
+
+spec fn Rows.lends(self, cell: Cell) -> Bool {
+  any other: Cell {
+    @has_cell(other) and not @holds(other) and @source(other) == cell
+  }
+}
+
+// An element's cell that holds its group, and that only its children can be borrowing from.
+spec fn Rows.may_lend(self, cell: Cell) -> Bool {
+  @holds(cell)
+    and cell.node != top
+    and @is_inherited(cell.slot)
+    and @holds_slot(@borrower, cell.slot)
+}
+
 // A borrowed group is never freed, since its chain of lenders ends at a holder.
 proof fn groups_are_in_use(rows: Rows) {
   require rows.is_sound()
@@ -122,6 +200,59 @@ proof fn group_is_in_use(rows: Rows, cell: Cell) {
   if rows.holds(cell) {
     prove rows.pool.held_by(cell) == rows.id(cell)
   } else {
-    group_is_in_use(rows, Cell { ..cell, node: rows.source(cell) })
+    group_is_in_use(rows, rows.source(cell))
+  }
+}
+
+// If a write is right for the cells that hold their groups, it's right for those that borrow.
+proof fn borrowers_get_the_write(
+  before: Rows,
+  after: Rows,
+  root: NodeId,
+  place: Place,
+  value: u64,
+) {
+  require after.has_written_to_holders(before, root, place, value)
+
+  claim after.has_written(before, root, place, value)
+
+  prove every cell: Cell {
+    if after.has_cell(cell) { after.is_right_after_write(before, cell, root, place, value) }
+  } by {
+    borrower_gets_the_write(before, after, cell, root, place, value)
+  }
+}
+
+proof fn borrower_gets_the_write(
+  before: Rows,
+  after: Rows,
+  cell: Cell,
+  root: NodeId,
+  place: Place,
+  value: u64,
+) {
+  require after.has_written_to_holders(before, root, place, value), after.has_cell(cell)
+  decreases after.tree.rank(cell.node)
+
+  claim after.is_right_after_write(before, cell, root, place, value)
+
+  if not after.holds(cell) {
+    borrower_gets_the_write(before, after, after.source(cell), root, place, value)
+  }
+}
+
+spec fn Rows.has_written_to_holders(
+  self,
+  before: Rows,
+  root: NodeId,
+  place: Place,
+  value: u64,
+) -> Bool {
+  @is_well_formed() and @borrows_rightly() and @is_fenced(root, place) and every cell: Cell {
+    if @holds(cell) {
+      @is_right_after_write(before, cell, root, place, value)
+    } else if @has_cell(cell) {
+      before.id(cell) == before.id(@source(cell))
+    }
   }
 }

@@ -176,7 +176,7 @@ spec fn Tree.order_with_raised(self, root: NodeId) -> Order {
   Order { ranks, limit: 2 * @order.limit, positions: @order.positions }
 }
 
-proof fn leaf_is_its_subtree(tree: Tree, leaf: NodeId, node: NodeId) {
+internal proof fn leaf_is_its_subtree(tree: Tree, leaf: NodeId, node: NodeId) {
   require tree.is_rooted(), every each: NodeId { tree.parent_of(each) != leaf }
   decreases tree.rank(node)
 
