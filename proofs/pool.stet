@@ -4,6 +4,8 @@ part of pool
 
 internal spec fn Pool.held_by(self, cell: Cell) -> GroupId? { @ledger.get(cell) }
 
+internal spec fn Pool.any_holder(self, id: GroupId) -> Cell? { @ledger.any_holder(id) }
+
 internal spec fn Pool.is_used(self, id: Int) -> Bool { @ledger.count(id) > 0 }
 
 internal spec fn Pool.is_joined(self, id: Int) -> Bool { @listed.lists(id) }

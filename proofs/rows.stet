@@ -17,7 +17,7 @@ spec fn Rows.is_well_formed(self) -> Bool {
     and @marks.words_per_node > held_word
     and @inherited_masks.size == @ids.slot_count
     and do_agree(@inherited_masks, @inherited_bits)
-    and (every bit in 0..64 { has_bit(@marks.at(top, held_word), bit) })
+    and (every bit in 0..64 { has_bit(@held_bits(top), bit) })
     and (every node: NodeId {
       if @has_node(node) { @ids.has(node) }
     })
@@ -70,9 +70,9 @@ spec fn Rows.holds(self, cell: Cell) -> Bool {
   @has_cell(cell) and @holds_slot(cell.node, cell.slot)
 }
 
-spec fn Rows.holds_slot(self, node: NodeId, slot: Int) -> Bool {
-  has_slot(@marks.at(node, held_word), slot)
-}
+spec fn Rows.held_bits(self, node: NodeId) -> u64 { @marks.at(node, held_word) }
+
+spec fn Rows.holds_slot(self, node: NodeId, slot: Int) -> Bool { has_slot(@held_bits(node), slot) }
 
 internal spec fn Rows.id(self, cell: Cell) -> GroupId { @ids.at(cell.node, cell.slot) }
 
@@ -100,6 +100,28 @@ internal spec fn Rows.keeps_own_marks(self, before: Rows) -> Bool {
 
 internal spec fn Rows.has_own_words(self, node: NodeId, value: u64) -> Bool {
   every word in 1..@marks.words_per_node { @marks.at(node, word) == value }
+}
+
+internal spec fn Rows.is_joined(self, cell: Cell) -> Bool { @pool.is_joined(@id(cell)) }
+
+internal spec fn Rows.is_all_joined(self) -> Bool {
+  every cell: Cell {
+    if @has_cell(cell) { @is_joined(cell) }
+  }
+}
+
+internal spec fn Rows.has_only_joined(self, before: Rows) -> Bool {
+  @keeps_words(before) and @keeps_own_marks(before) and every cell: Cell {
+    if @has_cell(cell) and before.is_joined(cell) { @is_joined(cell) }
+  }
+}
+
+spec fn has_initial_groups(pool: Pool, ids: [GroupId], slots: [Slot]) -> Bool {
+  ids.size == slots.size
+    and (every index, id in ids { pool.is_used(id) and pool.words(id) == slots[index].initial })
+    and every cell: Cell {
+      pool.held_by(cell) == if cell.node == top { ids.get(cell.slot) } else { none }
+    }
 }
 
 internal spec fn Rows.has_place(self, place: Place) -> Bool {
