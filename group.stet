@@ -34,8 +34,6 @@ internal fn Field.store(self, edit words: Words, value: u64) {
   claim @load(words) == value
   claim every other: Field {
     if @is_apart_from(other) { other.load(words) == other.load(old words) }
-  } by {
-    if @word == other.word { neighbor_is_kept(self, other, (old words)[@word], value) }
   }
 
   words[@word] = @stored_in(words[@word], value)
@@ -83,6 +81,14 @@ internal spec fn Field.is_apart_from(self, other: Field) -> Bool {
 // A group's words once this field has that value.
 internal spec fn Field.stored(self, words: Words, value: u64) -> Words {
   opaque
+
+  claim if value <= @largest() { @load(result) == value }
+  claim every other: Field {
+    if value <= @largest() and @is_apart_from(other) { other.load(result) == other.load(words) }
+  } by {
+    if @word == other.word { neighbor_is_kept(self, other, words[@word], value) }
+  }
+
   var changed = words
   changed[@word] = @stored_in(words[@word], value)
   changed

@@ -103,6 +103,8 @@ fn word_of(masks: [u32], word: Int) -> u64 {
 }
 
 internal inline fn Rows.value(self, node: NodeId, place: Place) -> u64 {
+  claim result == @value_of(node, place) and result <= place.field.largest()
+
   place.field.load(@pool.groups[@ids.get(node, place.slot)])
 }
 
@@ -319,22 +321,32 @@ internal fn Rows.move(edit self, node: NodeId, parent: NodeId) fails OwnAncestor
 }
 
 internal inline fn Rows.mark_own(edit self, node: NodeId, place: Place) {
+  proved require @is_valid(), @has_place(place)
+
+  claim @is_valid() and @marks.differs_only_at(old @marks, node, place.own_bit)
+  claim @marks.is_set(node, place.own_bit)
+
   @marks.add(node, place.own_bit)
 }
 
 internal inline fn Rows.unmark_own(edit self, node: NodeId, place: Place) {
+  proved require @is_valid(), @has_place(place)
+
+  claim @is_valid() and @marks.differs_only_at(old @marks, node, place.own_bit)
+  claim not @marks.is_set(node, place.own_bit)
+
   @marks.remove(node, place.own_bit)
 }
 
 // Gives a value to a node and to the descendants that follow it, and returns the work this causes.
 internal inline fn Rows.change(edit self, node: NodeId, place: Place, value: u64) -> Work {
-  proved require @is_valid(), @tree.is_live(node), @has_place(place)
+  proved require @is_valid(), @tree.is_live(node), @has_place(place), value <= place.field.largest()
 
   claim @is_valid() and @keeps_own_marks(old self)
-  claim if (old self).value(node, place) == value {
+  claim if (old self).value_of(node, place) == value {
     result == :nothing and identical(self, old self)
   } else {
-    result == place.work and @has_written(old self, node, place, value)
+    result == place.work and @has_changed(old self, node, place, value)
   }
 
   if @value(node, place) == value { return :nothing }

@@ -2,10 +2,12 @@
 
 pub module
 
+part terms
+
 import ./group
 import ./layout
-import ./rows { Rows }
-import ./tree { top }
+import ./rows { Rows, followers_agree }
+import ./tree { NodeId, top }
 
 pub type Declaration = layout.Declaration
 pub type DuplicateName = layout.DuplicateName
@@ -20,6 +22,19 @@ pub type Work = layout.Work
 // The styles of a page's elements. To pass it an element that has been removed is a mistake, and
 // panics.
 pub type Styles { pub readonly layout: Layout, rows: Rows }
+  claim @rows.is_valid() and @rows.fits(@layout)
+  // An element that hasn't set an inherited property has its parent's value, or else the initial
+  // one.
+  claim every place in @layout.places {
+    every node: NodeId { @rows.is_up_to_date(node, place) }
+  }
+  // A removed element is never mistaken for a new one.
+  claim every method {
+    every gone: Element {
+      if (old self).was_removed(gone) { @was_removed(gone) and not @has(gone) }
+    }
+  }
+  claim every method { identical(@layout, old @layout) }
 
 pub fn Styles.new(take layout: Layout) -> Styles { Styles { rows: Rows.new(layout), layout } }
 
@@ -27,6 +42,12 @@ pub fn Styles.new(take layout: Layout) -> Styles { Styles { rows: Rows.new(layou
 // rest with the initial values.
 pub fn Styles.add(edit self, parent: Element? = none) -> Element {
   require parent is not some(known) or @has(known)
+
+  claim @has_added(old self, result)
+    and @has_parent(result, parent)
+    and @alters_no_element(old self)
+  claim every property: Property { @value(result, property) == @default(parent, property) }
+  claim every place in @layout.places { @rows.inherits(result.node, place) == place.is_inherited() }
 
   @rows.add(parent?.node else top)
 }
@@ -36,12 +57,26 @@ pub fn Styles.add(edit self, parent: Element? = none) -> Element {
 pub fn Styles.snapshot(edit self, element: Element) -> Element {
   require @has(element)
 
+  claim @has_added(old self, result) and @has_parent(result, none) and @alters_no_element(old self)
+  claim every property: Property {
+    @value(result, property) == @value(element, property) and not @inherits(result, property)
+  }
+
   @rows.snapshot(element.node)
 }
 
 // Removes an element and all of its descendants.
 pub fn Styles.remove(edit self, element: Element) {
   require @has(element)
+
+  claim @alters_no_element(old self)
+  claim every other: Element {
+    if (old self).is_under(other, element) {
+      @was_removed(other)
+    } else {
+      @has(other) == (old self).has(other)
+    }
+  }
 
   @rows.remove(element.node)
 }
@@ -69,12 +104,16 @@ pub fn Styles.has(self, element: Element) -> Bool { @rows.tree.has(element) }
 pub fn Styles.parent(self, element: Element) -> Element? {
   require @has(element)
 
+  claim @has_parent(element, result)
+
   node = @rows.tree.parent(element.node)
   if node == top { none } else { @rows.tree.element(node) }
 }
 
 pub fn Styles.get(self, element: Element, property: Property) -> u64 {
   require @has(element), @layout.has(property)
+
+  claim result == @value(element, property)
 
   @rows.value(element.node, @layout.places[property.index])
 }
@@ -87,11 +126,19 @@ pub fn Styles.set(edit self, element: Element, property: Property, value: u64) -
 
   claim fails == (value > @layout.places[property.index].field.largest())
   claim if fails { identical(self, old self) }
-  claim if succeeds and (old self).get(element, property) == value {
+  claim if succeeds {
+    @value(element, property) == value and not @inherits(element, property)
+  }
+
+  claim if succeeds { @alters_only(old self, element, property) } by {
+    followers_agree(@rows, element.node, @layout.places[property.index])
+  }
+
+  claim if succeeds and (old self).value(element, property) == value {
     result == :nothing and @has_same_groups(old self)
   }
 
-  claim if succeeds and (old self).get(element, property) != value {
+  claim if succeeds and (old self).value(element, property) != value {
     result == @layout.places[property.index].work
   }
 
@@ -108,6 +155,21 @@ pub fn Styles.set(edit self, element: Element, property: Property, value: u64) -
 // parent again if the property is inherited, and otherwise has the initial value.
 pub fn Styles.unset(edit self, element: Element, property: Property) -> Work {
   require @has(element), @layout.has(property)
+
+  claim every parent: Element? {
+    if @has_parent(element, parent) { @value(element, property) == @default(parent, property) }
+  }
+
+  claim @inherits(element, property) == @layout.places[property.index].is_inherited()
+  claim @alters_only(old self, element, property) by {
+    followers_agree(@rows, element.node, @layout.places[property.index])
+  }
+
+  claim if @value(element, property) == (old self).value(element, property) {
+    result == :nothing and @has_same_groups(old self)
+  } else {
+    result == @layout.places[property.index].work
+  }
 
   place = @layout.places[property.index]
   if place.is_inherited() & (not @rows.is_own(element.node, place)) { return :nothing }
@@ -129,11 +191,17 @@ pub fn Styles.compare(self, a: Element, b: Element) -> Work {
 pub fn Styles.join(edit self, element: Element) {
   require @has(element)
 
+  claim @has_same_tree(old self) and @alters_no_element(old self)
+
   @rows.join(element.node)
 }
 
 // Joins every element, so that no two groups are equal.
-pub fn Styles.join_all(edit self) { @rows.join_all() }
+pub fn Styles.join_all(edit self) {
+  claim @has_same_tree(old self) and @alters_no_element(old self)
+
+  @rows.join_all()
+}
 
 // Whether two elements keep this property in the very same group.
 pub fn Styles.shares(self, a: Element, b: Element, property: Property) -> Bool {
@@ -150,8 +218,3 @@ pub fn Styles.group_count(self) -> Int { @rows.pool.size() }
 
 // The number of times that a group has ever been copied.
 pub fn Styles.copy_count(self) -> Size { @rows.pool.copy_count }
-
-// No group has been copied, changed or freed, and each element refers to the same ones.
-spec fn Styles.has_same_groups(self, before: Styles) -> Bool {
-  identical(@rows.pool, before.rows.pool) and identical(@rows.ids, before.rows.ids)
-}

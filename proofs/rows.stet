@@ -130,6 +130,48 @@ internal spec fn Rows.has_place(self, place: Place) -> Bool {
     and bits_per_word <= place.own_bit < @marks.bits_per_node()
 }
 
+// The rows have the layout's slots, and the top has its initial values.
+internal spec fn Rows.fits(self, layout: Layout) -> Bool {
+  @ids.slot_count == layout.slots.size and every place in layout.places {
+    @has_place(place) and @value_of(top, place) == layout.initial(place)
+  }
+}
+
+internal spec fn Rows.value_of(self, node: NodeId, place: Place) -> u64 {
+  place.field.load(@words(Cell { node, slot: place.slot }))
+}
+
+internal spec fn Rows.inherits(self, node: NodeId, place: Place) -> Bool {
+  @tree.is_live(node) and place.is_inherited() and not @marks.is_set(node, place.own_bit)
+}
+
+internal spec fn Rows.is_up_to_date(self, node: NodeId, place: Place) -> Bool {
+  not @inherits(node, place) or @value_of(node, place) == @value_of(@tree.parent_of(node), place)
+}
+
+// The root and its followers have this value, and every other value is as it was.
+internal spec fn Rows.has_changed(
+  self,
+  before: Rows,
+  root: NodeId,
+  place: Place,
+  value: u64,
+) -> Bool {
+  require @tree.is_rooted()
+
+  every node: NodeId {
+    if @has_node(node) {
+      @value_of(node, place)
+          == (if @follows(node, root, place) { value } else { before.value_of(node, place) })
+        and every other: Place {
+          if @has_place(other) and place.is_apart_from(other) {
+            @value_of(node, other) == before.value_of(node, other)
+          }
+        }
+    }
+  }
+}
+
 // Whether a change to the root's value is also a change to this node's.
 internal spec fn Rows.follows(self, node: NodeId, root: NodeId, place: Place) -> Bool {
   require @tree.is_rooted()
@@ -276,5 +318,29 @@ spec fn Rows.has_written_to_holders(
     } else if @has_cell(cell) {
       before.id(cell) == before.id(@source(cell))
     }
+  }
+}
+
+// If every node is up to date with its parent, then a follower is with the root.
+internal proof fn followers_agree(rows: Rows, root: NodeId, place: Place) {
+  require rows.tree.is_rooted(), every node: NodeId { rows.is_up_to_date(node, place) }
+
+  claim every node: NodeId {
+    if rows.follows(node, root, place) { rows.value_of(node, place) == rows.value_of(root, place) }
+  } by {
+    follower_agrees(rows, node, root, place)
+  }
+}
+
+proof fn follower_agrees(rows: Rows, node: NodeId, root: NodeId, place: Place) {
+  require rows.tree.is_rooted(), every each: NodeId { rows.is_up_to_date(each, place) }
+  decreases rows.tree.rank(node)
+
+  claim if rows.follows(node, root, place) {
+    rows.value_of(node, place) == rows.value_of(root, place)
+  }
+
+  if rows.tree.is_live(node) {
+    follower_agrees(rows, rows.tree.parent_of(node), root, place)
   }
 }
