@@ -6,7 +6,7 @@ part terms
 
 import ./group
 import ./layout
-import ./rows { Rows, followers_agree }
+import ./rows { Rows, followers_agree, work_between }
 import ./tree { NodeId, top }
 
 pub type Declaration = layout.Declaration
@@ -182,6 +182,8 @@ pub fn Styles.unset(edit self, element: Element, property: Property) -> Work {
 // Returns the most expensive work that's needed by any property whose values differ.
 pub fn Styles.compare(self, a: Element, b: Element) -> Work {
   require @has(a), @has(b)
+
+  claim result == work_between(@layout, @rows, a.node, @rows, b.node)
 
   @rows.compare(a.node, b.node, @layout)
 }

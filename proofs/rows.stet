@@ -344,3 +344,43 @@ proof fn follower_agrees(rows: Rows, node: NodeId, root: NodeId, place: Place) {
     follower_agrees(rows, rows.tree.parent_of(node), root, place)
   }
 }
+
+// The most expensive work of any property whose values differ. It knows nothing of masks or loans.
+internal spec fn work_between(
+  layout: Layout,
+  rows_a: Rows,
+  a: NodeId,
+  rows_b: Rows,
+  b: NodeId,
+) -> Work {
+  work_for(
+    any place in layout.places {
+      place.work == :geometry and rows_a.value_of(a, place) != rows_b.value_of(b, place)
+    },
+    any place in layout.places {
+      place.work == :repaint and rows_a.value_of(a, place) != rows_b.value_of(b, place)
+    },
+  )
+}
+
+spec fn Rows.slot_needs(self, a: NodeId, b: NodeId, layout: Layout, slot: Int, work: Work) -> Bool {
+  layout.needs(slot, @pool.words(@ids.at(a, slot)), @pool.words(@ids.at(b, slot)), work)
+}
+
+spec fn Rows.is_needed(self, a: NodeId, b: NodeId, layout: Layout, work: Work) -> Bool {
+  work == :nothing or any slot in 0..@ids.slot_count { @slot_needs(a, b, layout, slot, work) }
+}
+
+spec fn Rows.is_enough(self, a: NodeId, b: NodeId, layout: Layout, slot: Int, work: Work) -> Bool {
+  (work == :geometry or not @slot_needs(a, b, layout, slot, :geometry))
+    and (work != :nothing or not @slot_needs(a, b, layout, slot, :repaint))
+}
+
+proof fn costliest_slot_is_exact(rows: Rows, a: NodeId, b: NodeId, layout: Layout, work: Work) {
+  require rows.fits(layout), rows.is_needed(a, b, layout, work)
+  require every slot in 0..rows.ids.slot_count { rows.is_enough(a, b, layout, slot, work) }
+
+  claim work == work_between(layout, rows, a, rows, b)
+
+  prove every place in layout.places { rows.is_enough(a, b, layout, place.slot, work) }
+}
