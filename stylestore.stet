@@ -86,14 +86,25 @@ pub fn Styles.remove(edit self, element: Element) {
 pub fn Styles.move(edit self, element: Element, parent: Element?) -> Work fails OwnAncestor {
   require @has(element), parent is not some(known) or @has(known)
 
-  parent_node = parent?.node else top
-  @rows.move(element.node, parent_node)
+  claim fails == (parent is some(known) and (old self).is_under(known, element))
+  claim if fails { identical(self, old self) }
+  claim if succeeds {
+    @has_parent(element, parent) and @has_moved_only(old self, element)
+  }
 
-  var work = Work.nothing
-  for index in 0..@layout.inherited.size {
-    place = @layout.inherited[index]
-    if @rows.is_own(element.node, place) { continue }
-    work = work.costlier(@rows.change(element.node, place, @rows.value(parent_node, place)))
+  claim if succeeds {
+    result == work_between(@layout, old @rows, element.node, @rows, element.node)
+  }
+
+  claim if @rows.has_same_values(old @rows, element.node, @layout) { @has_same_words(old self) }
+
+  @rows.move(element.node, parent?.node else top)
+  work = @rows.inherit_afresh(element.node, @layout)
+  prove @rows.has_only_inherited(old @rows, element.node, @layout)
+  prove every place in @layout.places {
+    every node: NodeId {
+      @rows.inherits(node, place) == (old @rows).inherits(node, place)
+    }
   }
 
   work

@@ -78,6 +78,21 @@ spec fn Styles.alters_only(self, before: Styles, element: Element, property: Pro
   }
 }
 
+// No other element has a new parent. Only inherited values have changed, and only in this subtree.
+spec fn Styles.has_moved_only(self, before: Styles, element: Element) -> Bool {
+  every other: Element {
+    @has(other) == before.has(other)
+      and if @has(other) {
+        (other == element or @keeps_parent(before, other)) and every property: Property {
+          @keeps(before, other, property)
+            or (@is_under(other, element)
+              and before.inherits(other, property)
+              and @inherits(other, property))
+        }
+      }
+  }
+}
+
 // This element is new, and no other has come or gone.
 spec fn Styles.has_added(self, before: Styles, element: Element) -> Bool {
   not before.has(element)
@@ -91,4 +106,11 @@ spec fn Styles.has_same_tree(self, before: Styles) -> Bool {
 // No group has been copied, changed or freed, and each element refers to the same ones.
 spec fn Styles.has_same_groups(self, before: Styles) -> Bool {
   identical(@rows.pool, before.rows.pool) and identical(@rows.ids, before.rows.ids)
+}
+
+// The same, though the counts of their holders may have changed.
+spec fn Styles.has_same_words(self, before: Styles) -> Bool {
+  @rows.pool.groups == before.rows.pool.groups
+    and identical(@rows.ids, before.rows.ids)
+    and @copy_count() == before.copy_count()
 }

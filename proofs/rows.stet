@@ -149,6 +149,29 @@ internal spec fn Rows.is_up_to_date(self, node: NodeId, place: Place) -> Bool {
   not @inherits(node, place) or @value_of(node, place) == @value_of(@tree.parent_of(node), place)
 }
 
+internal spec fn Rows.are_others_up_to_date(self, moved: NodeId, layout: Layout) -> Bool {
+  every place in layout.places {
+    every node: NodeId { node == moved or @is_up_to_date(node, place) }
+  }
+}
+
+internal spec fn Rows.has_same_values(self, before: Rows, node: NodeId, layout: Layout) -> Bool {
+  every place in layout.places { @value_of(node, place) == before.value_of(node, place) }
+}
+
+// The only values that have changed are inherited ones, in the root's subtree.
+internal spec fn Rows.has_only_inherited(self, before: Rows, root: NodeId, layout: Layout) -> Bool {
+  require @tree.is_rooted()
+
+  @keeps_own_marks(before) and every place in layout.places {
+    every node: NodeId {
+      if @has_node(node) and @value_of(node, place) != before.value_of(node, place) {
+        @inherits(node, place) and @tree.is_under(node, root)
+      }
+    }
+  }
+}
+
 // The root and its followers have this value, and every other value is as it was.
 internal spec fn Rows.has_changed(
   self,
