@@ -14,7 +14,7 @@ import ./group { Field, GroupId, Words, bits_per_word }
 import ./layout { Layout, Place, Slot, Work, work_for }
 import ./ledger { Cell }
 import ./marks { Marks }
-import ./pool { Holder, Pool, are_distinct, is_among }
+import ./pool { Holder, Pool, are_distinct, is_among, joined_groups_differ }
 import ./set_bits { SetBits, Slots, first_bits, has_slot, has_slot_bit, slot_bit, with_bit_if }
 import ./tree { Element, NodeId, OwnAncestor, Tree, has_no_repeats, leaf_is_its_subtree, top }
 import ./walk { Walk, list_subtree }
@@ -110,6 +110,14 @@ internal inline fn Rows.value(self, node: NodeId, place: Place) -> u64 {
 
 internal inline fn Rows.is_own(self, node: NodeId, place: Place) -> Bool {
   @marks.has(node, place.own_bit)
+}
+
+internal fn Rows.group_count(self) -> Int {
+  proved require @is_valid()
+
+  claim result == @referenced_count() by { used_means_referenced(self) }
+
+  @pool.size()
 }
 
 internal fn Rows.add(edit self, parent: NodeId) -> Element {

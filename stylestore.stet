@@ -6,7 +6,8 @@ part terms
 
 import ./group
 import ./layout
-import ./rows { Rows, followers_agree, work_between }
+import ./ledger { Cell }
+import ./rows { Rows, followers_agree, joined_equals_are_shared, work_between }
 import ./tree { NodeId, top }
 
 pub type Declaration = layout.Declaration
@@ -205,6 +206,10 @@ pub fn Styles.join(edit self, element: Element) {
   require @has(element)
 
   claim @has_same_tree(old self) and @alters_no_element(old self)
+  claim @is_joined(element) and @rows.shares_joined_equals() by { joined_equals_are_shared(@rows) }
+  claim every other: Element {
+    if (old self).is_joined(other) { @is_joined(other) }
+  }
 
   @rows.join(element.node)
 }
@@ -212,6 +217,7 @@ pub fn Styles.join(edit self, element: Element) {
 // Joins every element, so that no two groups are equal.
 pub fn Styles.join_all(edit self) {
   claim @has_same_tree(old self) and @alters_no_element(old self)
+  claim @rows.has_no_equal_groups() by { joined_equals_are_shared(@rows) }
 
   @rows.join_all()
 }
@@ -227,7 +233,11 @@ pub fn Styles.shares(self, a: Element, b: Element, property: Property) -> Bool {
 pub fn Styles.element_count(self) -> Size { @rows.tree.size }
 
 // The number of groups in use, including those that hold the initial values.
-pub fn Styles.group_count(self) -> Int { @rows.pool.size() }
+pub fn Styles.group_count(self) -> Int {
+  claim result == @rows.referenced_count()
+
+  @rows.group_count()
+}
 
 // The number of times that a group has ever been copied.
 pub fn Styles.copy_count(self) -> Size { @rows.pool.copy_count }

@@ -99,6 +99,13 @@ spec fn Styles.has_added(self, before: Styles, element: Element) -> Bool {
     and every other: Element { @has(other) == (before.has(other) or other == element) }
 }
 
+// Each of the element's groups is one that equal groups get joined to.
+spec fn Styles.is_joined(self, element: Element) -> Bool {
+  @has(element) and every cell: Cell {
+    if cell.node == element.node and @rows.has_cell(cell) { @rows.is_joined(cell) }
+  }
+}
+
 spec fn Styles.has_same_tree(self, before: Styles) -> Bool {
   identical(@rows.tree, before.rows.tree)
 }

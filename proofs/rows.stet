@@ -407,3 +407,47 @@ proof fn costliest_slot_is_exact(rows: Rows, a: NodeId, b: NodeId, layout: Layou
 
   prove every place in layout.places { rows.is_enough(a, b, layout, place.slot, work) }
 }
+
+internal spec fn Rows.has_no_equal_groups(self) -> Bool {
+  every a: Cell {
+    every b: Cell {
+      if @has_cell(a) and @has_cell(b) and @words(a) == @words(b) { @id(a) == @id(b) }
+    }
+  }
+}
+
+internal spec fn Rows.shares_joined_equals(self) -> Bool {
+  every a: Cell {
+    every b: Cell {
+      if @is_joined(a) and @is_joined(b) and @words(a) == @words(b) { @id(a) == @id(b) }
+    }
+  }
+}
+
+internal proof fn joined_equals_are_shared(rows: Rows) {
+  require rows.is_valid()
+
+  claim rows.shares_joined_equals()
+
+  joined_groups_differ(rows.pool)
+}
+
+spec fn Rows.refers_to(self, id: Int) -> Bool {
+  any cell: Cell { @has_cell(cell) and @id(cell) == id }
+}
+
+// The number of groups that are in the row of some element, or of the top.
+internal spec fn Rows.referenced_count(self) -> Int {
+  range_list(0, @pool.groups.size).count(id => @refers_to(id))
+}
+
+proof fn used_means_referenced(rows: Rows) {
+  require rows.is_valid()
+
+  claim every id: Int { rows.pool.is_used(id) == rows.refers_to(id) } by {
+    groups_are_in_use(rows)
+    if rows.pool.is_used(id) {
+      prove rows.pool.any_holder(u32(id)) is some(cell) and rows.holds(cell) and rows.id(cell) == id
+    }
+  }
+}
