@@ -79,13 +79,10 @@ inline fn Affected.walk(edit self, tree: Tree, marks: Marks, change: Change, ste
 
     marks.prefetch(Int(node) + walk_lookahead, change.own_bit / 64)
     marks.prefetch(Int(node) + walk_lookahead, change.held_bit / 64)
-    if marks.has(node, change.own_bit) {
-      if not marks.has(node, change.held_bit) { @borrowers.push(node) }
-      cursor.step(tree, edit @stack, enters: false)
-    } else {
-      if marks.has(node, change.held_bit) { @holders.push(node) }
-      cursor.step(tree, edit @stack, enters: true)
-    }
+    (owns, holds) = (marks.has(node, change.own_bit), marks.has(node, change.held_bit))
+    cursor.step(tree, edit @stack, enters: not owns)
+    if owns and not holds { @borrowers.push(node) }
+    if holds and not owns { @holders.push(node) }
   }
 
   false

@@ -891,12 +891,11 @@ inline fn Rows.lend_copy(edit self, holder: Holder) {
     node = cursor.node
     @marks.prefetch(Int(node) + 16, held_word)
     is_borrower = not has_slot_bit(@marks.word(node, held_word), slot)
+    cursor.step(@tree, edit @stack, enters: is_borrower)
     if is_borrower {
       @ids.prefetch(node, slot)
       @ids.set(node, slot, holder.id)
     }
-
-    cursor.step(@tree, edit @stack, enters: is_borrower)
   }
 }
 
