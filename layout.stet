@@ -8,6 +8,9 @@ import ./group {
 pub type Work = nothing | repaint | geometry
 
 pub fn Work.costlier(self, other: Work) -> Work {
+  claim result
+    == work_for(self == :geometry or other == :geometry, self == :repaint or other == :repaint)
+
   if Int(self) >= Int(other) { self } else { other }
 }
 
@@ -111,7 +114,13 @@ pub fn Layout.declare(edit self, declaration: Declaration) -> Property
       and @is_as_declared(@places[result.index], declaration)
   }
 
+  claim if succeeds { @find(declaration.name) == result }
+
   // Earlier properties stay as they were declared.
+  claim every name: Text {
+    name == declaration.name or @find(name) == (old self).find(name)
+  }
+
   claim (old @places).is_prefix_of(@places)
   claim every place in old @places { @initial(place) == (old self).initial(place) }
 

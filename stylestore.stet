@@ -37,7 +37,11 @@ pub type Styles { pub readonly layout: Layout, rows: Rows }
   }
   claim every method { identical(@layout, old @layout) }
 
-pub fn Styles.new(take layout: Layout) -> Styles { Styles { rows: Rows.new(layout), layout } }
+pub fn Styles.new(take layout: Layout) -> Styles {
+  claim identical(result.layout, layout) and every element: Element { not result.has(element) }
+
+  Styles { rows: Rows.new(layout), layout }
+}
 
 // Adds an element that has set nothing. It shares its inherited groups with its parent, and the
 // rest with the initial values.
@@ -49,6 +53,7 @@ pub fn Styles.add(edit self, parent: Element? = none) -> Element {
     and @alters_no_element(old self)
   claim every property: Property { @value(result, property) == @default(parent, property) }
   claim every place in @layout.places { @rows.inherits(result.node, place) == place.is_inherited() }
+  claim @copies_no_group(old self)
 
   @rows.add(parent?.node else top)
 }
@@ -62,6 +67,8 @@ pub fn Styles.snapshot(edit self, element: Element) -> Element {
   claim every property: Property {
     @value(result, property) == @value(element, property) and not @inherits(result, property)
   }
+
+  claim @copies_no_group(old self)
 
   @rows.snapshot(element.node)
 }
@@ -97,7 +104,9 @@ pub fn Styles.move(edit self, element: Element, parent: Element?) -> Work fails 
     result == work_between(@layout, old @rows, element.node, @rows, element.node)
   }
 
-  claim if @rows.has_same_values(old @rows, element.node, @layout) { @has_same_words(old self) }
+  claim if @rows.has_same_values(old @rows, element.node, @layout) {
+    @copies_no_group(old self) and identical(@rows.ids, old @rows.ids)
+  }
 
   @rows.move(element.node, parent?.node else top)
   work = @rows.inherit_afresh(element.node, @layout)
@@ -225,6 +234,8 @@ pub fn Styles.join_all(edit self) {
 // Whether two elements keep this property in the very same group.
 pub fn Styles.shares(self, a: Element, b: Element, property: Property) -> Bool {
   require @has(a), @has(b), @layout.has(property)
+
+  claim result == (@group_of(a, property) == @group_of(b, property))
 
   slot = @layout.places[property.index].slot
   @rows.ids.get(a.node, slot) == @rows.ids.get(b.node, slot)

@@ -115,9 +115,11 @@ spec fn Styles.has_same_groups(self, before: Styles) -> Bool {
   identical(@rows.pool, before.rows.pool) and identical(@rows.ids, before.rows.ids)
 }
 
-// The same, though the counts of their holders may have changed.
-spec fn Styles.has_same_words(self, before: Styles) -> Bool {
-  @rows.pool.groups == before.rows.pool.groups
-    and identical(@rows.ids, before.rows.ids)
-    and @copy_count() == before.copy_count()
+spec fn Styles.copies_no_group(self, before: Styles) -> Bool {
+  @rows.pool.groups == before.rows.pool.groups and @copy_count() == before.copy_count()
+}
+
+spec fn Styles.group_of(self, element: Element, property: Property) -> group.GroupId? {
+  place = try @layout.places.get(property.index)
+  @rows.id(Cell { node: element.node, slot: place.slot })
 }
