@@ -115,7 +115,6 @@ internal inline fn Directory.find_or_add_each(
 
   var with_equals: u64 = 0
   for bit in SetBits(unlisted) {
-    invariant @indexes(groups) and @has_added_only(old self, ids, mask)
     invariant every k in 0..64 {
       if has_bit(_rest.mask, k) { has_bit(unlisted, k) }
     }

@@ -150,10 +150,7 @@ inline fn sweep_tile(
     if states[parent] == unknown { resolve(edit states, tree, marks, change, parent) }
     reached[at] = states[parent]
     prove reached[at] & u8.wrap(inheriting) == if has_bit(owning, at) { stays } else { reached[at] }
-    if first + at != change.root {
-      states[first + at] = reached[at] & u8.wrap(inheriting)
-      prove states[first + at] == u8(change.reaches(tree, marks, u32(first + at)))
-    }
+    if first + at != change.root { states[first + at] = reached[at] & u8.wrap(inheriting) }
 
     inheriting >>= 1
   }
@@ -179,11 +176,6 @@ inline fn push_each(edit nodes: List<NodeId>, first: NodeId, mask: u64) {
     invariant every node: NodeId {
       is_done = has_bit(mask, node - first) and not has_bit(_rest.mask, node - first)
       nodes.has(node) == ((old nodes).has(node) or is_done)
-    }
-
-    invariant if has_no_repeats(old nodes)
-        and every node in old nodes { not has_bit(mask, node - first) } {
-      has_no_repeats(nodes)
     }
 
     nodes.push(u32(first + at))

@@ -66,7 +66,6 @@ internal inline fn Grid.blend_row(edit self, parent: NodeId, node: NodeId, masks
 
   (row, parent_row) = (@cell(node, 0), @cell(parent, 0))
   for slot, mask in masks {
-    invariant @differs_only_at(old self, node)
     invariant every done in 0..slot {
       @at(node, done) == (old self).blend(parent, done, masks[done])
     }
@@ -91,10 +90,6 @@ inline fn replace_each(edit ids: [GroupId], successors: [GroupId]) {
 
   var first = 0
   while first < ids.size {
-    invariant every at, id in ids {
-      if at < first { successors.get((old ids)[at]) == id } else { id == (old ids)[at] }
-    }
-
     ids.prefetch(first + 1024)
     for edit id in ids[first..].first_items(16) { id = successors[id] }
     first += 16

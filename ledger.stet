@@ -83,8 +83,6 @@ spec fn is_id(held: GroupId?, id: Int) -> Bool { held is some(known) and known =
 internal proof fn holders_are_counted(ledger: Ledger) {
   claim every cell: Cell {
     if ledger.get(cell) is some(id) { ledger.count(id) > 0 }
-  } by {
-    if ledger.get(cell) is some(id) { prove ledger.any_holder(id) is not none }
   }
 }
 
@@ -92,6 +90,4 @@ internal proof fn only_holder(ledger: Ledger, cell: Cell, id: GroupId) {
   require ledger.get(cell) == id, ledger.count(id) <= 1
 
   claim every other: Cell { other == cell or ledger.get(other) != id }
-
-  holders_are_counted(ledger.with_hold(cell, none))
 }

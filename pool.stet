@@ -170,10 +170,8 @@ internal fn Pool.write_each(edit self, edit holders: List<Holder>, field: Field,
   copied = @put_shared_first(edit holders)
   prove before.has_holders(holders) and @has_dropped(before, holders)
   @take_back(holders[copied..])
-  prove every at, holder in holders { @is_used(holder.id) } by {
-    prove if at >= copied { @held_by(holders[copied..][at - copied].cell) == holder.id }
-  }
 
+  // Every group that was in use is again, so none of them is vacant.
   prove every id: GroupId { @is_used(id) == before.is_used(id) } by {
     prove if @ledger.any_holder(id) is some(cell) { before.held_by(cell) == id }
     prove if before.ledger.any_holder(id) is some(cell) { @is_used(id) }
@@ -184,15 +182,6 @@ internal fn Pool.write_each(edit self, edit holders: List<Holder>, field: Field,
       == (is_among(holders[..copied], cell) or is_among(holders[copied..], cell))
   }
 
-  prove every holder in holders[copied..] {
-    @words_of(holder.cell) == before.words_after(holder.cell, true, field, value)
-  }
-
-  prove every cell: Cell {
-    is_among(holders, cell) or @words_of(cell) == before.words_of(cell)
-  }
-
-  prove every holder in holders[..copied] { before.words_of(holder.cell) == @words(holder.id) }
   holders.truncate(copied)
   @give_copies(edit holders, field, value)
 }
@@ -222,7 +211,7 @@ inline fn Pool.put_shared_first(self, edit holders: [Holder]) -> Size {
 
   var shared: Size = 0
   for at in 0..holders.size {
-    invariant is_permutation(holders, old holders) and shared <= at
+    // Of the holders that it has looked at, the shared ones come first.
     invariant every done in 0..at { @is_used(holders[done].id) == (done < shared) }
 
     if holders.get(at + lookahead) is some(later) { @holder_counts.prefetch(later.id) }
@@ -245,7 +234,6 @@ inline fn Pool.take_back(edit self, holders: [Holder]) {
     invariant @is_counted()
       and @has_holders(holders[..at])
       and @has_moved_only(old self, holders[..at])
-    invariant @keeps_used_groups(old self)
 
     @count_in(holder.cell, holder.id)
   }
@@ -262,7 +250,6 @@ inline fn Pool.write_private(edit self, edit holders: List<Holder>, field: Field
   for at in 0..holders.size {
     invariant 0 <= kept <= at
       and every later in at..holders.size { holders[later] == (old holders)[later] }
-    invariant @is_valid()
     invariant @has_written_all_but(old self, (old holders)[..at], holders[..kept], field, value)
 
     if holders.get(at + lookahead) is some(later) { @prefetch(later.id) }

@@ -14,7 +14,7 @@ import ./group { Field, GroupId, Words, bits_per_word }
 import ./layout { Layout, Place, Slot, Work, work_for }
 import ./ledger { Cell }
 import ./marks { Marks }
-import ./pool { Holder, Pool, are_distinct, is_among, joined_groups_differ }
+import ./pool { Holder, Pool, are_distinct, is_among }
 import ./set_bits { SetBits, Slots, first_bits, has_slot, has_slot_bit, slot_bit, with_bit_if }
 import ./tree { Element, NodeId, OwnAncestor, Tree, has_no_repeats, leaf_is_its_subtree, top }
 import ./walk { Walk, list_subtree }
@@ -177,7 +177,6 @@ inline fn Rows.compare_groups(self, a: NodeId, b: NodeId, layout: Layout) -> Wor
     }
 
     for slot in Slots(@marks.word(@borrower, held_word), @ids.slot_count) {
-      invariant @is_needed(a, b, layout, work)
       invariant every done in 0..@ids.slot_count {
         _rest.is_left(done) or @is_enough(a, b, layout, done, work)
       }
@@ -189,9 +188,6 @@ inline fn Rows.compare_groups(self, a: NodeId, b: NodeId, layout: Layout) -> Wor
   }
 
   for slot in 0..@ids.slot_count {
-    invariant @is_needed(a, b, layout, work)
-    invariant every done in 0..slot { @is_enough(a, b, layout, done, work) }
-
     if row_a[slot] == row_b[slot] { continue }
     work = work.costlier(layout.compare(slot, groups[row_a[slot]], groups[row_b[slot]]))
     if work == :geometry { break }
@@ -233,7 +229,6 @@ inline fn Rows.release_row(edit self, node: NodeId) {
   }
 
   for slot in Slots(@marks.word(node, held_word), @ids.slot_count) {
-    invariant @pool.is_valid() and @pool.keeps_joins(old @pool)
     invariant every cell: Cell {
       @pool.held_by(cell)
         == if cell.node != node {
@@ -299,13 +294,8 @@ inline fn Rows.list_row(edit self, node: NodeId) {
   }
 
   for slot in Slots(@marks.word(node, held_word), @ids.slot_count) {
-    invariant are_distinct(@holders)
     invariant every each: Int {
       if _rest.is_left(each) { 0 <= each < @ids.slot_count and @holds_slot(node, each) }
-    }
-
-    invariant every holder in @holders {
-      (old @holders).has(holder) or (holder.cell.node == node and holder.id == @id(holder.cell))
     }
 
     invariant every cell: Cell {
@@ -515,7 +505,6 @@ internal simd fn Rows.join(edit self, node: NodeId) {
 
   @end_loan()
   for word in 0..@inherited_bits.size {
-    invariant @is_valid() and @has_only_joined(old self)
     invariant every cell: Cell {
       if @has_cell(cell) and cell.node == node and cell.slot < word * 64 { @is_joined(cell) }
     }
@@ -538,14 +527,9 @@ inline fn Rows.join_slots(edit self, node: NodeId, word: Size) {
   (first, inherited) = (word * bits_per_word, @inherited_bits[word])
   prove every bit in 0..64 { has_bit(inherited, bit) == @is_inherited(first + bit) }
   with_equals = @find_equals(node, word)
-  proof zero_has_no_bits()
   if with_equals == 0 { return }
 
   @hold(node, with_equals)
-  prove every bit in 0..64 {
-    has_bit(with_equals & inherited, bit) == (has_bit(with_equals, bit) and has_bit(inherited, bit))
-  }
-
   if @tree.has_children(node) { @stop_lending(node, with_equals & inherited) }
 
   spec found = self
@@ -695,15 +679,6 @@ inline fn Rows.hold(edit self, node: NodeId, bits: u64) {
 
   held = @marks.word(node, held_word)
   borrowed = bits & ~held
-  prove every bit in 0..64 {
-    has_bit(borrowed, bit) == (has_bit(bits, bit) and not has_bit(held, bit))
-  }
-
-  prove every bit in 0..64 {
-    has_bit(held | bits, bit) == (has_bit(bits, bit) or has_bit(held, bit))
-  }
-
-  proof zero_has_no_bits()
   if borrowed == 0 { return }
 
   proof groups_are_in_use(self)
@@ -744,9 +719,6 @@ fn Rows.stop_lending(edit self, node: NodeId, bits: u64) {
 
   var child = @tree.first_child(node)
   while child != top {
-    invariant @is_valid()
-      and @keeps_own_marks(old self)
-      and @held_bits(node) == (old self).held_bits(node)
     invariant child == top or @tree.parent_of(child) == node
     invariant every cell: Cell {
       is_done = @tree.parent_of(cell.node) == node
@@ -828,11 +800,6 @@ inline fn Rows.list_affected(edit self, slot: u32) {
   @holders.clear()
   for node in nodes.first_items(lookahead) { @ids.prefetch(node, slot) }
   for at, node in nodes {
-    invariant are_distinct(@holders) and every holder in @holders { holder.id == @id(holder.cell) }
-    invariant every cell: Cell {
-      is_among(@holders, cell) == (cell.slot == slot and nodes[..at].has(cell.node))
-    }
-
     if nodes.get(at + lookahead) is some(later) { @ids.prefetch(later, slot) }
     @holders.push(Holder { cell: Cell(node, slot), id: @ids.get(node, slot) })
   }
@@ -875,7 +842,6 @@ inline fn Rows.lend_copy(edit self, holder: Holder) {
   @ids.set(root, slot, holder.id)
   var cursor = Walk(@tree, edit @stack, root)
   while cursor.node != top {
-    invariant cursor.is_valid(@tree, @stack) and cursor.is_in_order(@tree)
     invariant every each: NodeId {
       cursor.has_entered(each)
         == (each == root or (cursor.has_visited(@tree, each) and not @holds_slot(each, slot)))

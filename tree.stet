@@ -184,11 +184,7 @@ internal fn Tree.is_within(self, node: NodeId, root: NodeId) -> Bool {
   claim result == @is_under(node, root)
 
   var at = node
-  while at != root and at != top {
-    invariant @is_under(at, root) == @is_under(node, root)
-
-    at = @parents[at]
-  }
+  while at != root and at != top { at = @parents[at] }
 
   at == root
 }

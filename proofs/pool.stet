@@ -193,16 +193,6 @@ internal spec fn Pool.has_joined(
   }
 }
 
-internal proof fn joined_groups_differ(pool: Pool) {
-  require pool.is_valid()
-
-  claim every a: GroupId {
-    every b: GroupId {
-      if pool.is_joined(a) and pool.is_joined(b) and pool.words(a) == pool.words(b) { a == b }
-    }
-  }
-}
-
 proof fn vacant_ones_are_counted(pool: Pool, end: Int) {
   require pool.is_valid(), 0 <= end <= pool.groups.size
   decreases end

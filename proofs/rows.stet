@@ -284,11 +284,7 @@ proof fn group_is_in_use(rows: Rows, cell: Cell) {
 
   claim rows.pool.is_used(rows.id(cell))
 
-  if rows.holds(cell) {
-    prove rows.pool.held_by(cell) == rows.id(cell)
-  } else {
-    group_is_in_use(rows, rows.source(cell))
-  }
+  if not rows.holds(cell) { group_is_in_use(rows, rows.source(cell)) }
 }
 
 // If a write is right for the cells that hold their groups, it's right for those that borrow.
@@ -428,8 +424,6 @@ internal proof fn joined_equals_are_shared(rows: Rows) {
   require rows.is_valid()
 
   claim rows.shares_joined_equals()
-
-  joined_groups_differ(rows.pool)
 }
 
 spec fn Rows.refers_to(self, id: Int) -> Bool {
@@ -444,10 +438,5 @@ internal spec fn Rows.referenced_count(self) -> Int {
 proof fn used_means_referenced(rows: Rows) {
   require rows.is_valid()
 
-  claim every id: Int { rows.pool.is_used(id) == rows.refers_to(id) } by {
-    groups_are_in_use(rows)
-    if rows.pool.is_used(id) {
-      prove rows.pool.any_holder(u32(id)) is some(cell) and rows.holds(cell) and rows.id(cell) == id
-    }
-  }
+  claim every id: Int { rows.pool.is_used(id) == rows.refers_to(id) } by { groups_are_in_use(rows) }
 }
