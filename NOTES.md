@@ -14,7 +14,8 @@
 1. An element reads back exactly the value that I gave it, and its other properties stay as they were.
 2. Changing one element never alters another, except that a descendant follows an inherited
    property that it hasn't set itself.
-3. Writing the value that an element already has never copies a group.
+3. Writing the value that an element already has never copies a group, whether by `set`, `unset` or
+   `move`.
 4. A comparison reports exactly the most expensive work that any differing property needs.
 5. Joining changes no value, and leaves equal groups shared.
 6. No group holds both an inherited property and one that isn't.

@@ -53,7 +53,7 @@ Passing a removed element panics. Nothing ties an `Element` or a `Property` to w
 ## Speed
 These are typical times on one core of a shared x86-64 machine, where a cache miss takes over 200 ns and runs vary by a quarter. To run a benchmark, build it, as in `stet build test/browser_load.stet -o tmp/browser_load`.
 
-test/browser_load.stet does a browser's work on a page of 500,000 elements with 600 properties, in 40 groups each. It peaks at 190 MB. Its times include the caller's own work.
+test/browser_load.stet does a browser's work on a page of 500,000 elements with 600 properties, in 40 groups each. It peaks at 195 MB. Its times include the caller's own work.
 
 | Work | Time | For each |
 |-|-:|-:|
@@ -78,12 +78,35 @@ test/large_page.stet times single calls on a million elements in document order,
 
 An element takes 144 bytes there, plus 72 for each private group. The whole run peaks at 280 MB, before 1.5 million groups are joined into 174. Freed memory is reused, but isn't given back.
 
-A snapshot is cheapest if you remove it before you take another, join anything or remove anything else.
+A snapshot is cheapest if you remove it before you take another, join or move anything, or remove anything else.
 
 ## What's proved
-- `set` with the value that an element already has copies no group, changes none, and reports no work. With another value, it reports the work that the layout holds for that property.
-- `set` fails exactly when the value is too wide for its field, and then changes nothing.
-- Within one group, a stored field reads back as it was written, and fields that don't overlap it keep their values. That the layout's fields never overlap is only tested.
-- The masked comparison of two groups finds a difference exactly when there's one under the mask. Building the masks, and `compare` as a whole, are only tested.
+These hold for every layout, every page and every order of calls. They're proved of the code that runs, with its borrowed groups and its writes in place.
 
-The rest is only tested: that changing one element alters no other except by inheritance, that inherited properties have their own groups, that joining changes no value, and that unused groups are freed. tests/model.tests runs random steps on random layouts, beside a plain model that has no groups. sharing.tests does the same with a plain version that has groups, to check exactly which are shared and copied. Indexes, counts and removed elements are checked at run time.
+**Values**
+- `get` returns what `set` wrote. After `unset`, and for a new element, it returns the parent's value of an inherited property, or else the initial one. A snapshot starts with its source's values, and inherits none.
+- `set` and `unset` change one property, of that element and the descendants that follow it. Every other value of every element stays as it was.
+- An element that hasn't set an inherited property always has its parent's value, or the initial one if it has no parent.
+- `move` changes only inherited values, and only in the moved subtree. `add`, `snapshot`, `join` and `join_all` change no existing value or parent. `remove` takes exactly the subtree, alters no other element, and never lets a removed element be mistaken for a new one.
+
+**Work**
+- `compare` returns exactly the most expensive work that was declared for any property whose values differ.
+- `set`, `unset` and `move` return exactly that for the element's values before and after.
+
+**Groups**
+- A `set`, `unset` or `move` that leaves the element's values as they were copies no group and changes none. Nor does `add` or `snapshot`.
+- After `join_all`, no two groups are equal. After `join`, the element shares each of its groups with any equal one that's still joined.
+- A group is free exactly when no element uses it and it doesn't hold the initial values, and `group_count` counts the others. A free one is reused before a new one is made.
+- No two properties overlap, and no group holds both an inherited property and one that isn't. Each property keeps the size, work, inheritance and initial value that it was declared with.
+
+**Refusals**
+- `set` fails exactly when the value is too wide, `move` when the new parent is in the element's own subtree, and `declare` when the name is taken or the initial value is too wide. Each then changes nothing.
+
+The claims are in stylestore.stet and layout.stet, and the one about reuse is in pool.stet. terms.stet and proofs/ define their words.
+
+### Where the proofs stop
+- **They cover calls that return.** That a valid call never panics or loops forever is only tested. Indexes, overflow, removed elements and unknown properties are checked at run time.
+- **How much is shared after a real change is only tested:** that a group is copied only if something else uses it, and just once for all the followers. So is that a group stays joined through calls that don't change it.
+- **Also only tested** are `element_count`, the number in `copy_count`, `layout.name`, which failure a refusal gives, that families never share a group, and that a removed element's memory is reused. Speed and memory are only measured.
+
+tests/model.tests runs random steps on random layouts, beside a plain model that has no groups. sharing.tests does the same with a plain version that has groups, to check exactly which are shared and copied. tests/edges.tests tries the sizes where words, tiles and batches end, and the scripts in test/ run pages of up to a million elements.
