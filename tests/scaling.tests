@@ -1,13 +1,16 @@
 // No claim says how long a call takes. These tests make a few calls for each element of a large
 // page, so they'd run into a test's limit on steps if each call went through the whole page.
 
-import stylestore { Layout, Styles }
+import random
+import stylestore { Declaration, Element, Layout, Styles }
+
+const page_size = 200_000
 
 test "a deep page can be built by making each element and then appending it" {
   var styles = Styles.new(Layout.new())
   root = styles.add()
   var deepest = root
-  for _ in 0..500_000 {
+  for _ in 0..page_size {
     element = styles.add()
     expect styles.move(element, deepest) == :nothing
     deepest = element
@@ -15,4 +18,67 @@ test "a deep page can be built by making each element and then appending it" {
 
   styles.remove(root)
   expect styles.element_count() == 0
+}
+
+type Order = downward | upward | shuffled
+
+fn Order.indexes(self) -> List<Int> {
+  var indexes = List.filled_by(page_size, index => index), rng = random.new(1)
+  match self {
+    :downward => {}
+    :upward => indexes.reverse()
+    :shuffled => rng.shuffle(edit indexes)
+  }
+
+  indexes
+}
+
+// With one child each, the page is a single chain.
+fn parent_for(index: Int, elements: [Element], children_each: Int) -> Element? {
+  if index == 0 { none } else { elements[(index - 1) / children_each] }
+}
+
+test "a page of any shape can be put together from small pieces, in any order" {
+  (children_each, piece_size) = (each(1, 2, page_size), each(1, 2))
+  var styles = Styles.new(Layout.new()), elements = List<Element>()
+  for index in 0..page_size {
+    is_loose = index % piece_size == 0
+    elements.push(
+      styles.add(if is_loose { none } else { parent_for(index, elements, children_each) })
+    )
+  }
+
+  for index in each(Order.all).indexes() {
+    if styles.parent(elements[index]) is none {
+      _ = styles.move(elements[index], parent_for(index, elements, children_each))
+    }
+  }
+
+  styles.remove(elements[0])
+  expect styles.element_count() == 0
+}
+
+test "a call that concerns one element is quick wherever that element is" {
+  children_each = each(1, page_size)
+  var layout = Layout.new()
+  color =
+    layout.declare(Declaration { name: "color", bits: 24, work: :repaint, is_inherited: true })
+  width = layout.declare(Declaration { name: "width", bits: 32, work: :geometry })
+  var styles = Styles.new(layout), elements = List<Element>()
+  for index in 0..page_size {
+    elements.push(styles.add(parent_for(index, elements, children_each)))
+  }
+
+  for index, element in elements {
+    before = styles.snapshot(element)
+    expect styles.set(element, color, 0) == :nothing and styles.unset(element, color) == :nothing
+    expect styles.set(element, width, u64(index + 1)) == :geometry
+    styles.join(element)
+    expect styles.move(element, styles.parent(element)) == :nothing
+    expect styles.compare(before, element) == :geometry
+    styles.remove(before)
+  }
+
+  for element in reverse elements { styles.remove(element) }
+  expect styles.group_count() == 1
 }
