@@ -46,7 +46,7 @@ A value is an unsigned number, and two are equal if their bits are. Store a floa
 | `join_all()` | Joins every element, so that no two groups are equal. |
 | `has`, `parent`, `shares`, `element_count`, `group_count`, `copy_count` | Say what's stored, and how much of it is shared. |
 
-`set`, `unset` and `move` return the work that they cause, and `work.costlier(other)` combines two of those. A change to an inherited property visits each descendant that follows it, so it's fastest to style a parent before adding its children.
+`set`, `unset` and `move` return the work that they cause, and `work.costlier(other)` combines two of those. A change to an inherited property visits each descendant that follows it, so it's fastest to style a parent before adding its children. To rule out a cycle, `move` takes at most a step for each ancestor of the new parent, or for each moved element if those are fewer.
 
 Passing a removed element panics. Nothing ties an `Element` or a `Property` to where it came from, so don't use one with an unrelated `Styles` or `Layout`.
 

@@ -1,4 +1,5 @@
 import random
+import ./walk { is_within }
 
 // Moves and removals leave the nodes in no order, and some of them vacant.
 test "a sweep finds what a walk does" (seed: u64) {
@@ -9,7 +10,7 @@ test "a sweep finds what a walk does" (seed: u64) {
     marks.fill(node, rng.next() & rng.next())
     live.push(node)
     (moved, parent) = (live[rng.below(live.size)], rng.choice(live) else top)
-    if not tree.is_within(parent, moved) { tree.move(moved, parent) }
+    if not is_within(tree, parent, moved) { tree.move(moved, parent) }
   }
 
   root = live[rng.below(live.size)]

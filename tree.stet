@@ -178,17 +178,6 @@ internal fn Tree.move(edit self, node: NodeId, parent: NodeId) {
   @link(node, parent)
 }
 
-internal fn Tree.is_within(self, node: NodeId, root: NodeId) -> Bool {
-  proved require @is_rooted(), root != top
-
-  claim result == @is_under(node, root)
-
-  var at = node
-  while at != root and at != top { at = @parents[at] }
-
-  at == root
-}
-
 fn Tree.add_node(edit self) -> NodeId {
   proved require @is_valid()
 

@@ -115,6 +115,41 @@ internal fn list_subtree(
   }
 }
 
+// Whether a node is the root or one of its descendants. It climbs from the node and walks from the
+// root in turns, so it's quick if either the node is shallow or the subtree is small.
+internal fn is_within(tree: Tree, node: NodeId, root: NodeId) -> Bool {
+  proved require tree.is_valid(), tree.is_live(root)
+
+  claim result == tree.is_under(node, root)
+
+  var ancestor = node, stack = List<NodeId>()
+  var walk = Walk(tree, edit stack, root)
+  while ancestor != root and ancestor != tree.parent(root) and ancestor != top {
+    invariant tree.is_under(ancestor, root) == tree.is_under(node, root)
+    invariant walk.is_valid(tree, stack) and walk.is_in_order(tree)
+    invariant ancestor == root or not walk.has_entered(node)
+    invariant every each: NodeId {
+      walk.has_entered(each) == (each == root or walk.has_visited(tree, each))
+    }
+
+    invariant every each: NodeId {
+      if walk.has_entered(each) { tree.is_under(each, root) }
+    }
+
+    if walk.node == top {
+      proof descendant_was_entered(walk, tree, root, node)
+      return false
+    }
+
+    if walk.node == node { return true }
+
+    walk.step(tree, edit stack, enters: true)
+    ancestor = tree.parent(ancestor)
+  }
+
+  ancestor == root
+}
+
 internal spec fn Walk.has_entered(self, node: NodeId) -> Bool { @entered.has(node) }
 
 // The children of an entered node have been visited, up to the one that's waiting for its turn.
@@ -179,5 +214,20 @@ proof fn closed_list_is_subtree(tree: Tree, root: NodeId, nodes: [NodeId], node:
 
   if tree.is_live(node) {
     closed_list_is_subtree(tree, root, nodes, tree.parent_of(node))
+  }
+}
+
+proof fn descendant_was_entered(walk: Walk, tree: Tree, root: NodeId, node: NodeId) {
+  require tree.is_rooted(), walk.has_entered(root)
+  require every each: NodeId {
+    if walk.has_entered(tree.parent_of(each)) { walk.has_entered(each) }
+  }
+
+  decreases tree.rank(node)
+
+  claim if tree.is_under(node, root) { walk.has_entered(node) }
+
+  if tree.is_live(node) {
+    descendant_was_entered(walk, tree, root, tree.parent_of(node))
   }
 }

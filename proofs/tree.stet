@@ -23,6 +23,8 @@ internal spec fn Tree.is_under(self, node: NodeId, root: NodeId) -> Bool {
   require @is_rooted()
   decreases @rank(node)
 
+  claim if result { @rank(node) >= @rank(root) }
+
   node == root or (@is_live(node) and @is_under(@parent_of(node), root))
 }
 

@@ -16,7 +16,7 @@ internal fn Rows.move(edit self, node: NodeId, parent: NodeId) fails OwnAncestor
 
   claim @is_valid() and @tree.has_same_elements(old @tree) and @keeps_own_marks(old self)
 
-  if @tree.is_within(parent, node) { fail OwnAncestor {} }
+  if is_within(@tree, parent, node) { fail OwnAncestor {} }
 
   // Otherwise a lender could be moved under its own snapshot, and each would borrow from the other.
   @end_loan()

@@ -158,6 +158,22 @@ fn time_chain(edit page: Page, count: Int) {
   page.styles.remove(other)
 }
 
+// Each move has to rule out a cycle without climbing all the way to the root.
+fn time_appending(edit page: Page, count: Int) {
+  root = page.styles.add()
+  var deepest = root
+  timed("add, and move to the end of a long chain", count, () => {
+    for _ in 0..count {
+      element = page.styles.add()
+      _ = page.styles.move(element, deepest)
+      deepest = element
+    }
+  })
+
+  page.styles.remove(root)
+  check(not page.styles.has(deepest), "an appended element wasn't under the root")
+}
+
 fn main() -> u8 {
   count = if Env.args() is [given] { given.to_int() else 0 } else { 1_000_000 }
   if count < 1000 {
@@ -172,6 +188,7 @@ fn main() -> u8 {
   time_reading(page)
   time_changing(edit page)
   time_chain(edit page, count)
+  time_appending(edit page, count)
   check(page.styles.group_count() == initial_groups, "a group was never freed")
   0
 }
