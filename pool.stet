@@ -489,7 +489,10 @@ inline fn Pool.allocate(edit self, cell: Cell) -> GroupId {
   id
 }
 
+// Every new group is made here, so no caller can pass over a free one.
 fn Pool.grow(edit self) -> GroupId {
+  proved require every id in 0..@groups.size { @is_used(id) }
+
   id = u32.of(@groups.size) else panic("there are too many groups for a 32-bit id")
   @groups.push(zeros)
   @holder_counts.push(0)

@@ -294,3 +294,18 @@ test "an element can be moved under its own snapshot" {
   _ = page.styles.set(before, page.color, 9)
   expect page.styles.get(text, page.color) == 9 and page.styles.compare(before, text) == :nothing
 }
+
+// `group_count` leaves out the free groups, so it wouldn't show them piling up.
+test "a page that keeps changing takes no more memory for its groups" {
+  var page = new_page()
+  for _ in 0..100 {
+    body = page.styles.add()
+    link = page.styles.add(body)
+    _ = page.styles.set(body, page.color, 5)
+    _ = page.styles.set(link, page.width, 300)
+    before = page.styles.snapshot(link)
+    _ = page.styles.set(link, page.width, 400)
+    expect page.styles.group_count() == 5 and page.styles.rows.pool.groups.size == 5
+    for element in [before, body] { page.styles.remove(element) }
+  }
+}
