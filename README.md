@@ -107,6 +107,6 @@ The claims are in stylestore.stet and layout.stet, and the one about reuse is in
 ### Where the proofs stop
 - **They cover calls that return.** That a valid call never panics or loops forever is only tested. Indexes, overflow, removed elements and unknown properties are checked at run time.
 - **How much is shared after a real change is only tested:** that a group is copied only if something else uses it, and just once for all the followers. So is that a group stays joined through calls that don't change it.
-- **Also only tested** are `element_count`, the number in `copy_count`, `layout.name`, which failure a refusal gives, that families never share a group, and that a removed element's memory is reused. Speed and memory are only measured.
+- **Also only tested** are `element_count`, the number in `copy_count`, `layout.name`, the name and numbers in a refusal, that families never share a group, and that a removed element's memory is reused. Speed and memory are only measured.
 
 tests/model.tests runs random steps on random layouts, beside a plain model that has no groups. sharing.tests does the same with a plain version that has groups, to check exactly which are shared and copied. tests/edges.tests tries the sizes where words, tiles and batches end, and the scripts in test/ run pages of up to a million elements.

@@ -98,15 +98,23 @@ pub type Layout {
   claim every index, slot in @slots { slot.has_masks_for(@places, index) }
 
 pub fn Layout.new() -> Layout {
+  claim every name: Text { result.find(name) is none }
+  claim every property: Property { not result.has(property) }
+
   Layout { slots: [], places: [], inherited: [], properties: Map(), open_slots: Map() }
 }
 
 // Adds a property. A declaration that's refused changes nothing.
 pub fn Layout.declare(edit self, declaration: Declaration) -> Property
     fails DuplicateName | TooWide {
-  claim fails
-    == ((old self).find(declaration.name) is not none
-      or declaration.initial >= pow2(declaration.bits))
+  claim if (old self).find(declaration.name) is not none {
+    fails DuplicateName
+  } else if declaration.initial >= pow2(declaration.bits) {
+    fails TooWide
+  } else {
+    succeeds
+  }
+
   claim if fails { identical(self, old self) }
   claim if succeeds {
     result.index == old @places.size
@@ -115,6 +123,9 @@ pub fn Layout.declare(edit self, declaration: Declaration) -> Property
   }
 
   claim if succeeds { @find(declaration.name) == result }
+  claim if succeeds {
+    every other: Property { @has(other) == ((old self).has(other) or other == result) }
+  }
 
   // Earlier properties stay as they were declared.
   claim every name: Text {

@@ -145,7 +145,7 @@ pub fn Styles.set(edit self, element: Element, property: Property, value: u64) -
     fails TooWide {
   require @has(element), @layout.has(property)
 
-  claim fails == (value > @layout.places[property.index].field.largest())
+  claim fails == (value >= pow2(@layout.places[property.index].field.width))
   claim if fails { identical(self, old self) }
   claim if succeeds {
     @value(element, property) == value and not @inherits(element, property)

@@ -245,6 +245,23 @@ test "a removed element can't be used to reach the one that replaced it" {
   }) fails tasks.StopReport { .. }
 }
 
+test "a property that was declared too late can't be used to reach another" {
+  sim.allow_panics(1)
+  var page = new_page(), sheet = copy page.styles.layout
+  late = sheet.declare(Declaration { name: "height", bits: 32, work: :geometry })
+  element = page.styles.add()
+  misuse = each(0..4)
+  expect tasks.isolated(() => {
+    var styles = copy page.styles
+    match misuse {
+      0 => _ = styles.get(element, late)
+      1 => _ = styles.set(element, late, 1)
+      2 => _ = styles.unset(element, late)
+      else => _ = styles.shares(element, element, late)
+    }
+  }) fails tasks.StopReport { .. }
+}
+
 // The bits that say which values are an element's own take three words here.
 test "an element that sets one of many inherited properties still follows all the others" {
   var sheet = Layout.new()
