@@ -9,6 +9,15 @@
 - **Is `copy_count` an answer that has to stay the same between versions?** Here it counts the copies
   that were really made, so tuning has lowered it. Values, work, `shares` and `group_count` are
   unchanged.
+- **Should an element of one `Styles` be refused by another?** Here it isn't, so a browser that mixes
+  up two documents changes an unrelated element with no warning. The same goes for a property of
+  another layout. To catch that, each would need an id from the caller, and handles would be larger.
+- **Should `join` bring along the other users of a group?** Here it doesn't, so a parent and a child
+  can stop sharing although nothing was written, until both are joined. Bringing descendants along
+  would make `join` walk the subtree.
+- **Should a moved element share its new parent's groups?** Here it copies each group in which a value
+  changes. So `add()` and then `move` can take 72 bytes more for each inherited group than
+  `add(parent)`, until it's joined. Sharing would change the answers of `shares` and `group_count`.
 
 ## Rules that must always hold
 1. An element reads back exactly the value that I gave it, and its other properties stay as they were.
@@ -18,7 +27,7 @@
    `move`.
 4. A comparison reports exactly the most expensive work that any differing property needs.
 5. Joining changes no value, and leaves equal groups shared.
-6. No group holds both an inherited property and one that isn't.
+6. Inherited properties are laid out in different groups from the rest.
 7. A group that nothing uses any more is reused, and a removed element is never mistaken for a new one.
 
 ## Other rules

@@ -46,9 +46,11 @@ A value is an unsigned number, and two are equal if their bits are. Store a floa
 | `join_all()` | Joins every element, so that no two groups are equal. |
 | `has`, `parent`, `shares`, `element_count`, `group_count`, `copy_count` | Say what's stored, and how much of it is shared. |
 
-`set`, `unset` and `move` return the work that they cause, and `work.costlier(other)` combines two of those. A change to an inherited property visits each descendant that follows it, so it's fastest to style a parent before adding its children. To rule out a cycle, `move` takes at most a step for each ancestor of the new parent, or for each moved element if those are fewer.
+`set`, `unset` and `move` return the work that they cause, and `work.costlier(other)` combines two of those. A change to an inherited property visits each descendant that follows it, and each one where it stops, so it's fastest to style a parent before adding its children. To rule out a cycle, `move` takes at most a step for each ancestor of the new parent, or for each moved element if those are fewer.
 
-Passing a removed element panics. Nothing ties an `Element` or a `Property` to where it came from, so don't use one with an unrelated `Styles` or `Layout`.
+`join` acts on one element. Others that shared its old group, such as its children, keep that group until they're joined too.
+
+Passing a removed element panics. Nothing ties an `Element` or a `Property` to where it came from, so don't use one with an unrelated `Styles` or `Layout`. It could silently read or change something else there.
 
 ## Speed
 These are typical times on one core of a shared x86-64 machine, where a cache miss takes over 200 ns and runs vary by a quarter. To run a benchmark, build it, as in `stet build test/browser_load.stet -o tmp/browser_load`.
@@ -76,7 +78,7 @@ test/large_page.stet times single calls on a million elements in document order,
 | `remove`, for each element | 43 ns |
 | `join_all`, for each element | 82 ns |
 
-An element takes 144 bytes there, plus 72 for each private group. The whole run peaks at 280 MB, before 1.5 million groups are joined into 174. Freed memory is reused, but isn't given back.
+An element takes 144 bytes there, plus 72 for each private group. The whole run peaks at 280 MB, before 1.5 million groups are joined into 174. Freed memory is reused, but isn't given back, and `join_all` takes time for the largest page that there has been.
 
 A snapshot is cheapest if you remove it before you take another, join or move anything, or remove anything else.
 
@@ -97,7 +99,7 @@ These hold for every layout, every page and every order of calls. They're proved
 - A `set`, `unset` or `move` that leaves the element's values as they were copies no group and changes none. Nor does `add` or `snapshot`.
 - After `join_all`, no two groups are equal. After `join`, the element shares each of its groups with any equal one that's still joined.
 - A group is free exactly when no element uses it and it doesn't hold the initial values, and `group_count` counts the others. A free one is reused before a new one is made.
-- No two properties overlap, and no group holds both an inherited property and one that isn't. Each property keeps the size, work, inheritance and initial value that it was declared with.
+- No two properties overlap, and inherited ones are laid out in different groups from the rest. Two such groups may be stored as one while their bits are equal. Each property keeps the size, work, inheritance and initial value that it was declared with.
 
 **Refusals**
 - `set` fails exactly when the value is too wide, `move` when the new parent is in the element's own subtree, and `declare` when the name is taken or the initial value is too wide. Each then changes nothing.
@@ -109,4 +111,4 @@ The claims are in stylestore.stet and layout.stet, and the one about reuse is in
 - **How much is shared after a real change is only tested:** that a group is copied only if something else uses it, and just once for all the followers. So is that a group stays joined through calls that don't change it.
 - **Also only tested** are `element_count`, the number in `copy_count`, `layout.name`, the name and numbers in a refusal, that families never share a group, and that a removed element's memory is reused. Speed and memory are only measured.
 
-tests/model.tests runs random steps on random layouts, beside a plain model that has no groups. sharing.tests does the same with a plain version that has groups, to check exactly which are shared and copied. tests/edges.tests tries the sizes where words, tiles and batches end, and the scripts in test/ run pages of up to a million elements.
+tests/model.tests runs random steps on random layouts, beside a plain model that has no groups. sharing.tests does the same with a plain version that has groups, to check exactly which are shared and copied. tests/edges.tests tries the sizes where words, tiles and batches end. tests/scaling.tests checks that a call on one element stays quick on a very deep or wide page, and the scripts in test/ run pages of up to a million elements.
