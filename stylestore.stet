@@ -4,25 +4,31 @@ pub module
 
 part terms
 
+import ./frame { Frame }
 import ./group
 import ./layout
 import ./ledger { Cell }
+import ./report
 import ./rows { Rows, followers_agree, joined_equals_are_shared, work_between }
 import ./tree { NodeId, top }
 
 pub type Declaration = layout.Declaration
 pub type DuplicateName = layout.DuplicateName
 pub type Element = tree.Element
+pub type FrameAlreadyOpen = frame.FrameAlreadyOpen
 pub type Layout = layout.Layout
+pub type NoOpenFrame = frame.NoOpenFrame
 pub type OwnAncestor = tree.OwnAncestor
 pub type Property = layout.Property
+pub type Report = report.Report
+pub type ReportEntry = report.ReportEntry
 pub type TooWide = layout.TooWide
 pub type Width = group.Width
 pub type Work = layout.Work
 
 // The styles of a page's elements. To pass it an element that has been removed is a mistake, and
 // panics.
-pub type Styles { pub readonly layout: Layout, rows: Rows }
+pub type Styles { pub readonly layout: Layout, rows: Rows, frame: Frame? = none }
   claim @rows.is_valid() and @rows.fits(@layout)
   // An element that hasn't set an inherited property has its parent's value, or else the initial
   // one.
@@ -55,7 +61,9 @@ pub fn Styles.add(edit self, parent: Element? = none) -> Element {
   claim every place in @layout.places { @rows.inherits(result.node, place) == place.is_inherited() }
   claim @copies_no_group(old self)
 
-  @rows.add(parent?.node else top)
+  element = @rows.add(parent?.node else top)
+  if edit @frame is some(open) { open.note_added(element.node) }
+  element
 }
 
 // Adds an element that has no parent, and whose own values are all that this one has now. It shares
@@ -70,7 +78,9 @@ pub fn Styles.snapshot(edit self, element: Element) -> Element {
 
   claim @copies_no_group(old self)
 
-  @rows.snapshot(element.node)
+  snapshot = @rows.snapshot(element.node)
+  if edit @frame is some(open) { open.note_added(snapshot.node) }
+  snapshot
 }
 
 // Removes an element and all of its descendants.
@@ -229,6 +239,19 @@ pub fn Styles.join_all(edit self) {
   claim @rows.has_no_equal_groups() by { joined_equals_are_shared(@rows) }
 
   @rows.join_all()
+}
+
+// Starts to keep track of what changes. Every other call works in a frame as it does outside one.
+pub fn Styles.begin_frame(edit self) fails FrameAlreadyOpen {
+  if @frame is not none { fail FrameAlreadyOpen {} }
+
+  @frame = Frame.new()
+}
+
+// Reports the elements that are new since the frame began, or whose values differ from then.
+pub fn Styles.end_frame(edit self) -> Report fails NoOpenFrame {
+  ended = @frame.take() else fail NoOpenFrame {}
+  ended.report(@rows)
 }
 
 // Whether two elements keep this property in the very same group.

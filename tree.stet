@@ -2,6 +2,8 @@
 
 part proofs/tree
 
+import masks { bitmask_x64 }
+
 // Refers to an element. Nothing ties it to its tree, so use it only with the one that it came from.
 pub type Element { internal readonly node: NodeId, internal readonly generation: u32 }
   where generation % 2 == 1
@@ -59,6 +61,11 @@ internal fn Tree.has(self, element: Element) -> Bool {
 
 internal fn Tree.element(self, node: NodeId) -> Element {
   Element { node, generation: @nodes[node].generation }
+}
+
+// A mask of which of the 64 nodes from this one on are elements.
+internal fn Tree.live_from(self, first: Size) -> u64 {
+  bitmask_x64(at => @nodes.get(first + at) is some(node) and node.generation % 2 == 1)
 }
 
 internal fn Tree.parent(self, node: NodeId) -> NodeId { @parents[node] }
