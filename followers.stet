@@ -5,7 +5,7 @@ part proofs/followers
 
 import masks { bitmask_x64 }
 import ./marks { Marks, nodes_per_tile }
-import ./set_bits { SetBits }
+import ./set_bits { SetBits, with_bit_if }
 import ./tree { NodeId, Tree, has_no_repeats, top }
 import ./walk { Walk, walk_lookahead }
 
@@ -22,6 +22,12 @@ internal data Affected {
   stack: List<NodeId> = [],
 }
 
+// Some of a tile's nodes, with a bit for each.
+internal data TileMask { tile: u32, nodes: u64 }
+
+// The root and all of its followers, for a frame. A write needs only the few in `Affected`.
+internal data Followers { masks: List<TileMask> = [], stack: List<NodeId> = [] }
+
 // What a sweep knows about a node.
 const stays: u8 = 0
 const follows: u8 = 1
@@ -29,13 +35,16 @@ const unknown: u8 = 2
 
 // A sweep of the whole tree is several times faster for each node than a walk, so a walk that gets
 // long gives way to one. It does so sooner if it starts from what may be the page's root.
+inline fn longest_walk(tree: Tree, root: NodeId) -> Int {
+  8 + tree.parents.size / if tree.parent(root) == top { 32 } else { 8 }
+}
+
 internal inline fn Affected.find(edit self, tree: Tree, marks: Marks, change: Change) {
   proved require tree.is_valid(), tree.is_live(change.root)
 
   claim @is_exact(tree, marks, change)
 
-  longest_walk = 8 + tree.parents.size / if tree.parent(change.root) == top { 32 } else { 8 }
-  if not @walk(tree, marks, change, longest_walk) { @sweep(tree, marks, change) }
+  if not @walk(tree, marks, change, longest_walk(tree, change.root)) { @sweep(tree, marks, change) }
 }
 
 inline fn Affected.start(edit self, root: NodeId) {
@@ -96,9 +105,7 @@ simd fn Affected.sweep(edit self, tree: Tree, marks: Marks, change: Change) {
 
   Change { root, own_bit, held_bit } = change
   @start(root)
-  var states = List.filled(tree.parents.size, unknown)
-  states[top] = stays
-  states[root] = follows
+  var states = first_states(tree, root)
   for tile in 0..tree.parents.size.ceil_div(nodes_per_tile) {
     invariant are_right(states, tree, marks, change) and has_no_repeats(@holders)
     invariant every node: NodeId {
@@ -116,6 +123,65 @@ simd fn Affected.sweep(edit self, tree: Tree, marks: Marks, change: Change) {
     push_each(edit @holders, first, below_follower & holding & ~owning)
     push_each(edit @borrowers, first, below_follower & owning & ~holding)
   }
+}
+
+internal fn Followers.find(edit self, tree: Tree, marks: Marks, change: Change) {
+  proved require tree.is_valid(), tree.is_live(change.root)
+
+  if not @walk(tree, marks, change, longest_walk(tree, change.root)) { @sweep(tree, marks, change) }
+}
+
+inline fn Followers.start(edit self, root: NodeId) {
+  @masks.clear()
+  @add(root)
+}
+
+inline fn Followers.add(edit self, node: NodeId) {
+  (tile, bit) = (node / nodes_per_tile, node % nodes_per_tile)
+  if edit @masks.last() is some(last) and last.tile == tile {
+    last.nodes = with_bit_if(last.nodes, bit, true)
+  } else {
+    @masks.push(TileMask { tile, nodes: with_bit_if(0, bit, true) })
+  }
+}
+
+// Returns false if it ran out of steps.
+inline fn Followers.walk(edit self, tree: Tree, marks: Marks, change: Change, steps: Int) -> Bool {
+  proved require tree.is_valid(), tree.is_live(change.root)
+
+  @start(change.root)
+  var cursor = Walk(tree, edit @stack, change.root)
+  for _ in 0..steps {
+    node = cursor.node
+    if node == top { return true }
+
+    owns = marks.has(node, change.own_bit)
+    cursor.step(tree, edit @stack, enters: not owns)
+    if not owns { @add(node) }
+  }
+
+  false
+}
+
+simd fn Followers.sweep(edit self, tree: Tree, marks: Marks, change: Change) {
+  proved require tree.is_rooted(), tree.is_live(change.root)
+
+  @start(change.root)
+  var states = first_states(tree, change.root)
+  for tile in 0..tree.parents.size.ceil_div(nodes_per_tile) {
+    first = u32(tile * nodes_per_tile)
+    marks.prefetch_tile(Int(first) + 4 * nodes_per_tile, change.own_bit / 64)
+    owning = marks.in_tile(first, change.own_bit)
+    nodes = sweep_tile(edit states, tree, marks, change, first, owning) & ~owning
+    if nodes != 0 { @masks.push(TileMask { tile: u32(tile), nodes }) }
+  }
+}
+
+inline fn first_states(tree: Tree, root: NodeId) -> List<u8> {
+  var states = List.filled(tree.parents.size, unknown)
+  states[top] = stays
+  states[root] = follows
+  states
 }
 
 // Works out the states of a tile's nodes, and returns a mask of those whose parents follow.

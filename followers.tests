@@ -1,6 +1,17 @@
 import random
 import ./walk { is_within }
 
+fn Followers.nodes(self) -> List<NodeId> {
+  @masks.flat_map(mask => SetBits(mask.nodes).map(bit => u32(mask.tile * nodes_per_tile + bit)))
+}
+
+fn climbs_to_root(tree: Tree, marks: Marks, change: Change, node: NodeId) -> Bool {
+  node == change.root
+    or (node != top
+      and not marks.has(node, change.own_bit)
+      and climbs_to_root(tree, marks, change, tree.parent(node)))
+}
+
 // Moves and removals leave the nodes in no order, and some of them vacant.
 test "a sweep finds what a walk does" (seed: u64) {
   var rng = random.new(seed), tree = Tree.new(), marks = Marks.new(2), live = List<NodeId>()
@@ -24,4 +35,10 @@ test "a sweep finds what a walk does" (seed: u64) {
   swept.sweep(tree, marks, change)
   expect swept.holders.sorted() == walked.holders.sorted()
   expect swept.borrowers.sorted() == walked.borrowers.sorted()
+
+  expected = live.filter(node => climbs_to_root(tree, marks, change, node))
+  var followers = Followers {}
+  expect followers.walk(tree, marks, change, steps: 1000) and followers.nodes().sorted() == expected
+  followers.sweep(tree, marks, change)
+  expect followers.nodes().sorted() == expected
 }
