@@ -131,7 +131,7 @@ internal fn Followers.find(edit self, tree: Tree, marks: Marks, change: Change) 
   if not @walk(tree, marks, change, longest_walk(tree, change.root)) { @sweep(tree, marks, change) }
 }
 
-inline fn Followers.start(edit self, root: NodeId) {
+internal inline fn Followers.start(edit self, root: NodeId) {
   @masks.clear()
   @add(root)
 }

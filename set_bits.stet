@@ -26,6 +26,12 @@ pub SetBits is Iterator {
   }
 }
 
+internal inline fn is_bit_set(mask: u64, bit: Lane64) -> Bool {
+  claim result == has_bit(mask, bit)
+
+  (mask >> bit) & 1 != 0
+}
+
 internal inline fn with_bit_if(mask: u64, bit: Lane64, is_set: Bool) -> u64 {
   claim every k in 0..64 {
     has_bit(result, k) == (has_bit(mask, k) or (is_set and k == bit))

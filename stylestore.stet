@@ -23,6 +23,7 @@ pub type Property = layout.Property
 pub type Report = report.Report
 pub type ReportEntry = report.ReportEntry
 pub type TooWide = layout.TooWide
+pub type ValueChange = report.ValueChange
 pub type Width = group.Width
 pub type Work = layout.Work
 
@@ -179,6 +180,10 @@ pub fn Styles.set(edit self, element: Element, property: Property, value: u64) -
   }
 
   @rows.mark_own(element.node, place)
+  if edit @frame is some(open) {
+    open.note_change(@rows, element.node, property, place, value)
+  }
+
   @rows.change(element.node, place, value)
 }
 
@@ -207,7 +212,12 @@ pub fn Styles.unset(edit self, element: Element, property: Property) -> Work {
 
   source = if place.is_inherited() { @rows.tree.parent(element.node) } else { top }
   @rows.unmark_own(element.node, place)
-  @rows.change(element.node, place, @rows.value(source, place))
+  value = @rows.value(source, place)
+  if edit @frame is some(open) {
+    open.note_change(@rows, element.node, property, place, value)
+  }
+
+  @rows.change(element.node, place, value)
 }
 
 // Returns the most expensive work that's needed by any property whose values differ.
@@ -251,7 +261,7 @@ pub fn Styles.begin_frame(edit self) fails FrameAlreadyOpen {
 // Reports the elements that are new since the frame began, or whose values differ from then.
 pub fn Styles.end_frame(edit self) -> Report fails NoOpenFrame {
   ended = @frame.take() else fail NoOpenFrame {}
-  ended.report(@rows)
+  ended.report(@rows, @layout)
 }
 
 // Whether two elements keep this property in the very same group.

@@ -37,6 +37,21 @@ internal inline fn Rows.change(edit self, node: NodeId, place: Place, value: u64
   place.work
 }
 
+// Finds the nodes that a change to this one would give the value to.
+internal fn Rows.find_followers(self, root: NodeId, place: Place, edit followers: Followers) {
+  proved require @is_valid(), @tree.is_live(root)
+
+  if place.is_inherited() and @tree.has_children(root) {
+    followers.find(@tree, @marks, change_at(root, place))
+  } else {
+    followers.start(root)
+  }
+}
+
+inline fn change_at(root: NodeId, place: Place) -> Change {
+  Change { root, own_bit: place.own_bit, held_bit: place.slot % bits_per_word }
+}
+
 simd fn Rows.write(edit self, node: NodeId, place: Place, value: u64) {
   proved require @is_valid(), @tree.is_live(node), @has_place(place)
 
@@ -122,11 +137,7 @@ inline fn Rows.fence_followers(edit self, root: NodeId, place: Place) {
 
   slot = place.slot
   @hold(root, slot_bit(slot))
-  @affected.find(@tree, @marks, Change {
-    root,
-    own_bit: place.own_bit,
-    held_bit: slot % bits_per_word,
-  })
+  @affected.find(@tree, @marks, change_at(root, place))
 
   spec found = self
   for at in 0..@affected.borrowers.size {

@@ -1,7 +1,8 @@
 // Tries frames on a small page, as a caller would.
 
 import stylestore {
-  Declaration, Element, FrameAlreadyOpen, Layout, NoOpenFrame, Property, Report, Styles,
+  Declaration, Element, FrameAlreadyOpen, Layout, NoOpenFrame, OwnAncestor, Property, Report,
+  Styles, TooWide,
 }
 
 data Page {
@@ -74,10 +75,14 @@ fn Page.add(edit self, name: Str, parent: Element) -> Element {
 // A line for each entry. They're sorted, since a report may have any order.
 fn Page.describe(self, report: Report) -> List<Text> {
   var lines = List<Text>()
-  for entry in report.entries {
-    lines.push(
-      "{@names[entry.element]}{if entry.is_new { " is new" } else { "" }}: {entry.work.name}"
-    )
+  for index, entry in report.entries {
+    var line = "{@names[entry.element]}: {entry.work.name}"
+    if entry.is_new { line.add(", new") }
+    for change in report.changes(index) {
+      line.add(", {@styles.layout.name(change.property)} {change.before} to {change.after}")
+    }
+
+    lines.push(line)
   }
 
   expect report.element_count() == lines.size
@@ -91,7 +96,7 @@ test "one frame is open at a time, and a refusal doesn't disturb it" {
   _ = page.add("badge", page.note)
   expect page.styles.begin_frame() fails FrameAlreadyOpen {}
   report = page.styles.end_frame()
-  expect page.describe(report) == ["badge is new: geometry"] and report.work == :geometry
+  expect page.describe(report) == ["badge: geometry, new"] and report.work == :geometry
   expect page.styles.end_frame() fails NoOpenFrame {}
 
   page.styles.begin_frame()
@@ -102,9 +107,109 @@ test "one frame is open at a time, and a refusal doesn't disturb it" {
 test "an element that takes the place of a removed one is new, and one that's gone isn't listed" {
   var page = new_page()
   page.styles.begin_frame()
+  _ = page.styles.set(page.item, page.width, 50)
+  _ = page.styles.set(page.link, page.width, 50)
   page.styles.remove(page.item)
   badge = page.add("badge", page.menu)
   page.styles.remove(page.add("tip", badge))
   page.styles.remove(page.link)
-  expect page.describe(page.styles.end_frame()) == ["badge is new: geometry"]
+  expect page.describe(page.styles.end_frame()) == ["badge: geometry, new"]
+}
+
+test "an inherited change is reported for each element that it reaches" {
+  var page = new_page()
+  page.styles.begin_frame()
+  _ = page.styles.set(page.body, page.color, 5)
+  _ = page.styles.set(page.menu, page.size, 18)
+  report = page.styles.end_frame()
+  expect report.element_count() == 5 and report.work == :geometry
+  expect page.describe(report) == [
+    "body: repaint, color 0 to 5",
+    "item: geometry, color 0 to 5, size 16 to 18",
+    "link: geometry, size 16 to 18",
+    "menu: geometry, color 0 to 5, size 16 to 18",
+    "note: repaint, color 0 to 5",
+  ]
+}
+
+test "only the net change is reported, even if it needs no work" {
+  var page = new_page()
+  page.styles.begin_frame()
+  _ = page.styles.set(page.body, page.size, 30)
+  _ = page.styles.set(page.item, page.width, 50)
+  _ = page.styles.set(page.menu, page.cursor, 1)
+  _ = page.styles.set(page.menu, page.cursor, 2)
+  _ = page.styles.unset(page.body, page.size)
+  _ = page.styles.set(page.item, page.width, 100)
+  report = page.styles.end_frame()
+  expect report.work == :nothing
+  expect page.describe(report) == [
+    "item: nothing, cursor 0 to 2",
+    "link: nothing, cursor 0 to 2",
+    "menu: nothing, cursor 0 to 2",
+  ]
+}
+
+test "a value that's caught on the way is reported" {
+  var page = new_page()
+  page.styles.begin_frame()
+  _ = page.styles.set(page.body, page.color, 5)
+  _ = page.styles.set(page.menu, page.color, 5)
+  _ = page.styles.unset(page.body, page.color)
+  expect page.describe(page.styles.end_frame())
+    == ["item: repaint, color 0 to 5", "menu: repaint, color 0 to 5"]
+}
+
+test "an element or a snapshot is new in just the frame that added it" {
+  var page = new_page()
+  page.styles.begin_frame()
+  _ = page.styles.set(page.menu, page.color, 9)
+  page.styles.remove(page.menu)
+  badge = page.add("badge", page.note)
+  _ = page.styles.set(badge, page.width, 40)
+  page.styles.remove(page.add("tip", badge))
+  snapshot = page.styles.snapshot(page.note)
+  page.names[snapshot] = "snapshot"
+  expect page.describe(page.styles.end_frame())
+    == ["badge: geometry, new", "snapshot: geometry, new"]
+
+  page.styles.begin_frame()
+  _ = page.styles.set(page.note, page.size, 21)
+  expect page.describe(page.styles.end_frame())
+    == ["badge: geometry, size 20 to 21", "note: geometry, size 20 to 21"]
+}
+
+test "quiet calls and refusals report nothing, and copy nothing" {
+  var page = new_page()
+  expect page.styles.end_frame() fails NoOpenFrame {}
+  copies = page.styles.copy_count()
+  page.styles.begin_frame()
+  _ = page.styles.set(page.item, page.color, 0)
+  _ = page.styles.set(page.link, page.color, 7)
+  expect page.styles.set(page.body, page.cursor, 64) fails TooWide { .. }
+  expect page.styles.move(page.body, page.item) fails OwnAncestor {}
+  page.styles.join_all()
+  report = page.styles.end_frame()
+  expect report.element_count() == 0 and report.work == :nothing
+  expect page.styles.copy_count() == copies
+
+  page.styles.begin_frame()
+  _ = page.styles.set(page.note, page.width, 1)
+  expect page.styles.begin_frame() fails FrameAlreadyOpen {}
+  expect page.describe(page.styles.end_frame()) == ["note: geometry, width 100 to 1"]
+}
+
+test "joining doesn't confuse a frame, and its report keeps no group in use" {
+  var page = new_page()
+  page.styles.begin_frame()
+  _ = page.styles.set(page.item, page.width, 50)
+  _ = page.styles.set(page.note, page.width, 50)
+  _ = page.styles.unset(page.link, page.color)
+  page.styles.join_all()
+  _ = page.styles.set(page.note, page.width, 100)
+  report = page.styles.end_frame()
+
+  page.styles.remove(page.body)
+  expect page.styles.group_count() == page.groups_when_empty
+  expect page.describe(report) == ["item: geometry, width 100 to 50", "link: repaint, color 7 to 0"]
 }
