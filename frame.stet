@@ -71,6 +71,16 @@ internal fn Frame.note_change(
   }
 }
 
+// Call this once a node has its new parent, and before it inherits that parent's values.
+internal fn Frame.note_move(edit self, rows: Rows, node: NodeId, layout: Layout) {
+  parent = rows.tree.parent(node)
+  for index, place in layout.places {
+    if place.is_inherited() and not rows.is_own(node, place) {
+      @note_change(rows, node, Property { index: u32(index) }, place, rows.value(parent, place))
+    }
+  }
+}
+
 fn Notes.note(edit self, nodes: u64, property: Property, value: u64) {
   edit noted = @noted.get_or_insert(property, 0)
   unnoted = nodes & ~noted & ~@added

@@ -120,6 +120,7 @@ pub fn Styles.move(edit self, element: Element, parent: Element?) -> Work fails 
   }
 
   @rows.move(element.node, parent?.node else top)
+  if edit @frame is some(open) { open.note_move(@rows, element.node, @layout) }
   work = @rows.inherit_afresh(element.node, @layout)
   prove @rows.has_only_inherited(old @rows, element.node, @layout)
   prove every place in @layout.places {

@@ -160,6 +160,36 @@ test "a value that's caught on the way is reported" {
     == ["item: repaint, color 0 to 5", "menu: repaint, color 0 to 5"]
 }
 
+test "a move is reported by the values that it changes, and a report never changes" {
+  var page = new_page()
+  page.styles.begin_frame()
+  _ = page.styles.move(page.menu, page.note)
+  first = page.styles.end_frame()
+  expected = ["item", "link", "menu"].map(name => "{name}: geometry, size 16 to 20")
+  expect page.describe(first) == expected
+
+  page.styles.begin_frame()
+  _ = page.styles.move(page.menu, page.body)
+  _ = page.styles.move(page.menu, page.note)
+  _ = page.styles.move(page.item, page.link)
+  expect page.describe(page.styles.end_frame()) == ["item: repaint, color 0 to 7"]
+
+  page.styles.remove(page.body)
+  expect page.describe(first) == expected and first.work == :geometry
+}
+
+test "an element that's moved under a new one, and outlives its parents, keeps its old values" {
+  var page = new_page()
+  page.styles.begin_frame()
+  badge = page.add("badge", page.note)
+  _ = page.styles.move(page.item, badge)
+  _ = page.styles.set(badge, page.color, 3)
+  _ = page.styles.move(page.link, none)
+  page.styles.remove(page.menu)
+  expect page.describe(page.styles.end_frame())
+    == ["badge: geometry, new", "item: geometry, color 0 to 3, size 16 to 20"]
+}
+
 test "an element or a snapshot is new in just the frame that added it" {
   var page = new_page()
   page.styles.begin_frame()
