@@ -300,3 +300,15 @@ test "a larger page does too" (seed: u64) {
 
   trial.expect_agreement()
 }
+
+// The plain version knows nothing of frames.
+test "a frame changes nothing about which groups are shared and copied" (seed: u64) {
+  var trial = new_trial(seed)
+  for _ in 0..6 {
+    trial.real.begin_frame()
+    for _ in 0..12 { trial.step() }
+    trial.expect_agreement()
+    _ = trial.real.end_frame()
+    trial.expect_same_counts()
+  }
+}

@@ -1,7 +1,7 @@
 // The claims are about calls that return, so a bad index or an endless loop would break none of
 // them. These tests make every call at the sizes where words, tiles and batches end.
 
-import stylestore { Declaration, Element, Layout, Property, Styles }
+import stylestore { Declaration, Element, Layout, Property, Styles, ValueChange }
 
 data Page { styles: Styles, properties: List<Property>, root: Element }
 
@@ -91,4 +91,26 @@ test "a change reaches the end of a chain in which each parent is newer than its
 
   page.set_all(page.root, 7)
   expect page.has_all(deepest, 7) and page.styles.copy_count() == 1
+}
+
+test "a report reaches the last element of a tile, and the last property of a word" {
+  (count, is_deep) = (each(61, 62, 63, 126, 127), each(true, false))
+  var page = new_page(each(1, 65)), elements: List<Element> = [page.root]
+  for at in 0..count {
+    elements.push(page.styles.add(elements[if is_deep { at } else { 0 }]))
+  }
+
+  page.styles.begin_frame()
+  page.set_all(page.root, u64.max_value())
+
+  // Each ends with a value that no other has.
+  for at, element in elements { page.set_all(element, u64.max_value() - u64(at)) }
+  report = page.styles.end_frame()
+  expect report.element_count() == elements.size
+  for index, entry in report.entries {
+    at = elements.find(entry.element) else panic("it isn't on the page")
+    after = u64.max_value() - u64(at)
+    expect report.changes(index)
+      == page.properties.map(property => ValueChange { property, before: 0, after })
+  }
 }

@@ -2,7 +2,10 @@
 // what each element has set, and works a value out by looking up through its ancestors.
 
 import random { Rng }
-import stylestore { Declaration, Element, Layout, OwnAncestor, Property, Styles, Width, Work }
+import stylestore {
+  Declaration, Element, Layout, OwnAncestor, Property, Report, ReportEntry, Styles, ValueChange,
+  Width, Work,
+}
 
 data PlainElement { parent: Element?, own: Map<Int, u64> = Map() }
 data Model { declarations: List<Declaration>, elements: Map<Element, PlainElement> = Map() }
@@ -199,4 +202,87 @@ test "the package agrees with the model, and frees every group in the end" (seed
   trial.expect_agreement(List.filled_by(trial.properties.size, index => index))
   while not trial.model.elements.is_empty() { trial.remove(trial.any_element()) }
   expect trial.real.group_count() == initial_groups
+}
+
+// All that a report says, by element.
+data Listed { entry: ReportEntry, changes: List<ValueChange> }
+
+fn contents(report: Report) -> Map<Element, Listed> {
+  var listed = Map<Element, Listed>()
+  for index, entry in report.entries {
+    expect not listed.has(entry.element)
+    listed[entry.element] = Listed { entry, changes: report.changes(index) }
+  }
+
+  listed
+}
+
+fn costliest(works: [Work]) -> Work {
+  if works.has(:geometry) { :geometry } else if works.has(:repaint) { :repaint } else { :nothing }
+}
+
+// Compares each element with a copy of the model from when the frame began.
+fn Trial.expected_since(self, start: Model) -> Map<Element, Listed> {
+  var listed = Map<Element, Listed>()
+  written = Set.of(@busy).keys().sorted()
+  for element, _ in @model.elements {
+    if not start.elements.has(element) {
+      entry = ReportEntry { element, work: :geometry, is_new: true }
+      listed[element] = Listed { entry, changes: [] }
+      continue
+    }
+
+    differing = written.filter(index => start.value(element, index) != @model.value(element, index))
+    if differing.is_empty() { continue }
+
+    work = costliest(differing.map(index => @model.declarations[index].work))
+    changes = differing.map(index => ValueChange {
+      property: @properties[index],
+      before: start.value(element, index),
+      after: @model.value(element, index),
+    })
+
+    listed[element] = Listed { entry: ReportEntry { element, work, is_new: false }, changes }
+  }
+
+  listed
+}
+
+fn Trial.run_frame(edit self, steps: Int) -> Report {
+  start = @model
+  @real.begin_frame()
+  for _ in 0..steps { @step() }
+  report = @real.end_frame()
+
+  expected = @expected_since(start)
+  expect contents(report) == expected and report.element_count() == expected.size
+  expect report.work == costliest(expected.map((_, listed) => listed.entry.work))
+  report
+}
+
+test "each report agrees with the model, and outlasts the page and its groups" (seed: u64) {
+  var trial = new_trial(seed), reports = List<(Report, Map<Element, Listed>)>()
+  initial_groups = trial.real.group_count()
+  for _ in 0..8 {
+    for _ in 0..trial.rng.below(8) { trial.step() }
+    report = trial.run_frame(steps: trial.rng.below(30))
+    reports.push((report, contents(report)))
+    trial.expect_agreement(trial.busy)
+  }
+
+  while not trial.model.elements.is_empty() { trial.remove(trial.any_element()) }
+  expect trial.real.group_count() == initial_groups
+  for (report, said) in reports { expect contents(report) == said }
+}
+
+// This page has several tiles, and a change near its root gives way to a sweep.
+test "a larger page's report does too, and the same calls give the same order" (seed: u64) {
+  var trial = new_trial(seed)
+  for _ in 0..140 {
+    trial.add()
+    if trial.rng.below(4) == 0 { trial.write() }
+  }
+
+  var twin = copy trial
+  expect trial.run_frame(steps: 12).entries == twin.run_frame(steps: 12).entries
 }
