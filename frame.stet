@@ -1,11 +1,11 @@
 // Keeps notes of what happens during a frame, and makes a report of them at its end.
 //
-// It notes each value before its first change, and at the end compares the notes with the page. The
-// notes are of values and not groups, so a frame changes nothing about how groups are shared. The
-// followers of a change all had the same value, so one note serves up to a tile of them.
+// It notes the first change to each value, and at the end rereads those that were changed again.
+// The notes are of values and not groups, so a frame changes nothing about how groups are shared.
+// The followers of a change all had the same value, so one note serves up to a tile of them.
 
 import masks { first_set_bit }
-import ./followers { Followers, TileMask }
+import ./followers { Followers }
 import ./layout { Layout, Place, Property }
 import ./marks { nodes_per_tile }
 import ./report { Difference, Report, ValueChange }
@@ -25,16 +25,16 @@ NoOpenFrame is Shown {
   fn text(self) -> Text { "there's no open frame to end" }
 }
 
-// The value that these nodes of a tile had when the frame began.
-data Original { nodes: u64, property: Property, value: u64 }
-
 // What's known about one tile. Each mask has a bit for each of its nodes.
 data Notes {
   added: u64 = 0,
-  originals: List<Original> = [],
 
-  // For each property, the nodes that have an original.
-  noted: Map<Property, u64> = Map(),
+  // The first change to each value, and for each property, the nodes that have had one.
+  first_changes: List<Difference> = [],
+  changed: Map<Property, u64> = Map(),
+
+  // The nodes that have had some value changed again.
+  rewritten: u64 = 0,
 }
 
 internal type Frame {
@@ -65,9 +65,11 @@ internal fn Frame.note_change(
   before = rows.value(root, place)
   if before == value { return }
 
+  change = ValueChange { property, before, after: value }
   rows.find_followers(root, place, edit @followers)
   for mask in @followers.masks {
-    @tiles.get_or_insert(mask.tile, Notes {}).note(mask.nodes, property, before)
+    edit notes = @tiles.get_or_insert(mask.tile, Notes {})
+    notes.note(Difference { nodes: mask.nodes, change, work: place.work })
   }
 }
 
@@ -81,42 +83,59 @@ internal fn Frame.note_move(edit self, rows: Rows, node: NodeId, layout: Layout)
   }
 }
 
-fn Notes.note(edit self, nodes: u64, property: Property, value: u64) {
-  edit noted = @noted.get_or_insert(property, 0)
-  unnoted = nodes & ~noted & ~@added
-  if unnoted == 0 { return }
-
-  noted |= unnoted
-  @originals.push(Original { nodes: unnoted, property, value })
+fn Notes.note(edit self, difference: Difference) {
+  edit changed = @changed.get_or_insert(difference.change.property, 0)
+  nodes = difference.nodes & ~changed & ~@added
+  @rewritten |= difference.nodes & changed
+  changed |= nodes
+  if nodes != 0 { @first_changes.push(Difference { ..difference, nodes }) }
 }
 
 internal fn Frame.report(take self, rows: Rows, layout: Layout) -> Report {
   var report = Report.new()
   for tile, notes in take @tiles {
     live = rows.tree.live_from(Int(tile) * nodes_per_tile)
-    var differences = List<Difference>()
-    for original in notes.originals.sorted_by(original => original.property.index) {
-      survivors = TileMask { tile, nodes: original.nodes & live & ~notes.added }
-      add_differences(edit differences, original, survivors, rows, layout)
-    }
-
-    report.add_tile(rows.tree, tile, new_nodes: live & notes.added, differences)
+    new_nodes = live & notes.added
+    differences = notes.into_differences(tile, live, rows, layout)
+    report.add_tile(rows.tree, tile, new_nodes, differences)
   }
 
   report
 }
 
-// Adds a difference for each other value that these nodes have now.
-fn add_differences(
+// A first change is also the net change, unless its node was rewritten.
+fn Notes.into_differences(
+  take self,
+  tile: u32,
+  live: u64,
+  rows: Rows,
+  layout: Layout,
+) -> List<Difference> {
+  survivors = live & ~@added
+  var differences = take @first_changes, reread = List<Difference>()
+  for edit each in differences {
+    rewritten = Difference { ..each, nodes: each.nodes & survivors & @rewritten }
+    add_net_changes(edit reread, rewritten, tile, rows, layout)
+    each.nodes &= survivors & ~@rewritten
+  }
+
+  differences.retain(each => each.nodes != 0)
+  differences.append(reread)
+  differences.sort_by(each => each.change.property.index)
+  differences
+}
+
+// Adds a difference for each value that these nodes have now, apart from the one they began with.
+fn add_net_changes(
   edit differences: List<Difference>,
-  original: Original,
-  mask: TileMask,
+  first_change: Difference,
+  tile: u32,
   rows: Rows,
   layout: Layout,
 ) {
-  Original { property, value: before, .. } = original
-  (place, first) = (layout.places[property.index], Int(mask.tile) * nodes_per_tile)
-  var left = mask.nodes
+  Difference { change, work, .. } = first_change
+  (place, first) = (layout.places[change.property.index], Int(tile) * nodes_per_tile)
+  var left = first_change.nodes
   while left != 0 {
     after = rows.value(u32(first + first_set_bit(left)), place)
     var nodes: u64 = 0
@@ -125,9 +144,8 @@ fn add_differences(
     }
 
     left &= ~nodes
-    if after != before {
-      change = ValueChange { property, before, after }
-      differences.push(Difference { nodes, change, work: place.work })
+    if after != change.before {
+      differences.push(Difference { nodes, change: ValueChange { ..change, after }, work })
     }
   }
 }
