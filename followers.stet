@@ -10,7 +10,11 @@ import ./tree { NodeId, Tree, has_no_repeats, top }
 import ./walk { Walk, walk_lookahead }
 
 // The changed node, and the marks that say if a node has its own value and if it holds the group.
-internal data Change { root: NodeId, own_bit: u32, held_bit: u32 }
+// Only a frame needs a list of all the followers.
+internal data Change { root: NodeId, own_bit: u32, held_bit: u32, lists_followers: Bool }
+
+// Some of a tile's nodes, with a bit for each.
+internal data TileMask { tile: u32, nodes: u64 }
 
 // These are kept from one change to the next, to reuse their memory.
 internal data Affected {
@@ -19,14 +23,11 @@ internal data Affected {
 
   // The children of the root or a follower that have their own value, in a group that they borrow.
   borrowers: List<NodeId> = [],
+
+  // The root and all of its followers, if they were asked for.
+  followers: List<TileMask> = [],
   stack: List<NodeId> = [],
 }
-
-// Some of a tile's nodes, with a bit for each.
-internal data TileMask { tile: u32, nodes: u64 }
-
-// The root and all of its followers, for a frame. A write needs only the few in `Affected`.
-internal data Followers { masks: List<TileMask> = [], stack: List<NodeId> = [] }
 
 // What a sweep knows about a node.
 const stays: u8 = 0
@@ -35,22 +36,34 @@ const unknown: u8 = 2
 
 // A sweep of the whole tree is several times faster for each node than a walk, so a walk that gets
 // long gives way to one. It does so sooner if it starts from what may be the page's root.
-inline fn longest_walk(tree: Tree, root: NodeId) -> Int {
-  8 + tree.parents.size / if tree.parent(root) == top { 32 } else { 8 }
-}
-
 internal inline fn Affected.find(edit self, tree: Tree, marks: Marks, change: Change) {
   proved require tree.is_valid(), tree.is_live(change.root)
 
   claim @is_exact(tree, marks, change)
 
-  if not @walk(tree, marks, change, longest_walk(tree, change.root)) { @sweep(tree, marks, change) }
+  longest_walk = 8 + tree.parents.size / if tree.parent(change.root) == top { 32 } else { 8 }
+  if not @walk(tree, marks, change, longest_walk) { @sweep(tree, marks, change) }
 }
 
-inline fn Affected.start(edit self, root: NodeId) {
+inline fn Affected.start(edit self, change: Change) {
   @holders.clear()
-  @holders.push(root)
+  @holders.push(change.root)
   @borrowers.clear()
+  if change.lists_followers { @list_only(change.root) }
+}
+
+internal fn Affected.list_only(edit self, root: NodeId) {
+  @followers.clear()
+  add_node(edit @followers, root)
+}
+
+fn add_node(edit masks: List<TileMask>, node: NodeId) {
+  (tile, bit) = (node / nodes_per_tile, node % nodes_per_tile)
+  if edit masks.last() is some(last) and last.tile == tile {
+    last.nodes = with_bit_if(last.nodes, bit, true)
+  } else {
+    masks.push(TileMask { tile, nodes: with_bit_if(0, bit, true) })
+  }
 }
 
 // Returns false if it ran out of steps.
@@ -59,7 +72,7 @@ inline fn Affected.walk(edit self, tree: Tree, marks: Marks, change: Change, ste
 
   claim if result { @is_exact(tree, marks, change) }
 
-  @start(change.root)
+  @start(change)
   var cursor = Walk(tree, edit @stack, change.root)
   for _ in 0..steps {
     invariant cursor.is_valid(tree, @stack)
@@ -92,6 +105,7 @@ inline fn Affected.walk(edit self, tree: Tree, marks: Marks, change: Change, ste
     cursor.step(tree, edit @stack, enters: not owns)
     if owns and not holds { @borrowers.push(node) }
     if holds and not owns { @holders.push(node) }
+    if change.lists_followers and not owns { add_node(edit @followers, node) }
   }
 
   false
@@ -103,9 +117,11 @@ simd fn Affected.sweep(edit self, tree: Tree, marks: Marks, change: Change) {
 
   claim @is_exact(tree, marks, change)
 
-  Change { root, own_bit, held_bit } = change
-  @start(root)
-  var states = first_states(tree, root)
+  Change { root, own_bit, held_bit, .. } = change
+  @start(change)
+  var states = List.filled(tree.parents.size, unknown)
+  states[top] = stays
+  states[root] = follows
   for tile in 0..tree.parents.size.ceil_div(nodes_per_tile) {
     invariant are_right(states, tree, marks, change) and has_no_repeats(@holders)
     invariant every node: NodeId {
@@ -122,66 +138,10 @@ simd fn Affected.sweep(edit self, tree: Tree, marks: Marks, change: Change) {
     below_follower = sweep_tile(edit states, tree, marks, change, first, owning)
     push_each(edit @holders, first, below_follower & holding & ~owning)
     push_each(edit @borrowers, first, below_follower & owning & ~holding)
+    if change.lists_followers and below_follower & ~owning != 0 {
+      @followers.push(TileMask { tile: u32(tile), nodes: below_follower & ~owning })
+    }
   }
-}
-
-internal fn Followers.find(edit self, tree: Tree, marks: Marks, change: Change) {
-  proved require tree.is_valid(), tree.is_live(change.root)
-
-  if not @walk(tree, marks, change, longest_walk(tree, change.root)) { @sweep(tree, marks, change) }
-}
-
-internal inline fn Followers.start(edit self, root: NodeId) {
-  @masks.clear()
-  @add(root)
-}
-
-inline fn Followers.add(edit self, node: NodeId) {
-  (tile, bit) = (node / nodes_per_tile, node % nodes_per_tile)
-  if edit @masks.last() is some(last) and last.tile == tile {
-    last.nodes = with_bit_if(last.nodes, bit, true)
-  } else {
-    @masks.push(TileMask { tile, nodes: with_bit_if(0, bit, true) })
-  }
-}
-
-// Returns false if it ran out of steps.
-inline fn Followers.walk(edit self, tree: Tree, marks: Marks, change: Change, steps: Int) -> Bool {
-  proved require tree.is_valid(), tree.is_live(change.root)
-
-  @start(change.root)
-  var cursor = Walk(tree, edit @stack, change.root)
-  for _ in 0..steps {
-    node = cursor.node
-    if node == top { return true }
-
-    owns = marks.has(node, change.own_bit)
-    cursor.step(tree, edit @stack, enters: not owns)
-    if not owns { @add(node) }
-  }
-
-  false
-}
-
-simd fn Followers.sweep(edit self, tree: Tree, marks: Marks, change: Change) {
-  proved require tree.is_rooted(), tree.is_live(change.root)
-
-  @start(change.root)
-  var states = first_states(tree, change.root)
-  for tile in 0..tree.parents.size.ceil_div(nodes_per_tile) {
-    first = u32(tile * nodes_per_tile)
-    marks.prefetch_tile(Int(first) + 4 * nodes_per_tile, change.own_bit / 64)
-    owning = marks.in_tile(first, change.own_bit)
-    nodes = sweep_tile(edit states, tree, marks, change, first, owning) & ~owning
-    if nodes != 0 { @masks.push(TileMask { tile: u32(tile), nodes }) }
-  }
-}
-
-inline fn first_states(tree: Tree, root: NodeId) -> List<u8> {
-  var states = List.filled(tree.parents.size, unknown)
-  states[top] = stays
-  states[root] = follows
-  states
 }
 
 // Works out the states of a tile's nodes, and returns a mask of those whose parents follow.

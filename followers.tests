@@ -1,8 +1,8 @@
 import random
 import ./walk { is_within }
 
-fn Followers.nodes(self) -> List<NodeId> {
-  @masks.flat_map(mask => SetBits(mask.nodes).map(bit => u32(mask.tile * nodes_per_tile + bit)))
+fn Affected.follower_nodes(self) -> List<NodeId> {
+  @followers.flat_map(mask => SetBits(mask.nodes).map(bit => u32(mask.tile * nodes_per_tile + bit)))
 }
 
 fn climbs_to_root(tree: Tree, marks: Marks, change: Change, node: NodeId) -> Bool {
@@ -29,16 +29,15 @@ test "a sweep finds what a walk does" (seed: u64) {
   marks.fill(vacant, 1 << 5)
   tree.remove(vacant, [vacant])
 
-  change = Change { root, own_bit: 70, held_bit: 5 }
+  change = Change { root, own_bit: 70, held_bit: 5, lists_followers: each(true, false) }
   var walked = Affected {}, swept = Affected {}
   expect walked.walk(tree, marks, change, steps: 1000)
   swept.sweep(tree, marks, change)
   expect swept.holders.sorted() == walked.holders.sorted()
   expect swept.borrowers.sorted() == walked.borrowers.sorted()
 
-  expected = live.filter(node => climbs_to_root(tree, marks, change, node))
-  var followers = Followers {}
-  expect followers.walk(tree, marks, change, steps: 1000) and followers.nodes().sorted() == expected
-  followers.sweep(tree, marks, change)
-  expect followers.nodes().sorted() == expected
+  expected =
+    live.filter(node => change.lists_followers and climbs_to_root(tree, marks, change, node))
+  expect walked.follower_nodes().sorted() == expected
+    and swept.follower_nodes().sorted() == expected
 }

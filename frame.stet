@@ -5,7 +5,7 @@
 // The followers of a change all had the same value, so one note serves up to a tile of them.
 
 import masks { first_set_bit }
-import ./followers { Followers }
+import ./followers { TileMask }
 import ./layout { Layout, Place, Property }
 import ./marks { nodes_per_tile }
 import ./report { Difference, Report, ValueChange }
@@ -37,13 +37,8 @@ data Notes {
   rewritten: u64 = 0,
 }
 
-internal type Frame {
-  // Only the tiles that were touched are here.
-  tiles: Map<u32, Notes> = Map(),
-
-  // This is only kept to reuse its memory.
-  followers: Followers = Followers {},
-}
+// Only the tiles that were touched are here.
+internal type Frame { tiles: Map<u32, Notes> = Map() }
 
 internal fn Frame.new() -> Frame { Frame {} }
 
@@ -53,33 +48,11 @@ internal fn Frame.note_added(edit self, node: NodeId) {
   notes.added = with_bit_if(notes.added, node % nodes_per_tile, true)
 }
 
-// Call this before the root and its followers are given this value.
-internal fn Frame.note_change(
-  edit self,
-  rows: Rows,
-  root: NodeId,
-  property: Property,
-  place: Place,
-  value: u64,
-) {
-  before = rows.value(root, place)
-  if before == value { return }
-
-  change = ValueChange { property, before, after: value }
-  rows.find_followers(root, place, edit @followers)
-  for mask in @followers.masks {
+internal fn Frame.note_change(edit self, masks: [TileMask], place: Place, before: u64, after: u64) {
+  change = ValueChange { property: place.property, before, after }
+  for mask in masks {
     edit notes = @tiles.get_or_insert(mask.tile, Notes {})
     notes.note(Difference { nodes: mask.nodes, change, work: place.work })
-  }
-}
-
-// Call this once a node has its new parent, and before it inherits that parent's values.
-internal fn Frame.note_move(edit self, rows: Rows, node: NodeId, layout: Layout) {
-  parent = rows.tree.parent(node)
-  for index, place in layout.places {
-    if place.is_inherited() and not rows.is_own(node, place) {
-      @note_change(rows, node, Property { index: u32(index) }, place, rows.value(parent, place))
-    }
   }
 }
 

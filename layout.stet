@@ -56,6 +56,7 @@ internal data Slot {
 
 // All that a read or a write needs to know about a property.
 internal data Place {
+  property: Property,
   slot: u32,
   field: Field,
   work: Work,
@@ -144,7 +145,7 @@ pub fn Layout.declare(edit self, declaration: Declaration) -> Property
   field = @slots[slot].add_field(declaration)
   property = Property { index: u32(@places.size) }
   own_bit = spare_bit + if declaration.is_inherited { 1 + @inherited.size } else { 0 }
-  place = Place { slot, field, work, own_bit: u32(own_bit) }
+  place = Place { property, slot, field, work, own_bit: u32(own_bit) }
   @places.push(place)
   prove every index, each in @slots { each.has_masks_for(@places, index) } by {
     earlier = before.slots[index]

@@ -120,8 +120,7 @@ pub fn Styles.move(edit self, element: Element, parent: Element?) -> Work fails 
   }
 
   @rows.move(element.node, parent?.node else top)
-  if edit @frame is some(open) { open.note_move(@rows, element.node, @layout) }
-  work = @rows.inherit_afresh(element.node, @layout)
+  work = @rows.inherit_afresh(element.node, @layout, edit @frame)
   prove @rows.has_only_inherited(old @rows, element.node, @layout)
   prove every place in @layout.places {
     every node: NodeId {
@@ -181,11 +180,7 @@ pub fn Styles.set(edit self, element: Element, property: Property, value: u64) -
   }
 
   @rows.mark_own(element.node, place)
-  if edit @frame is some(open) {
-    open.note_change(@rows, element.node, property, place, value)
-  }
-
-  @rows.change(element.node, place, value)
+  @rows.change(element.node, place, value, edit @frame)
 }
 
 // Takes back an element's own value, and returns the work that this causes. The element follows its
@@ -213,12 +208,7 @@ pub fn Styles.unset(edit self, element: Element, property: Property) -> Work {
 
   source = if place.is_inherited() { @rows.tree.parent(element.node) } else { top }
   @rows.unmark_own(element.node, place)
-  value = @rows.value(source, place)
-  if edit @frame is some(open) {
-    open.note_change(@rows, element.node, property, place, value)
-  }
-
-  @rows.change(element.node, place, value)
+  @rows.change(element.node, place, @rows.value(source, place), edit @frame)
 }
 
 // Returns the most expensive work that's needed by any property whose values differ.

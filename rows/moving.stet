@@ -37,7 +37,12 @@ internal fn Rows.move(edit self, node: NodeId, parent: NodeId) fails OwnAncestor
 }
 
 // Brings a moved node and its followers up to date, and returns the work that this causes.
-internal fn Rows.inherit_afresh(edit self, node: NodeId, layout: Layout) -> Work {
+internal fn Rows.inherit_afresh(
+  edit self,
+  node: NodeId,
+  layout: Layout,
+  edit frame: Frame?,
+) -> Work {
   proved require @is_valid(),
     @fits(layout),
     @tree.is_live(node),
@@ -67,7 +72,7 @@ internal fn Rows.inherit_afresh(edit self, node: NodeId, layout: Layout) -> Work
 
     prove layout.places.has(place) and place.is_inherited()
     if not @is_own(node, place) {
-      work = work.costlier(@inherit(node, parent, place, proof_only(layout)))
+      work = work.costlier(@inherit(node, parent, place, edit frame, proof_only(layout)))
     }
   }
 
@@ -79,6 +84,7 @@ inline fn Rows.inherit(
   node: NodeId,
   parent: NodeId,
   place: Place,
+  edit frame: Frame?,
   layout: ProofOnly<Layout>,
 ) -> Work {
   proved require @is_valid(), @fits(layout), @are_others_up_to_date(node, layout)
@@ -97,5 +103,5 @@ inline fn Rows.inherit(
     result == place.work
   }
 
-  @change(node, place, @value(parent, place))
+  @change(node, place, @value(parent, place), edit frame)
 }

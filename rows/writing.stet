@@ -21,7 +21,13 @@ internal inline fn Rows.unmark_own(edit self, node: NodeId, place: Place) {
 }
 
 // Gives a value to a node and to the descendants that follow it, and returns the work this causes.
-internal inline fn Rows.change(edit self, node: NodeId, place: Place, value: u64) -> Work {
+internal inline fn Rows.change(
+  edit self,
+  node: NodeId,
+  place: Place,
+  value: u64,
+  edit frame: Frame?,
+) -> Work {
   proved require @is_valid(), @tree.is_live(node), @has_place(place), value <= place.field.largest()
 
   claim @is_valid() and @keeps_own_marks(old self)
@@ -31,28 +37,18 @@ internal inline fn Rows.change(edit self, node: NodeId, place: Place, value: u64
     result == place.work and @has_changed(old self, node, place, value)
   }
 
-  if @value(node, place) == value { return :nothing }
+  before = @value(node, place)
+  if before == value { return :nothing }
 
-  @write(node, place, value)
+  @write(node, place, value, lists_followers: frame is not none)
+  if edit frame is some(open) {
+    open.note_change(@affected.followers, place, before, after: value)
+  }
+
   place.work
 }
 
-// Finds the nodes that a change to this one would give the value to.
-internal fn Rows.find_followers(self, root: NodeId, place: Place, edit followers: Followers) {
-  proved require @is_valid(), @tree.is_live(root)
-
-  if place.is_inherited() and @tree.has_children(root) {
-    followers.find(@tree, @marks, change_at(root, place))
-  } else {
-    followers.start(root)
-  }
-}
-
-inline fn change_at(root: NodeId, place: Place) -> Change {
-  Change { root, own_bit: place.own_bit, held_bit: place.slot % bits_per_word }
-}
-
-simd fn Rows.write(edit self, node: NodeId, place: Place, value: u64) {
+simd fn Rows.write(edit self, node: NodeId, place: Place, value: u64, lists_followers: Bool) {
   proved require @is_valid(), @tree.is_live(node), @has_place(place)
 
   claim @is_valid() and @keeps_own_marks(old self) and @has_written(old self, node, place, value)
@@ -60,8 +56,9 @@ simd fn Rows.write(edit self, node: NodeId, place: Place, value: u64) {
   if @borrower != top or @ids.slot_count > bits_per_word { @hold_before_write(node, place.slot) }
   spec before = self
   if place.is_inherited() & @tree.has_children(node) {
-    @pass_down(node, place, value)
+    @pass_down(node, place, value, lists_followers)
   } else {
+    if lists_followers { @affected.list_only(node) }
     @write_alone(Cell(node, place.slot), place.field, value)
     prove every each: NodeId { @follows(each, node, place) == (each == node) } by {
       if place.is_inherited() { leaf_is_its_subtree(@tree, node, each) }
@@ -107,13 +104,13 @@ inline fn Rows.write_alone(edit self, cell: Cell, field: Field, value: u64) {
 
 // Writes to the groups that root and its followers hold. A node that has its own value shields all
 // that's below it.
-simd fn Rows.pass_down(edit self, root: NodeId, place: Place, value: u64) {
+simd fn Rows.pass_down(edit self, root: NodeId, place: Place, value: u64, lists_followers: Bool) {
   proved require @is_valid(), @tree.is_live(root), @has_place(place), place.is_inherited()
   proved require @holds_slot(@borrower, place.slot)
 
   claim @is_valid() and @keeps_own_marks(old self) and @has_written(old self, root, place, value)
 
-  @fence_followers(root, place)
+  @fence_followers(root, place, lists_followers)
   @list_affected(place.slot)
   spec before = self
   prove every cell: Cell {
@@ -125,7 +122,7 @@ simd fn Rows.pass_down(edit self, root: NodeId, place: Place, value: u64) {
 }
 
 // Finds the followers, and has the nodes at their edge hold their groups.
-inline fn Rows.fence_followers(edit self, root: NodeId, place: Place) {
+inline fn Rows.fence_followers(edit self, root: NodeId, place: Place, lists_followers: Bool) {
   proved require @is_valid(), @tree.is_live(root), @has_place(place), place.is_inherited()
   proved require @holds_slot(@borrower, place.slot)
 
@@ -137,7 +134,12 @@ inline fn Rows.fence_followers(edit self, root: NodeId, place: Place) {
 
   slot = place.slot
   @hold(root, slot_bit(slot))
-  @affected.find(@tree, @marks, change_at(root, place))
+  @affected.find(@tree, @marks, Change {
+    root,
+    own_bit: place.own_bit,
+    held_bit: slot % bits_per_word,
+    lists_followers,
+  })
 
   spec found = self
   for at in 0..@affected.borrowers.size {
