@@ -82,3 +82,27 @@ test "a call that concerns one element is quick wherever that element is" {
   for element in reverse elements { styles.remove(element) }
   expect styles.group_count() == 1
 }
+
+test "a frame takes time for what it touches, and not for the page or for earlier frames" {
+  children_each = each(1, page_size)
+  var layout = Layout.new()
+  color =
+    layout.declare(Declaration { name: "color", bits: 24, work: :repaint, is_inherited: true })
+  width = layout.declare(Declaration { name: "width", bits: 32, work: :geometry })
+  var styles = Styles.new(layout), elements = List<Element>()
+  styles.begin_frame()
+  for index in 0..page_size {
+    elements.push(styles.add(parent_for(index, elements, children_each)))
+  }
+
+  expect styles.end_frame().element_count() == page_size
+  for index in 0..page_size by 4 {
+    styles.begin_frame()
+    expect styles.end_frame().element_count() == 0
+
+    styles.begin_frame()
+    _ = styles.set(elements[index], width, 1)
+    _ = styles.set(elements[page_size - 1], color, u64(index + 1))
+    expect styles.end_frame().element_count() == 2
+  }
+}
