@@ -53,17 +53,33 @@ inline fn Affected.start(edit self, change: Change) {
 }
 
 internal fn Affected.list_only(edit self, root: NodeId) {
+  claim every node: NodeId { covers(@followers, node) == (node == root) }
+
   @followers.clear()
   add_node(edit @followers, root)
 }
 
 fn add_node(edit masks: List<TileMask>, node: NodeId) {
+  claim every each: NodeId {
+    covers(masks, each) == (covers(old masks, each) or each == node)
+  }
+
   (tile, bit) = (node / nodes_per_tile, node % nodes_per_tile)
   if edit masks.last() is some(last) and last.tile == tile {
     last.nodes = with_bit_if(last.nodes, bit, true)
   } else {
     masks.push(TileMask { tile, nodes: with_bit_if(0, bit, true) })
   }
+}
+
+inline fn add_tile(edit masks: List<TileMask>, first: NodeId, nodes: u64) {
+  proved require first % nodes_per_tile == 0
+
+  claim every node: NodeId {
+    covers(masks, node) == (covers(old masks, node) or has_bit(nodes, node - first))
+  }
+
+  if nodes != 0 { masks.push(TileMask { tile: first / nodes_per_tile, nodes }) }
 }
 
 // Returns false if it ran out of steps.
@@ -138,9 +154,7 @@ simd fn Affected.sweep(edit self, tree: Tree, marks: Marks, change: Change) {
     below_follower = sweep_tile(edit states, tree, marks, change, first, owning)
     push_each(edit @holders, first, below_follower & holding & ~owning)
     push_each(edit @borrowers, first, below_follower & owning & ~holding)
-    if change.lists_followers and below_follower & ~owning != 0 {
-      @followers.push(TileMask { tile: u32(tile), nodes: below_follower & ~owning })
-    }
+    if change.lists_followers { add_tile(edit @followers, first, below_follower & ~owning) }
   }
 }
 

@@ -85,6 +85,7 @@ pub type Layout {
   claim every place in @places {
     place.slot < @slots.size and @slots[place.slot].has_allotted(place.field)
   }
+  claim every index, place in @places { place.property.index == index }
   // No group holds both an inherited property and one that isn't.
   claim every place in @places { place.is_inherited() == @slots[place.slot].is_inherited }
   claim every kind, slot in @open_slots {

@@ -9,7 +9,7 @@ part rows/comparing, rows/joining, rows/moving, rows/removing, rows/writing
 part proofs/rows
 
 import masks { Lane64, bitmask_x64 }
-import ./followers { Affected, Change, is_follower, same_followers }
+import ./followers { Affected, Change, covers, is_follower, same_followers }
 import ./frame { Frame }
 import ./grid { Grid }
 import ./group { Field, GroupId, Words, bits_per_word }

@@ -206,6 +206,14 @@ internal spec fn Rows.follows(self, node: NodeId, root: NodeId, place: Place) ->
   }
 }
 
+spec fn Rows.lists_followers(self, root: NodeId, place: Place) -> Bool {
+  require @tree.is_rooted()
+
+  every node: NodeId {
+    covers(@affected.followers, node) == @follows(node, root, place)
+  }
+}
+
 spec fn Rows.is_reached(self, cell: Cell, root: NodeId, place: Place) -> Bool {
   require @tree.is_rooted()
 

@@ -52,6 +52,7 @@ simd fn Rows.write(edit self, node: NodeId, place: Place, value: u64, lists_foll
   proved require @is_valid(), @tree.is_live(node), @has_place(place)
 
   claim @is_valid() and @keeps_own_marks(old self) and @has_written(old self, node, place, value)
+  claim if lists_followers { @lists_followers(node, place) }
 
   if @borrower != top or @ids.slot_count > bits_per_word { @hold_before_write(node, place.slot) }
   spec before = self
@@ -109,6 +110,7 @@ simd fn Rows.pass_down(edit self, root: NodeId, place: Place, value: u64, lists_
   proved require @holds_slot(@borrower, place.slot)
 
   claim @is_valid() and @keeps_own_marks(old self) and @has_written(old self, root, place, value)
+  claim if lists_followers { @lists_followers(root, place) }
 
   @fence_followers(root, place, lists_followers)
   @list_affected(place.slot)
@@ -128,6 +130,7 @@ inline fn Rows.fence_followers(edit self, root: NodeId, place: Place, lists_foll
 
   claim @is_valid() and @keeps_own_marks(old self) and @holds_slot(@borrower, place.slot)
   claim @is_fenced(root, place) and has_no_repeats(@affected.holders)
+  claim if lists_followers { @lists_followers(root, place) }
   claim every node: NodeId {
     @affected.holders.has(node) == (@follows(node, root, place) and @holds_slot(node, place.slot))
   }
