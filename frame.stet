@@ -4,14 +4,16 @@
 // The notes are of values and not groups, so a frame changes nothing about how groups are shared.
 // The followers of a change all had the same value, so one note serves up to a tile of them.
 
+part proofs/frame
+
 import masks { first_set_bit }
-import ./followers { TileMask }
-import ./layout { Layout, Place, Property }
+import ./followers { TileMask, covers }
+import ./layout { Layout, Place, Property, Work }
 import ./marks { nodes_per_tile }
-import ./report { Difference, Report, ValueChange }
+import ./report { Difference, Report, ValueChange, are_apart }
 import ./rows { Rows }
 import ./set_bits { SetBits, with_bit_if }
-import ./tree { NodeId }
+import ./tree { NodeId, top }
 
 pub data FrameAlreadyOpen {}
 
@@ -26,7 +28,7 @@ NoOpenFrame is Shown {
 }
 
 // What's known about one tile. Each mask has a bit for each of its nodes.
-data Notes {
+type Notes {
   added: u64 = 0,
 
   // The first change to each value, and for each property, the nodes that have had one.
@@ -36,27 +38,44 @@ data Notes {
   // The nodes that have had some value changed again.
   rewritten: u64 = 0,
 }
+  claim are_apart(@first_changes)
+  claim every property: Property {
+    every bit in 0..nodes_per_tile {
+      has_bit(@changed.get(property) else 0, bit)
+        == any each in @first_changes { each.concerns(bit, property) }
+    }
+  }
 
-// Only the tiles that were touched are here.
-internal type Frame { tiles: Map<u32, Notes> = Map() }
+internal type Frame {
+  // Only the tiles that were touched are here.
+  tiles: Map<u32, Notes> = Map(),
+  internal readonly start: ProofOnly<Rows>,
+}
 
-internal fn Frame.new() -> Frame { Frame {} }
+internal fn Frame.new(start: ProofOnly<Rows>) -> Frame { Frame { start } }
 
 // A removal needs no note, since by the end its node is either vacant or has been added again.
 internal fn Frame.note_added(edit self, node: NodeId) {
+  claim @has_noted_added(old self, node)
+
   edit notes = @tiles.get_or_insert(node / nodes_per_tile, Notes {})
   notes.added = with_bit_if(notes.added, node % nodes_per_tile, true)
 }
 
-internal fn Frame.note_change(edit self, masks: [TileMask], place: Place, before: u64, after: u64) {
-  change = ValueChange { property: place.property, before, after }
-  for mask in masks {
+internal fn Frame.note_change(edit self, masks: [TileMask], change: ValueChange, work: Work) {
+  claim @has_noted(old self, masks, change, work)
+
+  for at, mask in masks {
+    invariant @has_noted(old self, masks[..at], change, work)
+
     edit notes = @tiles.get_or_insert(mask.tile, Notes {})
-    notes.note(Difference { nodes: mask.nodes, change, work: place.work })
+    notes.note(Difference { nodes: mask.nodes, change, work })
   }
 }
 
 fn Notes.note(edit self, difference: Difference) {
+  claim @has_noted(old self, difference)
+
   edit changed = @changed.get_or_insert(difference.change.property, 0)
   nodes = difference.nodes & ~changed & ~@added
   @rewritten |= difference.nodes & changed

@@ -10,14 +10,14 @@ fn Frame.item_count(self) -> Int {
 test "a frame doesn't grow as the same values are rewritten, and elements come and go" {
   var layout = Layout.new()
   _ = layout.declare(Declaration { name: "color", bits: 24, work: :repaint, is_inherited: true })
-  var rows = Rows.new(layout), frame: Frame? = Frame.new()
+  var rows = Rows.new(layout), frame: Frame? = Frame.new(proof_only(rows))
   (place, root) = (layout.places[0], rows.add(top).node)
   for _ in 0..100 { _ = rows.add(root) }
 
   for value in 1..1000 {
     added = rows.add(root).node
     if edit frame is some(open) { open.note_added(added) }
-    _ = rows.change(root, place, u64(value % 3), edit frame)
+    _ = rows.change(root, place, u64(value % 3), edit frame, proof_only(layout))
     rows.remove(added)
 
     // There are two tiles, each with a mask and a first change. A sweep gives the root its own.

@@ -76,3 +76,18 @@ fn nodes_needing(differences: [Difference], work: Work) -> u64 {
 
   nodes
 }
+
+internal spec fn Difference.concerns(self, bit: Int, property: Property) -> Bool {
+  @change.property == property and has_bit(@nodes, bit)
+}
+
+// No two are about the same value.
+internal spec fn are_apart(differences: [Difference]) -> Bool {
+  every i, a in differences {
+    every j, b in differences {
+      every bit in 0..nodes_per_tile {
+        i == j or not (has_bit(a.nodes, bit) and b.concerns(bit, a.change.property))
+      }
+    }
+  }
+}

@@ -4,7 +4,7 @@ pub module
 
 part terms
 
-import ./frame { Frame }
+import ./frame { Frame, is_same_frame, is_tracking, still_tracking, tracking_added }
 import ./group
 import ./layout
 import ./ledger { Cell }
@@ -43,6 +43,8 @@ pub type Styles { pub readonly layout: Layout, rows: Rows, frame: Frame? = none 
     }
   }
   claim every method { identical(@layout, old @layout) }
+  claim is_tracking(@frame, @rows, @layout)
+  claim every method except [begin_frame, end_frame] { is_same_frame(@frame, old @frame) }
 
 pub fn Styles.new(take layout: Layout) -> Styles {
   claim identical(result.layout, layout) and every element: Element { not result.has(element) }
@@ -64,6 +66,7 @@ pub fn Styles.add(edit self, parent: Element? = none) -> Element {
 
   element = @rows.add(parent?.node else top)
   if edit @frame is some(open) { open.note_added(element.node) }
+  proof tracking_added(old @frame, @frame, old @rows, @rows, @layout, element.node)
   element
 }
 
@@ -81,6 +84,7 @@ pub fn Styles.snapshot(edit self, element: Element) -> Element {
 
   snapshot = @rows.snapshot(element.node)
   if edit @frame is some(open) { open.note_added(snapshot.node) }
+  proof tracking_added(old @frame, @frame, old @rows, @rows, @layout, snapshot.node)
   snapshot
 }
 
@@ -98,6 +102,7 @@ pub fn Styles.remove(edit self, element: Element) {
   }
 
   @rows.remove(element.node)
+  proof still_tracking(@frame, old @rows, @rows, @layout)
 }
 
 // Gives an element a new parent, or none. It keeps its own values and its descendants, and inherits
@@ -120,6 +125,7 @@ pub fn Styles.move(edit self, element: Element, parent: Element?) -> Work fails 
   }
 
   @rows.move(element.node, parent?.node else top)
+  proof still_tracking(@frame, old @rows, @rows, @layout)
   work = @rows.inherit_afresh(element.node, @layout, edit @frame)
   prove @rows.has_only_inherited(old @rows, element.node, @layout)
   prove every place in @layout.places {
@@ -180,7 +186,8 @@ pub fn Styles.set(edit self, element: Element, property: Property, value: u64) -
   }
 
   @rows.mark_own(element.node, place)
-  @rows.change(element.node, place, value, edit @frame)
+  proof still_tracking(@frame, old @rows, @rows, @layout)
+  @rows.change(element.node, place, value, edit @frame, proof_only(@layout))
 }
 
 // Takes back an element's own value, and returns the work that this causes. The element follows its
@@ -208,7 +215,16 @@ pub fn Styles.unset(edit self, element: Element, property: Property) -> Work {
 
   source = if place.is_inherited() { @rows.tree.parent(element.node) } else { top }
   @rows.unmark_own(element.node, place)
-  @rows.change(element.node, place, @rows.value(source, place), edit @frame)
+  proof still_tracking(@frame, old @rows, @rows, @layout)
+  value = @rows.value(source, place)
+  work = @rows.change(element.node, place, value, edit @frame, proof_only(@layout))
+  prove @rows.fits(@layout)
+  prove every node: NodeId { @rows.is_up_to_date(node, place) }
+  prove every each in @layout.places {
+    every node: NodeId { @rows.is_up_to_date(node, each) }
+  }
+
+  work
 }
 
 // Returns the most expensive work that's needed by any property whose values differ.
@@ -232,6 +248,7 @@ pub fn Styles.join(edit self, element: Element) {
   }
 
   @rows.join(element.node)
+  proof still_tracking(@frame, old @rows, @rows, @layout)
 }
 
 // Joins every element, so that no two groups are equal.
@@ -240,13 +257,14 @@ pub fn Styles.join_all(edit self) {
   claim @rows.has_no_equal_groups() by { joined_equals_are_shared(@rows) }
 
   @rows.join_all()
+  proof still_tracking(@frame, old @rows, @rows, @layout)
 }
 
 // Starts to keep track of what changes. Every other call works in a frame as it does outside one.
 pub fn Styles.begin_frame(edit self) fails FrameAlreadyOpen {
   if @frame is not none { fail FrameAlreadyOpen {} }
 
-  @frame = Frame.new()
+  @frame = Frame.new(proof_only(@rows))
 }
 
 // Reports the elements that are new since the frame began, or whose values differ from then.

@@ -348,9 +348,10 @@ spec fn Rows.has_written_to_holders(
   }
 }
 
-// If every node is up to date with its parent, then a follower is with the root.
+// If every other node is up to date with its parent, then a follower is with the root.
 internal proof fn followers_agree(rows: Rows, root: NodeId, place: Place) {
-  require rows.tree.is_rooted(), every node: NodeId { rows.is_up_to_date(node, place) }
+  require rows.tree.is_rooted(),
+    every node: NodeId { node == root or rows.is_up_to_date(node, place) }
 
   claim every node: NodeId {
     if rows.follows(node, root, place) { rows.value_of(node, place) == rows.value_of(root, place) }
@@ -360,7 +361,8 @@ internal proof fn followers_agree(rows: Rows, root: NodeId, place: Place) {
 }
 
 proof fn follower_agrees(rows: Rows, node: NodeId, root: NodeId, place: Place) {
-  require rows.tree.is_rooted(), every each: NodeId { rows.is_up_to_date(each, place) }
+  require rows.tree.is_rooted(),
+    every each: NodeId { each == root or rows.is_up_to_date(each, place) }
   decreases rows.tree.rank(node)
 
   claim if rows.follows(node, root, place) {

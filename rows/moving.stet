@@ -47,7 +47,9 @@ internal fn Rows.inherit_afresh(
     @fits(layout),
     @tree.is_live(node),
     @are_others_up_to_date(node, layout)
+  proved require is_tracking(frame, self, layout)
 
+  claim is_tracking(frame, self, layout) and is_same_frame(frame, old frame)
   claim @is_valid() and @fits(layout) and @has_only_inherited(old self, node, layout)
   claim @are_others_up_to_date(node, layout)
     and every place in layout.places { @is_up_to_date(node, place) }
@@ -67,6 +69,7 @@ internal fn Rows.inherit_afresh(
       }
     }
 
+    invariant is_tracking(frame, self, layout) and is_same_frame(frame, old frame)
     invariant work == work_between(layout, old self, node, self, node)
     invariant if @has_same_values(old self, node, layout) { identical(self, old self) }
 
@@ -89,7 +92,9 @@ inline fn Rows.inherit(
 ) -> Work {
   proved require @is_valid(), @fits(layout), @are_others_up_to_date(node, layout)
   proved require layout.places.has(place), @inherits(node, place), parent == @tree.parent_of(node)
+  proved require is_tracking(frame, self, layout)
 
+  claim is_tracking(frame, self, layout) and is_same_frame(frame, old frame)
   claim @is_valid() and @fits(layout) and @has_only_inherited(old self, node, layout)
   claim @are_others_up_to_date(node, layout) and @is_up_to_date(node, place)
   claim every other in layout.places {
@@ -103,5 +108,5 @@ inline fn Rows.inherit(
     result == place.work
   }
 
-  @change(node, place, @value(parent, place), edit frame)
+  @change(node, place, @value(parent, place), edit frame, layout)
 }

@@ -27,22 +27,35 @@ internal inline fn Rows.change(
   place: Place,
   value: u64,
   edit frame: Frame?,
+  layout: ProofOnly<Layout>,
 ) -> Work {
   proved require @is_valid(), @tree.is_live(node), @has_place(place), value <= place.field.largest()
+  proved require @fits(layout), layout.places.has(place), is_tracking(frame, self, layout)
+  proved require every other: NodeId { other == node or @is_up_to_date(other, place) }
 
   claim @is_valid() and @keeps_own_marks(old self)
+  claim is_tracking(frame, self, layout) and is_same_frame(frame, old frame)
   claim if (old self).value_of(node, place) == value {
     result == :nothing and identical(self, old self)
   } else {
     result == place.work and @has_changed(old self, node, place, value)
   }
 
-  before = @value(node, place)
-  if before == value { return :nothing }
+  change = ValueChange { property: place.property, before: @value(node, place), after: value }
+  if change.before == value { return :nothing }
 
   @write(node, place, value, lists_followers: frame is not none)
-  if edit frame is some(open) {
-    open.note_change(@affected.followers, place, before, after: value)
+  if edit frame is some(open) { open.note_change(@affected.followers, change, place.work) }
+  prove is_tracking(frame, self, layout) by {
+    followers_agree(old self, node, place)
+    prove every each: NodeId {
+      @follows(each, node, place) == (old self).follows(each, node, place)
+    } by {
+      same_followers(@tree, @marks, old @marks, place.own_bit, node, each)
+    }
+
+    prove @has_changed(old self, node, place, value)
+    tracking_change(old frame, frame, old self, self, layout, @affected.followers, place, change)
   }
 
   place.work
