@@ -10,10 +10,13 @@ import masks { first_set_bit }
 import ./followers { TileMask, covers }
 import ./layout { Layout, Place, Property, Work }
 import ./marks { nodes_per_tile }
-import ./report { Difference, Report, ValueChange, are_apart }
-import ./rows { Rows }
+import ./report {
+  Difference, Noted, Report, ValueChange, are_apart, are_in_order, look_up, needs_means_changed,
+  noted, ReportEntry,
+}
+import ./rows { Rows, work_between }
 import ./set_bits { SetBits, with_bit_if }
-import ./tree { NodeId, top }
+import ./tree { Element, NodeId, top }
 
 pub data FrameAlreadyOpen {}
 
@@ -84,14 +87,57 @@ fn Notes.note(edit self, difference: Difference) {
 }
 
 internal fn Frame.report(take self, rows: Rows, layout: Layout) -> Report {
+  proved require @tracks(rows, layout)
+
+  claim is_exact(result, old @start, rows, layout)
+
+  spec frame = self
   var report = Report.new()
-  for tile, notes in take @tiles {
+  tiles = (take @tiles).into_list()
+  spec all = tiles
+  for at, (tile, notes) in take tiles {
+    invariant every later in all[at..] { not report.has_tile(later.0) }
+    invariant every entry in report.entries { frame.is_right_entry(report, entry, rows) }
+    invariant every node: NodeId {
+      (any later in all[at..] { later.0 == node / nodes_per_tile })
+        or frame.has_reported(report, node, rows, layout)
+    }
+
     live = rows.tree.live_from(Int(tile) * nodes_per_tile)
     new_nodes = live & notes.added
     differences = notes.into_differences(tile, live, rows, layout)
+    spec before = report
     report.add_tile(rows.tree, tile, new_nodes, differences)
+    prove identical(frame.tiles.get(tile), all[at].1)
+    prove every node: NodeId {
+      if node / nodes_per_tile != tile { report.has_change(node) == before.has_change(node) }
+    }
+
+    prove every node: NodeId {
+      if node / nodes_per_tile == tile {
+        has_bit(live, node % nodes_per_tile) == rows.tree.is_live(node)
+      }
+    }
+
+    prove every node: NodeId {
+      if node / nodes_per_tile == tile {
+        has_bit(new_nodes, node % nodes_per_tile)
+          == (rows.tree.is_live(node) and frame.is_added(node))
+      }
+    }
+
+    prove every node: NodeId {
+      if node / nodes_per_tile == tile { frame.has_reported(report, node, rows, layout) }
+    }
+
+    prove every node: NodeId {
+      if node / nodes_per_tile != tile and frame.has_reported(before, node, rows, layout) {
+        frame.has_reported(report, node, rows, layout)
+      }
+    }
   }
 
+  proof report_is_exact(frame, report, rows, layout)
   report
 }
 
@@ -103,41 +149,135 @@ fn Notes.into_differences(
   rows: Rows,
   layout: Layout,
 ) -> List<Difference> {
-  survivors = live & ~@added
-  var differences = take @first_changes, reread = List<Difference>()
-  for edit each in differences {
-    rewritten = Difference { ..each, nodes: each.nodes & survivors & @rewritten }
-    add_net_changes(edit reread, rewritten, tile, rows, layout)
-    each.nodes &= survivors & ~@rewritten
+  claim are_in_order(result)
+  claim every bit in 0..nodes_per_tile {
+    every property: Property {
+      look_up(result, bit, property)
+        == if has_bit(live, bit) {
+          (old self).net_change(tile, bit, property, rows, layout)
+        } else {
+          none
+        }
+    }
   }
 
-  differences.retain(each => each.nodes != 0)
-  differences.append(reread)
-  differences.sort_by(each => each.change.property.index)
-  differences
+  survivors = live & ~@added
+  (rewritten, others) = (survivors & @rewritten, survivors & ~@rewritten)
+  var reread = List<Difference>()
+  for at, each in @first_changes {
+    invariant are_apart(reread)
+    invariant every bit in 0..nodes_per_tile {
+      every property: Property {
+        is_done = has_bit(rewritten, bit)
+          and any done in @first_changes[..at] { done.concerns(bit, property) }
+        look_up(reread, bit, property)
+          == if is_done { @net_change(tile, bit, property, rows, layout) } else { none }
+      }
+    }
+
+    add_reread(
+      edit reread,
+      Difference { ..each, nodes: each.nodes & rewritten },
+      tile,
+      rows,
+      layout,
+    )
+  }
+
+  merged(narrowed(take @first_changes, others), reread)
 }
 
 // Adds a difference for each value that these nodes have now, apart from the one they began with.
-fn add_net_changes(
+fn add_reread(
   edit differences: List<Difference>,
   first_change: Difference,
   tile: u32,
   rows: Rows,
   layout: Layout,
 ) {
+  proved require are_apart(differences)
+  proved require every bit in 0..nodes_per_tile {
+    if has_bit(first_change.nodes, bit) {
+      look_up(differences, bit, first_change.change.property) is none
+    }
+  }
+
+  claim has_reread(differences, old differences, first_change, 0, tile, rows, layout)
+
   Difference { change, work, .. } = first_change
   (place, first) = (layout.places[change.property.index], Int(tile) * nodes_per_tile)
   var left = first_change.nodes
   while left != 0 {
-    after = rows.value(u32(first + first_set_bit(left)), place)
-    var nodes: u64 = 0
-    for bit in SetBits(left) {
-      nodes = with_bit_if(nodes, bit, rows.value(u32(first + bit), place) == after)
+    invariant every bit in 0..nodes_per_tile {
+      if has_bit(left, bit) { has_bit(first_change.nodes, bit) }
     }
 
+    invariant has_reread(differences, old differences, first_change, left, tile, rows, layout)
+
+    after = rows.value(u32(first + first_set_bit(left)), place)
+    nodes = nodes_with(after, left, tile, place, rows)
     left &= ~nodes
     if after != change.before {
       differences.push(Difference { nodes, change: ValueChange { ..change, after }, work })
     }
   }
+}
+
+// Those of a tile's nodes that have this value.
+fn nodes_with(value: u64, nodes: u64, tile: u32, place: Place, rows: Rows) -> u64 {
+  claim every bit in 0..nodes_per_tile {
+    has_bit(result, bit) == (has_bit(nodes, bit) and value_at(rows, tile, bit, place) == value)
+  }
+
+  var found: u64 = 0
+  for bit in SetBits(nodes) {
+    invariant every k in 0..nodes_per_tile {
+      is_done = has_bit(nodes, k) and not has_bit(_rest.mask, k)
+      (has_bit(nodes, k) or not has_bit(_rest.mask, k))
+        and has_bit(found, k) == (is_done and value_at(rows, tile, k, place) == value)
+    }
+
+    node = u32(Int(tile) * nodes_per_tile + bit)
+    found = with_bit_if(found, bit, rows.value(node, place) == value)
+  }
+
+  found
+}
+
+// Leaves out every node but these.
+fn narrowed(take differences: List<Difference>, nodes: u64) -> List<Difference> {
+  proved require are_apart(differences)
+
+  claim are_apart(result)
+  claim every bit in 0..nodes_per_tile {
+    every property: Property {
+      look_up(result, bit, property)
+        == if has_bit(nodes, bit) { look_up(old differences, bit, property) } else { none }
+    }
+  }
+
+  for edit each in differences { each.nodes &= nodes }
+  differences.retain(each => each.nodes != 0)
+  differences
+}
+
+fn merged(take differences: List<Difference>, more: [Difference]) -> List<Difference> {
+  proved require are_apart(differences), are_apart(more)
+  proved require every bit in 0..nodes_per_tile {
+    every property: Property {
+      look_up(differences, bit, property) is none or look_up(more, bit, property) is none
+    }
+  }
+
+  claim are_in_order(result)
+  claim every bit in 0..nodes_per_tile {
+    every property: Property {
+      look_up(result, bit, property)
+        == (look_up(old differences, bit, property) else look_up(more, bit, property))
+    }
+  }
+
+  differences.extend(more)
+  differences.sort_by(each => each.change.property.index)
+  differences
 }

@@ -1,9 +1,11 @@
 // Says what a frame changed. A report has copies of all that it says, so it needs no group.
 
-import ./layout { Property, Work }
+part proofs/report
+
+import ./layout { Property, Work, work_for }
 import ./marks { nodes_per_tile }
 import ./set_bits { SetBits, is_bit_set }
-import ./tree { Element, Tree }
+import ./tree { Element, NodeId, Tree }
 
 pub data ReportEntry { element: Element, work: Work, is_new: Bool }
 
@@ -23,6 +25,15 @@ pub type Report {
   // Each tile's are in the order that their properties were declared.
   differences: Map<u32, List<Difference>> = Map(),
 }
+  // No element is listed twice.
+  claim every i, a in @entries {
+    every j, b in @entries { i == j or a.element.node != b.element.node }
+  }
+  claim @work == work_for(
+    any entry in @entries { entry.work == :geometry },
+    any entry in @entries { entry.work == :repaint },
+  )
+  claim every _, differences in @differences { are_in_order(differences) }
 
 internal fn Report.new() -> Report { Report {} }
 
@@ -31,6 +42,14 @@ pub fn Report.element_count(self) -> Size { @entries.size }
 // The values that differ for the entry at this index, in the order that they were declared.
 pub fn Report.changes(self, index: Int) -> List<ValueChange> {
   require 0 <= index < @entries.size
+
+  claim every change: ValueChange {
+    result.has(change) == @says(@entries[index].element.node, change)
+  }
+
+  claim every j, later in result {
+    every i in 0..j { result[i].property.index < later.property.index }
+  }
 
   node = @entries[index].element.node
   differences = @differences.get(node / nodes_per_tile) else return []
@@ -49,9 +68,73 @@ internal fn Report.add_tile(
   new_nodes: u64,
   take differences: List<Difference>,
 ) {
+  proved require not @has_tile(tile), are_in_order(differences)
+
+  claim every other: u32 {
+    other == tile or @has_tile(other) == (old self).has_tile(other)
+  }
+
+  claim every node: NodeId {
+    every work: Work {
+      node / nodes_per_tile == tile or @needs(node, work) == (old self).needs(node, work)
+    }
+  }
+
+  claim every node: NodeId {
+    every property: Property {
+      @change_of(node, property)
+        == if node / nodes_per_tile == tile {
+          look_up(old differences, node % nodes_per_tile, property)
+        } else {
+          (old self).change_of(node, property)
+        }
+    }
+  }
+
+  claim every node: NodeId {
+    @lists(node)
+      == if node / nodes_per_tile == tile {
+        has_bit(new_nodes, node % nodes_per_tile) or @has_change(node)
+      } else {
+        (old self).lists(node)
+      }
+  }
+
+  claim every entry in @entries {
+    (old @entries).has(entry)
+      or (entry.element.node / nodes_per_tile == tile
+        and tree.has(entry.element)
+        and entry.is_new == has_bit(new_nodes, entry.element.node % nodes_per_tile)
+        and @has_work_for(entry))
+  }
+
   geometry = new_nodes | nodes_needing(differences, :geometry)
   repaint = nodes_needing(differences, :repaint)
-  for bit in SetBits(geometry | repaint | nodes_needing(differences, :nothing)) {
+  listed = geometry | repaint | nodes_needing(differences, :nothing)
+  for bit in SetBits(listed) {
+    invariant every k in 0..64 {
+      if has_bit(_rest.mask, k) { has_bit(listed, k) }
+    }
+
+    invariant every node: NodeId {
+      at = node % nodes_per_tile
+      @lists(node)
+        == if node / nodes_per_tile == tile {
+          has_bit(listed, at) and not has_bit(_rest.mask, at)
+        } else {
+          (old self).lists(node)
+        }
+    }
+
+    invariant every entry in @entries {
+      at = entry.element.node % nodes_per_tile
+      (old @entries).has(entry)
+        or (entry.element.node / nodes_per_tile == tile
+          and tree.has(entry.element)
+          and entry.is_new == has_bit(new_nodes, at)
+          and entry.work == work_for(has_bit(geometry, at), has_bit(repaint, at)))
+    }
+
     work: Work = if is_bit_set(geometry, bit) {
       :geometry
     } else if is_bit_set(repaint, bit) {
@@ -69,25 +152,16 @@ internal fn Report.add_tile(
 }
 
 fn nodes_needing(differences: [Difference], work: Work) -> u64 {
+  claim every bit in 0..64 { has_bit(result, bit) == is_needed(differences, bit, work) }
+
   var nodes: u64 = 0
-  for difference in differences {
+  for at, difference in differences {
+    invariant every bit in 0..64 {
+      has_bit(nodes, bit) == is_needed(differences[..at], bit, work)
+    }
+
     if difference.work == work { nodes |= difference.nodes }
   }
 
   nodes
-}
-
-internal spec fn Difference.concerns(self, bit: Int, property: Property) -> Bool {
-  @change.property == property and has_bit(@nodes, bit)
-}
-
-// No two are about the same value.
-internal spec fn are_apart(differences: [Difference]) -> Bool {
-  every i, a in differences {
-    every j, b in differences {
-      every bit in 0..nodes_per_tile {
-        i == j or not (has_bit(a.nodes, bit) and b.concerns(bit, a.change.property))
-      }
-    }
-  }
 }

@@ -4,7 +4,7 @@ pub module
 
 part terms
 
-import ./frame { Frame, is_same_frame, is_tracking, still_tracking, tracking_added }
+import ./frame { Frame, is_exact, is_same_frame, is_tracking, still_tracking, tracking_added }
 import ./group
 import ./layout
 import ./ledger { Cell }
@@ -262,6 +262,13 @@ pub fn Styles.join_all(edit self) {
 
 // Starts to keep track of what changes. Every other call works in a frame as it does outside one.
 pub fn Styles.begin_frame(edit self) fails FrameAlreadyOpen {
+  claim fails == (old @frame is not none) and identical(@rows, old @rows)
+  claim if fails {
+    identical(self, old self)
+  } else {
+    @frame is some(open) and identical(open.start, @rows)
+  }
+
   if @frame is not none { fail FrameAlreadyOpen {} }
 
   @frame = Frame.new(proof_only(@rows))
@@ -269,6 +276,11 @@ pub fn Styles.begin_frame(edit self) fails FrameAlreadyOpen {
 
 // Reports the elements that are new since the frame began, or whose values differ from then.
 pub fn Styles.end_frame(edit self) -> Report fails NoOpenFrame {
+  claim fails == (old @frame is none) and identical(@rows, old @rows) and @frame is none
+  claim if succeeds {
+    old @frame is some(open) and is_exact(result, open.start, @rows, @layout)
+  }
+
   ended = @frame.take() else fail NoOpenFrame {}
   ended.report(@rows, @layout)
 }

@@ -65,6 +65,10 @@ internal fn Tree.element(self, node: NodeId) -> Element {
 
 // A mask of which of the 64 nodes from this one on are elements.
 internal fn Tree.live_from(self, first: Size) -> u64 {
+  claim every node: NodeId {
+    has_bit(result, node - first) == (first <= node < first + 64 and @is_live(node))
+  }
+
   bitmask_x64(at => @nodes.get(first + at) is some(node) and node.generation % 2 == 1)
 }
 

@@ -17,7 +17,7 @@ internal spec fn is_same_frame(frame: Frame?, before: Frame?) -> Bool {
   }
 }
 
-spec fn Frame.tracks(self, rows: Rows, layout: Layout) -> Bool {
+internal spec fn Frame.tracks(self, rows: Rows, layout: Layout) -> Bool {
   every node: NodeId {
     @knows_element(node, rows)
       and if rows.tree.is_live(node) and not @is_added(node) {
@@ -56,22 +56,8 @@ spec fn Frame.first_change(self, node: NodeId, property: Property) -> Noted? {
   (try @tiles.get(node / nodes_per_tile)).first_change(node % nodes_per_tile, property)
 }
 
-spec data Noted { before: u64, after: u64, work: Work }
-
-spec fn noted(change: ValueChange, work: Work) -> Noted {
-  Noted { before: change.before, after: change.after, work }
-}
-
 spec fn Notes.first_change(self, bit: Int, property: Property) -> Noted? {
-  opaque
-
-  claim (result is none) == every each in @first_changes { not each.concerns(bit, property) }
-  claim every each in @first_changes {
-    if each.concerns(bit, property) { result == noted(each.change, each.work) }
-  }
-
-  found = try @first_changes.first_where(each => each.concerns(bit, property))
-  noted(found.change, found.work)
+  look_up(@first_changes, bit, property)
 }
 
 // These notes are the earlier ones, and this change to those nodes.
@@ -193,4 +179,170 @@ internal proof fn tracking_change(
   }
 
   claim is_tracking(frame, rows, layout)
+}
+
+spec fn value_at(rows: Rows, tile: u32, bit: Int, place: Place) -> u64? {
+  rows.value_of(try u32.of(tile * nodes_per_tile + bit), place)
+}
+
+// A first change, with the value that its node has now. It's none if that's the one it began with.
+spec fn reread_change(first: Noted, now: u64?) -> Noted? {
+  after = try now
+  if after == first.before { none } else { Noted { ..first, after } }
+}
+
+spec fn Notes.net_change(
+  self,
+  tile: u32,
+  bit: Int,
+  property: Property,
+  rows: Rows,
+  layout: Layout,
+) -> Noted? {
+  if has_bit(@added, bit) { return none }
+  first = try @first_change(bit, property)
+  if not has_bit(@rewritten, bit) { return first }
+  reread_change(first, value_at(rows, tile, bit, try layout.places.get(property.index)))
+}
+
+// The list has gained the net changes for a first change's nodes, apart from those that are left.
+spec fn has_reread(
+  differences: [Difference],
+  before: [Difference],
+  first: Difference,
+  left: u64,
+  tile: u32,
+  rows: Rows,
+  layout: Layout,
+) -> Bool {
+  place = layout.places.get(first.change.property.index) else return false
+  are_apart(differences) and every bit in 0..nodes_per_tile {
+    every property: Property {
+      look_up(differences, bit, property)
+        == if first.concerns(bit, property) and not has_bit(left, bit) {
+          reread_change(noted(first.change, first.work), value_at(rows, tile, bit, place))
+        } else {
+          look_up(before, bit, property)
+        }
+    }
+  }
+}
+
+spec fn Frame.net_change(
+  self,
+  node: NodeId,
+  property: Property,
+  rows: Rows,
+  layout: Layout,
+) -> Noted? {
+  (tile, bit) = (node / nodes_per_tile, node % nodes_per_tile)
+  if rows.tree.is_live(node) {
+    (try @tiles.get(tile)).net_change(tile, bit, property, rows, layout)
+  } else {
+    none
+  }
+}
+
+spec fn Frame.has_reported(self, report: Report, node: NodeId, rows: Rows, layout: Layout) -> Bool {
+  report.lists(node) == ((rows.tree.is_live(node) and @is_added(node)) or report.has_change(node))
+    and every property: Property {
+      report.change_of(node, property) == @net_change(node, property, rows, layout)
+    }
+}
+
+spec fn Frame.is_right_entry(self, report: Report, entry: ReportEntry, rows: Rows) -> Bool {
+  rows.tree.has(entry.element)
+    and entry.is_new == @is_added(entry.element.node)
+    and report.has_work_for(entry)
+}
+
+// What a report has to say about a page that went from `start` to `end`. This knows nothing of
+// notes or tiles.
+internal spec fn is_exact(report: Report, start: Rows, end: Rows, layout: Layout) -> Bool {
+  (every element: Element {
+    (any entry in report.entries { entry.element == element })
+      == (end.tree.has(element)
+        and not (start.tree.has(element) and end.has_same_values(start, element.node, layout)))
+  }) and every entry in report.entries { is_exact_entry(report, entry, start, end, layout) }
+}
+
+spec fn is_exact_entry(
+  report: Report,
+  entry: ReportEntry,
+  start: Rows,
+  end: Rows,
+  layout: Layout,
+) -> Bool {
+  node = entry.element.node
+  entry.is_new == (not start.tree.has(entry.element))
+    and entry.work
+      == (if entry.is_new { :geometry } else { work_between(layout, start, node, end, node) })
+    and every change: ValueChange {
+      report.says(node, change)
+        == (not entry.is_new
+          and layout.places.get(change.property.index) is some(place)
+          and change.before == start.value_of(node, place)
+          and change.after == end.value_of(node, place)
+          and change.before != change.after)
+    }
+}
+
+// How a value really differs, if its element was there all along.
+spec fn true_change(
+  start: Rows,
+  end: Rows,
+  layout: Layout,
+  node: NodeId,
+  property: Property,
+) -> Noted? {
+  place = try layout.places.get(property.index)
+  (before, after) = (start.value_of(node, place), end.value_of(node, place))
+  is_survivor = end.tree.is_live(node) and start.tree.generation(node) == end.tree.generation(node)
+  if is_survivor and before != after { Noted { before, after, work: place.work } } else { none }
+}
+
+proof fn report_is_exact(frame: Frame, report: Report, rows: Rows, layout: Layout) {
+  require frame.tracks(rows, layout)
+  require every entry in report.entries { frame.is_right_entry(report, entry, rows) }
+  require every node: NodeId { frame.has_reported(report, node, rows, layout) }
+
+  claim is_exact(report, frame.start, rows, layout)
+
+  prove every node: NodeId {
+    every property: Property {
+      report.change_of(node, property) == true_change(frame.start, rows, layout, node, property)
+    }
+  } by {
+    net_change_is_true(frame, node, property, rows, layout)
+  }
+
+  prove every node: NodeId {
+    every work: Work {
+      report.needs(node, work)
+        == (rows.tree.is_live(node) and not frame.is_added(node) and any place in layout.places {
+          place.work == work and frame.start.value_of(node, place) != rows.value_of(node, place)
+        })
+    }
+  } by {
+    needs_means_changed(report, node, work)
+    prove every place in layout.places {
+      report.change_of(node, place.property)
+        == true_change(frame.start, rows, layout, node, place.property)
+    }
+  }
+
+  prove every entry in report.entries { is_exact_entry(report, entry, frame.start, rows, layout) }
+}
+
+proof fn net_change_is_true(
+  frame: Frame,
+  node: NodeId,
+  property: Property,
+  rows: Rows,
+  layout: Layout,
+) {
+  require frame.tracks(rows, layout)
+
+  claim frame.net_change(node, property, rows, layout)
+    == true_change(frame.start, rows, layout, node, property)
 }
