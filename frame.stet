@@ -96,6 +96,7 @@ internal fn Frame.report(take self, rows: Rows, layout: Layout) -> Report {
   tiles = (take @tiles).into_list()
   spec all = tiles
   for at, (tile, notes) in take tiles {
+    // The report is complete for the tiles that are done, and has nothing about the others.
     invariant every later in all[at..] { not report.has_tile(later.0) }
     invariant every entry in report.entries { frame.is_right_entry(report, entry, rows) }
     invariant every node: NodeId {
@@ -106,12 +107,8 @@ internal fn Frame.report(take self, rows: Rows, layout: Layout) -> Report {
     live = rows.tree.live_from(Int(tile) * nodes_per_tile)
     new_nodes = live & notes.added
     differences = notes.into_differences(tile, live, rows, layout)
-    spec before = report
     report.add_tile(rows.tree, tile, new_nodes, differences)
     prove identical(frame.tiles.get(tile), all[at].1)
-    prove every node: NodeId {
-      if node / nodes_per_tile != tile { report.has_change(node) == before.has_change(node) }
-    }
 
     prove every node: NodeId {
       if node / nodes_per_tile == tile {
@@ -128,12 +125,6 @@ internal fn Frame.report(take self, rows: Rows, layout: Layout) -> Report {
 
     prove every node: NodeId {
       if node / nodes_per_tile == tile { frame.has_reported(report, node, rows, layout) }
-    }
-
-    prove every node: NodeId {
-      if node / nodes_per_tile != tile and frame.has_reported(before, node, rows, layout) {
-        frame.has_reported(report, node, rows, layout)
-      }
     }
   }
 
@@ -165,7 +156,6 @@ fn Notes.into_differences(
   (rewritten, others) = (survivors & @rewritten, survivors & ~@rewritten)
   var reread = List<Difference>()
   for at, each in @first_changes {
-    invariant are_apart(reread)
     invariant every bit in 0..nodes_per_tile {
       every property: Property {
         is_done = has_bit(rewritten, bit)

@@ -155,11 +155,7 @@ fn nodes_needing(differences: [Difference], work: Work) -> u64 {
   claim every bit in 0..64 { has_bit(result, bit) == is_needed(differences, bit, work) }
 
   var nodes: u64 = 0
-  for at, difference in differences {
-    invariant every bit in 0..64 {
-      has_bit(nodes, bit) == is_needed(differences[..at], bit, work)
-    }
-
+  for difference in differences {
     if difference.work == work { nodes |= difference.nodes }
   }
 

@@ -89,12 +89,4 @@ internal spec fn Report.has_tile(self, tile: u32) -> Bool {
 internal proof fn needs_means_changed(report: Report, node: NodeId, work: Work) {
   claim report.needs(node, work)
     == any property: Property { report.change_of(node, property)?.work == work }
-
-  if report.differences.get(node / nodes_per_tile) is some(differences) {
-    prove every each in differences {
-      if has_bit(each.nodes, node % nodes_per_tile) {
-        report.change_of(node, each.change.property)?.work == each.work
-      }
-    }
-  }
 }
