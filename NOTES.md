@@ -38,10 +38,7 @@ None.
   `group_count` can be less than `groups_per_element`.
 - `Styles.new` takes its own copy of the layout. Using a property that was declared later panics.
 - Ids have 32 bits, so adding more than about 4 billion live elements or groups panics.
-- A frame reports the net change between its beginning and its end. An element that was added in it
-  is new, with geometry and no properties, and one that's gone isn't listed.
-- One frame is open at a time. Beginning a second, or ending none, fails and changes nothing.
-- A report never changes, and the same calls give it the same order.
-- Every call gives the same values, work, refusals and element count in a frame as outside one.
 - A frame's time follows what its calls touch, and its memory the elements and values that they
   touch, however many writes there were. For a theme change, it takes less of both than snapshots.
+- A program that never begins a frame pays no time or memory for them.
+- `report.changes` panics on an index that has no entry.

@@ -1,6 +1,6 @@
 # stylestore
 
-A package that stores the style of each element on a page. Properties are packed into groups of 64 bytes, with inherited ones apart from the rest, and an element holds a 4-byte reference to each of its groups. Elements share a group until a write really changes it, and equal groups can be joined again. Masked word comparisons tell whether a change needs new geometry, a repaint or nothing.
+A package that stores the style of each element on a page. Properties are packed into groups of 64 bytes, with inherited ones apart from the rest, and an element holds a 4-byte reference to each of its groups. Elements share a group until a write really changes it, and equal groups can be joined again. Masked word comparisons tell whether a change needs new geometry, a repaint or nothing, and a frame reports all that many changes came to.
 
 Add it to your project with `stet add DIR web/stylestore`, where DIR is this folder.
 
@@ -44,6 +44,8 @@ A value is an unsigned number, and two are equal if their bits are. Store a floa
 | `compare(a, b)` | Returns the most expensive work of any property that differs. |
 | `join(element)` | Shares its groups with equal ones that were joined before, or that hold the initial values. |
 | `join_all()` | Joins every element, so that no two groups are equal. |
+| `begin_frame()` | Begins a frame. Fails with `FrameAlreadyOpen`. |
+| `end_frame()` | Ends it, and returns its `Report`. Fails with `NoOpenFrame`. |
 | `has`, `parent`, `shares`, `element_count`, `group_count`, `copy_count` | Say what's stored, and how much of it is shared. |
 
 `set`, `unset` and `move` return the work that they cause, and `work.costlier(other)` combines two of those. A change to an inherited property visits each descendant that follows it, and each one where it stops, so it's fastest to style a parent before adding its children. To rule out a cycle, `move` takes at most a step for each ancestor of the new parent, or for each moved element if those are fewer.
@@ -51,6 +53,39 @@ A value is an unsigned number, and two are equal if their bits are. Store a floa
 `join` acts on one element. Others that shared its old group, such as its children, keep that group until they're joined too.
 
 Passing a removed element panics. Nothing ties an `Element` or a `Property` to where it came from, so don't use one with an unrelated `Styles` or `Layout`. It could silently read or change something else there.
+
+## Frames
+Begin a frame, make any calls, and end it to learn which elements ended up different. This goes on from the example above:
+
+```stet
+  styles.begin_frame()
+  _ = styles.set(body, color, 0x0000ff)
+  _ = styles.set(link, width, 50)
+  _ = styles.set(link, width, 100)  // It's back as it was, so this isn't reported.
+  report = styles.end_frame()
+
+  Console.print("{report.element_count()} elements need {report.work.name}")  // 2 elements need repaint
+  for index, entry in report.entries {
+    if entry.element != link { continue }
+    for change in report.changes(index) {
+      name = styles.layout.name(change.property)
+      Console.print("{name} {change.before.hex(6)} to {change.after.hex(6)}")  // color ff0000 to 0000ff
+    }
+  }
+```
+
+| On a `Report` | What it gives |
+|-|-|
+| `entries` | A `ReportEntry` for each element that's new or has a different value, with its `element`, `work` and `is_new`. |
+| `changes(index)` | A `ValueChange` for each differing value of the entry at that index, with its `property`, `before` and `after`, in the order declared. |
+| `element_count()` | The number of entries. |
+| `work` | The most expensive work of them all, or `:nothing` if there are none. |
+
+- Only the net change counts, whether it came by a write, a move or inheritance. An element is listed even if its changes need `:nothing`.
+- An element or a snapshot that was added in the frame is new, with `:geometry` and no changes. One that's gone isn't listed.
+- The entries have no particular order, but the same calls give the same one.
+- A report is a value of its own, which never changes and uses no group. Its elements may have been removed since, which `styles.has` tells.
+- Every other call gives the same answers in a frame as outside one, and shares and copies the same groups.
 
 ## Speed
 These are typical times on one core of a shared x86-64 machine, where a cache miss takes over 200 ns and runs vary by a quarter. To run a benchmark, build it, as in `stet build test/browser_load.stet -o tmp/browser_load`.
@@ -82,6 +117,17 @@ An element takes 144 bytes there, plus 72 for each private group. The whole run 
 
 A snapshot is cheapest if you remove it before you take another, join or move anything, or remove anything else.
 
+### The cost of a frame
+test/frame_costs.stet changes ten inherited properties at the root of 500,000 elements, and reads each element's work. These are medians of 11 runs, with the peak memory of the whole process. They come from a machine that's about twice as fast as the one above.
+
+| Page | The writes alone | With snapshots | With a frame |
+|-|-:|-:|-:|
+| 600 properties, with 6 set on each element | 15 ms, 110 MB | 192 ms, 219 MB | 29 ms, 131 MB |
+| Just the ten, where snapshots are cheapest | 10 ms, 25 MB | 38 ms, 52 MB | 26 ms, 39 MB |
+| The same, with elements out of document order | 97 ms, 25 MB | 160 ms, 53 MB | 123 ms, 39 MB |
+
+On a million elements, an empty frame takes 10 ns, and one that writes to a random element takes 0.9 µs. A frame keeps a 40-byte note for the first change to each value, and one note serves up to 64 neighboring elements that inherit it. Rewriting a value, or adding and removing an element, ten million times in one frame peaks at under 1 MB. A program with no frames runs as it did before they were added, within the noise.
+
 ## What's proved
 These hold for every layout, every page and every order of calls. They're proved of the code that runs, with its borrowed groups and its writes in place.
 
@@ -101,14 +147,20 @@ These hold for every layout, every page and every order of calls. They're proved
 - A group is free exactly when no element uses it and it doesn't hold the initial values, and `group_count` counts the others. A free one is reused before a new one is made.
 - No two properties overlap, and inherited ones are laid out in different groups from the rest. Two such groups may be stored as one while their bits are equal. Each property keeps the size, work, inheritance and initial value that it was declared with.
 
-**Refusals**
-- `set` fails exactly when the value is too wide, `move` when the new parent is in the element's own subtree, and `declare` when the name is taken or the initial value is too wide. Each then changes nothing.
+**Frames**
+- A report lists exactly the elements that are there at the end, and are new or have a value that differs from the beginning. It lists each once, and says rightly which are new.
+- An entry's work is exactly the most expensive of its differing properties, or geometry if it's new, and the report's is the most expensive of its entries'.
+- `changes` gives exactly the differing properties, each once and in the order declared, with their values at the beginning and the end. A new element has none.
+- `begin_frame` and `end_frame` change no value and no group, and no other call begins or ends a frame. All of the other rules here hold in a frame too, so writing an existing value copies nothing, and no group stays in use for a frame or its report.
 
-The claims are in stylestore.stet and layout.stet, and the one about reuse is in pool.stet. terms.stet and proofs/ define their words.
+**Refusals**
+- `set` fails exactly when the value is too wide, `move` when the new parent is in the element's own subtree, `declare` when the name is taken or the initial value is too wide, `begin_frame` when a frame is open, and `end_frame` when none is. Each then changes nothing.
+
+The claims are in stylestore.stet, layout.stet and report.stet, and the one about reuse is in pool.stet. terms.stet and proofs/ define their words.
 
 ### Where the proofs stop
 - **They cover calls that return.** That a valid call never panics or loops forever is only tested. Indexes, overflow, removed elements and unknown properties are checked at run time.
-- **How much is shared after a real change is only tested:** that a group is copied only if something else uses it, and just once for all the followers. So is that a group stays joined through calls that don't change it.
-- **Also only tested** are `element_count`, the number in `copy_count`, `layout.name`, the name and numbers in a refusal, that families never share a group, and that a removed element's memory is reused. Speed and memory are only measured.
+- **How much is shared after a real change is only tested:** that a group is copied only if something else uses it, and just once for all the followers. So are that a group stays joined through calls that don't change it, and that a frame shares and copies the same groups as the calls would without one.
+- **Also only tested** are `element_count`, that the same calls give a report the same order, that a frame doesn't grow with repeated writes, the number in `copy_count`, `layout.name`, the name and numbers in a refusal, that families never share a group, and that a removed element's memory is reused. Speed and memory are only measured.
 
-tests/model.tests runs random steps on random layouts, beside a plain model that has no groups. sharing.tests does the same with a plain version that has groups, to check exactly which are shared and copied. tests/edges.tests tries the sizes where words, tiles and batches end. tests/scaling.tests checks that a call on one element stays quick on a very deep or wide page, and the scripts in test/ run pages of up to a million elements.
+tests/model.tests runs random steps on random layouts, beside a plain model that has no groups, and checks each frame's report against it. sharing.tests does the same with a plain version that has groups, to check exactly which are shared and copied. tests/edges.tests tries the sizes where words, tiles and batches end. tests/scaling.tests checks that a call on one element, or a small frame, stays quick on a very deep or wide page, and the scripts in test/ run pages of up to a million elements.

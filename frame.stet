@@ -11,8 +11,8 @@ import ./followers { TileMask, covers }
 import ./layout { Layout, Place, Property, Work }
 import ./marks { nodes_per_tile }
 import ./report {
-  Difference, Noted, Report, ValueChange, are_apart, are_in_order, look_up, needs_means_changed,
-  noted, ReportEntry,
+  Difference, Noted, Report, ReportEntry, ValueChange, are_apart, are_in_order, look_up,
+  needs_means_changed, noted,
 }
 import ./rows { Rows, work_between }
 import ./set_bits { SetBits, with_bit_if }
@@ -52,6 +52,8 @@ type Notes {
 internal type Frame {
   // Only the tiles that were touched are here.
   tiles: Map<u32, Notes> = Map(),
+
+  // The page when the frame began, for claims to compare with.
   internal readonly start: ProofOnly<Rows>,
 }
 
