@@ -7,8 +7,8 @@ None.
 1. An element reads back exactly the value that I gave it, and its other properties stay as they were.
 2. Changing one element never alters another, except that a descendant follows an inherited
    property that it hasn't set itself.
-3. Writing the value that an element already has never copies a group, whether by `set`, `unset` or
-   `move`.
+3. Writing the value that an element already has never copies a group, whether by `set`, `unset`,
+   `move` or `restyle`.
 4. A comparison reports exactly the most expensive work that any differing property needs.
 5. Joining changes no value, and leaves equal groups shared.
 6. Inherited properties are laid out in different groups from the rest.
@@ -17,6 +17,8 @@ None.
    exactly the differing values and the most expensive work that they need.
 9. A frame never alters a value, and writing an existing value copies no group inside one either.
 10. An ended frame leaves no group in use.
+11. After a restyle, the element has the listed values, and nothing is left of its earlier style.
+12. A refused restyle changes nothing.
 
 ## Other rules
 - Writing an inherited value makes it the element's own, even if it already had that value, so it
@@ -42,3 +44,6 @@ None.
   touch, however many writes there were. For a theme change, it takes less of both than snapshots.
 - A program that never begins a frame pays no time or memory for them.
 - `report.changes` panics on an index that has no entry.
+- A restyle writes only the value that each property ends with. One that it drops and lists again, or
+  that a later one overrides, copies no group and visits no descendant.
+- A restyle is no slower than unsetting every property and setting the listed ones by hand.
