@@ -1,0 +1,87 @@
+// A page of five elements and four properties, for the tests that act as a caller would.
+
+import stylestore { Declaration, Element, Layout, Property, Report, Styles }
+
+pub data Page {
+  styles: Styles,
+  color: Property,
+  width: Property,
+  size: Property,
+  cursor: Property,
+  body: Element,
+  menu: Element,
+  note: Element,
+  item: Element,
+  link: Element,
+  names: Map<Element, Text>,
+  groups_when_empty: Int,
+}
+
+// The body has the menu and the note, and the menu has the item and the link.
+pub fn new_page() -> Page {
+  var layout = Layout.new()
+  color =
+    layout.declare(Declaration { name: "color", bits: 24, work: :repaint, is_inherited: true })
+  width = layout.declare(Declaration { name: "width", bits: 32, work: :geometry, initial: 100 })
+  size = layout.declare(Declaration {
+    name: "size",
+    bits: 16,
+    work: :geometry,
+    is_inherited: true,
+    initial: 16,
+  })
+
+  cursor =
+    layout.declare(Declaration { name: "cursor", bits: 6, work: :nothing, is_inherited: true })
+
+  var styles = Styles.new(layout)
+  groups_when_empty = styles.group_count()
+  body = styles.add()
+  (menu, note) = (styles.add(body), styles.add(body))
+  (item, link) = (styles.add(menu), styles.add(menu))
+  _ = styles.set(link, color, 7)
+  _ = styles.set(note, size, 20)
+
+  var names = Map<Element, Text>()
+  for at, name in ["body", "menu", "note", "item", "link"] {
+    names[[body, menu, note, item, link][at]] = name
+  }
+
+  Page {
+    styles,
+    color,
+    width,
+    size,
+    cursor,
+    body,
+    menu,
+    note,
+    item,
+    link,
+    names,
+    groups_when_empty,
+  }
+}
+
+pub fn Page.add(edit self, name: Str, parent: Element) -> Element {
+  element = @styles.add(parent)
+  @names[element] = name
+  element
+}
+
+// A line for each entry. They're sorted, since a report may have any order.
+pub fn Page.describe(self, report: Report) -> List<Text> {
+  var lines = List<Text>()
+  for index, entry in report.entries {
+    var line = "{@names[entry.element]}: {entry.work.name}"
+    if entry.is_new { line.add(", new") }
+    for change in report.changes(index) {
+      line.add(", {@styles.layout.name(change.property)} {change.before} to {change.after}")
+    }
+
+    lines.push(line)
+  }
+
+  expect report.element_count() == lines.size
+  lines.sorted()
+}
