@@ -175,6 +175,13 @@ pub fn Layout.groups_per_element(self) -> Size { @slots.size }
 
 internal fn Layout.marks_per_node(self) -> Int { spare_bit + 1 + @inherited.size }
 
+internal inline fn Layout.check_width(self, property: Property, value: u64) fails TooWide {
+  field = @places[property.index].field
+  if value > field.largest() {
+    fail TooWide { name: @name(property), bits: field.width, value }
+  }
+}
+
 // The most expensive work that's needed by the differences between two of a slot's groups.
 internal inline fn Layout.compare(self, slot: Size, a: Words, b: Words) -> Work {
   claim result == work_for(@needs(slot, a, b, :geometry), @needs(slot, a, b, :repaint))

@@ -5,7 +5,7 @@
 // only counts the groups that a node holds. So most nodes come, go and inherit without touching
 // the pool.
 
-part rows/comparing, rows/joining, rows/moving, rows/removing, rows/writing
+part rows/comparing, rows/joining, rows/moving, rows/removing, rows/restyling, rows/writing
 part proofs/rows
 
 import masks { Lane64, bitmask_x64 }
@@ -13,7 +13,7 @@ import ./followers { Affected, Change, covers, is_follower, same_followers }
 import ./frame { Frame, is_same_frame, is_tracking, still_tracking, tracking_change }
 import ./grid { Grid }
 import ./group { Field, GroupId, Words, bits_per_word }
-import ./layout { Layout, Place, Slot, Work, work_for }
+import ./layout { Layout, Place, Property, Slot, Work, work_for }
 import ./ledger { Cell }
 import ./marks { Marks }
 import ./pool { Holder, Pool, are_distinct, is_among }
@@ -50,6 +50,9 @@ internal type Rows {
   holders: List<Holder> = [],
   removed: List<NodeId> = [],
   stack: List<NodeId> = [],
+
+  // By property, the values that a restyle has yet to write. They're all none between calls.
+  pending: List<u64?> = [],
 }
 
 internal fn Rows.new(layout: Layout) -> Rows {

@@ -180,11 +180,8 @@ pub fn Styles.set(edit self, element: Element, property: Property, value: u64) -
     result == @layout.places[property.index].work
   }
 
+  @layout.check_width(property, value)
   place = @layout.places[property.index]
-  if value > place.field.largest() {
-    fail TooWide { name: @layout.name(property), bits: place.field.width, value }
-  }
-
   @rows.mark_own(element.node, place)
   proof still_tracking(@frame, old @rows, @rows, @layout)
   @rows.change(element.node, place, value, edit @frame, proof_only(@layout))
@@ -225,6 +222,16 @@ pub fn Styles.unset(edit self, element: Element, property: Property) -> Work {
   }
 
   work
+}
+
+// Replaces all of an element's own values with these, of which the last for a property wins.
+// Returns the most expensive work that the changed values cause. A refusal is for the first value
+// that's too wide, and changes nothing.
+pub fn Styles.restyle(edit self, element: Element, style: [(Property, u64)]) -> Work fails TooWide {
+  require @has(element), every (property, _) in style { @layout.has(property) }
+
+  for (property, value) in style { @layout.check_width(property, value) }
+  @rows.restyle(element.node, style, @layout, edit @frame)
 }
 
 // Returns the most expensive work that's needed by any property whose values differ.

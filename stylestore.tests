@@ -228,7 +228,7 @@ test "a removed element can't be used to reach the one that replaced it" {
   removed = page.styles.add()
   page.styles.remove(removed)
   live = page.styles.add()
-  misuse = each(0..9)
+  misuse = each(0..10)
   expect tasks.isolated(() => {
     var styles = copy page.styles
     match misuse {
@@ -240,6 +240,7 @@ test "a removed element can't be used to reach the one that replaced it" {
       5 => _ = styles.compare(live, removed)
       6 => _ = styles.move(removed, none)
       7 => _ = styles.move(live, removed)
+      8 => _ = styles.restyle(removed, [])
       else => styles.remove(removed)
     }
   }) fails tasks.StopReport { .. }
@@ -250,13 +251,14 @@ test "a property that was declared too late can't be used to reach another" {
   var page = new_page(), sheet = copy page.styles.layout
   late = sheet.declare(Declaration { name: "height", bits: 32, work: :geometry })
   element = page.styles.add()
-  misuse = each(0..4)
+  misuse = each(0..5)
   expect tasks.isolated(() => {
     var styles = copy page.styles
     match misuse {
       0 => _ = styles.get(element, late)
       1 => _ = styles.set(element, late, 1)
       2 => _ = styles.unset(element, late)
+      3 => _ = styles.restyle(element, [(page.width, 1), (late, 1)])
       else => _ = styles.shares(element, element, late)
     }
   }) fails tasks.StopReport { .. }
