@@ -122,10 +122,25 @@ fn PlainStyles.change(edit self, element: Element, property: Property, value: u6
   }
 }
 
+fn PlainStyles.set(edit self, element: Element, property: Property, value: u64) {
+  @elements[element].own.add(property)
+  @change(element, property, value)
+}
+
 fn PlainStyles.unset(edit self, element: Element, property: Property) {
   _ = @elements[element].own.swap_remove(property)
   source = if @is_inherited(property) { @elements[element].parent } else { none }
   @change(element, property, @get(source, property))
+}
+
+fn PlainStyles.restyle(edit self, element: Element, style: [(Property, u64)]) {
+  for property in copy @properties {
+    if style.last_where(((listed, _)) => listed == property) is some((_, value)) {
+      @set(element, property, value)
+    } else {
+      @unset(element, property)
+    }
+  }
 }
 
 fn PlainStyles.move(edit self, element: Element, parent: Element?) {
@@ -185,6 +200,10 @@ fn Trial.any_parent(edit self) -> Element? {
   if @plain.elements.is_empty() or @rng.below(8) == 0 { none } else { @any_element() }
 }
 
+fn Trial.any_value(edit self, property: Property) -> u64 {
+  [0, 1, largest_value(@plain.layout.places[property.index].field.width)][@rng.below(3)]
+}
+
 fn Trial.add(edit self, parent: Element?) -> Element {
   element = @real.add(parent)
   @plain.add(element, parent)
@@ -203,14 +222,23 @@ fn Trial.write(edit self, element: Element) {
     return @plain.unset(element, property)
   }
 
-  value = [0, 1, largest_value(@plain.layout.places[property.index].field.width)][@rng.below(3)]
+  value = @any_value(property)
   _ = @real.set(element, property, value)
-  @plain.elements[element].own.add(property)
-  @plain.change(element, property, value)
+  @plain.set(element, property, value)
+}
+
+fn Trial.restyle(edit self, element: Element) {
+  style = List.filled_by(@rng.below(6), _ => {
+    property = @busy[@rng.below(@busy.size)]
+    (property, @any_value(property))
+  })
+
+  _ = @real.restyle(element, style)
+  @plain.restyle(element, style)
 }
 
 // Any step may come between a snapshot and its comparison, and some snapshots are kept.
-fn Trial.restyle(edit self, element: Element) {
+fn Trial.change_and_compare(edit self, element: Element) {
   before = @real.snapshot(element)
   @plain.elements[before] = PlainElement {
     parent: none,
@@ -232,10 +260,10 @@ fn Trial.restyle(edit self, element: Element) {
 fn Trial.step(edit self) {
   if @plain.elements.is_empty() { _ = @add(none) }
   (element, parent) = (@any_element(), @any_parent())
-  match @rng.below(24) {
+  match @rng.below(27) {
     0..=4 => _ = @add(parent)
     5 => @remove(element)
-    6..=8 => @restyle(element)
+    6..=8 => @change_and_compare(element)
     9..=11 => {
       @real.join(element)
       @plain.join([element])
@@ -248,6 +276,7 @@ fn Trial.step(edit self) {
       _ = @real.move(element, parent)
       @plain.move(element, parent)
     }
+    15..=17 => @restyle(element)
     else => @write(element)
   }
 }

@@ -54,6 +54,20 @@ test "every call works when the groups or the marks just fill a word, or just do
   expect page.styles.group_count() == 1
 }
 
+test "a restyle drops every own value when the marks just fill a word, or just don't" {
+  var page = new_page(each(0, 1, 63, 64, 65, 127, 128, 129))
+  child = page.styles.add(page.root)
+  _ = page.styles.restyle(child, page.properties.map(property => (property, u64.max_value())))
+  snapshot = page.styles.snapshot(child)
+  _ = page.styles.restyle(snapshot, [])
+  expect page.has_all(child, u64.max_value()) and page.has_all(snapshot, 0)
+
+  _ = page.styles.restyle(child, [])
+  _ = page.styles.move(snapshot, child)
+  page.set_all(page.root, 7)
+  expect page.has_all(child, 7) and page.has_all(snapshot, 7)
+}
+
 // With the root and the hidden top, 62 descendants fill a tile. The largest page frees its groups
 // in several batches.
 test "a change reaches the last element of a wide or a deep page, and removing it frees them all" {

@@ -3,8 +3,8 @@
 
 import random { Rng }
 import stylestore {
-  Declaration, Element, Layout, OwnAncestor, Property, Report, ReportEntry, Styles, ValueChange,
-  Width, Work,
+  Declaration, Element, Layout, OwnAncestor, Property, Report, ReportEntry, Styles, TooWide,
+  ValueChange, Width, Work,
 }
 
 data PlainElement { parent: Element?, own: Map<Int, u64> = Map() }
@@ -148,6 +148,36 @@ fn Trial.write(edit self) {
   }
 }
 
+// The list often repeats a property, and now and then has values that are too wide.
+fn Trial.restyle(edit self, element: Element) {
+  var style = List<(Property, u64)>(), own = Map<Int, u64>(), refusals = List<TooWide>()
+  for _ in 0..@rng.below(7) {
+    index = @busy[@rng.below(@busy.size)]
+    Declaration { name, bits, .. } = @model.declarations[index]
+    is_too_wide = bits < 64 and @rng.below(10) == 0
+    value = if is_too_wide { ones(bits) + 1 } else { any_value(edit @rng, bits) }
+    if is_too_wide { refusals.push(TooWide { name, bits, value }) }
+    style.push((@properties[index], value))
+    own[index] = value
+  }
+
+  before = @model.values(element)
+  (copies, groups) = (@real.copy_count(), @real.group_count())
+  if refusals.is_empty() { @model.elements[element].own = own }
+  after = @model.values(element)
+
+  var refusal: TooWide? = none
+  work = @real.restyle(element, style) catch e {
+    refusal = e
+    :nothing
+  }
+
+  expect refusal == refusals.first() and work == @model.compare(before, after)
+  if before == after {
+    expect @real.copy_count() == copies and @real.group_count() == groups
+  }
+}
+
 // Afterward, two elements whose values are the same share every group.
 fn Trial.join_all(edit self) {
   copies = @real.copy_count()
@@ -165,7 +195,7 @@ fn Trial.join_all(edit self) {
 
 fn Trial.step(edit self) {
   if @model.elements.size < 2 { return @add() }
-  match @rng.below(24) {
+  match @rng.below(27) {
     0..=3 => @add()
     4 => @remove(@any_element())
     5 => @snapshot(@any_element())
@@ -176,6 +206,7 @@ fn Trial.step(edit self) {
     9 => @real.join(@any_element())
     10 => @join_all()
     11..=12 => @move(@any_element())
+    13..=15 => @restyle(@any_element())
     else => @write()
   }
 }

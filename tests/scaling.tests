@@ -73,6 +73,8 @@ test "a call that concerns one element is quick wherever that element is" {
     before = styles.snapshot(element)
     expect styles.set(element, color, 0) == :nothing and styles.unset(element, color) == :nothing
     expect styles.set(element, width, u64(index + 1)) == :geometry
+    expect styles.restyle(element, [(color, 0), (width, u64(index + 2))]) == :geometry
+    expect styles.restyle(element, [(width, u64(index + 1))]) == :geometry
     styles.join(element)
     expect styles.move(element, styles.parent(element)) == :nothing
     expect styles.compare(before, element) == :geometry
@@ -81,6 +83,19 @@ test "a call that concerns one element is quick wherever that element is" {
 
   for element in reverse elements { styles.remove(element) }
   expect styles.group_count() == 1
+}
+
+test "a restyle that keeps an inherited value doesn't visit the descendants" {
+  var layout = Layout.new()
+  color =
+    layout.declare(Declaration { name: "color", bits: 24, work: :repaint, is_inherited: true })
+  var styles = Styles.new(layout)
+  root = styles.add()
+  _ = styles.set(root, color, 5)
+  for _ in 0..page_size {
+    _ = styles.add(root)
+    expect styles.restyle(root, [(color, 1), (color, 5)]) == :nothing
+  }
 }
 
 test "a frame takes time for what it touches, and not for the page or for earlier frames" {
