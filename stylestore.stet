@@ -9,7 +9,7 @@ import ./group
 import ./layout
 import ./ledger { Cell }
 import ./report
-import ./rows { Rows, followers_agree, joined_equals_are_shared, work_between }
+import ./rows { Rows, followers_agree, joined_equals_are_shared, last_listed, work_between }
 import ./tree { NodeId, top }
 
 pub type Declaration = layout.Declaration
@@ -30,7 +30,7 @@ pub type Work = layout.Work
 // The styles of a page's elements. To pass it an element that has been removed is a mistake, and
 // panics.
 pub type Styles { pub readonly layout: Layout, rows: Rows, frame: Frame? = none }
-  claim @rows.is_valid() and @rows.fits(@layout)
+  claim @rows.is_valid() and @rows.fits(@layout) and @rows.has_nothing_pending()
   // An element that hasn't set an inherited property has its parent's value, or else the initial
   // one.
   claim every place in @layout.places {
@@ -229,6 +229,20 @@ pub fn Styles.unset(edit self, element: Element, property: Property) -> Work {
 // that's too wide, and changes nothing.
 pub fn Styles.restyle(edit self, element: Element, style: [(Property, u64)]) -> Work fails TooWide {
   require @has(element), every (property, _) in style { @layout.has(property) }
+
+  claim fails
+    == any (property, value) in style { value >= pow2(@layout.places[property.index].field.width) }
+  claim if fails { identical(self, old self) }
+  claim if succeeds {
+    every property: Property { @has_own(element, property, last_listed(style, property)) }
+  }
+
+  claim @alters_only_heirs(old self, element)
+  claim if succeeds {
+    result == work_between(@layout, old @rows, element.node, @rows, element.node)
+  }
+
+  claim if @rows.has_same_values(old @rows, element.node, @layout) { @has_same_groups(old self) }
 
   for (property, value) in style { @layout.check_width(property, value) }
   @rows.restyle(element.node, style, @layout, edit @frame)

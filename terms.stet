@@ -23,6 +23,19 @@ spec fn Styles.inherits(self, element: Element, property: Property) -> Bool {
   @layout.places.get(property.index) is some(place) and @rows.inherits(element.node, place)
 }
 
+// This is the element's own value for a property. If it's none, the element has the default, and
+// follows its parent if the property is inherited.
+spec fn Styles.has_own(self, element: Element, property: Property, own: u64?) -> Bool {
+  if own is not none {
+    return @value(element, property) == own and not @inherits(element, property)
+  }
+
+  place = @layout.places.get(property.index) else return true
+  @inherits(element, property) == place.is_inherited() and every parent: Element? {
+    if @has_parent(element, parent) { @value(element, property) == @default(parent, property) }
+  }
+}
+
 // Whether an element is the root, or inherits this property from a parent that follows the root.
 spec fn Styles.follows(self, element: Element, root: Element, property: Property) -> Bool {
   @has(element)
@@ -73,6 +86,19 @@ spec fn Styles.alters_only(self, before: Styles, element: Element, property: Pro
           and (other == element or before.inherits(other, property))
       } else if @has(other) {
         @keeps(before, other, each)
+      }
+    }
+  }
+}
+
+// Of the other elements, only its descendants have changed, and only in values that they inherit.
+spec fn Styles.alters_only_heirs(self, before: Styles, element: Element) -> Bool {
+  @has_same_tree(before) and every other: Element {
+    every property: Property {
+      if @has(other) and other != element and not @keeps(before, other, property) {
+        @is_under(other, element)
+          and before.inherits(other, property)
+          and @inherits(other, property)
       }
     }
   }

@@ -172,6 +172,62 @@ internal spec fn Rows.has_only_inherited(self, before: Rows, root: NodeId, layou
   }
 }
 
+// The last value that a list gives a property.
+internal spec fn last_listed(style: [(Property, u64)], property: Property) -> u64? {
+  claim if result is some(value) { style.has((property, value)) }
+
+  (listed, value) = try style.last()
+  if listed == property { value } else { last_listed(style[..style.size - 1], property) }
+}
+
+internal spec fn Rows.has_nothing_pending(self) -> Bool {
+  every value in @pending { value is none }
+}
+
+// All that's pending is the listed values of the properties from this index on.
+spec fn Rows.has_pending(self, style: [(Property, u64)], layout: Layout, first: Int) -> Bool {
+  @pending.size >= layout.places.size and every index, value in @pending {
+    value
+      == if index >= first and layout.places.get(index) is some(place) {
+        last_listed(style, place.property)
+      } else {
+        none
+      }
+  }
+}
+
+spec fn Rows.are_all_up_to_date(self, layout: Layout) -> Bool {
+  every place in layout.places {
+    every node: NodeId { @is_up_to_date(node, place) }
+  }
+}
+
+// This is the node's own value. If it's none, the node inherits or else has the initial value.
+spec fn Rows.has_own(self, node: NodeId, place: Place, own: u64?) -> Bool {
+  if own is none and place.is_inherited() { return @inherits(node, place) }
+  not @inherits(node, place) and @value_of(node, place) == (own else @value_of(top, place))
+}
+
+// Of the other nodes, only the root's descendants have changed, and only in values that they
+// inherit.
+spec fn Rows.alters_only_heirs(self, before: Rows, root: NodeId, layout: Layout) -> Bool {
+  require @tree.is_rooted()
+
+  every place in layout.places {
+    every node: NodeId {
+      if @has_node(node) and node != root {
+        @inherits(node, place) == before.inherits(node, place)
+          and (@value_of(node, place) == before.value_of(node, place)
+            or (@inherits(node, place) and @tree.is_under(node, root)))
+      }
+    }
+  }
+}
+
+spec fn Rows.has_same_groups(self, before: Rows) -> Bool {
+  identical(@pool, before.pool) and identical(@ids, before.ids)
+}
+
 // The root and its followers have this value, and every other value is as it was.
 internal spec fn Rows.has_changed(
   self,

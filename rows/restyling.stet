@@ -11,11 +11,38 @@ internal fn Rows.restyle(
   layout: Layout,
   edit frame: Frame?,
 ) -> Work {
-  @pending.grow_to(layout.places.size, none)
-  for (property, value) in style { @pending[property.index] = value }
+  proved require @is_valid(), @fits(layout), @tree.is_live(node), @are_all_up_to_date(layout)
+  proved require is_tracking(frame, self, layout), @has_nothing_pending()
+  proved require every (property, value) in style {
+    layout.places.get(property.index) is some(place) and value <= place.field.largest()
+  }
+
+  claim is_tracking(frame, self, layout) and is_same_frame(frame, old frame)
+  claim @is_valid() and @fits(layout) and @are_all_up_to_date(layout) and @has_nothing_pending()
+  claim every place in layout.places { @has_own(node, place, last_listed(style, place.property)) }
+  claim @alters_only_heirs(old self, node, layout)
+  claim result == work_between(layout, old self, node, self, node)
+  claim if @has_same_values(old self, node, layout) { @has_same_groups(old self) }
+
+  @list_pending(style, layout)
 
   var work = Work.nothing
   for at, place in layout.places {
+    invariant is_tracking(frame, self, layout) and is_same_frame(frame, old frame)
+    invariant @is_valid() and @fits(layout) and @are_all_up_to_date(layout)
+    invariant @has_pending(style, layout, at)
+    invariant every index, each in layout.places {
+      if index < at {
+        @has_own(node, each, last_listed(style, each.property))
+      } else {
+        @value_of(node, each) == (old self).value_of(node, each)
+      }
+    }
+
+    invariant @alters_only_heirs(old self, node, layout)
+    invariant work == work_between(layout, old self, node, self, node)
+    invariant if @has_same_values(old self, node, layout) { @has_same_groups(old self) }
+
     if @pending[at] is none and not @has_value_to_drop(node, place) { continue }
 
     own = @pending[at].take()
@@ -25,7 +52,24 @@ internal fn Rows.restyle(
   work
 }
 
+inline fn Rows.list_pending(edit self, style: [(Property, u64)], layout: Layout) {
+  proved require @has_nothing_pending(), every (property, _) in style { layout.has(property) }
+
+  claim @has_pending(style, layout, 0)
+
+  @pending.grow_to(layout.places.size, none)
+  for at, (property, value) in style {
+    invariant @has_pending(style[..at], layout, 0)
+
+    @pending[property.index] = value
+  }
+}
+
 inline fn Rows.has_value_to_drop(self, node: NodeId, place: Place) -> Bool {
+  proved require @tree.is_live(node)
+
+  claim result == not @has_own(node, place, none)
+
   if place.is_inherited() { return @is_own(node, place) }
 
   // Most of a node's groups are the initial ones, and needn't be read.
@@ -42,7 +86,28 @@ inline fn Rows.replace_own(
   edit frame: Frame?,
   layout: ProofOnly<Layout>,
 ) -> Work {
+  proved require @is_valid(), @fits(layout), @tree.is_live(node), @are_all_up_to_date(layout)
+  proved require is_tracking(frame, self, layout)
+  proved require layout.places.has(place), own is not some(given) or given <= place.field.largest()
+
+  claim is_tracking(frame, self, layout) and is_same_frame(frame, old frame)
+  claim @is_valid() and @fits(layout) and @are_all_up_to_date(layout)
+  claim @has_own(node, place, own) and @alters_only_heirs(old self, node, layout)
+  claim every other in layout.places {
+    if other != place {
+      @value_of(node, other) == (old self).value_of(node, other)
+        and @inherits(node, other) == (old self).inherits(node, other)
+    }
+  }
+
+  claim if @value_of(node, place) == (old self).value_of(node, place) {
+    result == :nothing and @has_same_groups(old self)
+  } else {
+    result == place.work
+  }
+
   if own is none { @unmark_own(node, place) } else { @mark_own(node, place) }
+  proof still_tracking(frame, old self, self, layout)
   value = own else @value(if place.is_inherited() { @tree.parent(node) } else { top }, place)
   @change(node, place, value, edit frame, layout)
 }
