@@ -30,6 +30,8 @@ internal fn Rows.restyle(
   for at, place in layout.places {
     invariant is_tracking(frame, self, layout) and is_same_frame(frame, old frame)
     invariant @is_valid() and @fits(layout) and @are_all_up_to_date(layout)
+
+    // The earlier properties are done. The rest have their old values, with any new ones pending.
     invariant @has_pending(style, layout, at)
     invariant every index, each in layout.places {
       if index < at {
@@ -41,7 +43,6 @@ internal fn Rows.restyle(
 
     invariant @alters_only_heirs(old self, node, layout)
     invariant work == work_between(layout, old self, node, self, node)
-    invariant if @has_same_values(old self, node, layout) { @has_same_groups(old self) }
 
     if @pending[at] is none and not @has_value_to_drop(node, place) { continue }
 
@@ -58,11 +59,7 @@ inline fn Rows.list_pending(edit self, style: [(Property, u64)], layout: Layout)
   claim @has_pending(style, layout, 0)
 
   @pending.grow_to(layout.places.size, none)
-  for at, (property, value) in style {
-    invariant @has_pending(style[..at], layout, 0)
-
-    @pending[property.index] = value
-  }
+  for (property, value) in style { @pending[property.index] = value }
 }
 
 inline fn Rows.has_value_to_drop(self, node: NodeId, place: Place) -> Bool {
