@@ -38,6 +38,7 @@ A value is an unsigned number, and two are equal if their bits are. Store a floa
 | `get(element, property)` | Returns a value, in constant time whether or not it's inherited. |
 | `set(element, property, value)` | Gives the element its own value. Fails with `TooWide` if that doesn't fit. |
 | `unset(element, property)` | Goes back to the parent's value if the property is inherited, or else to the initial one. |
+| `restyle(element, style)` | Replaces all of its own values with a list of `(property, value)`. Fails with `TooWide`. |
 | `move(element, parent)` | Gives it a new parent, or `none`, to inherit from. Fails with `OwnAncestor`. |
 | `remove(element)` | Removes it and its descendants. |
 | `snapshot(element)` | Adds an element with no parent that keeps the current values. Remove it when you're done. |
@@ -48,11 +49,27 @@ A value is an unsigned number, and two are equal if their bits are. Store a floa
 | `end_frame()` | Ends it, and returns its `Report`. Fails with `NoOpenFrame`. |
 | `has`, `parent`, `shares`, `element_count`, `group_count`, `copy_count` | Say what's stored, and how much of it is shared. |
 
-`set`, `unset` and `move` return the work that they cause, and `work.costlier(other)` combines two of those. A change to an inherited property visits each descendant that follows it, and each one where it stops, so it's fastest to style a parent before adding its children. To rule out a cycle, `move` takes at most a step for each ancestor of the new parent, or for each moved element if those are fewer.
+`set`, `unset`, `restyle` and `move` return the work that they cause, and `work.costlier(other)` combines two of those. A change to an inherited property visits each descendant that follows it, and each one where it stops, so it's fastest to style a parent before adding its children. To rule out a cycle, `move` takes at most a step for each ancestor of the new parent, or for each moved element if those are fewer.
 
 `join` acts on one element. Others that shared its old group, such as its children, keep that group until they're joined too.
 
 Passing a removed element panics. Nothing ties an `Element` or a `Property` to where it came from, so don't use one with an unrelated `Styles` or `Layout`. It could silently read or change something else there.
+
+## Restyling
+When an element's class changes, give `restyle` the values that its rules now come to. You needn't remember what it had. This goes on from the example above:
+
+```stet
+  _ = styles.restyle(link, [(color, 0x00ff00), (width, 50)])
+  work = styles.restyle(link, [(width, 50)])  // It follows the body's color again.
+  Console.print("{styles.get(link, color).hex(6)} {work.name}")  // ff0000 repaint
+  _ = styles.restyle(link, [])  // This clears its style.
+```
+
+- A listed value becomes the element's own. If a property is listed twice, the later value wins.
+- Every other property is unset. It follows the parent if it's inherited and there is one, and otherwise has its initial value. That goes for a snapshot too.
+- The element keeps its parent and its children. Descendants keep their own values, and inherit as usual.
+- It returns the most expensive work of the element's properties that end up different. So giving it the same style again needs `:nothing`, and copies no group.
+- If any value is too wide, even one that a later value overrides, it fails as `set` would for the first of them, and changes nothing.
 
 ## Frames
 Begin a frame, make any calls, and end it to learn which elements ended up different. This goes on from the example above:
@@ -81,7 +98,7 @@ Begin a frame, make any calls, and end it to learn which elements ended up diffe
 | `element_count()` | The number of entries. |
 | `work` | The most expensive work of them all, or `:nothing` if there are none. |
 
-- Only the net change counts, whether it came by a write, a move or inheritance. An element is listed even if its changes need `:nothing`.
+- Only the net change counts, whether it came by a write, a restyle, a move or inheritance. An element is listed even if its changes need `:nothing`.
 - An element or a snapshot that was added in the frame is new, with `:geometry` and no changes. One that's gone isn't listed.
 - The entries have no particular order, but the same calls give the same one.
 - A report is a value of its own, which never changes and uses no group. Its elements may have been removed since, which `styles.has` tells.
@@ -128,21 +145,36 @@ test/frame_costs.stet changes ten inherited properties at the root of 500,000 el
 
 On a million elements, an empty frame takes 10 ns, and one that writes to a random element takes 0.9 µs. A frame keeps a 40-byte note for the first change to each value, and one note serves up to 64 neighboring elements that inherit it. Rewriting a value, or adding and removing an element, ten million times in one frame peaks at under 1 MB. A program with no frames runs as it did before they were added, within the noise.
 
+### The cost of a restyle
+A restyle takes a short step for each declared property and each listed value, and writes only what changes. test/restyle_costs.stet times it against unsetting every property and setting the listed ones. These are the best of five rounds, on the faster machine.
+
+| Properties | Listed values | Element | `restyle` | By hand |
+|-:|-:|-|-:|-:|
+| 600 | 6 | A random one of 100,000 | 1.5 µs | 3.0 µs |
+| 600 | 0 | The only one | 0.7 µs | 2.0 µs |
+| 600 | 600 | The only one | 5.4 µs | 11 µs |
+| 600 | 100,000 | The only one | 0.14 ms | 1.1 ms |
+| 4 | 2 | The only one | 30 ns | 44 ns |
+| 600 | 40 | The root of a million, where passing values down takes all the time | 14 ms | 14 ms |
+
+The first restyle makes one list with room for a value of each property, and later ones reuse it. Elements take no more memory.
+
 ## What's proved
 These hold for every layout, every page and every order of calls. They're proved of the code that runs, with its borrowed groups and its writes in place.
 
 **Values**
 - `get` returns what `set` wrote. After `unset`, and for a new element, it returns the parent's value of an inherited property, or else the initial one. A snapshot starts with its source's values, and inherits none.
 - `set` and `unset` change one property, of that element and the descendants that follow it. Every other value of every element stays as it was.
+- After `restyle`, each listed property has its last listed value, as the element's own, and every other is as it would be after `unset`. No parent changes. Of the other elements, only descendants change, and only in values that they inherit.
 - An element that hasn't set an inherited property always has its parent's value, or the initial one if it has no parent.
 - `move` changes only inherited values, and only in the moved subtree. `add`, `snapshot`, `join` and `join_all` change no existing value or parent. `remove` takes exactly the subtree, alters no other element, and never lets a removed element be mistaken for a new one.
 
 **Work**
 - `compare` returns exactly the most expensive work that was declared for any property whose values differ.
-- `set`, `unset` and `move` return exactly that for the element's values before and after.
+- `set`, `unset`, `restyle` and `move` return exactly that for the element's values before and after.
 
 **Groups**
-- A `set`, `unset` or `move` that leaves the element's values as they were copies no group and changes none. Nor does `add` or `snapshot`.
+- A `set`, `unset`, `restyle` or `move` that leaves the element's values as they were copies no group and changes none. Nor does `add` or `snapshot`.
 - After `join_all`, no two groups are equal. After `join`, the element shares each of its groups with any equal one that's still joined.
 - A group is free exactly when no element uses it and it doesn't hold the initial values, and `group_count` counts the others. A free one is reused before a new one is made.
 - No two properties overlap, and inherited ones are laid out in different groups from the rest. Two such groups may be stored as one while their bits are equal. Each property keeps the size, work, inheritance and initial value that it was declared with.
@@ -154,13 +186,13 @@ These hold for every layout, every page and every order of calls. They're proved
 - `begin_frame` and `end_frame` change no value and no group, and no other call begins or ends a frame. All of the other rules here hold in a frame too, so writing an existing value copies nothing, and no group stays in use for a frame or its report.
 
 **Refusals**
-- `set` fails exactly when the value is too wide, `move` when the new parent is in the element's own subtree, `declare` when the name is taken or the initial value is too wide, `begin_frame` when a frame is open, and `end_frame` when none is. Each then changes nothing.
+- `set` fails exactly when the value is too wide, `restyle` when any listed value is, `move` when the new parent is in the element's own subtree, `declare` when the name is taken or the initial value is too wide, `begin_frame` when a frame is open, and `end_frame` when none is. Each then changes nothing.
 
 The claims are in stylestore.stet, layout.stet and report.stet, and the one about reuse is in pool.stet. terms.stet and proofs/ define their words.
 
 ### Where the proofs stop
 - **They cover calls that return.** That a valid call never panics or loops forever is only tested. Indexes, overflow, removed elements and unknown properties are checked at run time.
 - **How much is shared after a real change is only tested:** that a group is copied only if something else uses it, and just once for all the followers. So are that a group stays joined through calls that don't change it, and that a frame shares and copies the same groups as the calls would without one.
-- **Also only tested** are `element_count`, that the same calls give a report the same order, that a frame doesn't grow with repeated writes, the number in `copy_count`, `layout.name`, the name and numbers in a refusal, that families never share a group, and that a removed element's memory is reused. Speed and memory are only measured.
+- **Also only tested** are `element_count`, that the same calls give a report the same order, that a frame doesn't grow with repeated writes, the number in `copy_count`, `layout.name`, the name and numbers in a refusal, that a restyle's refusal is for the first bad value, that families never share a group, and that a removed element's memory is reused. Speed and memory are only measured.
 
 tests/model.tests runs random steps on random layouts, beside a plain model that has no groups, and checks each frame's report against it. sharing.tests does the same with a plain version that has groups, to check exactly which are shared and copied. tests/edges.tests tries the sizes where words, tiles and batches end. tests/scaling.tests checks that a call on one element, or a small frame, stays quick on a very deep or wide page, and the scripts in test/ run pages of up to a million elements.
