@@ -160,7 +160,7 @@ A restyle takes a short step for each declared property and each listed value, a
 The first restyle makes one list with room for a value of each property, and later ones reuse it. Elements take no more memory.
 
 ## What's proved
-These hold for every layout, every page and every order of calls. They're proved of the code that runs, with its borrowed groups and its writes in place.
+These are proved of the code that runs, for every layout, every page and every order of calls. Their limits are under "Where the proofs stop".
 
 **Values**
 - `get` returns what `set` wrote. After `unset`, and for a new element, it returns the parent's value of an inherited property, or else the initial one. A snapshot starts with its source's values, and inherits none.
@@ -171,11 +171,11 @@ These hold for every layout, every page and every order of calls. They're proved
 
 **Work**
 - `compare` returns exactly the most expensive work that was declared for any property whose values differ.
-- `set`, `unset`, `restyle` and `move` return exactly that for the element's values before and after.
+- `set`, `unset`, `restyle` and `move` return exactly the most expensive work of the element's properties that the call leaves different.
 
 **Groups**
-- A `set`, `unset`, `restyle` or `move` that leaves the element's values as they were copies no group and changes none. Nor does `add` or `snapshot`.
-- After `join_all`, no two groups are equal. After `join`, the element shares each of its groups with any equal one that's still joined.
+- A `set`, `unset`, `restyle` or `move` that leaves all of the element's values as they were copies no group and changes none. Nor does `add` or `snapshot`.
+- After `join_all`, no two groups are equal. After `join`, each of the element's groups counts as joined, and no two joined groups are equal.
 - A group is free exactly when no element uses it and it doesn't hold the initial values, and `group_count` counts the others. A free one is reused before a new one is made.
 - No two properties overlap, and inherited ones are laid out in different groups from the rest. Two such groups may be stored as one while their bits are equal. Each property keeps the size, work, inheritance and initial value that it was declared with.
 
@@ -183,16 +183,28 @@ These hold for every layout, every page and every order of calls. They're proved
 - A report lists exactly the elements that are there at the end, and are new or have a value that differs from the beginning. It lists each once, and says rightly which are new.
 - An entry's work is exactly the most expensive of its differing properties, or geometry if it's new, and the report's is the most expensive of its entries'.
 - `changes` gives exactly the differing properties, each once and in the order declared, with their values at the beginning and the end. A new element has none.
-- `begin_frame` and `end_frame` change no value and no group, and no other call begins or ends a frame. All of the other rules here hold in a frame too, so writing an existing value copies nothing, and no group stays in use for a frame or its report.
+- `begin_frame` and `end_frame` change no value and no group, and no other call begins or ends a frame. No group stays in use for a frame or its report, and all of the other rules here hold in a frame too.
 
 **Refusals**
-- `set` fails exactly when the value is too wide, `restyle` when any listed value is, `move` when the new parent is in the element's own subtree, `declare` when the name is taken or the initial value is too wide, `begin_frame` when a frame is open, and `end_frame` when none is. Each then changes nothing.
+- `set` fails exactly when the value is too wide, and `restyle` when any listed value is.
+- `move` fails exactly when the new parent is the element or one of its descendants.
+- `declare` fails exactly when the name is taken or the initial value is too wide.
+- `begin_frame` fails exactly when a frame is open, and `end_frame` when none is.
+- A call that fails changes nothing.
 
 The claims are in stylestore.stet, layout.stet and report.stet, and the one about reuse is in pool.stet. terms.stet and proofs/ define their words.
 
 ### Where the proofs stop
-- **They cover calls that return.** That a valid call never panics or loops forever is only tested. Indexes, overflow, removed elements and unknown properties are checked at run time.
-- **How much is shared after a real change is only tested:** that a group is copied only if something else uses it, and just once for all the followers. So are that a group stays joined through calls that don't change it, and that a frame shares and copies the same groups as the calls would without one.
-- **Also only tested** are `element_count`, that the same calls give a report the same order, that a frame doesn't grow with repeated writes, the number in `copy_count`, `layout.name`, the name and numbers in a refusal, that a restyle's refusal is for the first bad value, that families never share a group, and that a removed element's memory is reused. Speed and memory are only measured.
+- **They cover calls that return.** That a valid call never panics or loops forever is only tested. Indexes and overflow are checked at run time, and so is that an element hasn't been removed.
+- **They don't protect you from mixing up pages.** An element of another `Styles`, or a property of another `Layout`, may be taken for one of this page's, and the call then reads, changes or removes that one.
+- **How much is shared after a real change is only tested:** that a group is copied only if something else uses it, and just once for all the descendants that follow. If a `restyle` or `move` changes some values, it's only tested that the unchanged ones copy nothing.
+- **That a join lasts is only tested.** A group should count as joined until it's changed or freed, so that a later `join` finds it.
+- **Also only tested:**
+  - A frame shares and copies the same groups as its calls would without one, and doesn't grow with repeated writes. The same calls give a report the same order.
+  - A refusal has the right name and numbers, and a restyle's is for the first bad value.
+  - `element_count`, `copy_count` and `layout.name` give the right answers.
+  - Different families are laid out in different groups.
+  - A removed element's memory is reused.
+- **Speed and memory are only measured.**
 
 tests/model.tests runs random steps on random layouts, beside a plain model that has no groups, and checks each frame's report against it. sharing.tests does the same with a plain version that has groups, to check exactly which are shared and copied. tests/edges.tests tries the sizes where words, tiles and batches end. tests/scaling.tests checks that a call on one element, or a small frame, stays quick on a very deep or wide page, and the scripts in test/ run pages of up to a million elements.
