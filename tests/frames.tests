@@ -157,3 +157,18 @@ test "joining doesn't confuse a frame, and its report keeps no group in use" {
   expect page.styles.group_count() == page.groups_when_empty
   expect page.describe(report) == ["item: geometry, width 100 to 50", "link: repaint, color 7 to 0"]
 }
+
+test "neighbors that get the same write are each reported with their own values" {
+  var page = new_page()
+  (a, b) = (page.add("a", page.body), page.add("b", page.body))
+  (c, d) = (page.add("c", page.body), page.add("d", page.body))
+  _ = page.styles.set(b, page.color, 3)
+
+  page.styles.begin_frame()
+  for element in [d, a, c, b] { _ = page.styles.set(element, page.color, 7) }
+  _ = page.styles.set(c, page.color, 0)
+  page.styles.remove(d)
+  _ = page.styles.set(page.add("e", page.body), page.color, 7)
+  expect page.describe(page.styles.end_frame())
+    == ["a: repaint, color 0 to 7", "b: repaint, color 3 to 7", "e: geometry, new"]
+}
