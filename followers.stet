@@ -5,16 +5,14 @@ part proofs/followers
 
 import masks { bitmask_x64 }
 import ./marks { Marks, nodes_per_tile }
-import ./set_bits { SetBits, with_bit_if }
+import ./node_set { NodeSet, covers }
+import ./set_bits { SetBits }
 import ./tree { NodeId, Tree, has_no_repeats, top }
 import ./walk { Walk, walk_lookahead }
 
 // The changed node, and the marks that say if a node has its own value and if it holds the group.
 // Only a frame needs a list of all the followers.
 internal data Change { root: NodeId, own_bit: u32, held_bit: u32, lists_followers: Bool }
-
-// Some of a tile's nodes, with a bit for each.
-internal data TileMask { tile: u32, nodes: u64 }
 
 // These are kept from one change to the next, to reuse their memory.
 internal data Affected {
@@ -25,7 +23,7 @@ internal data Affected {
   borrowers: List<NodeId> = [],
 
   // The root and all of its followers, if they were asked for.
-  followers: List<TileMask> = [],
+  followers: NodeSet = NodeSet.new(),
   stack: List<NodeId> = [],
 }
 
@@ -53,33 +51,10 @@ inline fn Affected.start(edit self, change: Change) {
 }
 
 internal fn Affected.list_only(edit self, root: NodeId) {
-  claim every node: NodeId { covers(@followers, node) == (node == root) }
+  claim every node: NodeId { covers(@followers.masks, node) == (node == root) }
 
   @followers.clear()
-  add_node(edit @followers, root)
-}
-
-fn add_node(edit masks: List<TileMask>, node: NodeId) {
-  claim every each: NodeId {
-    covers(masks, each) == (covers(old masks, each) or each == node)
-  }
-
-  (tile, bit) = (node / nodes_per_tile, node % nodes_per_tile)
-  if edit masks.last() is some(last) and last.tile == tile {
-    last.nodes = with_bit_if(last.nodes, bit, true)
-  } else {
-    masks.push(TileMask { tile, nodes: with_bit_if(0, bit, true) })
-  }
-}
-
-inline fn add_tile(edit masks: List<TileMask>, first: NodeId, nodes: u64) {
-  proved require first % nodes_per_tile == 0
-
-  claim every node: NodeId {
-    covers(masks, node) == (covers(old masks, node) or has_bit(nodes, node - first))
-  }
-
-  if nodes != 0 { masks.push(TileMask { tile: first / nodes_per_tile, nodes }) }
+  @followers.add(root)
 }
 
 // Returns false if it ran out of steps.
@@ -121,7 +96,7 @@ inline fn Affected.walk(edit self, tree: Tree, marks: Marks, change: Change, ste
     cursor.step(tree, edit @stack, enters: not owns)
     if owns and not holds { @borrowers.push(node) }
     if holds and not owns { @holders.push(node) }
-    if change.lists_followers and not owns { add_node(edit @followers, node) }
+    if change.lists_followers and not owns { @followers.add(node) }
   }
 
   false
@@ -154,7 +129,7 @@ simd fn Affected.sweep(edit self, tree: Tree, marks: Marks, change: Change) {
     below_follower = sweep_tile(edit states, tree, marks, change, first, owning)
     push_each(edit @holders, first, below_follower & holding & ~owning)
     push_each(edit @borrowers, first, below_follower & owning & ~holding)
-    if change.lists_followers { add_tile(edit @followers, first, below_follower & ~owning) }
+    if change.lists_followers { @followers.add_tile(first, below_follower & ~owning) }
   }
 }
 

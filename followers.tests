@@ -1,8 +1,16 @@
 import random
+import ./node_set { tiles_per_block }
 import ./walk { is_within }
 
 fn Affected.follower_nodes(self) -> List<NodeId> {
-  @followers.flat_map(mask => SetBits(mask.nodes).map(bit => u32(mask.tile * nodes_per_tile + bit)))
+  var nodes = List<NodeId>()
+  for mask in @followers.masks {
+    for lane, word in mask.nodes {
+      push_each(edit nodes, u32((mask.block * tiles_per_block + lane) * nodes_per_tile), word)
+    }
+  }
+
+  nodes
 }
 
 fn climbs_to_root(tree: Tree, marks: Marks, change: Change, node: NodeId) -> Bool {

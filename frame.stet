@@ -7,9 +7,9 @@
 part proofs/frame
 
 import masks { first_set_bit }
-import ./followers { TileMask, covers }
 import ./layout { Layout, Place, Property, Work }
 import ./marks { nodes_per_tile }
+import ./node_set { BlockMask, covers, tiles_per_block }
 import ./report {
   Difference, Noted, Report, ReportEntry, ValueChange, are_apart, are_in_order, look_up,
   needs_means_changed, noted,
@@ -67,14 +67,18 @@ internal fn Frame.note_added(edit self, node: NodeId) {
   notes.added = with_bit_if(notes.added, node % nodes_per_tile, true)
 }
 
-internal fn Frame.note_change(edit self, masks: [TileMask], change: ValueChange, work: Work) {
+internal fn Frame.note_change(edit self, masks: [BlockMask], change: ValueChange, work: Work) {
   claim @has_noted(old self, masks, change, work)
 
   for at, mask in masks {
     invariant @has_noted(old self, masks[..at], change, work)
 
-    edit notes = @tiles.get_or_insert(mask.tile, Notes {})
-    notes.note(Difference { nodes: mask.nodes, change, work })
+    for lane, nodes in mask.nodes {
+      if nodes == 0 { continue }
+
+      edit notes = @tiles.get_or_insert(u32(mask.block * tiles_per_block + lane), Notes {})
+      notes.note(Difference { nodes, change, work })
+    }
   }
 }
 

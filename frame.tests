@@ -20,7 +20,7 @@ test "a frame doesn't grow as the same values are rewritten, and elements come a
     _ = rows.change(root, place, u64(value % 3), edit frame, proof_only(layout))
     rows.remove(added)
 
-    // There are two tiles, each with a mask and a first change. A sweep gives the root its own.
-    expect frame?.item_count() == 7
+    // There are two tiles, each with a mask and a first change.
+    expect frame?.item_count() == 6
   }
 }

@@ -9,13 +9,14 @@ part rows/comparing, rows/joining, rows/moving, rows/removing, rows/restyling, r
 part proofs/rows
 
 import masks { Lane64, bitmask_x64 }
-import ./followers { Affected, Change, covers, is_follower, same_followers }
+import ./followers { Affected, Change, is_follower, same_followers }
 import ./frame { Frame, is_same_frame, is_tracking, still_tracking, tracking_change }
 import ./grid { Grid }
 import ./group { Field, GroupId, Words, bits_per_word }
 import ./layout { Layout, Place, Property, Slot, Work, work_for }
 import ./ledger { Cell }
 import ./marks { Marks }
+import ./node_set { covers }
 import ./pool { Holder, Pool, are_distinct, is_among }
 import ./report { ValueChange }
 import ./set_bits { SetBits, Slots, first_bits, has_slot, has_slot_bit, slot_bit, with_bit_if }

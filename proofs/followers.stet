@@ -50,14 +50,8 @@ spec fn Affected.lists_rightly(
   @holders.has(node) == (node == change.root or (is_found and holds and not owns))
     and @borrowers.has(node) == (is_found and owns and not holds)
     and if change.lists_followers {
-      covers(@followers, node) == (node == change.root or (is_found and not owns))
+      covers(@followers.masks, node) == (node == change.root or (is_found and not owns))
     }
-}
-
-internal spec fn covers(masks: [TileMask], node: NodeId) -> Bool {
-  any mask in masks {
-    mask.tile == node / nodes_per_tile and has_bit(mask.nodes, node % nodes_per_tile)
-  }
 }
 
 spec fn are_right(states: [u8], tree: Tree, marks: Marks, change: Change) -> Bool {

@@ -81,7 +81,7 @@ spec fn Notes.has_noted(self, earlier: Notes, difference: Difference) -> Bool {
 internal spec fn Frame.has_noted(
   self,
   earlier: Frame,
-  masks: [TileMask],
+  masks: [BlockMask],
   change: ValueChange,
   work: Work,
 ) -> Bool {
@@ -158,7 +158,7 @@ internal proof fn tracking_change(
   before: Rows,
   rows: Rows,
   layout: Layout,
-  masks: [TileMask],
+  masks: [BlockMask],
   place: Place,
   change: ValueChange,
 ) {

@@ -266,7 +266,7 @@ spec fn Rows.lists_followers(self, root: NodeId, place: Place) -> Bool {
   require @tree.is_rooted()
 
   every node: NodeId {
-    covers(@affected.followers, node) == @follows(node, root, place)
+    covers(@affected.followers.masks, node) == @follows(node, root, place)
   }
 }
 

@@ -45,7 +45,10 @@ internal inline fn Rows.change(
   if change.before == value { return :nothing }
 
   @write(node, place, value, lists_followers: frame is not none)
-  if edit frame is some(open) { open.note_change(@affected.followers, change, place.work) }
+  if edit frame is some(open) {
+    open.note_change(@affected.followers.masks, change, place.work)
+  }
+
   prove is_tracking(frame, self, layout) by {
     followers_agree(old self, node, place)
     prove every each: NodeId {
@@ -55,7 +58,16 @@ internal inline fn Rows.change(
     }
 
     prove @has_changed(old self, node, place, value)
-    tracking_change(old frame, frame, old self, self, layout, @affected.followers, place, change)
+    tracking_change(
+      old frame,
+      frame,
+      old self,
+      self,
+      layout,
+      @affected.followers.masks,
+      place,
+      change,
+    )
   }
 
   place.work

@@ -1,0 +1,79 @@
+// A set of nodes, with one mask for each block of neighbors, in whatever order they're added.
+
+import ./marks { nodes_per_tile }
+import ./set_bits { with_bit_if }
+import ./tree { NodeId }
+
+internal const tiles_per_block = 8
+
+// A tile's position in its block.
+internal type Lane = Int where 0 <= it < tiles_per_block
+
+// Some of a block's nodes, with a word for each tile and a bit for each node.
+internal type Lanes = [u64; tiles_per_block]
+internal data BlockMask { block: u32, nodes: Lanes }
+
+internal const no_nodes: Lanes = [0; tiles_per_block]
+
+internal inline fn block_of(node: NodeId) -> u32 { node / nodes_per_tile / tiles_per_block }
+
+internal inline fn lane_of(node: NodeId) -> Lane { node / nodes_per_tile % tiles_per_block }
+
+internal type NodeSet {
+  internal readonly masks: List<BlockMask> = [],
+
+  // Where each block's mask last was. That's checked before it's used, so it needn't be cleared.
+  positions: List<u32> = [],
+}
+
+internal fn NodeSet.new() -> NodeSet { NodeSet {} }
+
+internal inline fn NodeSet.clear(edit self) {
+  claim every node: NodeId { not covers(@masks, node) }
+
+  @masks.clear()
+}
+
+internal inline fn NodeSet.add(edit self, node: NodeId) {
+  claim every each: NodeId {
+    covers(@masks, each) == (covers(old @masks, each) or each == node)
+  }
+
+  @add_tile(node - node % nodes_per_tile, with_bit_if(0, node % nodes_per_tile, true))
+}
+
+// Adds some of the tile that begins at `first`.
+internal inline fn NodeSet.add_tile(edit self, first: NodeId, nodes: u64) {
+  proved require first % nodes_per_tile == 0
+
+  claim every node: NodeId {
+    covers(@masks, node) == (covers(old @masks, node) or has_bit(nodes, node - first))
+  }
+
+  if nodes == 0 { return }
+
+  at = @find_or_add(block_of(first))
+  @masks[at].nodes[lane_of(first)] |= nodes
+}
+
+inline fn NodeSet.find_or_add(edit self, block: u32) -> u32 {
+  claim @masks.get(result)?.block == block
+  claim every node: NodeId { covers(@masks, node) == covers(old @masks, node) }
+
+  if block >= @positions.size { @positions.grow_to(block + 1, 0) }
+  if @masks.get(@positions[block])?.block != block {
+    @positions[block] = u32(@masks.size)
+    @masks.push(BlockMask { block, nodes: no_nodes })
+  }
+
+  @positions[block]
+}
+
+// Whether a mask of this node's block has it.
+internal spec fn has_node(nodes: Lanes, node: NodeId) -> Bool {
+  has_bit(nodes[lane_of(node)], node % nodes_per_tile)
+}
+
+internal spec fn covers(masks: [BlockMask], node: NodeId) -> Bool {
+  any mask in masks { mask.block == block_of(node) and has_node(mask.nodes, node) }
+}
