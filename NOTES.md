@@ -19,6 +19,9 @@ None.
 10. An ended frame leaves no group in use.
 11. After a restyle, the element has the listed values, and nothing is left of its earlier style.
 12. A refused restyle changes nothing.
+13. When a page's elements all get the same changes, a frame's memory is about the same in whatever
+    order they were added, moved or written.
+14. A report gives each element exactly its own differing values, however like its neighbors' they are.
 
 ## Other rules
 - Writing an inherited value makes it the element's own, even if it already had that value, so it
@@ -41,7 +44,11 @@ None.
 - `Styles.new` takes its own copy of the layout. Using a property that was declared later panics.
 - Ids have 32 bits, so adding more than about 4 billion live elements or groups panics.
 - A frame's time follows what its calls touch, and its memory the elements and values that they
-  touch, however many writes there were. For a theme change, it takes less of both than snapshots.
+  touch, however many writes there were.
+- On a large page whose elements all get the same changes, a frame takes no more memory than
+  snapshots, and at most one and a half times as long. That holds for each such job that README.md
+  measures, with up to 150 properties of 24 bits. For ten properties at the root it takes less of
+  both. Other work may cost more with a frame, such as giving every element different values.
 - A program that never begins a frame pays no time or memory for them.
 - `report.changes` panics on an index that has no entry.
 - A restyle writes only the value that each property ends with. One that it drops and lists again, or

@@ -47,14 +47,7 @@ inline fn Affected.start(edit self, change: Change) {
   @holders.clear()
   @holders.push(change.root)
   @borrowers.clear()
-  if change.lists_followers { @list_only(change.root) }
-}
-
-internal fn Affected.list_only(edit self, root: NodeId) {
-  claim every node: NodeId { covers(@followers.masks, node) == (node == root) }
-
-  @followers.clear()
-  @followers.add(root)
+  if change.lists_followers { @followers.reset_to(change.root) }
 }
 
 // Returns false if it ran out of steps.

@@ -2,14 +2,17 @@
 //
 // It notes the first change to each value, and at the end rereads those that were changed again.
 // The notes are of values and not groups, so a frame changes nothing about how groups are shared.
-// The followers of a change all had the same value, so one note serves up to a tile of them.
 
 part proofs/frame
 
 import masks { first_set_bit }
+import ./first_changes { FirstChanges }
 import ./layout { Layout, Place, Property, Work }
 import ./marks { nodes_per_tile }
-import ./node_set { BlockMask, covers, tiles_per_block }
+import ./node_set {
+  BlockMask, Lane, Lanes, block_of, covers, either, has_node, lane_of, no_nodes, tiles_per_block,
+  without,
+}
 import ./report {
   Difference, Noted, Report, ReportEntry, ValueChange, are_apart, are_in_order, look_up,
   needs_means_changed, noted,
@@ -30,28 +33,22 @@ NoOpenFrame is Shown {
   fn text(self) -> Text { "there's no open frame to end" }
 }
 
-// What's known about one tile. Each mask has a bit for each of its nodes.
-type Notes {
-  added: u64 = 0,
-
-  // The first change to each value, and for each property, the nodes that have had one.
-  first_changes: List<Difference> = [],
-  changed: Map<Property, u64> = Map(),
+// What's known about one block.
+type Block {
+  added: Lanes = no_nodes,
+  first_changes: FirstChanges = FirstChanges.new(),
 
   // The nodes that have had some value changed again.
-  rewritten: u64 = 0,
+  rewritten: Lanes = no_nodes,
 }
+
+// The same for one of its tiles, as it's read at the end.
+type Notes { added: u64, first_changes: List<Difference>, rewritten: u64 }
   claim are_apart(@first_changes)
-  claim every property: Property {
-    every bit in 0..nodes_per_tile {
-      has_bit(@changed.get(property) else 0, bit)
-        == any each in @first_changes { each.concerns(bit, property) }
-    }
-  }
 
 internal type Frame {
-  // Only the tiles that were touched are here.
-  tiles: Map<u32, Notes> = Map(),
+  // Only the blocks that were touched are here.
+  blocks: Map<u32, Block> = Map(),
 
   // The page when the frame began, for claims to compare with.
   internal readonly start: ProofOnly<Rows>,
@@ -63,33 +60,20 @@ internal fn Frame.new(start: ProofOnly<Rows>) -> Frame { Frame { start } }
 internal fn Frame.note_added(edit self, node: NodeId) {
   claim @has_noted_added(old self, node)
 
-  edit notes = @tiles.get_or_insert(node / nodes_per_tile, Notes {})
-  notes.added = with_bit_if(notes.added, node % nodes_per_tile, true)
+  edit added = @blocks.get_or_insert_by(block_of(node), () => Block {}).added[lane_of(node)]
+  added = with_bit_if(added, node % nodes_per_tile, true)
 }
 
-internal fn Frame.note_change(edit self, masks: [BlockMask], change: ValueChange, work: Work) {
+internal simd fn Frame.note_change(edit self, masks: [BlockMask], change: ValueChange, work: Work) {
   claim @has_noted(old self, masks, change, work)
 
   for at, mask in masks {
     invariant @has_noted(old self, masks[..at], change, work)
 
-    for lane, nodes in mask.nodes {
-      if nodes == 0 { continue }
-
-      edit notes = @tiles.get_or_insert(u32(mask.block * tiles_per_block + lane), Notes {})
-      notes.note(Difference { nodes, change, work })
-    }
+    edit block = @blocks.get_or_insert_by(mask.block, () => Block {})
+    repeated = block.first_changes.add(without(mask.nodes, block.added), change, work)
+    block.rewritten = either(block.rewritten, repeated)
   }
-}
-
-fn Notes.note(edit self, difference: Difference) {
-  claim @has_noted(old self, difference)
-
-  edit changed = @changed.get_or_insert(difference.change.property, 0)
-  nodes = difference.nodes & ~changed & ~@added
-  @rewritten |= difference.nodes & changed
-  changed |= nodes
-  if nodes != 0 { @first_changes.push(Difference { ..difference, nodes }) }
 }
 
 internal fn Frame.report(take self, rows: Rows, layout: Layout) -> Report {
@@ -97,45 +81,33 @@ internal fn Frame.report(take self, rows: Rows, layout: Layout) -> Report {
 
   claim is_exact(result, old @start, rows, layout)
 
-  spec frame = self
+  // Each block is freed once it's read, so that the report can use its memory.
   var report = Report.new()
-  tiles = (take @tiles).into_list()
-  spec all = tiles
-  for at, (tile, notes) in take tiles {
-    // The report is complete for the tiles that are done, and has nothing about the others.
-    invariant every later in all[at..] { not report.has_tile(later.0) }
-    invariant every entry in report.entries { frame.is_right_entry(report, entry, rows) }
-    invariant every node: NodeId {
-      (any later in all[at..] { later.0 == node / nodes_per_tile })
-        or frame.has_reported(report, node, rows, layout)
-    }
-
-    live = rows.tree.live_from(Int(tile) * nodes_per_tile)
-    new_nodes = live & notes.added
-    differences = notes.into_differences(tile, live, rows, layout)
-    report.add_tile(rows.tree, tile, new_nodes, differences)
-    prove identical(frame.tiles.get(tile), all[at].1)
-
-    prove every node: NodeId {
-      if node / nodes_per_tile == tile {
-        has_bit(live, node % nodes_per_tile) == rows.tree.is_live(node)
-      }
-    }
-
-    prove every node: NodeId {
-      if node / nodes_per_tile == tile {
-        has_bit(new_nodes, node % nodes_per_tile)
-          == (rows.tree.is_live(node) and frame.is_added(node))
-      }
-    }
-
-    prove every node: NodeId {
-      if node / nodes_per_tile == tile { frame.has_reported(report, node, rows, layout) }
-    }
-  }
-
-  proof report_is_exact(frame, report, rows, layout)
+  blocks = (take @blocks).into_list()
+  for (number, block) in take blocks { block.add_to(edit report, number, rows, layout) }
   report
+}
+
+fn Block.add_to(self, edit report: Report, number: u32, rows: Rows, layout: Layout) {
+  touched = either(@added, @first_changes.nodes())
+  for lane in 0..tiles_per_block {
+    if touched[lane] == 0 { continue }
+
+    tile = u32(number * tiles_per_block + lane)
+    live = rows.tree.live_among(Int(tile) * nodes_per_tile, touched[lane])
+    notes = Notes {
+      added: @added[lane],
+      first_changes: @first_changes.in_tile(lane),
+      rewritten: @rewritten[lane],
+    }
+
+    report.add_tile(
+      rows.tree,
+      tile,
+      live & @added[lane],
+      notes.into_differences(tile, live, rows, layout),
+    )
+  }
 }
 
 // A first change is also the net change, unless its node was rewritten.
@@ -170,6 +142,8 @@ fn Notes.into_differences(
           == if is_done { @net_change(tile, bit, property, rows, layout) } else { none }
       }
     }
+
+    if each.nodes & rewritten == 0 { continue }
 
     add_reread(
       edit reread,

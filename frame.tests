@@ -2,9 +2,14 @@ import ./layout { Declaration }
 import ./rows { Rows }
 import ./tree { top }
 
-// How many items there are in all of its maps and lists.
+// Counts its blocks, and the changes that each tile has a note of.
 fn Frame.item_count(self) -> Int {
-  @tiles.map((_, notes) => 1 + notes.changed.size + notes.first_changes.size).sum()
+  var count = @blocks.size
+  for _, block in @blocks {
+    for lane in 0..tiles_per_block { count += block.first_changes.in_tile(lane).size }
+  }
+
+  count
 }
 
 test "a frame doesn't grow as the same values are rewritten, and elements come and go" {
@@ -20,7 +25,7 @@ test "a frame doesn't grow as the same values are rewritten, and elements come a
     _ = rows.change(root, place, u64(value % 3), edit frame, proof_only(layout))
     rows.remove(added)
 
-    // There are two tiles, each with a mask and a first change.
-    expect frame?.item_count() == 6
+    // There's one block, and one change for all of its tiles.
+    expect frame?.item_count() == 1 + tiles_per_block
   }
 }

@@ -19,6 +19,31 @@ internal inline fn block_of(node: NodeId) -> u32 { node / nodes_per_tile / tiles
 
 internal inline fn lane_of(node: NodeId) -> Lane { node / nodes_per_tile % tiles_per_block }
 
+internal inline fn either(a: Lanes, b: Lanes) -> Lanes {
+  claim every lane: Lane { result[lane] == a[lane] | b[lane] }
+
+  var nodes = no_nodes
+  for lane in 0..tiles_per_block { nodes[lane] = a[lane] | b[lane] }
+  nodes
+}
+
+internal inline fn without(a: Lanes, b: Lanes) -> Lanes {
+  claim every lane: Lane { result[lane] == a[lane] & ~b[lane] }
+
+  var nodes = no_nodes
+  for lane in 0..tiles_per_block { nodes[lane] = a[lane] & ~b[lane] }
+  nodes
+}
+
+// This is quicker than ==, which makes a call.
+internal inline fn is_empty(nodes: Lanes) -> Bool {
+  claim result == (nodes == no_nodes)
+
+  var found: u64 = 0
+  for word in nodes { found |= word }
+  found == 0
+}
+
 internal type NodeSet {
   internal readonly masks: List<BlockMask> = [],
 
@@ -28,10 +53,19 @@ internal type NodeSet {
 
 internal fn NodeSet.new() -> NodeSet { NodeSet {} }
 
-internal inline fn NodeSet.clear(edit self) {
-  claim every node: NodeId { not covers(@masks, node) }
+internal inline fn NodeSet.reset_to(edit self, node: NodeId) {
+  claim every each: NodeId { covers(@masks, each) == (each == node) }
+
+  // A vector that's stored a word at a time is slow to read back.
+  var nodes = no_nodes
+  bit = with_bit_if(0, node % nodes_per_tile, true)
+  for lane in 0..tiles_per_block {
+    nodes[lane] = if lane == lane_of(node) { bit } else { 0 }
+  }
 
   @masks.clear()
+  at = @find_or_add(block_of(node))
+  @masks[at].nodes = nodes
 }
 
 internal inline fn NodeSet.add(edit self, node: NodeId) {

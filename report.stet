@@ -22,8 +22,9 @@ pub type Report {
   // The most expensive work of any entry.
   pub readonly work: Work = :nothing,
 
-  // Each tile's are in the order that their properties were declared.
-  differences: Map<u32, List<Difference>> = Map(),
+  // Each tile's are in the order that their properties were declared. A tile shares the list of
+  // the one that was added before it, if they're equal.
+  differences: Map<u32, Frozen<List<Difference>>> = Map(),
 }
   // No element is listed twice.
   claim every i, a in @entries {
@@ -33,7 +34,7 @@ pub type Report {
     any entry in @entries { entry.work == :geometry },
     any entry in @entries { entry.work == :repaint },
   )
-  claim every _, differences in @differences { are_in_order(differences) }
+  claim every _, differences in @differences { are_in_order(differences.value) }
 
 internal fn Report.new() -> Report { Report {} }
 
@@ -53,7 +54,7 @@ pub fn Report.changes(self, index: Int) -> List<ValueChange> {
 
   node = @entries[index].element.node
   differences = @differences.get(node / nodes_per_tile) else return []
-  differences.filter_map(each => if is_bit_set(each.nodes, node % nodes_per_tile) {
+  differences.value.filter_map(each => if is_bit_set(each.nodes, node % nodes_per_tile) {
     each.change
   } else {
     none
@@ -148,7 +149,19 @@ internal fn Report.add_tile(
     @work = @work.costlier(work)
   }
 
-  if not differences.is_empty() { @differences[tile] = differences }
+  if not differences.is_empty() { @differences[tile] = @shared(differences) }
+}
+
+fn Report.shared(self, take differences: List<Difference>) -> Frozen<List<Difference>> {
+  claim result.value == old differences
+
+  last = @differences.size - 1
+  if last >= 0 and @differences.value_at(last).value == differences {
+    return @differences.value_at(last)
+  }
+
+  differences.shrink_to_fit()
+  Frozen.of(differences)
 }
 
 fn nodes_needing(differences: [Difference], work: Work) -> u64 {

@@ -2,7 +2,7 @@
 
 part proofs/tree
 
-import masks { bitmask_x64 }
+import ./set_bits { SetBits, with_bit_if }
 
 // Refers to an element. Nothing ties it to its tree, so use it only with the one that it came from.
 pub type Element { internal readonly node: NodeId, internal readonly generation: u32 }
@@ -63,13 +63,18 @@ internal fn Tree.element(self, node: NodeId) -> Element {
   Element { node, generation: @nodes[node].generation }
 }
 
-// A mask of which of the 64 nodes from this one on are elements.
-internal fn Tree.live_from(self, first: Size) -> u64 {
+// Which of these nodes are elements. Both masks have a bit for each of the 64 from `first` on.
+internal fn Tree.live_among(self, first: Size, nodes: u64) -> u64 {
   claim every node: NodeId {
-    has_bit(result, node - first) == (first <= node < first + 64 and @is_live(node))
+    has_bit(result, node - first) == (has_bit(nodes, node - first) and @is_live(node))
   }
 
-  bitmask_x64(at => @nodes.get(first + at) is some(node) and node.generation % 2 == 1)
+  var live: u64 = 0
+  for bit in SetBits(nodes) {
+    live = with_bit_if(live, bit, @nodes[first + bit].generation % 2 == 1)
+  }
+
+  live
 }
 
 internal fn Tree.parent(self, node: NodeId) -> NodeId { @parents[node] }

@@ -44,40 +44,23 @@ spec fn Frame.knows_value(self, node: NodeId, place: Place, rows: Rows) -> Bool 
 }
 
 spec fn Frame.is_added(self, node: NodeId) -> Bool {
-  @tiles.get(node / nodes_per_tile) is some(notes) and has_bit(notes.added, node % nodes_per_tile)
+  @blocks.get(block_of(node)) is some(block) and has_node(block.added, node)
 }
 
 spec fn Frame.is_rewritten(self, node: NodeId) -> Bool {
-  @tiles.get(node / nodes_per_tile) is some(notes)
-    and has_bit(notes.rewritten, node % nodes_per_tile)
+  @blocks.get(block_of(node)) is some(block) and has_node(block.rewritten, node)
 }
 
 spec fn Frame.first_change(self, node: NodeId, property: Property) -> Noted? {
-  (try @tiles.get(node / nodes_per_tile)).first_change(node % nodes_per_tile, property)
+  block = try @blocks.get(block_of(node))
+  block.first_changes.get(lane_of(node), node % nodes_per_tile, property)
 }
 
 spec fn Notes.first_change(self, bit: Int, property: Property) -> Noted? {
   look_up(@first_changes, bit, property)
 }
 
-// These notes are the earlier ones, and this change to those nodes.
-spec fn Notes.has_noted(self, earlier: Notes, difference: Difference) -> Bool {
-  every bit in 0..nodes_per_tile {
-    is_reached = has_bit(difference.nodes, bit)
-    is_first = earlier.first_change(bit, difference.change.property) is none
-    has_bit(@rewritten, bit) == (has_bit(earlier.rewritten, bit) or (is_reached and not is_first))
-      and every property: Property {
-        @first_change(bit, property)
-          == if difference.concerns(bit, property) and is_first and not has_bit(@added, bit) {
-            noted(difference.change, difference.work)
-          } else {
-            earlier.first_change(bit, property)
-          }
-      }
-  }
-}
-
-// The same, for a whole frame.
+// This frame is the earlier one, and this change to those nodes.
 internal spec fn Frame.has_noted(
   self,
   earlier: Frame,
@@ -235,12 +218,10 @@ spec fn Frame.net_change(
   rows: Rows,
   layout: Layout,
 ) -> Noted? {
-  (tile, bit) = (node / nodes_per_tile, node % nodes_per_tile)
-  if rows.tree.is_live(node) {
-    (try @tiles.get(tile)).net_change(tile, bit, property, rows, layout)
-  } else {
-    none
-  }
+  if not rows.tree.is_live(node) or @is_added(node) { return none }
+  first = try @first_change(node, property)
+  if not @is_rewritten(node) { return first }
+  reread_change(first, rows.value_of(node, try layout.places.get(property.index)))
 }
 
 spec fn Frame.has_reported(self, report: Report, node: NodeId, rows: Rows, layout: Layout) -> Bool {

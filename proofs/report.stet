@@ -48,7 +48,7 @@ internal spec fn look_up(differences: [Difference], bit: Int, property: Property
 }
 
 internal spec fn Report.change_of(self, node: NodeId, property: Property) -> Noted? {
-  look_up(try @differences.get(node / nodes_per_tile), node % nodes_per_tile, property)
+  look_up((try @differences.get(node / nodes_per_tile)).value, node % nodes_per_tile, property)
 }
 
 // Whether `changes` gives this one for that node's entry.
@@ -61,7 +61,7 @@ internal spec fn Report.says(self, node: NodeId, change: ValueChange) -> Bool {
 internal spec fn Report.needs(self, node: NodeId, work: Work) -> Bool {
   opaque
   @differences.get(node / nodes_per_tile) is some(differences)
-    and is_needed(differences, node % nodes_per_tile, work)
+    and is_needed(differences.value, node % nodes_per_tile, work)
 }
 
 spec fn is_needed(differences: [Difference], bit: Int, work: Work) -> Bool {

@@ -84,7 +84,7 @@ simd fn Rows.write(edit self, node: NodeId, place: Place, value: u64, lists_foll
   if place.is_inherited() & @tree.has_children(node) {
     @pass_down(node, place, value, lists_followers)
   } else {
-    if lists_followers { @affected.list_only(node) }
+    if lists_followers { @affected.followers.reset_to(node) }
     @write_alone(Cell(node, place.slot), place.field, value)
     prove every each: NodeId { @follows(each, node, place) == (each == node) } by {
       if place.is_inherited() { leaf_is_its_subtree(@tree, node, each) }

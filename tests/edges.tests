@@ -107,8 +107,8 @@ test "a change reaches the end of a chain in which each parent is newer than its
   expect page.has_all(deepest, 7) and page.styles.copy_count() == 1
 }
 
-test "a report reaches the last element of a tile, and the last property of a word" {
-  (count, is_deep) = (each(61, 62, 63, 126, 127), each(true, false))
+test "a report reaches the last element of a tile or a block, and the last property of a word" {
+  (count, is_deep) = (each(61, 62, 63, 126, 127, 510, 511), each(true, false))
   var page = new_page(each(1, 65)), elements: List<Element> = [page.root]
   for at in 0..count {
     elements.push(page.styles.add(elements[if is_deep { at } else { 0 }]))

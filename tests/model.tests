@@ -317,3 +317,22 @@ test "a larger page's report does too, and the same calls give the same order" (
   var twin = copy trial
   expect trial.run_frame(steps: 12).entries == twin.run_frame(steps: 12).entries
 }
+
+test "so does that of a page of several blocks, with many writes of a few values" (seed: u64) {
+  var trial = new_trial(seed)
+  for _ in 0..1100 {
+    trial.add()
+    if trial.rng.below(4) == 0 { trial.write() }
+  }
+
+  start = trial.model
+  trial.real.begin_frame()
+  for _ in 0..1000 { trial.write() }
+  for _ in 0..3 {
+    trial.move(trial.any_element())
+    trial.remove(trial.any_element())
+    trial.add()
+  }
+
+  expect contents(trial.real.end_frame()) == trial.expected_since(start)
+}
