@@ -22,6 +22,8 @@ None.
 13. When a page's elements all get the same changes, a frame's memory is about the same in whatever
     order they were added, moved or written.
 14. A report gives each element exactly its own differing values, however like its neighbors' they are.
+15. Joining everything on a small page is quick however large the page once was, and still leaves no
+    two groups equal.
 
 ## Other rules
 - Writing an inherited value makes it the element's own, even if it already had that value, so it
@@ -41,6 +43,7 @@ None.
   Otherwise the group is changed in place, however many elements share it, and `copy_count` stays.
 - Joining goes by a group's bits alone, so one group can serve different properties, and
   `group_count` can be less than `groups_per_element`.
+- The first `join_all` after a large removal may still take time for what was removed.
 - `Styles.new` takes its own copy of the layout. Using a property that was declared later panics.
 - Ids have 32 bits, so adding more than about 4 billion live elements or groups panics.
 - A frame's time follows what its calls touch, and its memory the elements and values that they

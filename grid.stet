@@ -74,15 +74,20 @@ internal inline fn Grid.blend_row(edit self, parent: NodeId, node: NodeId, masks
   }
 }
 
-// Replaces each id with its successor.
-internal fn Grid.redirect(edit self, successors: [GroupId]) {
+// Replaces each id with its successor, in these nodes' rows, or else in all of them.
+internal fn Grid.redirect(edit self, successors: [GroupId], nodes: [NodeId]?) {
   claim every node: NodeId {
     every slot in 0..@slot_count {
-      if @has(node) { successors.get((old self).at(node, slot)) == @at(node, slot) }
+      if @has(node) and (nodes is not some(given) or given.has(node)) {
+        successors.get((old self).at(node, slot)) == @at(node, slot)
+      }
     }
   }
 
-  replace_each(edit @ids, successors)
+  listed = nodes else return replace_each(edit @ids, successors)
+  for node in listed {
+    for edit id in @ids[@cell(node, 0)..][..@slot_count] { id = successors[id] }
+  }
 }
 
 inline fn replace_each(edit ids: [GroupId], successors: [GroupId]) {

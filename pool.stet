@@ -7,6 +7,7 @@ import masks { Lane64 }
 import ./directory { Directory }
 import ./group { Field, GroupId, Words, storing_again, zeros }
 import ./ledger { Cell, Ledger, holders_are_counted, only_holder }
+import ./roster { Roster }
 import ./set_bits { SetBits, with_bit_if }
 
 // How many items ahead a loop prefetches.
@@ -21,6 +22,11 @@ internal type Pool {
   // These are kept apart from the words, so that a read or a comparison doesn't load them.
   holder_counts: List<Size> = [],
   vacant: List<GroupId> = [],
+  roster: Roster = Roster.new(),
+
+  // For each group that was in use when `join_all` last began, the one that took its holders, or
+  // else itself.
+  internal readonly successors: List<GroupId> = [],
 
   // The groups that others are joined to. One is taken off when it's changed or freed, so a join
   // only has to look up the groups that were written since the last one.
@@ -345,89 +351,70 @@ internal inline fn Pool.trade_for_equal(
   equal
 }
 
-// Joins every group. Returns the group that stands for each one now, or none if none was freed.
-internal fn Pool.join_all(edit self) -> List<GroupId>? {
+// Joins every group, and returns whether that freed any.
+internal fn Pool.join_all(edit self) -> Bool {
   proved require @is_valid()
 
   claim @is_valid()
-  claim if result is some(successors) {
-    @has_joined(old self, successors, 0, pow2(32))
-  } else {
-    every cell: Cell {
-      @held_by(cell) == (old self).held_by(cell) and (@held_by(cell) is none or @holds_joined(cell))
+  claim every cell: Cell { @has_joined(old self, cell) }
+  claim result or every cell: Cell { @held_by(cell) == (old self).held_by(cell) }
+
+  @roster.update(@groups.size, @vacant, id => @holder_counts[id] > 0)
+  @successors.grow_to(@groups.size, 0)
+  count = @roster.ids()?.size else @groups.size
+  var batch: [GroupId; 64] = [0; 64], has_freed = false
+  for block in 0..count.ceil_div(64) {
+    first = block * 64
+    size = min(64, count - first)
+    if @roster.ids() is some(ids) {
+      batch[..size].copy_from(ids[first..first + size])
+    } else {
+      for at in 0..size { batch[at] = u32(first + at) }
     }
+
+    if @join_batch(batch[..size]) { has_freed = true }
   }
 
-  var successors = List.filled_by(@groups.size, id => u32(id)), has_freed = false
-  for block in 0..@groups.size.ceil_div(64) {
-    invariant @is_valid() and @has_joined(old self, successors, 0, block * 64)
-    invariant every id, successor in successors {
-      successor == id or (has_freed and id < block * 64)
-    }
-
-    if @join_block(block * 64, edit successors) { has_freed = true }
-  }
-
-  if has_freed { successors } else { none }
+  has_freed
 }
 
-// Joins the 64 groups from this id on, and returns whether that freed any.
-simd fn Pool.join_block(edit self, first: Size, edit successors: [GroupId]) -> Bool {
-  proved require @is_valid(), successors.size == @groups.size
-  proved require every id in first..successors.size { successors[id] == id }
+// The list is kept while groups are dormant, since a new one would take time for each of those too.
+internal fn Pool.release_successors(edit self) {
+  proved require @is_valid()
 
-  claim @is_valid() and @has_joined(old self, successors, first, first + 64)
-  claim every id: Int {
-    if (old self).is_joined(id) {
-      @is_joined(id) and successors.get(id) == (old successors).get(id)
-    }
-  }
+  claim @is_valid()
 
-  claim every id, successor in successors {
-    successor == (old successors)[id] or (result and first <= id < first + 64)
-  }
+  if @roster.ids() is none { @successors = [] }
+}
 
-  freed = @find_equals(successors[first..], @used_in_block(first))
-  spec searched = self
+// Joins those of these groups that are in use, and returns whether that freed any.
+simd fn Pool.join_batch(edit self, ids: [GroupId]) -> Bool {
+  require ids.size <= 64
+
+  for id in ids { @successors[id] = id }
+  freed = @find_equals(ids, @used_among(ids))
   for bit in SetBits(freed) {
-    invariant @is_valid() and every id: Int { @is_joined(id) == searched.is_joined(id) }
-    invariant every k in 0..64 {
-      if has_bit(_rest.mask, k) { has_bit(freed, k) and @is_used(first + k) }
-    }
-
-    invariant every id, successor in successors {
-      is_done = has_bit(freed, id - first) and not has_bit(_rest.mask, id - first)
-      successor == if is_done { @listed.found[id - first] } else { (old successors)[id] }
-    }
-
-    invariant every cell: Cell {
-      @held_by(cell)
-        == if searched.held_by(cell) is some(id) and id >= first {
-          successors.get(id)
-        } else {
-          searched.held_by(cell)
-        }
-    }
-
-    (id, equal) = (u32(first + bit), @listed.found[bit])
+    (id, equal) = (ids[bit], @listed.found[bit])
     @hand_over(id, equal)
-    successors[id] = equal
+    @successors[id] = equal
   }
 
   freed != 0
 }
 
-inline fn Pool.used_in_block(self, first: Size) -> u64 {
-  proved require @is_valid()
+inline fn Pool.used_among(self, ids: [GroupId]) -> u64 {
+  proved require @is_valid(), ids.size <= 64
 
-  claim every bit in 0..64 { has_bit(result, bit) == @is_used(first + bit) }
+  claim every bit in 0..64 {
+    has_bit(result, bit) == (bit < ids.size and @is_used(ids[bit]))
+  }
 
   var used: u64 = 0
-  for bit, count in @holder_counts[first..].first_items(64) {
-    invariant every k in 0..64 { has_bit(used, k) == (k < bit and @is_used(first + k)) }
+  for bit, id in ids {
+    invariant every k in 0..64 { has_bit(used, k) == (k < bit and @is_used(ids[k])) }
 
-    used = with_bit_if(used, bit, count > 0)
-    @groups.prefetch(first + 64 + bit)
+    used = with_bit_if(used, bit, @holder_counts[id] > 0)
+    @groups.prefetch(Int(id) + 64)
   }
 
   used
@@ -483,7 +470,7 @@ inline fn Pool.allocate(edit self, cell: Cell) -> GroupId {
     or every id in 0..old @groups.size { (old self).is_used(id) }
 
   if @vacant.get(@vacant.size - 8) is some(later) { @prefetch(later) }
-  id = @vacant.pop() else { @grow() }
+  id = @roster.reuse(edit @vacant) else { @grow() }
   @holder_counts[id] = 1
   @ledger = proof_only(@ledger.with_hold(cell, id))
   id

@@ -95,8 +95,8 @@ test "nothing is joined to a group that has since been changed or freed" {
 test "joining every group leaves one of each, and keeps the words of each reference" {
   var pool = Pool.new()
   originals = List.filled_by(1000, n => pool.add(cell(n), [u64(n % 300); 8]))
-  successors = pool.join_all() else panic("some of the groups are equal")
-  references = originals.map(id => successors[id])
+  expect pool.join_all()
+  references = originals.map(id => pool.successors[id])
   expect pool.size() == 300
   for n, id in references {
     expect pool.groups[id] == [u64(n % 300); 8]

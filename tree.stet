@@ -2,6 +2,7 @@
 
 part proofs/tree
 
+import ./roster { Roster }
 import ./set_bits { SetBits, with_bit_if }
 
 // Refers to an element. Nothing ties it to its tree, so use it only with the one that it came from.
@@ -43,6 +44,7 @@ internal type Tree {
   // A vacant node's parent is the top.
   internal readonly parents: List<NodeId> = [top],
   vacant: List<NodeId> = [],
+  internal readonly roster: Roster = Roster.new(),
   internal readonly size: Size = 0,
   order: ProofOnly<Order> = proof_only(Order {}),
 }
@@ -121,7 +123,7 @@ internal fn Tree.add(edit self, parent: NodeId) -> Element {
     node == result.node or (old self).rank(node) == @rank(node) < @rank(result.node)
   }
 
-  node = @vacant.pop() else { @add_node() }
+  node = @roster.reuse(edit @vacant) else { @add_node() }
   @nodes[node] = Node { generation: @nodes[node].generation + 1 }
   @order = proof_only(@order.with_highest(node))
   @link(node, parent)
@@ -172,6 +174,10 @@ internal inline fn Tree.remove_leaf(edit self, node: NodeId) {
   @unlink(node)
   @size -= 1
   @vacate(node)
+}
+
+internal fn Tree.update_roster(edit self) {
+  @roster.update(@nodes.size, @vacant, node => node == top or @nodes[node].generation % 2 == 1)
 }
 
 // This takes in the next few nodes, which tend to be its descendants.

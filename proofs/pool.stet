@@ -173,24 +173,12 @@ internal spec fn Pool.has_found_equal(self, id: GroupId, bit: Int) -> Bool {
     and @words(equal) == @words(id)
 }
 
-// Each holder of a group from `first` to `end` now holds its successor, which is an equal group
-// that's joined. No other holder has moved.
-internal spec fn Pool.has_joined(
-  self,
-  before: Pool,
-  successors: [GroupId],
-  first: Int,
-  end: Int,
-) -> Bool {
-  every cell: Cell {
-    if before.held_by(cell) is some(id) and first <= id < end {
-      @held_by(cell) == successors.get(id)
-        and @holds_joined(cell)
-        and @words_of(cell) == before.words_of(cell)
-    } else {
-      @held_by(cell) == before.held_by(cell)
-    }
-  }
+// If a cell held a group, it now holds its successor, which is an equal group that's joined.
+internal spec fn Pool.has_joined(self, before: Pool, cell: Cell) -> Bool {
+  id = before.held_by(cell) else return @held_by(cell) is none
+  @held_by(cell) == @successors.get(id)
+    and @holds_joined(cell)
+    and @words_of(cell) == before.words_of(cell)
 }
 
 proof fn vacant_ones_are_counted(pool: Pool, end: Int) {

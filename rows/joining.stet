@@ -142,6 +142,7 @@ internal fn Rows.join_all(edit self) {
   claim @is_valid() and @has_only_joined(old self) and @is_all_joined()
 
   @end_loan()
+  @tree.update_roster()
   @join_every_group()
 }
 
@@ -157,5 +158,6 @@ fn Rows.join_every_group(edit self) {
     }
   }
 
-  if @pool.join_all() is some(successors) { @ids.redirect(successors) }
+  if @pool.join_all() { @ids.redirect(@pool.successors, @tree.roster.ids()) }
+  @pool.release_successors()
 }
