@@ -5,7 +5,7 @@
 
 part proofs/first_changes
 
-import ./layout { Property, Work }
+import ./layout { Layout, Property }
 import ./marks { nodes_per_tile }
 import ./node_set { Lane, Lanes, either, is_empty, no_nodes, tiles_per_block, without }
 import ./report { Difference, Noted, ValueChange, are_apart, look_up, noted }
@@ -16,13 +16,12 @@ const longest_search = 8
 // This is past the end of any list of exceptions.
 const nowhere = u32.max_value()
 
-data Values { before: u64, after: u64 }
+internal data Values { before: u64, after: u64 }
 
 // One property's changes. The nodes have the usual values, unless they're in an exception.
 data Column {
   nodes: Lanes = no_nodes,
   usual: Values,
-  work: Work,
 
   // For each tile, the position of the exception where a search starts.
   latest: [u32; tiles_per_block] = [nowhere; tiles_per_block],
@@ -37,6 +36,15 @@ internal type FirstChanges {
   // A list for each tile, once any has one.
   exceptions: List<List<Exception>> = [],
 }
+  claim every list in @exceptions { are_separate(list) }
+  claim every lane: Lane {
+    every bit in 0..nodes_per_tile {
+      every property: Property {
+        exception_in(@exceptions, lane, bit, property) is none
+          or (@columns.get(property) is some(column) and has_bit(column.nodes[lane], bit))
+      }
+    }
+  }
 
 internal fn FirstChanges.new() -> FirstChanges {
   claim every lane: Lane {
@@ -52,19 +60,19 @@ internal fn FirstChanges.new() -> FirstChanges {
 internal inline fn FirstChanges.add(
   edit self,
   nodes: Lanes,
-  change: ValueChange,
-  work: Work,
+  property: Property,
+  values: Values,
 ) -> Lanes {
   claim every lane: Lane {
     every bit in 0..nodes_per_tile {
-      is_first = (old self).get(lane, bit, change.property) is none
+      is_first = (old self).get(lane, bit, property) is none
       has_bit(result[lane], bit) == (has_bit(nodes[lane], bit) and not is_first)
-        and every property: Property {
-          @get(lane, bit, property)
-            == if has_bit(nodes[lane], bit) and property == change.property and is_first {
-              noted(change, work)
+        and every each: Property {
+          @get(lane, bit, each)
+            == if has_bit(nodes[lane], bit) and each == property and is_first {
+              values
             } else {
-              (old self).get(lane, bit, property)
+              (old self).get(lane, bit, each)
             }
         }
     }
@@ -72,27 +80,63 @@ internal inline fn FirstChanges.add(
 
   if is_empty(nodes) { return no_nodes }
 
-  ValueChange { property, before, after } = change
-  values = Values { before, after }
-  edit column = @columns.get_or_insert_by(property, () => Column { usual: values, work })
+  edit column = @columns.get_or_insert_by(property, () => Column { usual: values })
   first = without(nodes, column.nodes)
   repeated = without(nodes, first)
   column.nodes = either(column.nodes, first)
-  if values == column.usual or is_empty(first) { return repeated }
-
-  @exceptions.grow_to(tiles_per_block, [])
-  for lane, edit latest in column.latest {
-    if first[lane] == 0 { continue }
-
-    exception = Exception { nodes: first[lane], property, values, next: latest }
-    latest = add_exception(edit @exceptions[lane], exception)
+  if values != column.usual and not is_empty(first) {
+    add_exceptions(edit @exceptions, edit column.latest, first, property, values)
   }
 
   repeated
 }
 
+inline fn add_exceptions(
+  edit lists: List<List<Exception>>,
+  edit latest: [u32; tiles_per_block],
+  nodes: Lanes,
+  property: Property,
+  values: Values,
+) {
+  proved require every list in lists { are_separate(list) }
+  proved require every lane: Lane {
+    every bit in 0..nodes_per_tile {
+      if has_bit(nodes[lane], bit) { exception_in(lists, lane, bit, property) is none }
+    }
+  }
+
+  claim has_excepted(lists, old lists, nodes, tiles_per_block, property, values)
+
+  lists.grow_to(tiles_per_block, [])
+  for lane in 0..tiles_per_block {
+    invariant has_excepted(lists, old lists, nodes, lane, property, values)
+
+    if nodes[lane] == 0 { continue }
+
+    exception = Exception { nodes: nodes[lane], property, values, next: latest[lane] }
+    latest[lane] = add_exception(edit lists[lane], exception)
+  }
+}
+
 // Returns where the next search should start.
 fn add_exception(edit exceptions: List<Exception>, exception: Exception) -> u32 {
+  proved require are_separate(exceptions)
+  proved require every bit in 0..nodes_per_tile {
+    if has_bit(exception.nodes, bit) { exception_for(exceptions, bit, exception.property) is none }
+  }
+
+  claim are_separate(exceptions)
+  claim every bit in 0..nodes_per_tile {
+    every property: Property {
+      exception_for(exceptions, bit, property)
+        == if exception.concerns(bit, property) {
+          exception.values
+        } else {
+          exception_for(old exceptions, bit, property)
+        }
+    }
+  }
+
   var at = exception.next
   for _ in 0..longest_search {
     edit other = exceptions.get(at) else break
@@ -114,28 +158,53 @@ fn add_exception(edit exceptions: List<Exception>, exception: Exception) -> u32 
 
 // The nodes that have had any change.
 internal fn FirstChanges.nodes(self) -> Lanes {
+  claim every lane: Lane {
+    every bit in 0..nodes_per_tile {
+      every property: Property {
+        @get(lane, bit, property) is none or has_bit(result[lane], bit)
+      }
+    }
+  }
+
   var nodes = no_nodes
   for _, column in @columns { nodes = either(nodes, column.nodes) }
   nodes
 }
 
 // A tile's changes, some of which may have no nodes.
-internal fn FirstChanges.in_tile(self, lane: Lane) -> List<Difference> {
+internal fn FirstChanges.in_tile(self, lane: Lane, layout: Layout) -> List<Difference> {
+  claim are_apart(result)
+  claim every bit in 0..nodes_per_tile {
+    every property: Property {
+      look_up(result, bit, property) == with_work(@get(lane, bit, property), property, layout)
+    }
+  }
+
   var differences = @columns.map((property, column) => {
-    column.usual.difference(column.nodes[lane], property, column.work)
+    column.usual.difference(column.nodes[lane], property, layout)
   })
 
   exceptions = @exceptions.get(lane) else return differences
   differences.reserve_exact(exceptions.size)
-  for each in exceptions {
+  for done, each in exceptions {
+    invariant differences.size == @columns.size + done
+    invariant every k in 0..@columns.size {
+      @is_usual(differences[k], k, lane, exceptions[..done], layout)
+    }
+
+    invariant every k in 0..done {
+      exceptions[k].is_given_by(differences[@columns.size + k], layout)
+    }
+
     at = @columns.position(each.property) else panic("an exception has a column")
     differences[at].nodes &= ~each.nodes
-    differences.push(each.values.difference(each.nodes, each.property, differences[at].work))
+    differences.push(each.values.difference(each.nodes, each.property, layout))
   }
 
   differences
 }
 
-inline fn Values.difference(self, nodes: u64, property: Property, work: Work) -> Difference {
+inline fn Values.difference(self, nodes: u64, property: Property, layout: Layout) -> Difference {
+  work = layout.places[property.index].work
   Difference { nodes, change: ValueChange { property, before: @before, after: @after }, work }
 }

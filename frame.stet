@@ -6,7 +6,7 @@
 part proofs/frame
 
 import masks { first_set_bit }
-import ./first_changes { FirstChanges }
+import ./first_changes { FirstChanges, Values, with_work }
 import ./layout { Layout, Place, Property, Work }
 import ./marks { nodes_per_tile }
 import ./node_set {
@@ -42,8 +42,8 @@ type Block {
   rewritten: Lanes = no_nodes,
 }
 
-// The same for one of its tiles, as it's read at the end.
-type Notes { added: u64, first_changes: List<Difference>, rewritten: u64 }
+// The same for one of its tiles, as it's read at the end. A touched node was added or changed.
+type Notes { added: u64, first_changes: List<Difference>, rewritten: u64, touched: u64 }
   claim are_apart(@first_changes)
 
 internal type Frame {
@@ -64,16 +64,24 @@ internal fn Frame.note_added(edit self, node: NodeId) {
   added = with_bit_if(added, node % nodes_per_tile, true)
 }
 
-internal simd fn Frame.note_change(edit self, masks: [BlockMask], change: ValueChange, work: Work) {
-  claim @has_noted(old self, masks, change, work)
+internal simd fn Frame.note_change(edit self, masks: [BlockMask], change: ValueChange) {
+  claim @has_noted(old self, masks, change)
 
   for at, mask in masks {
-    invariant @has_noted(old self, masks[..at], change, work)
+    invariant @has_noted(old self, masks[..at], change)
 
-    edit block = @blocks.get_or_insert_by(mask.block, () => Block {})
-    repeated = block.first_changes.add(without(mask.nodes, block.added), change, work)
-    block.rewritten = either(block.rewritten, repeated)
+    @note_in_block(mask, change)
   }
+}
+
+inline fn Frame.note_in_block(edit self, mask: BlockMask, change: ValueChange) {
+  claim every node: NodeId { @has_noted_for(old self, node, mask.has(node), change) }
+
+  ValueChange { property, before, after } = change
+  edit block = @blocks.get_or_insert_by(mask.block, () => Block {})
+  nodes = without(mask.nodes, block.added)
+  repeated = block.first_changes.add(nodes, property, Values { before, after })
+  block.rewritten = either(block.rewritten, repeated)
 }
 
 internal fn Frame.report(take self, rows: Rows, layout: Layout) -> Report {
@@ -82,31 +90,122 @@ internal fn Frame.report(take self, rows: Rows, layout: Layout) -> Report {
   claim is_exact(result, old @start, rows, layout)
 
   // Each block is freed once it's read, so that the report can use its memory.
+  spec frame = self
   var report = Report.new()
   blocks = (take @blocks).into_list()
-  for (number, block) in take blocks { block.add_to(edit report, number, rows, layout) }
+  spec all = blocks
+  for at, (number, block) in take blocks {
+    // The report is complete for the blocks that are done, and has nothing about the others.
+    invariant every later in all[at..] {
+      every tile: u32 {
+        tile / tiles_per_block != later.0 or not report.has_tile(tile)
+      }
+    }
+
+    invariant every entry in report.entries { frame.is_right_entry(report, entry, rows) }
+    invariant every node: NodeId {
+      (any later in all[at..] { later.0 == block_of(node) })
+        or frame.has_reported(report, node, rows, layout)
+    }
+
+    prove identical(frame.blocks.get(number), all[at].1)
+    block.add_to(edit report, number, rows, layout, proof_only(frame))
+  }
+
+  proof report_is_exact(frame, report, rows, layout)
   report
 }
 
-fn Block.add_to(self, edit report: Report, number: u32, rows: Rows, layout: Layout) {
+fn Block.add_to(
+  self,
+  edit report: Report,
+  number: u32,
+  rows: Rows,
+  layout: Layout,
+  frame: ProofOnly<Frame>,
+) {
+  proved require identical(frame.blocks.get(number), self)
+  proved require every tile: u32 {
+    tile / tiles_per_block != number or not report.has_tile(tile)
+  }
+
+  proved require every entry in report.entries { frame.is_right_entry(report, entry, rows) }
+
+  claim frame.has_added_tiles(
+    report,
+    old report,
+    number * tiles_per_block,
+    tiles_per_block,
+    rows,
+    layout,
+  )
+
   touched = either(@added, @first_changes.nodes())
   for lane in 0..tiles_per_block {
-    if touched[lane] == 0 { continue }
+    invariant frame.has_added_tiles(
+      report,
+      old report,
+      number * tiles_per_block,
+      lane,
+      rows,
+      layout,
+    )
 
-    tile = u32(number * tiles_per_block + lane)
-    live = rows.tree.live_among(Int(tile) * nodes_per_tile, touched[lane])
-    notes = Notes {
-      added: @added[lane],
-      first_changes: @first_changes.in_tile(lane),
-      rewritten: @rewritten[lane],
+    prove every node: NodeId {
+      if node / nodes_per_tile == number * tiles_per_block + lane {
+        block_of(node) == number and lane_of(node) == lane
+      }
     }
 
-    report.add_tile(
-      rows.tree,
-      tile,
-      live & @added[lane],
-      notes.into_differences(tile, live, rows, layout),
-    )
+    if touched[lane] == 0 { continue }
+
+    notes = Notes {
+      added: @added[lane],
+      first_changes: @first_changes.in_tile(lane, layout),
+      rewritten: @rewritten[lane],
+      touched: touched[lane],
+    }
+
+    notes.add_to(edit report, u32(number * tiles_per_block + lane), rows, layout, frame)
+  }
+}
+
+inline fn Notes.add_to(
+  take self,
+  edit report: Report,
+  tile: u32,
+  rows: Rows,
+  layout: Layout,
+  frame: ProofOnly<Frame>,
+) {
+  proved require every node: NodeId {
+    node / nodes_per_tile != tile or @agree_with(frame, node, layout)
+  }
+
+  proved require not report.has_tile(tile)
+  proved require every entry in report.entries { frame.is_right_entry(report, entry, rows) }
+
+  claim frame.has_added_tiles(report, old report, tile, 1, rows, layout)
+
+  live = rows.tree.live_among(Int(tile) * nodes_per_tile, @touched)
+  new_nodes = live & @added
+  prove every node: NodeId {
+    if node / nodes_per_tile == tile {
+      has_bit(live, node % nodes_per_tile)
+        == (rows.tree.is_live(node) and has_bit(@touched, node % nodes_per_tile))
+    }
+  }
+
+  prove every node: NodeId {
+    if node / nodes_per_tile == tile {
+      has_bit(new_nodes, node % nodes_per_tile)
+        == (rows.tree.is_live(node) and frame.is_added(node))
+    }
+  }
+
+  report.add_tile(rows.tree, tile, new_nodes, @into_differences(tile, live, rows, layout))
+  prove every node: NodeId {
+    if node / nodes_per_tile == tile { frame.has_reported(report, node, rows, layout) }
   }
 }
 

@@ -1,7 +1,7 @@
 // A row of group ids for each node, with one id for each slot.
 
 import ./group { GroupId }
-import ./tree { NodeId, top }
+import ./tree { NodeId, has_no_repeats, top }
 
 internal type Grid { ids: List<GroupId>, internal readonly slot_count: u32 }
 
@@ -76,6 +76,8 @@ internal inline fn Grid.blend_row(edit self, parent: NodeId, node: NodeId, masks
 
 // Replaces each id with its successor, in these nodes' rows, or else in all of them.
 internal fn Grid.redirect(edit self, successors: [GroupId], nodes: [NodeId]?) {
+  proved require nodes is not some(given) or has_no_repeats(given)
+
   claim every node: NodeId {
     every slot in 0..@slot_count {
       if @has(node) and (nodes is not some(given) or given.has(node)) {
@@ -85,9 +87,25 @@ internal fn Grid.redirect(edit self, successors: [GroupId], nodes: [NodeId]?) {
   }
 
   listed = nodes else return replace_each(edit @ids, successors)
-  for node in listed {
-    for edit id in @ids[@cell(node, 0)..][..@slot_count] { id = successors[id] }
+  for at, node in listed {
+    invariant every each: NodeId {
+      every slot in 0..@slot_count {
+        before = (old self).at(each, slot)
+        @at(each, slot) == if listed[..at].has(each) { successors.get(before) } else { before }
+      }
+    }
+
+    @redirect_row(node, successors)
   }
+}
+
+inline fn Grid.redirect_row(edit self, node: NodeId, successors: [GroupId]) {
+  claim @differs_only_at(old self, node)
+  claim every slot in 0..@slot_count {
+    successors.get((old self).at(node, slot)) == @at(node, slot)
+  }
+
+  for edit id in @ids[@cell(node, 0)..][..@slot_count] { id = successors[id] }
 }
 
 inline fn replace_each(edit ids: [GroupId], successors: [GroupId]) {

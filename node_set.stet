@@ -108,6 +108,10 @@ internal spec fn has_node(nodes: Lanes, node: NodeId) -> Bool {
   has_bit(nodes[lane_of(node)], node % nodes_per_tile)
 }
 
+internal spec fn BlockMask.has(self, node: NodeId) -> Bool {
+  @block == block_of(node) and has_node(@nodes, node)
+}
+
 internal spec fn covers(masks: [BlockMask], node: NodeId) -> Bool {
-  any mask in masks { mask.block == block_of(node) and has_node(mask.nodes, node) }
+  any mask in masks { mask.has(node) }
 }

@@ -9,6 +9,7 @@ import ./group { Field, GroupId, Words, storing_again, zeros }
 import ./ledger { Cell, Ledger, holders_are_counted, only_holder }
 import ./roster { Roster }
 import ./set_bits { SetBits, with_bit_if }
+import ./tree { has_no_repeats }
 
 // How many items ahead a loop prefetches.
 const lookahead = 24
@@ -359,23 +360,35 @@ internal fn Pool.join_all(edit self) -> Bool {
   claim every cell: Cell { @has_joined(old self, cell) }
   claim result or every cell: Cell { @held_by(cell) == (old self).held_by(cell) }
 
-  @roster.update(@groups.size, @vacant, id => @holder_counts[id] > 0)
+  @update_roster()
   @successors.grow_to(@groups.size, 0)
-  count = @roster.ids()?.size else @groups.size
   var batch: [GroupId; 64] = [0; 64], has_freed = false
-  for block in 0..count.ceil_div(64) {
-    first = block * 64
-    size = min(64, count - first)
-    if @roster.ids() is some(ids) {
-      batch[..size].copy_from(ids[first..first + size])
-    } else {
-      for at in 0..size { batch[at] = u32(first + at) }
+  spec all = @roster.order(@groups.size)
+  for block in 0..@roster.count(@groups.size).ceil_div(64) {
+    invariant @is_valid()
+    invariant every cell: Cell {
+      if (old self).held_by(cell) is some(id) and all.first_items(block * 64).has(id) {
+        @has_joined(old self, cell)
+      } else {
+        @held_by(cell) == (old self).held_by(cell)
+      }
     }
 
+    invariant has_freed or every cell: Cell { @held_by(cell) == (old self).held_by(cell) }
+
+    size = @roster.fill(edit batch, block * 64, @groups.size)
     if @join_batch(batch[..size]) { has_freed = true }
   }
 
   has_freed
+}
+
+fn Pool.update_roster(edit self) {
+  proved require @is_valid()
+
+  claim @is_valid()
+
+  @roster.update(@groups.size, @vacant, id => @holder_counts[id] > 0)
 }
 
 // The list is kept while groups are dormant, since a new one would take time for each of those too.
@@ -389,11 +402,60 @@ internal fn Pool.release_successors(edit self) {
 
 // Joins those of these groups that are in use, and returns whether that freed any.
 simd fn Pool.join_batch(edit self, ids: [GroupId]) -> Bool {
-  require ids.size <= 64
+  proved require @is_valid(), ids.size <= 64, has_no_repeats(ids)
 
-  for id in ids { @successors[id] = id }
+  claim @is_valid()
+  claim every cell: Cell {
+    if (old self).held_by(cell) is some(id) and ids.has(id) { @has_joined(old self, cell) }
+  }
+
+  claim every cell: Cell {
+    @held_by(cell) == (old self).held_by(cell)
+      or (result
+        and (old self).held_by(cell) is some(id)
+        and ids.has(id)
+        and not (old self).is_joined(id))
+  }
+
+  claim every id: GroupId {
+    (ids.has(id) or @successors.get(id) == (old @successors).get(id))
+      and if (old self).is_joined(id) { @is_joined(id) }
+  }
+
+  for at, id in ids {
+    invariant every each: GroupId {
+      @successors.get(each) == if ids[..at].has(each) { each } else { (old @successors).get(each) }
+    }
+
+    @successors[id] = id
+  }
+
   freed = @find_equals(ids, @used_among(ids))
+  spec searched = self
   for bit in SetBits(freed) {
+    invariant @is_valid() and every id: Int { @is_joined(id) == searched.is_joined(id) }
+    invariant every k in 0..64 {
+      if has_bit(_rest.mask, k) { has_bit(freed, k) and k < ids.size and @is_used(ids[k]) }
+    }
+
+    invariant every id: GroupId {
+      ids.has(id) or @successors.get(id) == (old @successors).get(id)
+    }
+
+    invariant every k, id in ids {
+      is_done = has_bit(freed, k) and not has_bit(_rest.mask, k)
+      @successors.get(id) == if is_done { @listed.found[k] } else { id }
+    }
+
+    invariant every cell: Cell {
+      @held_by(cell)
+        == if searched.held_by(cell) is some(id) and ids.has(id) {
+          @successors.get(id)
+        } else {
+          searched.held_by(cell)
+        }
+    }
+
     (id, equal) = (ids[bit], @listed.found[bit])
     @hand_over(id, equal)
     @successors[id] = equal

@@ -50,7 +50,8 @@ internal type Tree {
 }
 
 internal fn Tree.new() -> Tree {
-  claim result.is_valid() and every node: NodeId { result.generation(node) == 0 }
+  claim result.is_valid() and result.visits_every_element()
+  claim every node: NodeId { result.generation(node) == 0 }
 
   Tree {}
 }
@@ -73,6 +74,15 @@ internal fn Tree.live_among(self, first: Size, nodes: u64) -> u64 {
 
   var live: u64 = 0
   for bit in SetBits(nodes) {
+    invariant every k in 0..64 {
+      if has_bit(_rest.mask, k) { has_bit(nodes, k) }
+    }
+
+    invariant every node: NodeId {
+      is_done = has_bit(nodes, node - first) and not has_bit(_rest.mask, node - first)
+      has_bit(live, node - first) == (is_done and @is_live(node))
+    }
+
     live = with_bit_if(live, bit, @nodes[first + bit].generation % 2 == 1)
   }
 
@@ -177,6 +187,10 @@ internal inline fn Tree.remove_leaf(edit self, node: NodeId) {
 }
 
 internal fn Tree.update_roster(edit self) {
+  proved require @is_valid()
+
+  claim @is_valid() and @visits_every_element() and @differs_only_in_roster(old self)
+
   @roster.update(@nodes.size, @vacant, node => node == top or @nodes[node].generation % 2 == 1)
 }
 

@@ -38,9 +38,7 @@ spec fn Frame.knows_element(self, node: NodeId, rows: Rows) -> Bool {
 spec fn Frame.knows_value(self, node: NodeId, place: Place, rows: Rows) -> Bool {
   (then, now) = (@start.value_of(node, place), rows.value_of(node, place))
   first = @first_change(node, place.property) else return then == now
-  first.before == then
-    and first.work == place.work
-    and (@is_rewritten(node) or (first.after == now and now != then))
+  first.before == then and (@is_rewritten(node) or (first.after == now and now != then))
 }
 
 spec fn Frame.is_added(self, node: NodeId) -> Bool {
@@ -51,7 +49,7 @@ spec fn Frame.is_rewritten(self, node: NodeId) -> Bool {
   @blocks.get(block_of(node)) is some(block) and has_node(block.rewritten, node)
 }
 
-spec fn Frame.first_change(self, node: NodeId, property: Property) -> Noted? {
+spec fn Frame.first_change(self, node: NodeId, property: Property) -> Values? {
   block = try @blocks.get(block_of(node))
   block.first_changes.get(lane_of(node), node % nodes_per_tile, property)
 }
@@ -60,28 +58,49 @@ spec fn Notes.first_change(self, bit: Int, property: Property) -> Noted? {
   look_up(@first_changes, bit, property)
 }
 
+// These notes of a node's tile say what the frame does about it.
+spec fn Notes.agree_with(self, frame: Frame, node: NodeId, layout: Layout) -> Bool {
+  bit = node % nodes_per_tile
+  has_bit(@added, bit) == frame.is_added(node)
+    and has_bit(@rewritten, bit) == frame.is_rewritten(node)
+    and (has_bit(@touched, bit) or not frame.is_added(node))
+    and every property: Property {
+      @first_change(bit, property)
+          == with_work(frame.first_change(node, property), property, layout)
+        and (has_bit(@touched, bit) or frame.first_change(node, property) is none)
+    }
+}
+
 // This frame is the earlier one, and this change to those nodes.
 internal spec fn Frame.has_noted(
   self,
   earlier: Frame,
   masks: [BlockMask],
   change: ValueChange,
-  work: Work,
 ) -> Bool {
-  every node: NodeId {
-    is_reached = covers(masks, node)
-    is_first = earlier.first_change(node, change.property) is none
-    @is_added(node) == earlier.is_added(node)
-      and (if earlier.is_rewritten(node) or (is_reached and not is_first) { @is_rewritten(node) })
-      and every property: Property {
-        @first_change(node, property)
-          == if is_reached and property == change.property and is_first and not @is_added(node) {
-            noted(change, work)
-          } else {
-            earlier.first_change(node, property)
-          }
-      }
-  }
+  every node: NodeId { @has_noted_for(earlier, node, covers(masks, node), change) }
+}
+
+spec fn Frame.has_noted_for(
+  self,
+  earlier: Frame,
+  node: NodeId,
+  is_reached: Bool,
+  change: ValueChange,
+) -> Bool {
+  is_first = earlier.first_change(node, change.property) is none
+  @is_added(node) == earlier.is_added(node)
+    and (if earlier.is_rewritten(node) or (is_reached and not is_first and not @is_added(node)) {
+      @is_rewritten(node)
+    })
+    and every property: Property {
+      @first_change(node, property)
+        == if is_reached and property == change.property and is_first and not @is_added(node) {
+          Values { before: change.before, after: change.after }
+        } else {
+          earlier.first_change(node, property)
+        }
+    }
 }
 
 internal spec fn Frame.has_noted_added(self, earlier: Frame, added: NodeId) -> Bool {
@@ -149,7 +168,7 @@ internal proof fn tracking_change(
   require identical(rows.tree, before.tree), layout.places.has(place)
   require change.property == place.property, change.before != change.after
   require if frame is some(open) and earlier is some(was) {
-    open.has_noted(was, masks, change, place.work) and every node: NodeId {
+    open.has_noted(was, masks, change) and every node: NodeId {
       every each in layout.places {
         (then, now) = (before.value_of(node, each), rows.value_of(node, each))
         if each == place and covers(masks, node) {
@@ -219,7 +238,7 @@ spec fn Frame.net_change(
   layout: Layout,
 ) -> Noted? {
   if not rows.tree.is_live(node) or @is_added(node) { return none }
-  first = try @first_change(node, property)
+  first = try with_work(@first_change(node, property), property, layout)
   if not @is_rewritten(node) { return first }
   reread_change(first, rows.value_of(node, try layout.places.get(property.index)))
 }
@@ -228,6 +247,28 @@ spec fn Frame.has_reported(self, report: Report, node: NodeId, rows: Rows, layou
   report.lists(node) == ((rows.tree.is_live(node) and @is_added(node)) or report.has_change(node))
     and every property: Property {
       report.change_of(node, property) == @net_change(node, property, rows, layout)
+    }
+}
+
+// The report has gained all that there is to say about `count` tiles from `first` on, and no more.
+spec fn Frame.has_added_tiles(
+  self,
+  report: Report,
+  before: Report,
+  first: Int,
+  count: Int,
+  rows: Rows,
+  layout: Layout,
+) -> Bool {
+  (every entry in report.entries { @is_right_entry(report, entry, rows) })
+    and (every tile: u32 {
+      first <= tile < first + count or report.has_tile(tile) == before.has_tile(tile)
+    })
+    and every node: NodeId {
+      if first <= node / nodes_per_tile < first + count
+          or @has_reported(before, node, rows, layout) {
+        @has_reported(report, node, rows, layout)
+      }
     }
 }
 

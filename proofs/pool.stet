@@ -51,6 +51,8 @@ internal spec fn Pool.is_valid(self) -> Bool {
       every j, b in @vacant { i == j or a != b }
     })
     and every id: GroupId { id >= @groups.size or @is_used(id) or @vacant.has(id) }
+    and @roster.fits(@vacant)
+    and every id: GroupId { not @is_used(id) or @roster.visits(id) }
 }
 
 spec fn Pool.is_counted(self) -> Bool {

@@ -53,6 +53,18 @@ spec fn Tree.knows_vacancies(self) -> Bool {
   opaque
   has_no_repeats(@vacant)
     and every node in @vacant { top < node < @nodes.size and not @is_live(node) }
+    and @roster.fits(@vacant)
+    and @visits_every_element()
+}
+
+internal spec fn Tree.visits_every_element(self) -> Bool {
+  every node: NodeId {
+    if node == top or @is_live(node) { @roster.visits(node) }
+  }
+}
+
+internal spec fn Tree.differs_only_in_roster(self, before: Tree) -> Bool {
+  identical(self, Tree { ..before, roster: @roster })
 }
 
 // The links lead through exactly the children of each element, in the order of their positions.

@@ -140,6 +140,7 @@ internal fn Rows.join_all(edit self) {
   proved require @is_valid()
 
   claim @is_valid() and @has_only_joined(old self) and @is_all_joined()
+  claim @tree.differs_only_in_roster(old @tree)
 
   @end_loan()
   @tree.update_roster()
@@ -147,7 +148,7 @@ internal fn Rows.join_all(edit self) {
 }
 
 fn Rows.join_every_group(edit self) {
-  proved require @is_sound()
+  proved require @is_sound(), @tree.visits_every_element()
 
   claim @is_valid() and @keeps_words(old self) and @is_all_joined()
 

@@ -45,9 +45,7 @@ internal inline fn Rows.change(
   if change.before == value { return :nothing }
 
   @write(node, place, value, lists_followers: frame is not none)
-  if edit frame is some(open) {
-    open.note_change(@affected.followers.masks, change, place.work)
-  }
+  if edit frame is some(open) { open.note_change(@affected.followers.masks, change) }
 
   prove is_tracking(frame, self, layout) by {
     followers_agree(old self, node, place)
