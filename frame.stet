@@ -67,11 +67,7 @@ internal fn Frame.note_added(edit self, node: NodeId) {
 internal simd fn Frame.note_change(edit self, masks: [BlockMask], change: ValueChange) {
   claim @has_noted(old self, masks, change)
 
-  for at, mask in masks {
-    invariant @has_noted(old self, masks[..at], change)
-
-    @note_in_block(mask, change)
-  }
+  for mask in masks { @note_in_block(mask, change) }
 }
 
 inline fn Frame.note_in_block(edit self, mask: BlockMask, change: ValueChange) {
@@ -102,13 +98,11 @@ internal fn Frame.report(take self, rows: Rows, layout: Layout) -> Report {
       }
     }
 
-    invariant every entry in report.entries { frame.is_right_entry(report, entry, rows) }
     invariant every node: NodeId {
       (any later in all[at..] { later.0 == block_of(node) })
         or frame.has_reported(report, node, rows, layout)
     }
 
-    prove identical(frame.blocks.get(number), all[at].1)
     block.add_to(edit report, number, rows, layout, proof_only(frame))
   }
 

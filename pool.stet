@@ -365,7 +365,6 @@ internal fn Pool.join_all(edit self) -> Bool {
   var batch: [GroupId; 64] = [0; 64], has_freed = false
   spec all = @roster.order(@groups.size)
   for block in 0..@roster.count(@groups.size).ceil_div(64) {
-    invariant @is_valid()
     invariant every cell: Cell {
       if (old self).held_by(cell) is some(id) and all.first_items(block * 64).has(id) {
         @has_joined(old self, cell)
@@ -422,24 +421,13 @@ simd fn Pool.join_batch(edit self, ids: [GroupId]) -> Bool {
       and if (old self).is_joined(id) { @is_joined(id) }
   }
 
-  for at, id in ids {
-    invariant every each: GroupId {
-      @successors.get(each) == if ids[..at].has(each) { each } else { (old @successors).get(each) }
-    }
-
-    @successors[id] = id
-  }
+  for id in ids { @successors[id] = id }
 
   freed = @find_equals(ids, @used_among(ids))
   spec searched = self
   for bit in SetBits(freed) {
-    invariant @is_valid() and every id: Int { @is_joined(id) == searched.is_joined(id) }
     invariant every k in 0..64 {
       if has_bit(_rest.mask, k) { has_bit(freed, k) and k < ids.size and @is_used(ids[k]) }
-    }
-
-    invariant every id: GroupId {
-      ids.has(id) or @successors.get(id) == (old @successors).get(id)
     }
 
     invariant every k, id in ids {
@@ -473,8 +461,6 @@ inline fn Pool.used_among(self, ids: [GroupId]) -> u64 {
 
   var used: u64 = 0
   for bit, id in ids {
-    invariant every k in 0..64 { has_bit(used, k) == (k < bit and @is_used(ids[k])) }
-
     used = with_bit_if(used, bit, @holder_counts[id] > 0)
     @groups.prefetch(Int(id) + 64)
   }
