@@ -95,6 +95,7 @@ internal fn Grid.redirect(edit self, successors: [GroupId], nodes: [NodeId]?) {
       }
     }
 
+    if listed.get(at + 16) is some(later) { @prefetch_row(later) }
     @redirect_row(node, successors)
   }
 }

@@ -459,10 +459,11 @@ inline fn Pool.used_among(self, ids: [GroupId]) -> u64 {
     has_bit(result, bit) == (bit < ids.size and @is_used(ids[bit]))
   }
 
+  is_in_order = @roster.ids() is none
   var used: u64 = 0
   for bit, id in ids {
     used = with_bit_if(used, bit, @holder_counts[id] > 0)
-    @groups.prefetch(Int(id) + 64)
+    if is_in_order { @groups.prefetch(Int(id) + 64) }
   }
 
   used
