@@ -33,6 +33,9 @@ data Exception { nodes: u64, property: Property, values: Values, next: u32 }
 internal type FirstChanges {
   columns: Map<Property, Column> = Map(),
 
+  // A guess that saves hashing, since neighbors tend to get their properties in the same order.
+  next_column: Size = 0,
+
   // A list for each tile, once any has one.
   exceptions: List<List<Exception>> = [],
 }
@@ -80,7 +83,14 @@ internal inline fn FirstChanges.add(
 
   if is_empty(nodes) { return no_nodes }
 
-  edit column = @columns.get_or_insert_by(property, () => Column { usual: values })
+  at = if @next_column < @columns.size and @columns.key_at(@next_column) == property {
+    @next_column
+  } else {
+    @columns.position_or_insert(property, Column { usual: values })
+  }
+
+  @next_column = if at + 1 < @columns.size { at + 1 } else { 0 }
+  edit column = @columns.value_at(at)
   first = without(nodes, column.nodes)
   repeated = without(nodes, first)
   column.nodes = either(column.nodes, first)

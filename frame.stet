@@ -67,17 +67,27 @@ internal fn Frame.note_added(edit self, node: NodeId) {
 internal simd fn Frame.note_change(edit self, masks: [BlockMask], change: ValueChange) {
   claim @has_noted(old self, masks, change)
 
-  for mask in masks { @note_in_block(mask, change) }
+  // Large changes tend to come to the same blocks in the same order.
+  for at, mask in masks { @note_in_block(mask, change, guess: at) }
 }
 
-inline fn Frame.note_in_block(edit self, mask: BlockMask, change: ValueChange) {
+inline fn Frame.note_in_block(edit self, mask: BlockMask, change: ValueChange, guess: Size) {
   claim every node: NodeId { @has_noted_for(old self, node, mask.has(node), change) }
 
   ValueChange { property, before, after } = change
-  edit block = @blocks.get_or_insert_by(mask.block, () => Block {})
+  at = @find_block(mask.block, guess)
+  edit block = @blocks.value_at(at)
   nodes = without(mask.nodes, block.added)
   repeated = block.first_changes.add(nodes, property, Values { before, after })
   block.rewritten = either(block.rewritten, repeated)
+}
+
+// Returns a block's position, and adds it if it's new. A right guess saves hashing.
+inline fn Frame.find_block(edit self, number: u32, guess: Size) -> Int {
+  claim @blocks.position(number) == result and @has_same_notes(old self)
+
+  if guess < @blocks.size and @blocks.key_at(guess) == number { return guess }
+  @blocks.position_or_insert(number, Block {})
 }
 
 internal fn Frame.report(take self, rows: Rows, layout: Layout) -> Report {

@@ -103,6 +103,16 @@ spec fn Frame.has_noted_for(
     }
 }
 
+spec fn Frame.has_same_notes(self, earlier: Frame) -> Bool {
+  every node: NodeId {
+    @is_added(node) == earlier.is_added(node)
+      and @is_rewritten(node) == earlier.is_rewritten(node)
+      and every property: Property {
+        @first_change(node, property) == earlier.first_change(node, property)
+      }
+  }
+}
+
 internal spec fn Frame.has_noted_added(self, earlier: Frame, added: NodeId) -> Bool {
   every node: NodeId {
     @is_added(node) == (earlier.is_added(node) or node == added)
