@@ -43,15 +43,16 @@ None.
   Otherwise the group is changed in place, however many elements share it, and `copy_count` stays.
 - Joining goes by a group's bits alone, so one group can serve different properties, and
   `group_count` can be less than `groups_per_element`.
-- The first `join_all` after a large removal may still take time for what was removed.
+- The first `join_all` after a large removal may still take time for what was removed. So may a rare
+  join that tidies the table of joined groups, which gets rarer the larger the page was.
 - `Styles.new` takes its own copy of the layout. Using a property that was declared later panics.
 - Ids have 32 bits, so adding more than about 4 billion live elements or groups panics.
 - A frame's time follows what its calls touch, and its memory the elements and values that they
   touch, however many writes there were.
-- On a large page whose elements all get the same changes, a frame takes no more memory than
-  snapshots, and at most one and a half times as long. That holds for each such job that README.md
-  measures, with up to 150 properties of 24 bits. For ten properties at the root it takes less of
-  both. Other work may cost more with a frame, such as giving every element different values.
+- For each large change in README.md's tables where the elements all get the same changes, a frame
+  takes no more memory than snapshots, and at most one and a half times as long. Those are themes of
+  up to 150 properties of 24 bits, a moved list and a restyled page. For ten properties at the root
+  it takes less of both. Other work can cost more with a frame, and README.md says which.
 - A program that never begins a frame pays no time or memory for them.
 - `report.changes` panics on an index that has no entry.
 - A restyle writes only the value that each property ends with. One that it drops and lists again, or

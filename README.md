@@ -51,6 +51,8 @@ A value is an unsigned number, and two are equal if their bits are. Store a floa
 
 `set`, `unset`, `restyle` and `move` return the work that they cause, and `work.costlier(other)` combines two of those. A change to an inherited property visits each descendant that follows it, and each one where it stops, so it's fastest to style a parent before adding its children. To rule out a cycle, `move` takes at most a step for each ancestor of the new parent, or for each moved element if those are fewer.
 
+**Styling a very deep page from the top takes quadratic time.** If each element of an existing chain gets its own inherited value in turn, each write visits all those below it. That takes about 1 ms for a chain of 512, but 0.8 s for 12,500 and 3 s for 25,000. It's the price of reading any value in constant time. The package sets no limit on depth, so if you take pages from strangers, limit how deep they can be, for example to 512.
+
 `join` acts on one element. Others that shared its old group, such as its children, keep that group until they're joined too.
 
 Passing a removed element panics. Nothing ties an `Element` or a `Property` to where it came from, so don't use one with an unrelated `Styles` or `Layout`. It could silently read or change something else there.
@@ -130,7 +132,9 @@ test/large_page.stet times single calls on a million elements in document order,
 | `remove`, for each element | 43 ns |
 | `join_all`, for each element | 82 ns |
 
-An element takes 144 bytes there, plus 72 for each private group. The whole run peaks at 280 MB, before 1.5 million groups are joined into 174. Freed memory is reused, but isn't given back, and `join_all` takes time for the largest page that there has been.
+An element takes 144 bytes there, plus 72 for each private group. The whole run peaks at 280 MB, before 1.5 million groups are joined into 174. Freed memory is reused, but isn't given back.
+
+`join_all` takes time for the page as it is now, except that the first one after a large removal goes through what was removed. In test/join_costs.stet, where two elements are left of a million, that one takes 1 ms, and later ones take under 1 µs, as on a page that was never large. The table of joined groups does keep its size, so on such a page, tidying it adds up to 1 ms to one join in every 100,000 or more newly joined groups.
 
 A snapshot is cheapest if you remove it before you take another, join or move anything, or remove anything else.
 
@@ -139,11 +143,33 @@ test/frame_costs.stet changes ten inherited properties at the root of 500,000 el
 
 | Page | The writes alone | With snapshots | With a frame |
 |-|-:|-:|-:|
-| 600 properties, with 6 set on each element | 15 ms, 110 MB | 192 ms, 219 MB | 29 ms, 131 MB |
-| Just the ten, where snapshots are cheapest | 10 ms, 25 MB | 38 ms, 52 MB | 26 ms, 39 MB |
-| The same, with elements out of document order | 97 ms, 25 MB | 160 ms, 53 MB | 123 ms, 39 MB |
+| 600 properties, with 6 set on each element | 14 ms, 112 MB | 131 ms, 224 MB | 19 ms, 127 MB |
+| Just the ten, where snapshots are cheapest | 11 ms, 26 MB | 38 ms, 54 MB | 18 ms, 33 MB |
+| The same, with elements out of document order | 91 ms, 26 MB | 150 ms, 54 MB | 98 ms, 33 MB |
 
-On a million elements, an empty frame takes 10 ns, and one that writes to a random element takes 0.9 µs. A frame keeps a 40-byte note for the first change to each value, and one note serves up to 64 neighboring elements that inherit it. Rewriting a value, or adding and removing an element, ten million times in one frame peaks at under 1 MB. A program with no frames runs as it did before they were added, within the noise.
+test/large_frames.stet measures other large changes in the same way. Its pages have about 500,000 elements, and its properties have 24 bits.
+
+| Change | The writes alone | With snapshots | With a frame |
+|-|-:|-:|-:|
+| 10 properties on each of 10 sorted lists | 91 ms, 25 MB | 107 ms, 51 MB | 100 ms, 32 MB |
+| The same on 100 sorted lists | 40 ms, 25 MB | 54 ms, 51 MB | 46 ms, 32 MB |
+| The same on 100 lists that were filled in turns | 40 ms, 25 MB | 56 ms, 51 MB | 62 ms, 32 MB |
+| Moving a sorted list of 50,000, which changes 40 properties | 34 ms, 101 MB | 39 ms, 111 MB | 37 ms, 104 MB |
+| 10 properties at the root | 9 ms, 25 MB | 30 ms, 54 MB | 15 ms, 33 MB |
+| 40 properties at the root | 31 ms, 30 MB | 69 ms, 60 MB | 42 ms, 52 MB |
+| 150 properties at the root | 120 ms, 53 MB | 245 ms, 106 MB | 161 ms, 90 MB |
+| The same, with 600 declared | 133 ms, 111 MB | 285 ms, 221 MB | 168 ms, 149 MB |
+| Restyling and joining each element, with the same 30 values | 0.8 s, 105 MB | 0.9 s, 211 MB | 1.1 s, 123 MB |
+| The same, with different values for each | 1.1 s, 477 MB | 1.0 s, 581 MB | 2.0 s, 1082 MB |
+
+A frame divides the elements into blocks of 512, by where they're stored. A property that changes in a block takes 130 to 260 bytes, and that serves all the elements there that get the same change, in whatever order. A change is the same if its values are, both before and after. Any other change takes 32 to 64 bytes, which up to 64 neighbors share if they have only a few kinds between them.
+
+So these can still cost more with a frame than with snapshots:
+- Giving every element different values, as in the last row, or the same value to elements that all had different ones.
+- Changing many properties of a few elements that are far apart, if you'd only have to snapshot those.
+- A theme of hundreds of properties, or of many narrow ones, on a layout that has few others. A frame pays for each property, and a snapshot mostly for each group.
+
+On a million elements, an empty frame takes 10 ns, and one that writes to a random element takes 0.6 µs. Rewriting a value, or adding and removing an element, ten million times in one frame peaks at under 1 MB. A program with no frames runs as it did before they were added, within the noise.
 
 ### The cost of a restyle
 A restyle takes a short step for each declared property and each listed value, and writes only what changes. test/restyle_costs.stet times it against unsetting every property and setting the listed ones. These are the best of five rounds, on the faster machine.
@@ -205,6 +231,6 @@ The claims are in stylestore.stet, layout.stet and report.stet, and the one abou
   - `element_count`, `copy_count` and `layout.name` give the right answers.
   - Different families are laid out in different groups.
   - A removed element's memory is reused.
-- **Speed and memory are only measured.**
+- **Speed and memory are only measured and tested.** That includes a frame's memory being about the same in any order, and `join_all` being quick once a large page is gone.
 
-tests/model.tests runs random steps on random layouts, beside a plain model that has no groups, and checks each frame's report against it. sharing.tests does the same with a plain version that has groups, to check exactly which are shared and copied. tests/edges.tests tries the sizes where words, tiles and batches end. tests/scaling.tests checks that a call on one element, or a small frame, stays quick on a very deep or wide page, and the scripts in test/ run pages of up to a million elements.
+tests/model.tests runs random steps on random layouts, beside a plain model that has no groups, and checks each frame's report against it. sharing.tests does the same with a plain version that has groups, to check exactly which are shared and copied. tests/edges.tests tries the sizes where words, tiles and batches end. tests/scaling.tests checks that a call on one element, or a small frame, stays quick on a very deep or wide page, and tests/shrunken_page.tests that `join_all` does on one that has shrunk. tests/frame_memory.tests counts a frame's memory in random orders. The scripts in test/ run pages of up to a million elements, and test/frame_memory.sh checks that a frame peaks no higher than snapshots where the elements get the same changes.
