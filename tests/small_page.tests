@@ -69,14 +69,18 @@ pub fn Page.add(edit self, name: Str, parent: Element) -> Element {
   element
 }
 
-// A line for each entry. They're sorted, since a report may have any order.
 pub fn Page.describe(self, report: Report) -> List<Text> {
+  describe(report, @styles.layout, @names)
+}
+
+// A line for each entry. They're sorted, since a report may have any order.
+pub fn describe(report: Report, layout: Layout, names: Map<Element, Text>) -> List<Text> {
   var lines = List<Text>()
   for index, entry in report.entries {
-    var line = "{@names[entry.element]}: {entry.work.name}"
+    var line = "{names[entry.element]}: {entry.work.name}"
     if entry.is_new { line.add(", new") }
     for change in report.changes(index) {
-      line.add(", {@styles.layout.name(change.property)} {change.before} to {change.after}")
+      line.add(", {layout.name(change.property)} {change.before} to {change.after}")
     }
 
     lines.push(line)
