@@ -255,24 +255,25 @@ simd fn Directory.rebuild(edit self, groups: [Words]) {
   @overflow = Map()
   @room = 7 * size - count
 
-  for block in 0..@listed.size {
+  for batch in 0..@listed.size {
     invariant every id, words in groups {
-      if @lists(id) and id < block * 64 { @can_find(words, id) }
+      if @lists(id) and id < batch * 64 { @can_find(words, id) }
     }
 
-    for bit in SetBits(@listed.get(block + 1) else 0) { groups.prefetch((block + 1) * 64 + bit) }
-    @add_block(groups, block)
+    for bit in SetBits(@listed.get(batch + 1) else 0) { groups.prefetch((batch + 1) * 64 + bit) }
+    @add_batch(groups, batch)
   }
 }
 
-inline fn Directory.add_block(edit self, groups: [Words], block: Size) {
+// Adds the listed groups of one word of `listed`.
+inline fn Directory.add_batch(edit self, groups: [Words], batch: Size) {
   proved require @lists_distinct(groups)
 
   claim every id, words in groups {
-    if @lists(id) and (id / 64 == block or (old self).can_find(words, id)) { @can_find(words, id) }
+    if @lists(id) and (id / 64 == batch or (old self).can_find(words, id)) { @can_find(words, id) }
   }
 
-  (first, listed) = (block * 64, @listed[block])
+  (first, listed) = (batch * 64, @listed[batch])
   prove every k in 0..64 { has_bit(listed, k) == @lists(first + k) }
   for bit in SetBits(listed) {
     invariant every k in 0..64 {
@@ -288,7 +289,7 @@ inline fn Directory.add_block(edit self, groups: [Words], block: Size) {
     }
 
     invariant every id, words in groups {
-      is_done = id / 64 == block and not has_bit(_rest.mask, id - first)
+      is_done = id / 64 == batch and not has_bit(_rest.mask, id - first)
       if @lists(id) and (is_done or (old self).can_find(words, id)) { @can_find(words, id) }
     }
 

@@ -7,7 +7,7 @@ part proofs/first_changes
 
 import ./layout { Layout, Property }
 import ./marks { nodes_per_tile }
-import ./node_set { Lane, Lanes, either, is_empty, no_nodes, tiles_per_block, without }
+import ./node_set { TileOffset, BlockNodes, either, is_empty, no_nodes, tiles_per_block, without }
 import ./report { Difference, Noted, ValueChange, are_apart, look_up, noted }
 
 // How many of a tile's exceptions for one property are searched for one with the same values.
@@ -20,7 +20,7 @@ internal data Values { before: u64, after: u64 }
 
 // One property's changes. The nodes have the usual values, unless they're in an exception.
 data Column {
-  nodes: Lanes = no_nodes,
+  nodes: BlockNodes = no_nodes,
   usual: Values,
 
   // For each tile, the position of the exception where a search starts.
@@ -40,19 +40,19 @@ internal type FirstChanges {
   exceptions: List<List<Exception>> = [],
 }
   claim every list in @exceptions { are_separate(list) }
-  claim every lane: Lane {
+  claim every offset: TileOffset {
     every bit in 0..nodes_per_tile {
       every property: Property {
-        exception_in(@exceptions, lane, bit, property) is none
-          or (@columns.get(property) is some(column) and has_bit(column.nodes[lane], bit))
+        exception_in(@exceptions, offset, bit, property) is none
+          or (@columns.get(property) is some(column) and has_bit(column.nodes[offset], bit))
       }
     }
   }
 
 internal fn FirstChanges.new() -> FirstChanges {
-  claim every lane: Lane {
+  claim every offset: TileOffset {
     every bit in 0..nodes_per_tile {
-      every property: Property { result.get(lane, bit, property) is none }
+      every property: Property { result.get(offset, bit, property) is none }
     }
   }
 
@@ -62,20 +62,20 @@ internal fn FirstChanges.new() -> FirstChanges {
 // Records a change, except for the nodes that have had one to that property. It returns those.
 internal inline fn FirstChanges.add(
   edit self,
-  nodes: Lanes,
+  nodes: BlockNodes,
   property: Property,
   values: Values,
-) -> Lanes {
-  claim every lane: Lane {
+) -> BlockNodes {
+  claim every offset: TileOffset {
     every bit in 0..nodes_per_tile {
-      is_first = (old self).get(lane, bit, property) is none
-      has_bit(result[lane], bit) == (has_bit(nodes[lane], bit) and not is_first)
+      is_first = (old self).get(offset, bit, property) is none
+      has_bit(result[offset], bit) == (has_bit(nodes[offset], bit) and not is_first)
         and every each: Property {
-          @get(lane, bit, each)
-            == if has_bit(nodes[lane], bit) and each == property and is_first {
+          @get(offset, bit, each)
+            == if has_bit(nodes[offset], bit) and each == property and is_first {
               values
             } else {
-              (old self).get(lane, bit, each)
+              (old self).get(offset, bit, each)
             }
         }
     }
@@ -104,27 +104,27 @@ internal inline fn FirstChanges.add(
 inline fn add_exceptions(
   edit lists: List<List<Exception>>,
   edit latest: [u32; tiles_per_block],
-  nodes: Lanes,
+  nodes: BlockNodes,
   property: Property,
   values: Values,
 ) {
   proved require every list in lists { are_separate(list) }
-  proved require every lane: Lane {
+  proved require every offset: TileOffset {
     every bit in 0..nodes_per_tile {
-      if has_bit(nodes[lane], bit) { exception_in(lists, lane, bit, property) is none }
+      if has_bit(nodes[offset], bit) { exception_in(lists, offset, bit, property) is none }
     }
   }
 
   claim has_excepted(lists, old lists, nodes, tiles_per_block, property, values)
 
   lists.grow_to(tiles_per_block, [])
-  for lane in 0..tiles_per_block {
-    invariant has_excepted(lists, old lists, nodes, lane, property, values)
+  for offset in 0..tiles_per_block {
+    invariant has_excepted(lists, old lists, nodes, offset, property, values)
 
-    if nodes[lane] == 0 { continue }
+    if nodes[offset] == 0 { continue }
 
-    exception = Exception { nodes: nodes[lane], property, values, next: latest[lane] }
-    latest[lane] = add_exception(edit lists[lane], exception)
+    exception = Exception { nodes: nodes[offset], property, values, next: latest[offset] }
+    latest[offset] = add_exception(edit lists[offset], exception)
   }
 }
 
@@ -167,11 +167,11 @@ fn add_exception(edit exceptions: List<Exception>, exception: Exception) -> u32 
 }
 
 // The nodes that have had any change.
-internal fn FirstChanges.nodes(self) -> Lanes {
-  claim every lane: Lane {
+internal fn FirstChanges.nodes(self) -> BlockNodes {
+  claim every offset: TileOffset {
     every bit in 0..nodes_per_tile {
       every property: Property {
-        @get(lane, bit, property) is none or has_bit(result[lane], bit)
+        @get(offset, bit, property) is none or has_bit(result[offset], bit)
       }
     }
   }
@@ -182,24 +182,24 @@ internal fn FirstChanges.nodes(self) -> Lanes {
 }
 
 // A tile's changes, some of which may have no nodes.
-internal fn FirstChanges.in_tile(self, lane: Lane, layout: Layout) -> List<Difference> {
+internal fn FirstChanges.in_tile(self, offset: TileOffset, layout: Layout) -> List<Difference> {
   claim are_apart(result)
   claim every bit in 0..nodes_per_tile {
     every property: Property {
-      look_up(result, bit, property) == with_work(@get(lane, bit, property), property, layout)
+      look_up(result, bit, property) == with_work(@get(offset, bit, property), property, layout)
     }
   }
 
   var differences = @columns.map((property, column) => {
-    column.usual.difference(column.nodes[lane], property, layout)
+    column.usual.difference(column.nodes[offset], property, layout)
   })
 
-  exceptions = @exceptions.get(lane) else return differences
+  exceptions = @exceptions.get(offset) else return differences
   differences.reserve_exact(exceptions.size)
   for done, each in exceptions {
     invariant differences.size == @columns.size + done
     invariant every k in 0..@columns.size {
-      @is_usual(differences[k], k, lane, exceptions[..done], layout)
+      @is_usual(differences[k], k, offset, exceptions[..done], layout)
     }
 
     invariant every k in 0..done {

@@ -11,7 +11,7 @@ fn three_properties() -> Layout {
   layout
 }
 
-fn FirstChanges.add_change(edit self, nodes: Lanes, change: ValueChange) -> Lanes {
+fn FirstChanges.add_change(edit self, nodes: BlockNodes, change: ValueChange) -> BlockNodes {
   @add(nodes, change.property, Values { before: change.before, after: change.after })
 }
 
@@ -24,7 +24,7 @@ fn any_change(edit rng: Rng, kinds: Int) -> ValueChange {
   }
 }
 
-fn few_nodes(edit rng: Rng) -> Lanes {
+fn few_nodes(edit rng: Rng) -> BlockNodes {
   var nodes = no_nodes
   for _ in 0..rng.below(9) {
     nodes[rng.below(tiles_per_block)] |= u64(1) << rng.below(nodes_per_tile)
@@ -41,20 +41,20 @@ test "it keeps the same first changes as a plain Map" (seed: u64) {
   for _ in 0..rng.below(400) {
     (nodes, change) = (few_nodes(edit rng), any_change(edit rng, kinds))
     var repeated = no_nodes
-    for lane, word in nodes {
+    for offset, word in nodes {
       for bit in SetBits(word) {
-        if plain.has((lane, bit, change.property)) { repeated[lane] |= u64(1) << bit }
-        _ = plain.get_or_insert((lane, bit, change.property), change)
+        if plain.has((offset, bit, change.property)) { repeated[offset] |= u64(1) << bit }
+        _ = plain.get_or_insert((offset, bit, change.property), change)
       }
     }
 
     expect changes.add_change(nodes, change) == repeated
   }
 
-  for lane in 0..tiles_per_block {
-    for each in changes.in_tile(lane, three_properties()) {
+  for offset in 0..tiles_per_block {
+    for each in changes.in_tile(offset, three_properties()) {
       for bit in SetBits(each.nodes) {
-        expect plain.swap_remove((lane, bit, each.change.property)) == each.change
+        expect plain.swap_remove((offset, bit, each.change.property)) == each.change
       }
     }
   }
@@ -69,8 +69,8 @@ test "a tile with a few kinds of change stores each once, in whatever order they
     _ = changes.add_change(few_nodes(edit rng), any_change(edit rng, kinds))
   }
 
-  for lane in 0..tiles_per_block {
-    stored = changes.in_tile(lane, three_properties()).map(each => each.change)
+  for offset in 0..tiles_per_block {
+    stored = changes.in_tile(offset, three_properties()).map(each => each.change)
     expect Set.of(stored).size == stored.size
   }
 }

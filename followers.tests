@@ -5,8 +5,8 @@ import ./walk { is_within }
 fn Affected.follower_nodes(self) -> List<NodeId> {
   var nodes = List<NodeId>()
   for mask in @followers.masks {
-    for lane, word in mask.nodes {
-      push_each(edit nodes, u32((mask.block * tiles_per_block + lane) * nodes_per_tile), word)
+    for offset, word in mask.nodes {
+      push_each(edit nodes, u32((mask.block * tiles_per_block + offset) * nodes_per_tile), word)
     }
   }
 

@@ -11,8 +11,8 @@ import ./first_changes { FirstChanges, Values, with_work }
 import ./layout { Layout, Place, Property, Work }
 import ./marks { nodes_per_tile }
 import ./node_set {
-  BlockMask, Lane, Lanes, block_of, covers, either, has_node, lane_of, no_nodes, tiles_per_block,
-  without,
+  BlockMask, TileOffset, BlockNodes, block_of, covers, either, has_node, tile_offset, no_nodes,
+  tiles_per_block, without,
 }
 import ./report {
   Difference, Noted, Report, ReportEntry, ValueChange, are_apart, are_in_order, look_up,
@@ -36,11 +36,11 @@ NoOpenFrame is Shown {
 
 // What's known about one block.
 type Block {
-  added: Lanes = no_nodes,
+  added: BlockNodes = no_nodes,
   first_changes: FirstChanges = FirstChanges.new(),
 
   // The nodes that have had some value changed again.
-  rewritten: Lanes = no_nodes,
+  rewritten: BlockNodes = no_nodes,
 }
 
 // The same for one of its tiles, as it's read at the end. A touched node was added or changed.
@@ -61,7 +61,7 @@ internal fn Frame.new(start: ProofOnly<Rows>) -> Frame { Frame { start } }
 internal fn Frame.note_added(edit self, node: NodeId) {
   claim @has_noted_added(old self, node)
 
-  edit added = @blocks.get_or_insert_by(block_of(node), () => Block {}).added[lane_of(node)]
+  edit added = @blocks.get_or_insert_by(block_of(node), () => Block {}).added[tile_offset(node)]
   added = with_bit_if(added, node % nodes_per_tile, true)
 }
 

@@ -6,7 +6,7 @@ import ./tree { top }
 fn Frame.item_count(self, layout: Layout) -> Int {
   var count = @blocks.size
   for _, block in @blocks {
-    for lane in 0..tiles_per_block { count += block.first_changes.in_tile(lane, layout).size }
+    for offset in 0..tiles_per_block { count += block.first_changes.in_tile(offset, layout).size }
   }
 
   count

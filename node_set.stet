@@ -7,36 +7,38 @@ import ./tree { NodeId }
 internal const tiles_per_block = 8
 
 // A tile's position in its block.
-internal type Lane = Int where 0 <= it < tiles_per_block
+internal type TileOffset = Int where 0 <= it < tiles_per_block
 
 // Some of a block's nodes, with a word for each tile and a bit for each node.
-internal type Lanes = [u64; tiles_per_block]
-internal data BlockMask { block: u32, nodes: Lanes }
+internal type BlockNodes = [u64; tiles_per_block]
+internal data BlockMask { block: u32, nodes: BlockNodes }
 
-internal const no_nodes: Lanes = [0; tiles_per_block]
+internal const no_nodes: BlockNodes = [0; tiles_per_block]
 
 internal inline fn block_of(node: NodeId) -> u32 { node / nodes_per_tile / tiles_per_block }
 
-internal inline fn lane_of(node: NodeId) -> Lane { node / nodes_per_tile % tiles_per_block }
+internal inline fn tile_offset(node: NodeId) -> TileOffset {
+  node / nodes_per_tile % tiles_per_block
+}
 
-internal inline fn either(a: Lanes, b: Lanes) -> Lanes {
-  claim every lane: Lane { result[lane] == a[lane] | b[lane] }
+internal inline fn either(a: BlockNodes, b: BlockNodes) -> BlockNodes {
+  claim every offset: TileOffset { result[offset] == a[offset] | b[offset] }
 
   var nodes = no_nodes
-  for lane in 0..tiles_per_block { nodes[lane] = a[lane] | b[lane] }
+  for offset in 0..tiles_per_block { nodes[offset] = a[offset] | b[offset] }
   nodes
 }
 
-internal inline fn without(a: Lanes, b: Lanes) -> Lanes {
-  claim every lane: Lane { result[lane] == a[lane] & ~b[lane] }
+internal inline fn without(a: BlockNodes, b: BlockNodes) -> BlockNodes {
+  claim every offset: TileOffset { result[offset] == a[offset] & ~b[offset] }
 
   var nodes = no_nodes
-  for lane in 0..tiles_per_block { nodes[lane] = a[lane] & ~b[lane] }
+  for offset in 0..tiles_per_block { nodes[offset] = a[offset] & ~b[offset] }
   nodes
 }
 
 // This is quicker than ==, which makes a call.
-internal inline fn is_empty(nodes: Lanes) -> Bool {
+internal inline fn is_empty(nodes: BlockNodes) -> Bool {
   claim result == (nodes == no_nodes)
 
   var found: u64 = 0
@@ -59,8 +61,8 @@ internal inline fn NodeSet.reset_to(edit self, node: NodeId) {
   // A vector that's stored a word at a time is slow to read back.
   var nodes = no_nodes
   bit = with_bit_if(0, node % nodes_per_tile, true)
-  for lane in 0..tiles_per_block {
-    nodes[lane] = if lane == lane_of(node) { bit } else { 0 }
+  for offset in 0..tiles_per_block {
+    nodes[offset] = if offset == tile_offset(node) { bit } else { 0 }
   }
 
   @masks.clear()
@@ -87,7 +89,7 @@ internal inline fn NodeSet.add_tile(edit self, first: NodeId, nodes: u64) {
   if nodes == 0 { return }
 
   at = @find_or_add(block_of(first))
-  @masks[at].nodes[lane_of(first)] |= nodes
+  @masks[at].nodes[tile_offset(first)] |= nodes
 }
 
 inline fn NodeSet.find_or_add(edit self, block: u32) -> u32 {
@@ -104,8 +106,8 @@ inline fn NodeSet.find_or_add(edit self, block: u32) -> u32 {
 }
 
 // Whether a mask of this node's block has it.
-internal spec fn has_node(nodes: Lanes, node: NodeId) -> Bool {
-  has_bit(nodes[lane_of(node)], node % nodes_per_tile)
+internal spec fn has_node(nodes: BlockNodes, node: NodeId) -> Bool {
+  has_bit(nodes[tile_offset(node)], node % nodes_per_tile)
 }
 
 internal spec fn BlockMask.has(self, node: NodeId) -> Bool {

@@ -10,7 +10,7 @@ test "a set has just what was added since its reset, and no block twice" (rounds
     expect set.masks.sum(mask => mask.nodes.sum(word => word.count_ones())) == Set.of(nodes).size
     for node in nodes {
       expect set.masks.first_where(mask => mask.block == block_of(node)) is some(found)
-        and is_bit_set(found.nodes[lane_of(node)], node % nodes_per_tile)
+        and is_bit_set(found.nodes[tile_offset(node)], node % nodes_per_tile)
     }
   }
 }

@@ -31,7 +31,7 @@ internal type Pool {
 
   // The groups that others are joined to. One is taken off when it's changed or freed, so a join
   // only has to look up the groups that were written since the last one.
-  listed: Directory,
+  directory: Directory,
   internal readonly copy_count: Size = 0,
 
   // The cells that the counts stand for. Only this reads a method's `cell`, so that costs nothing.
@@ -41,7 +41,7 @@ internal type Pool {
 internal fn Pool.new() -> Pool {
   claim result.is_valid() and every cell: Cell { result.held_by(cell) is none }
 
-  Pool { listed: Directory.new() }
+  Pool { directory: Directory.new() }
 }
 
 // The number of groups that are in use.
@@ -84,7 +84,7 @@ internal inline fn Pool.release(edit self, cell: Cell, id: GroupId) {
 
   @count_out(cell, id)
   if @holder_counts[id] == 0 {
-    @listed.remove(id)
+    @directory.remove(id)
     @vacant.push(id)
   }
 }
@@ -322,7 +322,7 @@ internal inline fn Pool.find_equals(edit self, ids: [GroupId], mask: u64) -> u64
     }
   }
 
-  @listed.find_or_add_each(@groups, mask, ids, equal => {
+  @directory.find_or_add_each(@groups, mask, ids, equal => {
     @groups.prefetch(equal)
     @holder_counts.prefetch(equal)
   })
@@ -346,7 +346,7 @@ internal inline fn Pool.trade_for_equal(
     }
   }
 
-  equal = @listed.found[bit]
+  equal = @directory.found[bit]
   @release(cell, id)
   @hold(cell, equal)
   equal
@@ -362,11 +362,11 @@ internal fn Pool.join_all(edit self) -> Bool {
 
   @update_roster()
   @successors.grow_to(@groups.size, 0)
-  var batch: [GroupId; 64] = [0; 64], has_freed = false
+  var ids: [GroupId; 64] = [0; 64], has_freed = false
   spec all = @roster.order(@groups.size)
-  for block in 0..@roster.count(@groups.size).ceil_div(64) {
+  for batch in 0..@roster.count(@groups.size).ceil_div(64) {
     invariant every cell: Cell {
-      if (old self).held_by(cell) is some(id) and all.first_items(block * 64).has(id) {
+      if (old self).held_by(cell) is some(id) and all.first_items(batch * 64).has(id) {
         @has_joined(old self, cell)
       } else {
         @held_by(cell) == (old self).held_by(cell)
@@ -375,8 +375,8 @@ internal fn Pool.join_all(edit self) -> Bool {
 
     invariant has_freed or every cell: Cell { @held_by(cell) == (old self).held_by(cell) }
 
-    size = @roster.fill(edit batch, block * 64, @groups.size)
-    if @join_batch(batch[..size]) { has_freed = true }
+    size = @roster.fill(edit ids, batch * 64, @groups.size)
+    if @join_batch(ids[..size]) { has_freed = true }
   }
 
   has_freed
@@ -432,7 +432,7 @@ simd fn Pool.join_batch(edit self, ids: [GroupId]) -> Bool {
 
     invariant every k, id in ids {
       is_done = has_bit(freed, k) and not has_bit(_rest.mask, k)
-      @successors.get(id) == if is_done { @listed.found[k] } else { id }
+      @successors.get(id) == if is_done { @directory.found[k] } else { id }
     }
 
     invariant every cell: Cell {
@@ -444,7 +444,7 @@ simd fn Pool.join_batch(edit self, ids: [GroupId]) -> Bool {
         }
     }
 
-    (id, equal) = (ids[bit], @listed.found[bit])
+    (id, equal) = (ids[bit], @directory.found[bit])
     @hand_over(id, equal)
     @successors[id] = equal
   }
@@ -503,7 +503,7 @@ inline fn Pool.count_out(edit self, cell: Cell, id: GroupId) {
 }
 
 inline fn Pool.store(edit self, id: GroupId, field: Field, value: u64) {
-  @listed.remove(id)
+  @directory.remove(id)
   field.store(edit @groups[id], value)
 }
 
@@ -532,6 +532,6 @@ fn Pool.grow(edit self) -> GroupId {
   id = u32.of(@groups.size) else panic("there are too many groups for a 32-bit id")
   @groups.push(zeros)
   @holder_counts.push(0)
-  @listed.make_room_for(id)
+  @directory.make_room_for(id)
   id
 }

@@ -31,6 +31,12 @@ const held_word = 0
 // How many items ahead a loop prefetches.
 const lookahead = 32
 
+// The latest snapshot borrows from its source, until something could change one of those groups.
+// Most are removed before they hold more than one or two.
+data Loan { snapshot: NodeId, source: NodeId }
+
+const no_loan = Loan { snapshot: top, source: top }
+
 internal type Rows {
   internal readonly tree: Tree,
   internal readonly pool: Pool,
@@ -41,10 +47,7 @@ internal type Rows {
   inherited_masks: List<u32>,
   inherited_bits: List<u64>,
 
-  // The latest snapshot borrows from its source, until something could change one of those groups.
-  // Most are removed before they hold more than one or two. Both are the top if there's no loan.
-  borrower: NodeId = top,
-  lender: NodeId = top,
+  loan: Loan = no_loan,
 
   // These are only kept to reuse their memory.
   affected: Affected = Affected {},
@@ -152,7 +155,7 @@ internal inline fn Rows.snapshot(edit self, source: NodeId) -> Element {
   @prefetch_node(source)
   @end_loan()
   element = @add_node(top, own_words: u64.max_value())
-  (@borrower, @lender) = (element.node, source)
+  @loan = Loan { snapshot: element.node, source }
   @prefetch_groups(source)
   @ids.copy_row(source, element.node)
   element
@@ -161,12 +164,12 @@ internal inline fn Rows.snapshot(edit self, source: NodeId) -> Element {
 inline fn Rows.end_loan(edit self) {
   proved require @is_valid()
 
-  claim @is_valid() and @keeps_own_marks(old self) and @borrower == top
+  claim @is_valid() and @keeps_own_marks(old self) and @loan.snapshot == top
 
-  if @borrower == top { return }
+  if @loan.snapshot == top { return }
 
-  @hold(@borrower, u64.max_value())
-  (@borrower, @lender) = (top, top)
+  @hold(@loan.snapshot, u64.max_value())
+  @loan = no_loan
 }
 
 // A snapshot's source is about to be restyled, and is seldom in the cache. Asking for all of it at

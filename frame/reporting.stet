@@ -57,32 +57,32 @@ fn Block.add_to(
   )
 
   touched = either(@added, @first_changes.nodes())
-  for lane in 0..tiles_per_block {
+  for offset in 0..tiles_per_block {
     invariant frame.has_added_tiles(
       report,
       old report,
       number * tiles_per_block,
-      lane,
+      offset,
       rows,
       layout,
     )
 
     prove every node: NodeId {
-      if node / nodes_per_tile == number * tiles_per_block + lane {
-        block_of(node) == number and lane_of(node) == lane
+      if node / nodes_per_tile == number * tiles_per_block + offset {
+        block_of(node) == number and tile_offset(node) == offset
       }
     }
 
-    if touched[lane] == 0 { continue }
+    if touched[offset] == 0 { continue }
 
     notes = Notes {
-      added: @added[lane],
-      first_changes: @first_changes.in_tile(lane, layout),
-      rewritten: @rewritten[lane],
-      touched: touched[lane],
+      added: @added[offset],
+      first_changes: @first_changes.in_tile(offset, layout),
+      rewritten: @rewritten[offset],
+      touched: touched[offset],
     }
 
-    notes.add_to(edit report, u32(number * tiles_per_block + lane), rows, layout, frame)
+    notes.add_to(edit report, u32(number * tiles_per_block + offset), rows, layout, frame)
   }
 }
 

@@ -2,11 +2,16 @@
 
 part of first_changes
 
-internal spec fn FirstChanges.get(self, lane: Lane, bit: Int, property: Property) -> Values? {
+internal spec fn FirstChanges.get(
+  self,
+  offset: TileOffset,
+  bit: Int,
+  property: Property,
+) -> Values? {
   opaque
   column = try @columns.get(property)
-  if not has_bit(column.nodes[lane], bit) { return none }
-  exception_in(@exceptions, lane, bit, property) else column.usual
+  if not has_bit(column.nodes[offset], bit) { return none }
+  exception_in(@exceptions, offset, bit, property) else column.usual
 }
 
 internal spec fn with_work(values: Values?, property: Property, layout: Layout) -> Noted? {
@@ -42,30 +47,30 @@ spec fn exception_for(exceptions: [Exception], bit: Int, property: Property) -> 
 
 spec fn exception_in(
   lists: [List<Exception>],
-  lane: Lane,
+  offset: TileOffset,
   bit: Int,
   property: Property,
 ) -> Values? {
-  exception_for(try lists.get(lane), bit, property)
+  exception_for(try lists.get(offset), bit, property)
 }
 
-// The lists have gained an exception for each of the nodes, in the lanes before `end`.
+// The lists have gained an exception for each of the nodes, in the tiles before `end`.
 spec fn has_excepted(
   lists: [List<Exception>],
   before: [List<Exception>],
-  nodes: Lanes,
+  nodes: BlockNodes,
   end: Int,
   property: Property,
   values: Values,
 ) -> Bool {
-  (every list in lists { are_separate(list) }) and every lane: Lane {
+  (every list in lists { are_separate(list) }) and every offset: TileOffset {
     every bit in 0..nodes_per_tile {
       every each: Property {
-        exception_in(lists, lane, bit, each)
-          == if lane < end and each == property and has_bit(nodes[lane], bit) {
+        exception_in(lists, offset, bit, each)
+          == if offset < end and each == property and has_bit(nodes[offset], bit) {
             values
           } else {
-            exception_in(before, lane, bit, each)
+            exception_in(before, offset, bit, each)
           }
       }
     }
@@ -78,7 +83,7 @@ spec fn FirstChanges.is_usual(
   self,
   difference: Difference,
   at: Int,
-  lane: Lane,
+  offset: TileOffset,
   exceptions: [Exception],
   layout: Layout,
 ) -> Bool {
@@ -87,7 +92,7 @@ spec fn FirstChanges.is_usual(
   (property, column) = (@columns.key_at(at), @columns.value_at(at))
   has_values(difference, property, column.usual, layout) and every bit in 0..nodes_per_tile {
     has_bit(difference.nodes, bit)
-      == (has_bit(column.nodes[lane], bit)
+      == (has_bit(column.nodes[offset], bit)
         and not any each in exceptions { each.concerns(bit, property) })
   }
 }

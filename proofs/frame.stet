@@ -51,7 +51,7 @@ spec fn Frame.is_rewritten(self, node: NodeId) -> Bool {
 
 spec fn Frame.first_change(self, node: NodeId, property: Property) -> Values? {
   block = try @blocks.get(block_of(node))
-  block.first_changes.get(lane_of(node), node % nodes_per_tile, property)
+  block.first_changes.get(tile_offset(node), node % nodes_per_tile, property)
 }
 
 spec fn Notes.first_change(self, bit: Int, property: Property) -> Noted? {

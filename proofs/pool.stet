@@ -8,7 +8,7 @@ internal spec fn Pool.any_holder(self, id: GroupId) -> Cell? { @ledger.any_holde
 
 internal spec fn Pool.is_used(self, id: Int) -> Bool { @ledger.count(id) > 0 }
 
-internal spec fn Pool.is_joined(self, id: Int) -> Bool { @listed.lists(id) }
+internal spec fn Pool.is_joined(self, id: Int) -> Bool { @directory.lists(id) }
 
 internal spec fn Pool.words(self, id: Int) -> Words { @groups.get(id) else zeros }
 
@@ -64,7 +64,7 @@ spec fn Pool.is_counted(self) -> Bool {
     and (every id: Int {
       if @is_joined(id) { @is_used(id) }
     })
-    and @listed.indexes(@groups)
+    and @directory.indexes(@groups)
 }
 
 internal spec fn Pool.has_changed_hold(self, before: Pool, cell: Cell, held: GroupId?) -> Bool {
@@ -169,7 +169,7 @@ internal spec fn Pool.keeps_joins(self, before: Pool) -> Bool {
 
 // The latest search found, for this bit, a joined group that equals this one.
 internal spec fn Pool.has_found_equal(self, id: GroupId, bit: Int) -> Bool {
-  @listed.found.get(bit) is some(equal)
+  @directory.found.get(bit) is some(equal)
     and @is_joined(equal)
     and not @is_joined(id)
     and @words(equal) == @words(id)

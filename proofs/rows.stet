@@ -21,12 +21,12 @@ spec fn Rows.is_well_formed(self) -> Bool {
     and (every node: NodeId {
       if @has_node(node) { @ids.has(node) }
     })
-    and if @borrower == top {
-      @lender == top
+    and if @loan.snapshot == top {
+      @loan.source == top
     } else {
-      @tree.is_live(@borrower)
-        and @tree.is_live(@lender)
-        and @tree.rank(@lender) < @tree.rank(@borrower)
+      @tree.is_live(@loan.snapshot)
+        and @tree.is_live(@loan.source)
+        and @tree.rank(@loan.source) < @tree.rank(@loan.snapshot)
     }
 }
 
@@ -56,7 +56,7 @@ spec fn Rows.borrows_rightly(self) -> Bool {
 }
 
 spec fn Rows.source(self, cell: Cell) -> Cell {
-  if cell.node == @borrower { return Cell { ..cell, node: @lender } }
+  if cell.node == @loan.snapshot { return Cell { ..cell, node: @loan.source } }
   Cell { ..cell, node: if @is_inherited(cell.slot) { @tree.parent_of(cell.node) } else { top } }
 }
 
@@ -328,7 +328,7 @@ spec fn Rows.may_lend(self, cell: Cell) -> Bool {
   @holds(cell)
     and cell.node != top
     and @is_inherited(cell.slot)
-    and @holds_slot(@borrower, cell.slot)
+    and @holds_slot(@loan.snapshot, cell.slot)
 }
 
 // A borrowed group is never freed, since its chain of lenders ends at a holder.

@@ -21,13 +21,13 @@ inline fn Rows.compare_groups(self, a: NodeId, b: NodeId, layout: Layout) -> Wor
 
   var work = Work.nothing
   (row_a, row_b, groups) = (@ids.row(a), @ids.row(b), @pool.groups[..])
-  if (a == @borrower and b == @lender) or (b == @borrower and a == @lender) {
+  if (a == @loan.snapshot and b == @loan.source) or (b == @loan.snapshot and a == @loan.source) {
     // A snapshot can't differ from its source in a group that it still borrows.
     prove every slot in 0..@ids.slot_count {
-      @holds(Cell(@borrower, slot)) or @ids.at(a, slot) == @ids.at(b, slot)
+      @holds(Cell(@loan.snapshot, slot)) or @ids.at(a, slot) == @ids.at(b, slot)
     }
 
-    for slot in Slots(@marks.word(@borrower, held_word), @ids.slot_count) {
+    for slot in Slots(@marks.word(@loan.snapshot, held_word), @ids.slot_count) {
       invariant every done in 0..@ids.slot_count {
         _rest.is_left(done) or @is_enough(a, b, layout, done, work)
       }

@@ -22,7 +22,7 @@ internal simd fn Rows.join(edit self, node: NodeId) {
 
 // Joins a node's groups in one word's 64 slots.
 inline fn Rows.join_slots(edit self, node: NodeId, word: Size) {
-  proved require @is_valid(), @tree.is_live(node), @borrower == top
+  proved require @is_valid(), @tree.is_live(node), @loan.snapshot == top
 
   claim @is_valid() and @has_only_joined(old self)
   claim every cell: Cell {
@@ -54,7 +54,7 @@ inline fn Rows.join_slots(edit self, node: NodeId, word: Size) {
 
 // Returns the bits of the groups that have a joined equal. The others are joined now.
 inline fn Rows.find_equals(edit self, node: NodeId, word: Size) -> u64 {
-  proved require @is_valid(), @tree.is_live(node), @borrower == top
+  proved require @is_valid(), @tree.is_live(node), @loan.snapshot == top
 
   claim @is_valid() and @has_only_joined(old self)
   claim every bit in 0..64 {

@@ -18,7 +18,8 @@ internal fn Rows.move(edit self, node: NodeId, parent: NodeId) fails OwnAncestor
 
   if is_within(@tree, parent, node) { fail OwnAncestor {} }
 
-  // Otherwise a lender could be moved under its own snapshot, and each would borrow from the other.
+  // Otherwise an element could be moved under its own snapshot, and each would borrow from the
+  // other.
   @end_loan()
   for slot in 0..@ids.slot_count {
     invariant @is_valid() and @keeps_own_marks(old self)

@@ -7,23 +7,23 @@ internal fn Rows.remove(edit self, root: NodeId) {
 
   claim @is_valid() and @tree.has_removed(old @tree, root) and @keeps_own_marks(old self)
 
-  if root != @borrower { @end_loan() }
+  if root != @loan.snapshot { @end_loan() }
   if @tree.has_children(root) { return @remove_subtree(root) }
 
   @release_row(root)
   @tree.remove_leaf(root)
-  (@borrower, @lender) = (top, top)
+  @loan = no_loan
 }
 
 fn Rows.remove_subtree(edit self, root: NodeId) {
-  proved require @is_valid(), @tree.is_live(root), @borrower == top or @borrower == root
+  proved require @is_valid(), @tree.is_live(root), @loan.snapshot == top or @loan.snapshot == root
 
   claim @is_valid() and @tree.has_removed(old @tree, root)
 
   list_subtree(@tree, edit @stack, root, edit @removed)
   @release_removed()
   @tree.remove(root, @removed)
-  (@borrower, @lender) = (top, top)
+  @loan = no_loan
 }
 
 inline fn Rows.release_row(edit self, node: NodeId) {

@@ -77,7 +77,10 @@ simd fn Rows.write(edit self, node: NodeId, place: Place, value: u64, lists_foll
   claim @is_valid() and @keeps_own_marks(old self) and @has_written(old self, node, place, value)
   claim if lists_followers { @lists_followers(node, place) }
 
-  if @borrower != top or @ids.slot_count > bits_per_word { @hold_before_write(node, place.slot) }
+  if @loan.snapshot != top or @ids.slot_count > bits_per_word {
+    @hold_before_write(node, place.slot)
+  }
+
   spec before = self
   if place.is_inherited() & @tree.has_children(node) {
     @pass_down(node, place, value, lists_followers)
@@ -96,10 +99,10 @@ simd fn Rows.write(edit self, node: NodeId, place: Place, value: u64, lists_foll
 fn Rows.hold_before_write(edit self, node: NodeId, slot: u32) {
   proved require @is_valid(), @tree.is_live(node)
 
-  claim @is_valid() and @keeps_own_marks(old self) and @holds_slot(@borrower, slot)
+  claim @is_valid() and @keeps_own_marks(old self) and @holds_slot(@loan.snapshot, slot)
   claim @ids.slot_count <= bits_per_word or @holds_slot(node, slot)
 
-  if @borrower != top { @hold(@borrower, slot_bit(slot)) }
+  if @loan.snapshot != top { @hold(@loan.snapshot, slot_bit(slot)) }
   if @ids.slot_count > bits_per_word { @hold(node, slot_bit(slot)) }
 }
 
@@ -130,7 +133,7 @@ inline fn Rows.write_alone(edit self, cell: Cell, field: Field, value: u64) {
 // that's below it.
 simd fn Rows.pass_down(edit self, root: NodeId, place: Place, value: u64, lists_followers: Bool) {
   proved require @is_valid(), @tree.is_live(root), @has_place(place), place.is_inherited()
-  proved require @holds_slot(@borrower, place.slot)
+  proved require @holds_slot(@loan.snapshot, place.slot)
 
   claim @is_valid() and @keeps_own_marks(old self) and @has_written(old self, root, place, value)
   claim if lists_followers { @lists_followers(root, place) }
@@ -149,9 +152,9 @@ simd fn Rows.pass_down(edit self, root: NodeId, place: Place, value: u64, lists_
 // Finds the followers, and has the nodes at their edge hold their groups.
 inline fn Rows.fence_followers(edit self, root: NodeId, place: Place, lists_followers: Bool) {
   proved require @is_valid(), @tree.is_live(root), @has_place(place), place.is_inherited()
-  proved require @holds_slot(@borrower, place.slot)
+  proved require @holds_slot(@loan.snapshot, place.slot)
 
-  claim @is_valid() and @keeps_own_marks(old self) and @holds_slot(@borrower, place.slot)
+  claim @is_valid() and @keeps_own_marks(old self) and @holds_slot(@loan.snapshot, place.slot)
   claim @is_fenced(root, place) and has_no_repeats(@affected.holders)
   claim if lists_followers { @lists_followers(root, place) }
   claim every node: NodeId {
