@@ -6,8 +6,9 @@ part proofs/followers
 import masks { bitmask_x64 }
 import ./marks { Marks, nodes_per_tile }
 import ./node_set { NodeSet, covers }
+import ./repeats { has_no_repeats }
 import ./set_bits { SetBits }
-import ./tree { NodeId, Tree, has_no_repeats, top }
+import ./tree { NodeId, Tree, top }
 import ./walk { Walk, walk_lookahead }
 
 // The changed node, and the marks that say if a node has its own value and if it holds the group.

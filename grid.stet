@@ -1,7 +1,8 @@
 // A row of group ids for each node, with one id for each slot.
 
 import ./group { GroupId }
-import ./tree { NodeId, has_no_repeats, top }
+import ./repeats { has_no_repeats }
+import ./tree { NodeId, top }
 
 internal type Grid { ids: List<GroupId>, internal readonly slot_count: u32 }
 

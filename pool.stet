@@ -7,9 +7,9 @@ import masks { Lane64 }
 import ./directory { Directory }
 import ./group { Field, GroupId, Words, storing_again, zeros }
 import ./ledger { Cell, Ledger, holders_are_counted, only_holder }
+import ./repeats { has_no_repeats }
 import ./roster { Roster }
 import ./set_bits { SetBits, with_bit_if }
-import ./tree { has_no_repeats }
 
 // How many items ahead a loop prefetches.
 const lookahead = 24

@@ -3,7 +3,7 @@
 // Its owner keeps the vacant ids in a stack. Those at the bottom of that can be dormant, and then
 // this lists the others. While none is dormant it lists nothing, and a pass visits every id.
 
-import ./tree { has_no_repeats }
+import ./repeats { has_no_repeats }
 
 // Ids are only dormant while they outnumber the others by this much. Short of that, it's about as
 // quick to visit them all in order.

@@ -19,8 +19,9 @@ import ./marks { Marks }
 import ./node_set { covers }
 import ./pool { Holder, Pool, are_distinct, is_among }
 import ./report { ValueChange }
+import ./repeats { has_no_repeats }
 import ./set_bits { SetBits, Slots, first_bits, has_slot, has_slot_bit, slot_bit, with_bit_if }
-import ./tree { Element, NodeId, OwnAncestor, Tree, has_no_repeats, leaf_is_its_subtree, top }
+import ./tree { Element, NodeId, OwnAncestor, Tree, leaf_is_its_subtree, top }
 import ./walk { Walk, is_within, list_subtree }
 
 // This word of a node's marks has a bit for each slot that it holds. Slots that are 64 apart share

@@ -2,6 +2,7 @@
 
 part proofs/tree
 
+import ./repeats { has_no_repeats }
 import ./roster { Roster }
 import ./set_bits { SetBits, with_bit_if }
 

@@ -1,6 +1,7 @@
 // Visits a node's descendants in document order, and can pass over any subtree.
 
-import ./tree { NodeId, Tree, has_no_repeats, top }
+import ./repeats { has_no_repeats }
+import ./tree { NodeId, Tree, top }
 
 // A subtree's nodes tend to be in order, so a walk prefetches the one that's this far ahead.
 internal const walk_lookahead = 40

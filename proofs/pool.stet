@@ -47,9 +47,7 @@ internal spec fn Pool.is_valid(self) -> Bool {
   opaque
   @is_counted()
     and (every id in @vacant { id < @groups.size and not @is_used(id) })
-    and (every i, a in @vacant {
-      every j, b in @vacant { i == j or a != b }
-    })
+    and has_no_repeats(@vacant)
     and every id: GroupId { id >= @groups.size or @is_used(id) or @vacant.has(id) }
     and @roster.fits(@vacant)
     and every id: GroupId { not @is_used(id) or @roster.visits(id) }
@@ -196,9 +194,7 @@ proof fn vacant_ones_are_counted(pool: Pool, end: Int) {
 }
 
 proof fn one_more_below(ids: [GroupId], last: GroupId) {
-  require every i, a in ids {
-    every j, b in ids { i == j or a != b }
-  }
+  require has_no_repeats(ids)
 
   claim ids.count(id => id < last + 1) == ids.count(id => id < last) + Int(ids.has(last))
 

@@ -106,12 +106,6 @@ internal spec fn Tree.is_subtree(self, root: NodeId, nodes: [NodeId]) -> Bool {
   has_no_repeats(nodes) and every node: NodeId { nodes.has(node) == @is_under(node, root) }
 }
 
-internal spec fn has_no_repeats(nodes: [NodeId]) -> Bool {
-  every i, a in nodes {
-    every j, b in nodes { i == j or a != b }
-  }
-}
-
 // This node has that parent, and every other has the one that it had.
 internal spec fn Tree.has_changed_parent(self, before: Tree, node: NodeId, parent: NodeId) -> Bool {
   every each: NodeId {
