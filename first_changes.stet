@@ -5,30 +5,51 @@
 
 part proofs/first_changes
 
-import ./layout { Layout, Property }
+import ./difference { Difference, ValueChange, are_apart, look_up }
+import ./layout { Property }
 import ./marks { nodes_per_tile }
 import ./node_set { TileOffset, BlockNodes, either, is_empty, no_nodes, tiles_per_block, without }
-import ./report { Difference, Noted, ValueChange, are_apart, look_up, noted }
 
-// How many of a tile's exceptions for one property are searched for one with the same values.
+// How many of a tile's exceptions for one property are searched for one with the same change.
 const longest_search = 8
 
-// This is past the end of any list of exceptions.
-const nowhere = u32.max_value()
+// Where a search of a tile's exceptions goes next. It's a position in their list, or else one of
+// the two below, which are past the end of any list and so stop the search.
+type Link = u32
 
-internal data Values { before: u64, after: u64 }
+// The property has no more exceptions in the tile.
+const no_more: Link = u32.max_value()
+
+// It has more, but so many that searching them would cost more than it saves.
+const too_many: Link = u32.max_value() - 1
 
 // One property's changes. The nodes have the usual values, unless they're in an exception.
 data Column {
   nodes: BlockNodes = no_nodes,
-  usual: Values,
+  usual_before: u64,
+  usual_after: u64,
 
-  // For each tile, the position of the exception where a search starts.
-  latest: [u32; tiles_per_block] = [nowhere; tiles_per_block],
+  // For each tile, where a search of its exceptions starts.
+  latest: [Link; tiles_per_block] = [no_more; tiles_per_block],
 }
 
-// Some of a tile's nodes that have other values. A search goes on from here to `next`.
-data Exception { nodes: u64, property: Property, values: Values, next: u32 }
+inline fn Column.usual(self, property: Property) -> ValueChange {
+  ValueChange { property, before: @usual_before, after: @usual_after }
+}
+
+// A Difference that isn't its column's usual one, packed with a link. That takes 32 bytes, where
+// holding the Difference whole would take 40.
+data Exception { nodes: u64, property: Property, before: u64, after: u64, next: Link }
+
+inline fn Exception.new(difference: Difference, next: Link) -> Exception {
+  ValueChange { property, before, after } = difference.change
+  Exception { nodes: difference.nodes, property, before, after, next }
+}
+
+inline fn Exception.difference(self) -> Difference {
+  change = ValueChange { property: @property, before: @before, after: @after }
+  Difference { nodes: @nodes, change }
+}
 
 internal type FirstChanges {
   columns: Map<Property, Column> = Map(),
@@ -39,7 +60,7 @@ internal type FirstChanges {
   // A list for each tile, once any has one.
   exceptions: List<List<Exception>> = [],
 }
-  claim every list in @exceptions { are_separate(list) }
+  claim every list in @exceptions { are_apart(unpacked(list)) }
   claim every offset: TileOffset {
     every bit in 0..nodes_per_tile {
       every property: Property {
@@ -63,17 +84,16 @@ internal fn FirstChanges.new() -> FirstChanges {
 internal inline fn FirstChanges.add(
   edit self,
   nodes: BlockNodes,
-  property: Property,
-  values: Values,
+  change: ValueChange,
 ) -> BlockNodes {
   claim every offset: TileOffset {
     every bit in 0..nodes_per_tile {
-      is_first = (old self).get(offset, bit, property) is none
+      is_first = (old self).get(offset, bit, change.property) is none
       has_bit(result[offset], bit) == (has_bit(nodes[offset], bit) and not is_first)
         and every each: Property {
           @get(offset, bit, each)
-            == if has_bit(nodes[offset], bit) and each == property and is_first {
-              values
+            == if has_bit(nodes[offset], bit) and each == change.property and is_first {
+              change
             } else {
               (old self).get(offset, bit, each)
             }
@@ -83,10 +103,11 @@ internal inline fn FirstChanges.add(
 
   if is_empty(nodes) { return no_nodes }
 
+  ValueChange { property, before, after } = change
   at = if @next_column < @columns.size and @columns.key_at(@next_column) == property {
     @next_column
   } else {
-    @columns.position_or_insert(property, Column { usual: values })
+    @columns.position_or_insert(property, Column { usual_before: before, usual_after: after })
   }
 
   @next_column = if at + 1 < @columns.size { at + 1 } else { 0 }
@@ -94,8 +115,8 @@ internal inline fn FirstChanges.add(
   first = without(nodes, column.nodes)
   repeated = without(nodes, first)
   column.nodes = either(column.nodes, first)
-  if values != column.usual and not is_empty(first) {
-    add_exceptions(edit @exceptions, edit column.latest, first, property, values)
+  if change != column.usual(property) and not is_empty(first) {
+    add_exceptions(edit @exceptions, edit column.latest, first, change)
   }
 
   repeated
@@ -105,65 +126,63 @@ inline fn add_exceptions(
   edit lists: List<List<Exception>>,
   edit latest: [u32; tiles_per_block],
   nodes: BlockNodes,
-  property: Property,
-  values: Values,
+  change: ValueChange,
 ) {
-  proved require every list in lists { are_separate(list) }
+  proved require every list in lists { are_apart(unpacked(list)) }
   proved require every offset: TileOffset {
     every bit in 0..nodes_per_tile {
-      if has_bit(nodes[offset], bit) { exception_in(lists, offset, bit, property) is none }
+      if has_bit(nodes[offset], bit) { exception_in(lists, offset, bit, change.property) is none }
     }
   }
 
-  claim has_excepted(lists, old lists, nodes, tiles_per_block, property, values)
+  claim has_excepted(lists, old lists, nodes, tiles_per_block, change)
 
   lists.grow_to(tiles_per_block, [])
   for offset in 0..tiles_per_block {
-    invariant has_excepted(lists, old lists, nodes, offset, property, values)
+    invariant has_excepted(lists, old lists, nodes, offset, change)
 
     if nodes[offset] == 0 { continue }
 
-    exception = Exception { nodes: nodes[offset], property, values, next: latest[offset] }
-    latest[offset] = add_exception(edit lists[offset], exception)
+    difference = Difference { nodes: nodes[offset], change }
+    latest[offset] = add_exception(edit lists[offset], latest[offset], difference)
   }
 }
 
-// Returns where the next search should start.
-fn add_exception(edit exceptions: List<Exception>, exception: Exception) -> u32 {
-  proved require are_separate(exceptions)
+// Adds the nodes to an exception with the same change, if a search from `start` finds one, or else
+// to a new one. Returns where the next search should start.
+fn add_exception(edit exceptions: List<Exception>, start: Link, added: Difference) -> Link {
+  proved require are_apart(unpacked(exceptions))
   proved require every bit in 0..nodes_per_tile {
-    if has_bit(exception.nodes, bit) { exception_for(exceptions, bit, exception.property) is none }
+    if has_bit(added.nodes, bit) {
+      look_up(unpacked(exceptions), bit, added.change.property) is none
+    }
   }
 
-  claim are_separate(exceptions)
+  claim are_apart(unpacked(exceptions))
   claim every bit in 0..nodes_per_tile {
     every property: Property {
-      exception_for(exceptions, bit, property)
-        == if exception.concerns(bit, property) {
-          exception.values
+      look_up(unpacked(exceptions), bit, property)
+        == if added.concerns(bit, property) {
+          added.change
         } else {
-          exception_for(old exceptions, bit, property)
+          look_up(unpacked(old exceptions), bit, property)
         }
     }
   }
 
-  var at = exception.next
+  var link = start
   for _ in 0..longest_search {
-    edit other = exceptions.get(at) else break
-    if other.property == exception.property and other.values == exception.values {
-      other.nodes |= exception.nodes
-      return exception.next
+    edit other = exceptions.get(link) else break
+    if other.difference().change == added.change {
+      other.nodes |= added.nodes
+      return start
     }
 
-    if other.next == at { break }
-    at = other.next
+    link = other.next
   }
 
-  // With so many different values, searching costs more than it saves. An exception that leads
-  // only to itself keeps every later search from going back through them.
-  position = u32(exceptions.size)
-  exceptions.push(if at == nowhere { exception } else { Exception { ..exception, next: position } })
-  position
+  exceptions.push(Exception(added, next: if link == no_more { start } else { too_many }))
+  u32(exceptions.size - 1)
 }
 
 // The nodes that have had any change.
@@ -182,16 +201,16 @@ internal fn FirstChanges.nodes(self) -> BlockNodes {
 }
 
 // A tile's changes, some of which may have no nodes.
-internal fn FirstChanges.in_tile(self, offset: TileOffset, layout: Layout) -> List<Difference> {
+internal fn FirstChanges.in_tile(self, offset: TileOffset) -> List<Difference> {
   claim are_apart(result)
   claim every bit in 0..nodes_per_tile {
     every property: Property {
-      look_up(result, bit, property) == with_work(@get(offset, bit, property), property, layout)
+      look_up(result, bit, property) == @get(offset, bit, property)
     }
   }
 
   var differences = @columns.map((property, column) => {
-    column.usual.difference(column.nodes[offset], property, layout)
+    Difference { nodes: column.nodes[offset], change: column.usual(property) }
   })
 
   exceptions = @exceptions.get(offset) else return differences
@@ -199,22 +218,15 @@ internal fn FirstChanges.in_tile(self, offset: TileOffset, layout: Layout) -> Li
   for done, each in exceptions {
     invariant differences.size == @columns.size + done
     invariant every k in 0..@columns.size {
-      @is_usual(differences[k], k, offset, exceptions[..done], layout)
+      @is_usual(differences[k], k, offset, exceptions[..done])
     }
 
-    invariant every k in 0..done {
-      exceptions[k].is_given_by(differences[@columns.size + k], layout)
-    }
+    invariant every k in 0..done { differences[@columns.size + k] == exceptions[k].difference() }
 
     at = @columns.position(each.property) else panic("an exception has a column")
     differences[at].nodes &= ~each.nodes
-    differences.push(each.values.difference(each.nodes, each.property, layout))
+    differences.push(each.difference())
   }
 
   differences
-}
-
-inline fn Values.difference(self, nodes: u64, property: Property, layout: Layout) -> Difference {
-  work = layout.places[property.index].work
-  Difference { nodes, change: ValueChange { property, before: @before, after: @after }, work }
 }

@@ -1,19 +1,5 @@
 import random { Rng }
-import ./layout { Declaration }
 import ./set_bits { SetBits }
-
-fn three_properties() -> Layout {
-  var layout = Layout.new()
-  for name in ["a", "b", "c"] {
-    _ = layout.declare(Declaration { name, bits: 8, work: :repaint })
-  }
-
-  layout
-}
-
-fn FirstChanges.add_change(edit self, nodes: BlockNodes, change: ValueChange) -> BlockNodes {
-  @add(nodes, change.property, Values { before: change.before, after: change.after })
-}
 
 fn any_change(edit rng: Rng, kinds: Int) -> ValueChange {
   kind = u64(rng.below(kinds))
@@ -48,11 +34,11 @@ test "it keeps the same first changes as a plain Map" (seed: u64) {
       }
     }
 
-    expect changes.add_change(nodes, change) == repeated
+    expect changes.add(nodes, change) == repeated
   }
 
   for offset in 0..tiles_per_block {
-    for each in changes.in_tile(offset, three_properties()) {
+    for each in changes.in_tile(offset) {
       for bit in SetBits(each.nodes) {
         expect plain.swap_remove((offset, bit, each.change.property)) == each.change
       }
@@ -66,11 +52,11 @@ test "a tile with a few kinds of change stores each once, in whatever order they
   var rng = random.new(seed), changes = FirstChanges.new()
   kinds = each(1, 2, 9)
   for _ in 0..400 {
-    _ = changes.add_change(few_nodes(edit rng), any_change(edit rng, kinds))
+    _ = changes.add(few_nodes(edit rng), any_change(edit rng, kinds))
   }
 
   for offset in 0..tiles_per_block {
-    stored = changes.in_tile(offset, three_properties()).map(each => each.change)
+    stored = changes.in_tile(offset).map(each => each.change)
     expect Set.of(stored).size == stored.size
   }
 }

@@ -7,17 +7,15 @@ part frame/reporting
 part proofs/frame, proofs/reporting
 
 import masks { first_set_bit }
-import ./first_changes { FirstChanges, Values, with_work }
+import ./difference { Difference, ValueChange, are_apart, are_in_order, look_up, merged, narrowed }
+import ./first_changes { FirstChanges }
 import ./layout { Layout, Place, Property, Work }
 import ./marks { nodes_per_tile }
 import ./node_set {
   BlockMask, TileOffset, BlockNodes, block_of, covers, either, has_node, tile_offset, no_nodes,
   tiles_per_block, without,
 }
-import ./report {
-  Difference, Noted, Report, ReportEntry, ValueChange, are_apart, are_in_order, look_up,
-  needs_means_changed, noted,
-}
+import ./report { Report, ReportEntry, needs_means_changed }
 import ./rows { Rows, work_between }
 import ./set_bits { SetBits, with_bit_if }
 import ./tree { Element, NodeId, top }
@@ -42,10 +40,6 @@ type Block {
   // The nodes that have had some value changed again.
   rewritten: BlockNodes = no_nodes,
 }
-
-// The same for one of its tiles, as it's read at the end. A touched node was added or changed.
-type Notes { added: u64, first_changes: List<Difference>, rewritten: u64, touched: u64 }
-  claim are_apart(@first_changes)
 
 internal type Frame {
   // Only the blocks that were touched are here.
@@ -75,11 +69,10 @@ internal simd fn Frame.note_change(edit self, masks: [BlockMask], change: ValueC
 inline fn Frame.note_in_block(edit self, mask: BlockMask, change: ValueChange, guess: Size) {
   claim every node: NodeId { @has_noted_for(old self, node, mask.has(node), change) }
 
-  ValueChange { property, before, after } = change
   at = @find_block(mask.block, guess)
   edit block = @blocks.value_at(at)
   nodes = without(mask.nodes, block.added)
-  repeated = block.first_changes.add(nodes, property, Values { before, after })
+  repeated = block.first_changes.add(nodes, change)
   block.rewritten = either(block.rewritten, repeated)
 }
 

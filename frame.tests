@@ -3,10 +3,10 @@ import ./rows { Rows }
 import ./tree { top }
 
 // Counts its blocks, and the changes that each tile has a note of.
-fn Frame.item_count(self, layout: Layout) -> Int {
+fn Frame.item_count(self) -> Int {
   var count = @blocks.size
   for _, block in @blocks {
-    for offset in 0..tiles_per_block { count += block.first_changes.in_tile(offset, layout).size }
+    for offset in 0..tiles_per_block { count += block.first_changes.in_tile(offset).size }
   }
 
   count
@@ -26,6 +26,6 @@ test "a frame doesn't grow as the same values are rewritten, and elements come a
     rows.remove(added)
 
     // There's one block, and one change for all of its tiles.
-    expect frame?.item_count(layout) == 1 + tiles_per_block
+    expect frame?.item_count() == 1 + tiles_per_block
   }
 }

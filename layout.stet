@@ -254,6 +254,10 @@ spec fn differ_in_any(places: [Place], slot: Int, a: Words, b: Words, work: Work
   }
 }
 
+internal spec fn Layout.work_of(self, property: Property) -> Work? {
+  @places.get(property.index)?.work
+}
+
 internal spec fn Layout.initial(self, place: Place) -> u64 {
   require place.slot < @slots.size
 

@@ -2,18 +2,13 @@
 
 part proofs/report
 
-import ./layout { Property, Work, work_for }
+import ./difference { Difference, ValueChange, are_in_order, look_up }
+import ./layout { Layout, Property, Work, work_for }
 import ./marks { nodes_per_tile }
 import ./set_bits { SetBits, is_bit_set }
 import ./tree { Element, NodeId, Tree }
 
 pub data ReportEntry { element: Element, work: Work, is_new: Bool }
-
-// A property's values at the beginning and the end of a frame.
-pub data ValueChange { property: Property, before: u64, after: u64 }
-
-// A change that these nodes of a tile have in common, and the work that it needs.
-internal data Difference { nodes: u64, change: ValueChange, work: Work }
 
 pub type Report {
   // One for each element that's new or has a different value.
@@ -65,6 +60,7 @@ pub fn Report.changes(self, index: Int) -> List<ValueChange> {
 internal fn Report.add_tile(
   edit self,
   tree: Tree,
+  layout: Layout,
   tile: u32,
   new_nodes: u64,
   take differences: List<Difference>,
@@ -77,7 +73,8 @@ internal fn Report.add_tile(
 
   claim every node: NodeId {
     every work: Work {
-      node / nodes_per_tile == tile or @needs(node, work) == (old self).needs(node, work)
+      node / nodes_per_tile == tile
+        or @needs(node, work, layout) == (old self).needs(node, work, layout)
     }
   }
 
@@ -106,12 +103,12 @@ internal fn Report.add_tile(
       or (entry.element.node / nodes_per_tile == tile
         and tree.has(entry.element)
         and entry.is_new == has_bit(new_nodes, entry.element.node % nodes_per_tile)
-        and @has_work_for(entry))
+        and @has_work_for(entry, layout))
   }
 
-  geometry = new_nodes | nodes_needing(differences, :geometry)
-  repaint = nodes_needing(differences, :repaint)
-  listed = geometry | repaint | nodes_needing(differences, :nothing)
+  needing = nodes_by_work(differences, layout)
+  (geometry, repaint) = (new_nodes | needing.geometry, needing.repaint)
+  listed = geometry | repaint | needing.nothing
   for bit in SetBits(listed) {
     invariant every k in 0..64 {
       if has_bit(_rest.mask, k) { has_bit(listed, k) }
@@ -164,13 +161,24 @@ fn Report.shared(self, take differences: List<Difference>) -> Frozen<List<Differ
   Frozen.of(differences)
 }
 
-fn nodes_needing(differences: [Difference], work: Work) -> u64 {
-  claim every bit in 0..64 { has_bit(result, bit) == is_needed(differences, bit, work) }
+// For each kind of work, the nodes of a tile that have a difference which needs it.
+data NodesByWork { nothing: u64 = 0, repaint: u64 = 0, geometry: u64 = 0 }
 
-  var nodes: u64 = 0
-  for difference in differences {
-    if difference.work == work { nodes |= difference.nodes }
+fn nodes_by_work(differences: [Difference], layout: Layout) -> NodesByWork {
+  claim every bit in 0..64 {
+    has_bit(result.nothing, bit) == is_needed(differences, bit, :nothing, layout)
+      and has_bit(result.repaint, bit) == is_needed(differences, bit, :repaint, layout)
+      and has_bit(result.geometry, bit) == is_needed(differences, bit, :geometry, layout)
   }
 
-  nodes
+  var needing = NodesByWork {}
+  for each in differences {
+    match layout.places[each.change.property.index].work {
+      :nothing => needing.nothing |= each.nodes
+      :repaint => needing.repaint |= each.nodes
+      :geometry => needing.geometry |= each.nodes
+    }
+  }
+
+  needing
 }

@@ -9,6 +9,7 @@ part rows/comparing, rows/joining, rows/moving, rows/removing, rows/restyling, r
 part proofs/rows
 
 import masks { Lane64, bitmask_x64 }
+import ./difference { ValueChange }
 import ./followers { Affected, Change, is_follower, same_followers }
 import ./frame { Frame, is_same_frame, is_tracking, still_tracking, tracking_change }
 import ./grid { Grid }
@@ -18,7 +19,6 @@ import ./ledger { Cell }
 import ./marks { Marks }
 import ./node_set { covers }
 import ./pool { Holder, Pool, are_distinct, is_among }
-import ./report { ValueChange }
 import ./repeats { has_no_repeats }
 import ./set_bits { SetBits, Slots, first_bits, has_slot, has_slot_bit, slot_bit, with_bit_if }
 import ./tree { Element, NodeId, OwnAncestor, Tree, leaf_is_its_subtree, top }

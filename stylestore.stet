@@ -4,6 +4,7 @@ pub module
 
 part terms
 
+import ./difference
 import ./frame { Frame, is_exact, is_same_frame, is_tracking, still_tracking, tracking_added }
 import ./group
 import ./layout
@@ -23,7 +24,7 @@ pub type Property = layout.Property
 pub type Report = report.Report
 pub type ReportEntry = report.ReportEntry
 pub type TooWide = layout.TooWide
-pub type ValueChange = report.ValueChange
+pub type ValueChange = difference.ValueChange
 pub type Width = group.Width
 pub type Work = layout.Work
 

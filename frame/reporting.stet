@@ -45,7 +45,7 @@ fn Block.add_to(
     tile / tiles_per_block != number or not report.has_tile(tile)
   }
 
-  proved require every entry in report.entries { frame.is_right_entry(report, entry, rows) }
+  proved require every entry in report.entries { frame.is_right_entry(report, entry, rows, layout) }
 
   claim frame.has_added_tiles(
     report,
@@ -75,40 +75,39 @@ fn Block.add_to(
 
     if touched[offset] == 0 { continue }
 
-    notes = Notes {
-      added: @added[offset],
-      first_changes: @first_changes.in_tile(offset, layout),
-      rewritten: @rewritten[offset],
-      touched: touched[offset],
-    }
-
-    notes.add_to(edit report, u32(number * tiles_per_block + offset), rows, layout, frame)
+    tile = u32(number * tiles_per_block + offset)
+    @add_tile_to(edit report, tile, touched[offset], rows, layout, frame)
   }
 }
 
-inline fn Notes.add_to(
-  take self,
+// The touched nodes are those of the tile that were added or changed.
+inline fn Block.add_tile_to(
+  self,
   edit report: Report,
   tile: u32,
+  touched: u64,
   rows: Rows,
   layout: Layout,
   frame: ProofOnly<Frame>,
 ) {
+  proved require identical(frame.blocks.get(tile / tiles_per_block), self)
   proved require every node: NodeId {
-    node / nodes_per_tile != tile or @agree_with(frame, node, layout)
+    if node / nodes_per_tile == tile and frame.has_touched(node) {
+      has_bit(touched, node % nodes_per_tile)
+    }
   }
 
   proved require not report.has_tile(tile)
-  proved require every entry in report.entries { frame.is_right_entry(report, entry, rows) }
+  proved require every entry in report.entries { frame.is_right_entry(report, entry, rows, layout) }
 
   claim frame.has_added_tiles(report, old report, tile, 1, rows, layout)
 
-  live = rows.tree.live_among(Int(tile) * nodes_per_tile, @touched)
-  new_nodes = live & @added
+  live = rows.tree.live_among(Int(tile) * nodes_per_tile, touched)
+  new_nodes = live & @added[tile % tiles_per_block]
   prove every node: NodeId {
     if node / nodes_per_tile == tile {
       has_bit(live, node % nodes_per_tile)
-        == (rows.tree.is_live(node) and has_bit(@touched, node % nodes_per_tile))
+        == (rows.tree.is_live(node) and has_bit(touched, node % nodes_per_tile))
     }
   }
 
@@ -119,40 +118,32 @@ inline fn Notes.add_to(
     }
   }
 
-  report.add_tile(rows.tree, tile, new_nodes, @into_differences(tile, live, rows, layout))
+  report.add_tile(rows.tree, layout, tile, new_nodes, @net_changes(tile, live, rows, layout))
   prove every node: NodeId {
     if node / nodes_per_tile == tile { frame.has_reported(report, node, rows, layout) }
   }
 }
 
 // A first change is also the net change, unless its node was rewritten.
-fn Notes.into_differences(
-  take self,
-  tile: u32,
-  live: u64,
-  rows: Rows,
-  layout: Layout,
-) -> List<Difference> {
+fn Block.net_changes(self, tile: u32, live: u64, rows: Rows, layout: Layout) -> List<Difference> {
   claim are_in_order(result)
   claim every bit in 0..nodes_per_tile {
     every property: Property {
       look_up(result, bit, property)
-        == if has_bit(live, bit) {
-          (old self).net_change(tile, bit, property, rows, layout)
-        } else {
-          none
-        }
+        == if has_bit(live, bit) { @net_change(tile, bit, property, rows, layout) } else { none }
     }
   }
 
-  survivors = live & ~@added
-  (rewritten, others) = (survivors & @rewritten, survivors & ~@rewritten)
+  offset = tile % tiles_per_block
+  survivors = live & ~@added[offset]
+  rewritten = survivors & @rewritten[offset]
+  first_changes = @first_changes.in_tile(offset)
   var reread = List<Difference>()
-  for at, each in @first_changes {
+  for at, each in first_changes {
     invariant every bit in 0..nodes_per_tile {
       every property: Property {
         is_done = has_bit(rewritten, bit)
-          and any done in @first_changes[..at] { done.concerns(bit, property) }
+          and any done in first_changes[..at] { done.concerns(bit, property) }
         look_up(reread, bit, property)
           == if is_done { @net_change(tile, bit, property, rows, layout) } else { none }
       }
@@ -169,7 +160,7 @@ fn Notes.into_differences(
     )
   }
 
-  merged(narrowed(take @first_changes, others), reread)
+  merged(narrowed(first_changes, survivors & ~rewritten), reread)
 }
 
 // Adds a difference for each value that these nodes have now, apart from the one they began with.
@@ -189,7 +180,7 @@ fn add_reread(
 
   claim has_reread(differences, old differences, first_change, 0, tile, rows, layout)
 
-  Difference { change, work, .. } = first_change
+  change = first_change.change
   (place, first) = (layout.places[change.property.index], Int(tile) * nodes_per_tile)
   var left = first_change.nodes
   while left != 0 {
@@ -203,7 +194,7 @@ fn add_reread(
     nodes = nodes_with(after, left, tile, place, rows)
     left &= ~nodes
     if after != change.before {
-      differences.push(Difference { nodes, change: ValueChange { ..change, after }, work })
+      differences.push(Difference { nodes, change: ValueChange { ..change, after } })
     }
   }
 }
@@ -227,42 +218,4 @@ fn nodes_with(value: u64, nodes: u64, tile: u32, place: Place, rows: Rows) -> u6
   }
 
   found
-}
-
-// Leaves out every node but these.
-fn narrowed(take differences: List<Difference>, nodes: u64) -> List<Difference> {
-  proved require are_apart(differences)
-
-  claim are_apart(result)
-  claim every bit in 0..nodes_per_tile {
-    every property: Property {
-      look_up(result, bit, property)
-        == if has_bit(nodes, bit) { look_up(old differences, bit, property) } else { none }
-    }
-  }
-
-  for edit each in differences { each.nodes &= nodes }
-  differences.retain(each => each.nodes != 0)
-  differences
-}
-
-fn merged(take differences: List<Difference>, more: [Difference]) -> List<Difference> {
-  proved require are_apart(differences), are_apart(more)
-  proved require every bit in 0..nodes_per_tile {
-    every property: Property {
-      look_up(differences, bit, property) is none or look_up(more, bit, property) is none
-    }
-  }
-
-  claim are_in_order(result)
-  claim every bit in 0..nodes_per_tile {
-    every property: Property {
-      look_up(result, bit, property)
-        == (look_up(old differences, bit, property) else look_up(more, bit, property))
-    }
-  }
-
-  differences.extend(more)
-  differences.sort_by(each => each.change.property.index)
-  differences
 }

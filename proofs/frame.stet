@@ -49,26 +49,9 @@ spec fn Frame.is_rewritten(self, node: NodeId) -> Bool {
   @blocks.get(block_of(node)) is some(block) and has_node(block.rewritten, node)
 }
 
-spec fn Frame.first_change(self, node: NodeId, property: Property) -> Values? {
+spec fn Frame.first_change(self, node: NodeId, property: Property) -> ValueChange? {
   block = try @blocks.get(block_of(node))
   block.first_changes.get(tile_offset(node), node % nodes_per_tile, property)
-}
-
-spec fn Notes.first_change(self, bit: Int, property: Property) -> Noted? {
-  look_up(@first_changes, bit, property)
-}
-
-// These notes of a node's tile say what the frame does about it.
-spec fn Notes.agree_with(self, frame: Frame, node: NodeId, layout: Layout) -> Bool {
-  bit = node % nodes_per_tile
-  has_bit(@added, bit) == frame.is_added(node)
-    and has_bit(@rewritten, bit) == frame.is_rewritten(node)
-    and (has_bit(@touched, bit) or not frame.is_added(node))
-    and every property: Property {
-      @first_change(bit, property)
-          == with_work(frame.first_change(node, property), property, layout)
-        and (has_bit(@touched, bit) or frame.first_change(node, property) is none)
-    }
 }
 
 // This frame is the earlier one, and this change to those nodes.
@@ -96,7 +79,7 @@ spec fn Frame.has_noted_for(
     and every property: Property {
       @first_change(node, property)
         == if is_reached and property == change.property and is_first and not @is_added(node) {
-          Values { before: change.before, after: change.after }
+          change
         } else {
           earlier.first_change(node, property)
         }

@@ -2,27 +2,32 @@
 
 part of frame
 
+spec fn Frame.has_touched(self, node: NodeId) -> Bool {
+  @is_added(node) or any property: Property { @first_change(node, property) is not none }
+}
+
 spec fn value_at(rows: Rows, tile: u32, bit: Int, place: Place) -> u64? {
   rows.value_of(try u32.of(tile * nodes_per_tile + bit), place)
 }
 
 // A first change, with the value that its node has now. It's none if that's the one it began with.
-spec fn reread_change(first: Noted, now: u64?) -> Noted? {
+spec fn reread_change(first: ValueChange, now: u64?) -> ValueChange? {
   after = try now
-  if after == first.before { none } else { Noted { ..first, after } }
+  if after == first.before { none } else { ValueChange { ..first, after } }
 }
 
-spec fn Notes.net_change(
+spec fn Block.net_change(
   self,
   tile: u32,
   bit: Int,
   property: Property,
   rows: Rows,
   layout: Layout,
-) -> Noted? {
-  if has_bit(@added, bit) { return none }
-  first = try @first_change(bit, property)
-  if not has_bit(@rewritten, bit) { return first }
+) -> ValueChange? {
+  offset = tile % tiles_per_block
+  if has_bit(@added[offset], bit) { return none }
+  first = try @first_changes.get(offset, bit, property)
+  if not has_bit(@rewritten[offset], bit) { return first }
   reread_change(first, value_at(rows, tile, bit, try layout.places.get(property.index)))
 }
 
@@ -41,7 +46,7 @@ spec fn has_reread(
     every property: Property {
       look_up(differences, bit, property)
         == if first.concerns(bit, property) and not has_bit(left, bit) {
-          reread_change(noted(first.change, first.work), value_at(rows, tile, bit, place))
+          reread_change(first.change, value_at(rows, tile, bit, place))
         } else {
           look_up(before, bit, property)
         }
@@ -55,9 +60,9 @@ spec fn Frame.net_change(
   property: Property,
   rows: Rows,
   layout: Layout,
-) -> Noted? {
+) -> ValueChange? {
   if not rows.tree.is_live(node) or @is_added(node) { return none }
-  first = try with_work(@first_change(node, property), property, layout)
+  first = try @first_change(node, property)
   if not @is_rewritten(node) { return first }
   reread_change(first, rows.value_of(node, try layout.places.get(property.index)))
 }
@@ -79,7 +84,7 @@ spec fn Frame.has_added_tiles(
   rows: Rows,
   layout: Layout,
 ) -> Bool {
-  (every entry in report.entries { @is_right_entry(report, entry, rows) })
+  (every entry in report.entries { @is_right_entry(report, entry, rows, layout) })
     and (every tile: u32 {
       first <= tile < first + count or report.has_tile(tile) == before.has_tile(tile)
     })
@@ -91,10 +96,16 @@ spec fn Frame.has_added_tiles(
     }
 }
 
-spec fn Frame.is_right_entry(self, report: Report, entry: ReportEntry, rows: Rows) -> Bool {
+spec fn Frame.is_right_entry(
+  self,
+  report: Report,
+  entry: ReportEntry,
+  rows: Rows,
+  layout: Layout,
+) -> Bool {
   rows.tree.has(entry.element)
     and entry.is_new == @is_added(entry.element.node)
-    and report.has_work_for(entry)
+    and report.has_work_for(entry, layout)
 }
 
 // What a report has to say about a page that went from `start` to `end`. This knows nothing of
@@ -135,16 +146,16 @@ spec fn true_change(
   layout: Layout,
   node: NodeId,
   property: Property,
-) -> Noted? {
+) -> ValueChange? {
   place = try layout.places.get(property.index)
   (before, after) = (start.value_of(node, place), end.value_of(node, place))
   is_survivor = end.tree.is_live(node) and start.tree.generation(node) == end.tree.generation(node)
-  if is_survivor and before != after { Noted { before, after, work: place.work } } else { none }
+  if is_survivor and before != after { ValueChange { property, before, after } } else { none }
 }
 
 proof fn report_is_exact(frame: Frame, report: Report, rows: Rows, layout: Layout) {
   require frame.tracks(rows, layout)
-  require every entry in report.entries { frame.is_right_entry(report, entry, rows) }
+  require every entry in report.entries { frame.is_right_entry(report, entry, rows, layout) }
   require every node: NodeId { frame.has_reported(report, node, rows, layout) }
 
   claim is_exact(report, frame.start, rows, layout)
@@ -159,13 +170,13 @@ proof fn report_is_exact(frame: Frame, report: Report, rows: Rows, layout: Layou
 
   prove every node: NodeId {
     every work: Work {
-      report.needs(node, work)
+      report.needs(node, work, layout)
         == (rows.tree.is_live(node) and not frame.is_added(node) and any place in layout.places {
           place.work == work and frame.start.value_of(node, place) != rows.value_of(node, place)
         })
     }
   } by {
-    needs_means_changed(report, node, work)
+    needs_means_changed(report, node, work, layout)
     prove every place in layout.places {
       report.change_of(node, place.property)
         == true_change(frame.start, rows, layout, node, place.property)
