@@ -2,6 +2,7 @@
 
 import ./group { GroupId }
 import ./repeats { has_no_repeats }
+import ./roster { Pass }
 import ./tree { NodeId, top }
 
 internal type Grid { ids: List<GroupId>, internal readonly slot_count: u32 }
@@ -75,29 +76,32 @@ internal inline fn Grid.blend_row(edit self, parent: NodeId, node: NodeId, masks
   }
 }
 
-// Replaces each id with its successor, in these nodes' rows, or else in all of them.
-internal fn Grid.redirect(edit self, successors: [GroupId], nodes: [NodeId]?) {
-  proved require nodes is not some(given) or has_no_repeats(given)
+// Replaces each id with its successor, in these nodes' rows.
+internal fn Grid.redirect(edit self, successors: [GroupId], nodes: Pass) {
+  proved require has_no_repeats(nodes.ids())
 
   claim every node: NodeId {
     every slot in 0..@slot_count {
-      if @has(node) and (nodes is not some(given) or given.has(node)) {
+      if @has(node) and nodes.ids().has(node) {
         successors.get((old self).at(node, slot)) == @at(node, slot)
       }
     }
   }
 
-  listed = nodes else return replace_each(edit @ids, successors)
-  for at, node in listed {
+  // It's quicker to take all of the rows as one.
+  if @ids.size == nodes.size * @slot_count { return replace_each(edit @ids, successors) }
+
+  for step in 0..nodes.size {
     invariant every each: NodeId {
       every slot in 0..@slot_count {
         before = (old self).at(each, slot)
-        @at(each, slot) == if listed[..at].has(each) { successors.get(before) } else { before }
+        @at(each, slot)
+          == if nodes.ids()[..step].has(each) { successors.get(before) } else { before }
       }
     }
 
-    if listed.get(at + 16) is some(later) { @prefetch_row(later) }
-    @redirect_row(node, successors)
+    if step + 16 < nodes.size { @prefetch_row(nodes.id_at(step + 16)) }
+    @redirect_row(nodes.id_at(step), successors)
   }
 }
 

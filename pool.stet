@@ -5,10 +5,11 @@ part proofs/pool
 
 import masks { Lane64 }
 import ./directory { Directory }
+import ./grid { Grid }
 import ./group { Field, GroupId, Words, storing_again, zeros }
 import ./ledger { Cell, Ledger, holders_are_counted, only_holder }
 import ./repeats { has_no_repeats }
-import ./roster { Roster }
+import ./roster { Pass, Roster }
 import ./set_bits { SetBits, with_bit_if }
 
 // How many items ahead a loop prefetches.
@@ -25,9 +26,8 @@ internal type Pool {
   vacant: List<GroupId> = [],
   roster: Roster = Roster.new(),
 
-  // For each group that was in use when `join_all` last began, the one that took its holders, or
-  // else itself.
-  internal readonly successors: List<GroupId> = [],
+  // During `join_all`, the group that took each one's holders, or else the group itself.
+  successors: List<GroupId> = [],
 
   // The groups that others are joined to. One is taken off when it's changed or freed, so a join
   // only has to look up the groups that were written since the last one.
@@ -352,19 +352,43 @@ internal inline fn Pool.trade_for_equal(
   equal
 }
 
+// Joins every group, and updates these nodes' rows to match.
+internal fn Pool.join_all(edit self, edit grid: Grid, nodes: Pass) {
+  proved require @is_valid(), has_no_repeats(nodes.ids())
+
+  claim @is_valid() and every cell: Cell { @holds_joined_equal(old self, cell) }
+
+  // Wherever a row had a holder's group, it has the one that the holder has now.
+  claim every cell: Cell {
+    every holder: Cell {
+      if nodes.ids().has(cell.node)
+          and grid.has(cell.node)
+          and cell.slot < grid.slot_count
+          and (old self).held_by(holder) == (old grid).at(cell.node, cell.slot) {
+        @held_by(holder) == grid.at(cell.node, cell.slot)
+      }
+    }
+  }
+
+  @update_roster()
+  if @find_successors() { grid.redirect(@successors, nodes) }
+
+  // Otherwise the list is kept, since a new one would take time for each skipped group too.
+  if @skips_no_group() { @successors = [] }
+}
+
 // Joins every group, and returns whether that freed any.
-internal fn Pool.join_all(edit self) -> Bool {
+fn Pool.find_successors(edit self) -> Bool {
   proved require @is_valid()
 
   claim @is_valid()
   claim every cell: Cell { @has_joined(old self, cell) }
   claim result or every cell: Cell { @held_by(cell) == (old self).held_by(cell) }
 
-  @update_roster()
   @successors.grow_to(@groups.size, 0)
   var ids: [GroupId; 64] = [0; 64], has_freed = false
-  spec all = @roster.order(@groups.size)
-  for batch in 0..@roster.count(@groups.size).ceil_div(64) {
+  spec all = @pass().ids()
+  for batch in 0..@pass().size.ceil_div(64) {
     invariant every cell: Cell {
       if (old self).held_by(cell) is some(id) and all.first_items(batch * 64).has(id) {
         @has_joined(old self, cell)
@@ -375,7 +399,9 @@ internal fn Pool.join_all(edit self) -> Bool {
 
     invariant has_freed or every cell: Cell { @held_by(cell) == (old self).held_by(cell) }
 
-    size = @roster.fill(edit ids, batch * 64, @groups.size)
+    (pass, first) = (@pass(), batch * 64)
+    size = min(64, pass.size - first)
+    for at in 0..size { ids[at] = pass.id_at(first + at) }
     if @join_batch(ids[..size]) { has_freed = true }
   }
 
@@ -390,14 +416,9 @@ fn Pool.update_roster(edit self) {
   @roster.update(@groups.size, @vacant, id => @holder_counts[id] > 0)
 }
 
-// The list is kept while groups are dormant, since a new one would take time for each of those too.
-internal fn Pool.release_successors(edit self) {
-  proved require @is_valid()
+inline fn Pool.pass(self) -> Pass { @roster.pass(@groups.size) }
 
-  claim @is_valid()
-
-  if @roster.ids() is none { @successors = [] }
-}
+inline fn Pool.skips_no_group(self) -> Bool { @pass().size == @groups.size }
 
 // Joins those of these groups that are in use, and returns whether that freed any.
 simd fn Pool.join_batch(edit self, ids: [GroupId]) -> Bool {
@@ -459,7 +480,7 @@ inline fn Pool.used_among(self, ids: [GroupId]) -> u64 {
     has_bit(result, bit) == (bit < ids.size and @is_used(ids[bit]))
   }
 
-  is_in_order = @roster.ids() is none
+  is_in_order = @skips_no_group()
   var used: u64 = 0
   for bit, id in ids {
     used = with_bit_if(used, bit, @holder_counts[id] > 0)

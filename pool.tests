@@ -94,11 +94,10 @@ test "nothing is joined to a group that has since been changed or freed" {
 // The directory has to grow several times on the way.
 test "joining every group leaves one of each, and keeps the words of each reference" {
   var pool = Pool.new()
-  originals = List.filled_by(1000, n => pool.add(cell(n), [u64(n % 300); 8]))
-  expect pool.join_all()
-  references = originals.map(id => pool.successors[id])
+  var grid = Grid.new(List.filled_by(1000, n => pool.add(cell(n), [u64(n % 300); 8])))
+  pool.join_all(edit grid, Roster.new().pass(1))
   expect pool.size() == 300
-  for n, id in references {
+  for n, id in grid.row(0) {
     expect pool.groups[id] == [u64(n % 300); 8]
     pool.release(cell(n), id)
   }

@@ -18,37 +18,26 @@ internal fn Roster.new() -> Roster {
   Roster {}
 }
 
-// The ids that a pass has to visit, or none if that's all of them.
-internal fn Roster.ids(self) -> [u32]? {
-  claim every id: u32 { @visits(id) == (result is not some(ids) or ids.has(id)) }
-  claim result is not some(ids) or has_no_repeats(ids)
+// The ids to visit, with one for each step. The list is empty if they're simply those from 0 on.
+internal type Pass { internal readonly size: Size, awake: [u32] }
+  where size <= 1 << 32 and (awake.is_empty() or size == awake.size)
 
-  if @dormant_count == 0 { none } else { @awake[..] }
-}
-
-internal fn Roster.count(self, id_count: Size) -> Size {
-  proved require id_count <= pow2(32)
-
-  claim result == @order(id_count).size
-
-  @ids()?.size else id_count
-}
-
-// Puts in the batch the ids that a pass visits from this step on, and returns how many they are.
-internal inline fn Roster.fill(self, edit batch: [u32; 64], step: Size, id_count: Size) -> Size {
-  proved require id_count <= pow2(32), step <= @order(id_count).size
-
-  claim result == min(64, @order(id_count).size - step)
-  claim every at in 0..result { batch[at] == @order(id_count)[step + at] }
-
-  size = min(64, @count(id_count) - step)
-  if @ids() is some(ids) {
-    for at in 0..size { batch[at] = ids[step + at] }
-  } else {
-    for at in 0..size { batch[at] = u32(step + at) }
+// A pass over an owner that has this many ids, whether used or vacant.
+internal inline fn Roster.pass(self, id_count: Size) -> Pass {
+  claim has_no_repeats(result.ids())
+  claim every id: u32 {
+    if id < id_count and @visits(id) { result.ids().has(id) }
   }
 
-  size
+  Pass { size: if @dormant_count == 0 { id_count } else { @awake.size }, awake: @awake }
+}
+
+internal inline fn Pass.id_at(self, step: Size) -> u32 {
+  require step < @size
+
+  claim result == @ids()[step]
+
+  if @awake.is_empty() { u32(step) } else { @awake[step] }
 }
 
 // Call this before a pass. It takes no longer than that pass would have without it.
@@ -109,13 +98,8 @@ internal spec fn Roster.fits(self, vacant: [u32]) -> Bool {
   @dormant_count <= vacant.size and every at, id in vacant { @visits(id) == (at >= @dormant_count) }
 }
 
-internal spec fn Roster.order(self, id_count: Int) -> [u32] {
-  require 0 <= id_count <= pow2(32)
+internal spec fn Pass.ids(self) -> [u32] {
+  claim result.size == @size
 
-  claim has_no_repeats(result)
-  claim every id: u32 {
-    if id < id_count and @visits(id) { result.has(id) }
-  }
-
-  if @dormant_count == 0 { range_list(0, id_count).map(id => u32(id)) } else { @awake }
+  if @awake.is_empty() { range_list(0, @size).map(id => u32(id)) } else { @awake }
 }

@@ -13,9 +13,8 @@ test "a pass visits each used id once, and few others" (seed: u64) {
 
     id_count = size + vacant.size
     roster.update(id_count, vacant, id => used.has(id))
-    expect (roster.ids()?.size else id_count) <= 4 * size
-    if roster.ids() is some(ids) {
-      expect Set.of(ids).size == ids.size and Set.of(ids).has_all(used)
-    }
+    pass = roster.pass(id_count)
+    visited = Set.of(List.filled_by(pass.size, step => pass.id_at(step)))
+    expect visited.size == pass.size and visited.has_all(used) and pass.size <= 4 * size
   }
 }

@@ -275,7 +275,7 @@ pub fn Styles.join(edit self, element: Element) {
 
 // Joins every element, so that no two groups are equal.
 pub fn Styles.join_all(edit self) {
-  claim @rows.tree.differs_only_in_roster(old @rows.tree) and @alters_no_element(old self)
+  claim @keeps_tree(old self) and @alters_no_element(old self)
   claim @rows.has_no_equal_groups() by { joined_equals_are_shared(@rows) }
 
   @rows.join_all()

@@ -136,6 +136,11 @@ spec fn Styles.has_same_tree(self, before: Styles) -> Bool {
   identical(@rows.tree, before.rows.tree)
 }
 
+// The same, except that the tree may have updated its list of which nodes are worth visiting.
+spec fn Styles.keeps_tree(self, before: Styles) -> Bool {
+  @rows.tree.differs_only_in_roster(before.rows.tree)
+}
+
 // No group has been copied, changed or freed, and each element refers to the same ones.
 spec fn Styles.has_same_groups(self, before: Styles) -> Bool {
   identical(@rows.pool, before.rows.pool) and identical(@rows.ids, before.rows.ids)

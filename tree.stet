@@ -3,7 +3,7 @@
 part proofs/tree
 
 import ./repeats { has_no_repeats }
-import ./roster { Roster }
+import ./roster { Pass, Roster }
 import ./set_bits { SetBits, with_bit_if }
 
 // Refers to an element. Nothing ties it to its tree, so use it only with the one that it came from.
@@ -45,7 +45,7 @@ internal type Tree {
   // A vacant node's parent is the top.
   internal readonly parents: List<NodeId> = [top],
   vacant: List<NodeId> = [],
-  internal readonly roster: Roster = Roster.new(),
+  roster: Roster = Roster.new(),
   internal readonly size: Size = 0,
   order: ProofOnly<Order> = proof_only(Order {}),
 }
@@ -193,6 +193,17 @@ internal fn Tree.update_roster(edit self) {
   claim @is_valid() and @visits_every_element() and @differs_only_in_roster(old self)
 
   @roster.update(@nodes.size, @vacant, node => node == top or @nodes[node].generation % 2 == 1)
+}
+
+// A pass over the top and every element. After `update_roster`, it has few other nodes.
+internal inline fn Tree.pass(self) -> Pass {
+  proved require @is_valid()
+
+  claim has_no_repeats(result.ids()) and every node: NodeId {
+    if node == top or @is_live(node) { result.ids().has(node) }
+  }
+
+  @roster.pass(@nodes.size)
 }
 
 // This takes in the next few nodes, which tend to be its descendants.

@@ -173,12 +173,16 @@ internal spec fn Pool.has_found_equal(self, id: GroupId, bit: Int) -> Bool {
     and @words(equal) == @words(id)
 }
 
-// If a cell held a group, it now holds its successor, which is an equal group that's joined.
-internal spec fn Pool.has_joined(self, before: Pool, cell: Cell) -> Bool {
-  id = before.held_by(cell) else return @held_by(cell) is none
-  @held_by(cell) == @successors.get(id)
-    and @holds_joined(cell)
-    and @words_of(cell) == before.words_of(cell)
+// If a cell held a group, it now holds an equal one that's joined.
+internal spec fn Pool.holds_joined_equal(self, before: Pool, cell: Cell) -> Bool {
+  if before.held_by(cell) is none { return @held_by(cell) is none }
+  @holds_joined(cell) and @words_of(cell) == before.words_of(cell)
+}
+
+// The same, and that group is the successor of the one that it held.
+spec fn Pool.has_joined(self, before: Pool, cell: Cell) -> Bool {
+  @holds_joined_equal(before, cell)
+    and (before.held_by(cell) is not some(id) or @held_by(cell) == @successors.get(id))
 }
 
 proof fn vacant_ones_are_counted(pool: Pool, end: Int) {

@@ -148,7 +148,7 @@ internal fn Rows.join_all(edit self) {
 }
 
 fn Rows.join_every_group(edit self) {
-  proved require @is_sound(), @tree.visits_every_element()
+  proved require @is_sound()
 
   claim @is_valid() and @keeps_words(old self) and @is_all_joined()
 
@@ -159,6 +159,5 @@ fn Rows.join_every_group(edit self) {
     }
   }
 
-  if @pool.join_all() { @ids.redirect(@pool.successors, @tree.roster.ids()) }
-  @pool.release_successors()
+  @pool.join_all(edit @ids, @tree.pass())
 }
