@@ -183,9 +183,7 @@ pub fn Styles.set(edit self, element: Element, property: Property, value: u64) -
 
   @layout.check_width(property, value)
   place = @layout.places[property.index]
-  @rows.mark_own(element.node, place)
-  proof still_tracking(@frame, old @rows, @rows, @layout)
-  @rows.change(element.node, place, value, edit @frame, proof_only(@layout))
+  @rows.replace_own(element.node, place, value, edit @frame, proof_only(@layout))
 }
 
 // Takes back an element's own value, and returns the work that this causes. The element follows its
@@ -209,20 +207,12 @@ pub fn Styles.unset(edit self, element: Element, property: Property) -> Work {
   }
 
   place = @layout.places[property.index]
+
+  // An element that already inherits the value needn't read its parent's. Neither test is easy to
+  // predict, so & joins them into one branch, where `and` would make two.
   if place.is_inherited() & (not @rows.is_own(element.node, place)) { return :nothing }
 
-  source = if place.is_inherited() { @rows.tree.parent(element.node) } else { top }
-  @rows.unmark_own(element.node, place)
-  proof still_tracking(@frame, old @rows, @rows, @layout)
-  value = @rows.value(source, place)
-  work = @rows.change(element.node, place, value, edit @frame, proof_only(@layout))
-  prove @rows.fits(@layout)
-  prove every node: NodeId { @rows.is_up_to_date(node, place) }
-  prove every each in @layout.places {
-    every node: NodeId { @rows.is_up_to_date(node, each) }
-  }
-
-  work
+  @rows.replace_own(element.node, place, none, edit @frame, proof_only(@layout))
 }
 
 // Replaces all of an element's own values with these, of which the last for a property wins.

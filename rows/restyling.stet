@@ -73,38 +73,3 @@ inline fn Rows.has_value_to_drop(self, node: NodeId, place: Place) -> Bool {
   @ids.get(node, place.slot) != @ids.get(top, place.slot)
     and @value(node, place) != @value(top, place)
 }
-
-// Gives a node its own value for a property, or none, and returns the work that this causes.
-inline fn Rows.replace_own(
-  edit self,
-  node: NodeId,
-  place: Place,
-  own: u64?,
-  edit frame: Frame?,
-  layout: ProofOnly<Layout>,
-) -> Work {
-  proved require @is_valid(), @fits(layout), @tree.is_live(node), @are_all_up_to_date(layout)
-  proved require is_tracking(frame, self, layout)
-  proved require layout.places.has(place), own is not some(given) or given <= place.field.largest()
-
-  claim is_tracking(frame, self, layout) and is_same_frame(frame, old frame)
-  claim @is_valid() and @fits(layout) and @are_all_up_to_date(layout)
-  claim @has_own(node, place, own) and @alters_only_heirs(old self, node, layout)
-  claim every other in layout.places {
-    if other != place {
-      @value_of(node, other) == (old self).value_of(node, other)
-        and @inherits(node, other) == (old self).inherits(node, other)
-    }
-  }
-
-  claim if @value_of(node, place) == (old self).value_of(node, place) {
-    result == :nothing and @has_same_groups(old self)
-  } else {
-    result == place.work
-  }
-
-  if own is none { @unmark_own(node, place) } else { @mark_own(node, place) }
-  proof still_tracking(frame, old self, self, layout)
-  value = own else @value(if place.is_inherited() { @tree.parent(node) } else { top }, place)
-  @change(node, place, value, edit frame, layout)
-}

@@ -2,7 +2,42 @@
 
 part of rows
 
-internal inline fn Rows.mark_own(edit self, node: NodeId, place: Place) {
+// Gives a node its own value for a property, or none, and returns the work that this causes.
+internal inline fn Rows.replace_own(
+  edit self,
+  node: NodeId,
+  place: Place,
+  own: u64?,
+  edit frame: Frame?,
+  layout: ProofOnly<Layout>,
+) -> Work {
+  proved require @is_valid(), @fits(layout), @tree.is_live(node), @are_all_up_to_date(layout)
+  proved require is_tracking(frame, self, layout)
+  proved require layout.places.has(place), own is not some(given) or given <= place.field.largest()
+
+  claim is_tracking(frame, self, layout) and is_same_frame(frame, old frame)
+  claim @is_valid() and @fits(layout) and @are_all_up_to_date(layout)
+  claim @has_own(node, place, own) and @alters_only_heirs(old self, node, layout)
+  claim every other in layout.places {
+    if other != place {
+      @value_of(node, other) == (old self).value_of(node, other)
+        and @inherits(node, other) == (old self).inherits(node, other)
+    }
+  }
+
+  claim if @value_of(node, place) == (old self).value_of(node, place) {
+    result == :nothing and @has_same_groups(old self)
+  } else {
+    result == place.work and @has_changed(old self, node, place, @value_of(node, place))
+  }
+
+  if own is none { @unmark_own(node, place) } else { @mark_own(node, place) }
+  proof still_tracking(frame, old self, self, layout)
+  value = own else @value(if place.is_inherited() { @tree.parent(node) } else { top }, place)
+  @change(node, place, value, edit frame, layout)
+}
+
+inline fn Rows.mark_own(edit self, node: NodeId, place: Place) {
   proved require @is_valid(), @has_place(place)
 
   claim @is_valid() and @marks.differs_only_at(old @marks, node, place.own_bit)
@@ -11,7 +46,7 @@ internal inline fn Rows.mark_own(edit self, node: NodeId, place: Place) {
   @marks.add(node, place.own_bit)
 }
 
-internal inline fn Rows.unmark_own(edit self, node: NodeId, place: Place) {
+inline fn Rows.unmark_own(edit self, node: NodeId, place: Place) {
   proved require @is_valid(), @has_place(place)
 
   claim @is_valid() and @marks.differs_only_at(old @marks, node, place.own_bit)
@@ -82,6 +117,8 @@ simd fn Rows.write(edit self, node: NodeId, place: Place, value: u64, lists_foll
   }
 
   spec before = self
+
+  // Neither test is easy to predict, so & joins them into one branch, where `and` would make two.
   if place.is_inherited() & @tree.has_children(node) {
     @pass_down(node, place, value, lists_followers)
   } else {
