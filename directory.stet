@@ -9,6 +9,9 @@ import masks { Lane64, bitmask_x16 }
 import ./group { GroupId, Words, are_equal, words_per_group }
 import ./set_bits { SetBits, with_bit_if }
 
+// Groups are looked up in batches of this many, so that a mask has a bit for each.
+internal const batch_size = 64
+
 const bucket_size = 12
 
 const salts: Words = [
@@ -34,8 +37,8 @@ internal type Directory {
   listed: List<u64>,
 
   // The searches that are under way.
-  hashes: [u64; 64] = [0; 64],
-  internal readonly found: [GroupId; 64] = [0; 64],
+  hashes: [u64; batch_size] = [0; batch_size],
+  internal readonly found: [GroupId; batch_size] = [0; batch_size],
 }
 
 internal fn Directory.new() -> Directory {
@@ -257,10 +260,13 @@ simd fn Directory.rebuild(edit self, groups: [Words]) {
 
   for batch in 0..@listed.size {
     invariant every id, words in groups {
-      if @lists(id) and id < batch * 64 { @can_find(words, id) }
+      if @lists(id) and id < batch * batch_size { @can_find(words, id) }
     }
 
-    for bit in SetBits(@listed.get(batch + 1) else 0) { groups.prefetch((batch + 1) * 64 + bit) }
+    for bit in SetBits(@listed.get(batch + 1) else 0) {
+      groups.prefetch((batch + 1) * batch_size + bit)
+    }
+
     @add_batch(groups, batch)
   }
 }
@@ -270,10 +276,12 @@ inline fn Directory.add_batch(edit self, groups: [Words], batch: Size) {
   proved require @lists_distinct(groups)
 
   claim every id, words in groups {
-    if @lists(id) and (id / 64 == batch or (old self).can_find(words, id)) { @can_find(words, id) }
+    if @lists(id) and (id / batch_size == batch or (old self).can_find(words, id)) {
+      @can_find(words, id)
+    }
   }
 
-  (first, listed) = (batch * 64, @listed[batch])
+  (first, listed) = (batch * batch_size, @listed[batch])
   prove every k in 0..64 { has_bit(listed, k) == @lists(first + k) }
   for bit in SetBits(listed) {
     invariant every k in 0..64 {
@@ -289,7 +297,7 @@ inline fn Directory.add_batch(edit self, groups: [Words], batch: Size) {
     }
 
     invariant every id, words in groups {
-      is_done = id / 64 == batch and not has_bit(_rest.mask, id - first)
+      is_done = id / batch_size == batch and not has_bit(_rest.mask, id - first)
       if @lists(id) and (is_done or (old self).can_find(words, id)) { @can_find(words, id) }
     }
 

@@ -5,6 +5,12 @@ import ./repeats { has_no_repeats }
 import ./roster { Pass }
 import ./tree { NodeId, top }
 
+const ids_per_cache_line = 16
+
+// How far ahead `redirect` prefetches, in rows if they're scattered, or else in ids.
+const row_lookahead = 16
+const id_lookahead = 64 * ids_per_cache_line
+
 internal type Grid { ids: List<GroupId>, internal readonly slot_count: u32 }
 
 internal fn Grid.new(take top_row: List<GroupId>) -> Grid {
@@ -100,7 +106,7 @@ internal fn Grid.redirect(edit self, successors: [GroupId], nodes: Pass) {
       }
     }
 
-    if step + 16 < nodes.size { @prefetch_row(nodes.id_at(step + 16)) }
+    if step + row_lookahead < nodes.size { @prefetch_row(nodes.id_at(step + row_lookahead)) }
     @redirect_row(nodes.id_at(step), successors)
   }
 }
@@ -119,9 +125,9 @@ inline fn replace_each(edit ids: [GroupId], successors: [GroupId]) {
 
   var first = 0
   while first < ids.size {
-    ids.prefetch(first + 1024)
-    for edit id in ids[first..].first_items(16) { id = successors[id] }
-    first += 16
+    ids.prefetch(first + id_lookahead)
+    for edit id in ids[first..].first_items(ids_per_cache_line) { id = successors[id] }
+    first += ids_per_cache_line
   }
 }
 
@@ -130,10 +136,10 @@ internal inline fn Grid.prefetch(self, node: NodeId, slot: Size) {
   @ids.prefetch(@cell(node, slot))
 }
 
-// A cache line has 16 ids, and a row may start anywhere in one.
+// A row may start anywhere in a cache line, so its last id can be in one more.
 internal inline fn Grid.prefetch_row(self, node: NodeId) {
   (start, end) = (@cell(node, 0), @cell(node, @slot_count))
-  for at in start..end by 16 { @ids.prefetch(at) }
+  for at in start..end by ids_per_cache_line { @ids.prefetch(at) }
   @ids.prefetch(end - 1)
 }
 

@@ -3,6 +3,7 @@
 import ./group {
   Field, Width, Words, bits_per_word, differ_under, is_different_under, largest_value, zeros,
 }
+import ./marks { first_own_bit, spare_bit }
 
 // What a browser has to do when a property changes, from the cheapest to the most expensive.
 pub type Work = nothing | repaint | geometry
@@ -65,10 +66,6 @@ internal data Place {
   own_bit: u32,
 }
 
-// The first word of marks has another use. The properties that aren't inherited share the next bit,
-// which means nothing, so that `set` can mark any property without a branch.
-const spare_bit = bits_per_word
-
 internal inline fn Place.is_inherited(self) -> Bool { @own_bit != spare_bit }
 
 pub type Layout {
@@ -95,7 +92,7 @@ pub type Layout {
   claim every i, a in @places {
     every j, b in @places { i == j or a.is_apart_from(b) }
   }
-  claim every place in @places { spare_bit <= place.own_bit <= spare_bit + @inherited.size }
+  claim every place in @places { spare_bit <= place.own_bit < first_own_bit + @inherited.size }
   claim @inherited == @places.filter(place => place.is_inherited())
   claim every index, slot in @slots { slot.has_masks_for(@places, index) }
 
@@ -145,7 +142,7 @@ pub fn Layout.declare(edit self, declaration: Declaration) -> Property
   spec before = self
   field = @slots[slot].add_field(declaration)
   property = Property { index: u32(@places.size) }
-  own_bit = spare_bit + if declaration.is_inherited { 1 + @inherited.size } else { 0 }
+  own_bit = if declaration.is_inherited { first_own_bit + @inherited.size } else { spare_bit }
   place = Place { property, slot, field, work, own_bit: u32(own_bit) }
   @places.push(place)
   prove every index, each in @slots { each.has_masks_for(@places, index) } by {
@@ -173,7 +170,7 @@ pub fn Layout.name(self, property: Property) -> Str {
 
 pub fn Layout.groups_per_element(self) -> Size { @slots.size }
 
-internal fn Layout.marks_per_node(self) -> Int { spare_bit + 1 + @inherited.size }
+internal fn Layout.marks_per_node(self) -> Int { first_own_bit + @inherited.size }
 
 internal inline fn Layout.check_width(self, property: Property, value: u64) fails TooWide {
   field = @places[property.index].field

@@ -2,9 +2,22 @@
 // tile, since an inherited change reads one word of many nodes.
 
 import masks { bitmask_x64 }
+import ./group { bits_per_word }
 import ./tree { NodeId }
 
 internal const nodes_per_tile = 64
+
+// A node's first word has a bit for each slot whose group it holds. Slots that are 64 apart share a
+// bit, and are held together.
+internal const held_word = 0
+
+// The next bit means nothing. The properties that aren't inherited share it, so that `set` can mark
+// any property without a branch.
+internal const spare_bit = (held_word + 1) * bits_per_word
+
+// From here on, each inherited property has a bit that says if the value is the node's own. Those
+// aren't in the groups, where claiming a value that's already there would force a copy.
+internal const first_own_bit = spare_bit + 1
 
 type Tile = [u64; nodes_per_tile]
 

@@ -4,7 +4,7 @@
 part proofs/pool
 
 import masks { Lane64 }
-import ./directory { Directory }
+import ./directory { Directory, batch_size }
 import ./grid { Grid }
 import ./group { Field, GroupId, Words, storing_again, zeros }
 import ./ledger { Cell, Ledger, holders_are_counted, only_holder }
@@ -14,6 +14,9 @@ import ./set_bits { SetBits, with_bit_if }
 
 // How many items ahead a loop prefetches.
 const lookahead = 24
+
+// Vacant groups are reused from the end of their list, so one is prefetched this many turns early.
+const reuse_lookahead = 8
 
 // A cell, and the group that it holds.
 internal data Holder { cell: Cell, id: GroupId }
@@ -386,11 +389,11 @@ fn Pool.find_successors(edit self) -> Bool {
   claim result or every cell: Cell { @held_by(cell) == (old self).held_by(cell) }
 
   @successors.grow_to(@groups.size, 0)
-  var ids: [GroupId; 64] = [0; 64], has_freed = false
+  var ids: [GroupId; batch_size] = [0; batch_size], has_freed = false
   spec all = @pass().ids()
-  for batch in 0..@pass().size.ceil_div(64) {
+  for batch in 0..@pass().size.ceil_div(batch_size) {
     invariant every cell: Cell {
-      if (old self).held_by(cell) is some(id) and all.first_items(batch * 64).has(id) {
+      if (old self).held_by(cell) is some(id) and all.first_items(batch * batch_size).has(id) {
         @has_joined(old self, cell)
       } else {
         @held_by(cell) == (old self).held_by(cell)
@@ -399,8 +402,8 @@ fn Pool.find_successors(edit self) -> Bool {
 
     invariant has_freed or every cell: Cell { @held_by(cell) == (old self).held_by(cell) }
 
-    (pass, first) = (@pass(), batch * 64)
-    size = min(64, pass.size - first)
+    (pass, first) = (@pass(), batch * batch_size)
+    size = min(batch_size, pass.size - first)
     for at in 0..size { ids[at] = pass.id_at(first + at) }
     if @join_batch(ids[..size]) { has_freed = true }
   }
@@ -422,7 +425,7 @@ inline fn Pool.skips_no_group(self) -> Bool { @pass().size == @groups.size }
 
 // Joins those of these groups that are in use, and returns whether that freed any.
 simd fn Pool.join_batch(edit self, ids: [GroupId]) -> Bool {
-  proved require @is_valid(), ids.size <= 64, has_no_repeats(ids)
+  proved require @is_valid(), ids.size <= batch_size, has_no_repeats(ids)
 
   claim @is_valid()
   claim every cell: Cell {
@@ -474,7 +477,7 @@ simd fn Pool.join_batch(edit self, ids: [GroupId]) -> Bool {
 }
 
 inline fn Pool.used_among(self, ids: [GroupId]) -> u64 {
-  proved require @is_valid(), ids.size <= 64
+  proved require @is_valid(), ids.size <= batch_size
 
   claim every bit in 0..64 {
     has_bit(result, bit) == (bit < ids.size and @is_used(ids[bit]))
@@ -484,7 +487,7 @@ inline fn Pool.used_among(self, ids: [GroupId]) -> u64 {
   var used: u64 = 0
   for bit, id in ids {
     used = with_bit_if(used, bit, @holder_counts[id] > 0)
-    if is_in_order { @groups.prefetch(Int(id) + 64) }
+    if is_in_order { @groups.prefetch(Int(id) + batch_size) }
   }
 
   used
@@ -539,7 +542,7 @@ inline fn Pool.allocate(edit self, cell: Cell) -> GroupId {
   claim @groups.size == old @groups.size
     or every id in 0..old @groups.size { (old self).is_used(id) }
 
-  if @vacant.get(@vacant.size - 8) is some(later) { @prefetch(later) }
+  if @vacant.get(@vacant.size - reuse_lookahead) is some(later) { @prefetch(later) }
   id = @roster.reuse(edit @vacant) else { @grow() }
   @holder_counts[id] = 1
   @ledger = proof_only(@ledger.with_hold(cell, id))

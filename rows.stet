@@ -16,7 +16,7 @@ import ./grid { Grid }
 import ./group { Field, GroupId, Words, bits_per_word }
 import ./layout { Layout, Place, Property, Slot, Work, work_for }
 import ./ledger { Cell }
-import ./marks { Marks }
+import ./marks { Marks, held_word }
 import ./node_set { covers }
 import ./pool { Holder, Pool, are_distinct, is_among }
 import ./repeats { has_no_repeats }
@@ -24,12 +24,7 @@ import ./set_bits { SetBits, Slots, first_bits, has_slot, has_slot_bit, slot_bit
 import ./tree { Element, NodeId, OwnAncestor, Tree, leaf_is_its_subtree, top }
 import ./walk { Walk, is_within, list_subtree }
 
-// This word of a node's marks has a bit for each slot that it holds. Slots that are 64 apart share
-// a bit, and are held together. The other words say which inherited values are the node's own.
-// Those aren't in the groups, where claiming a value that's already there would force a copy.
-const held_word = 0
-
-// How many items ahead a loop prefetches.
+// How many items ahead a loop over a list prefetches.
 const lookahead = 32
 
 // The latest snapshot borrows from its source, until something could change one of those groups.

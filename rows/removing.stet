@@ -2,6 +2,9 @@
 
 part of rows
 
+// This is enough for the pool to prefetch well, and few enough that the list stays in the cache.
+const holders_per_release = 1024
+
 internal fn Rows.remove(edit self, root: NodeId) {
   proved require @is_valid(), @tree.is_live(root)
 
@@ -50,7 +53,7 @@ inline fn Rows.release_row(edit self, node: NodeId) {
   }
 }
 
-// Does `release_row` for each removed node, in batches.
+// Does `release_row` for each removed node, many at a time.
 inline fn Rows.release_removed(edit self) {
   proved require @pool.is_valid(), @counts_rightly()
   proved require has_no_repeats(@removed), every node in @removed { @tree.is_live(node) }
@@ -75,7 +78,7 @@ inline fn Rows.release_removed(edit self) {
     }
 
     @list_row(@removed[at])
-    if @holders.size >= 1024 {
+    if @holders.size >= holders_per_release {
       @pool.release_each(@holders)
       @holders.clear()
     }

@@ -2,6 +2,12 @@
 
 part of rows
 
+// How many holders ahead to prefetch. It's few, since each takes a walk of its borrowers.
+const holder_lookahead = 6
+
+// A holder's borrowers tend to be the nodes just after it, so that walk prefetches this far ahead.
+const borrower_lookahead = 16
+
 // Gives a node its own value for a property, or none, and returns the work that this causes.
 internal inline fn Rows.replace_own(
   edit self,
@@ -262,7 +268,10 @@ inline fn Rows.write_to_holders(edit self, place: Place, value: u64) {
       }
     }
 
-    if @holders.get(at + 6) is some(later) { @prefetch_borrowers(later.cell.node, place.slot) }
+    if @holders.get(at + holder_lookahead) is some(later) {
+      @prefetch_borrowers(later.cell.node, place.slot)
+    }
+
     @lend_copy(@holders[at])
   }
 }
@@ -293,7 +302,7 @@ inline fn Rows.lend_copy(edit self, holder: Holder) {
     }
 
     node = cursor.node
-    @marks.prefetch(Int(node) + 16, held_word)
+    @marks.prefetch(Int(node) + borrower_lookahead, held_word)
     is_borrower = not has_slot_bit(@marks.word(node, held_word), slot)
     cursor.step(@tree, edit @stack, enters: is_borrower)
     if is_borrower {
