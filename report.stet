@@ -92,7 +92,7 @@ internal fn Report.add_tile(
   claim every node: NodeId {
     @lists(node)
       == if node / nodes_per_tile == tile {
-        has_bit(new_nodes, node % nodes_per_tile) or @has_change(node)
+        has_bit(new_nodes, node % nodes_per_tile) or @has_change(node, layout)
       } else {
         (old self).lists(node)
       }

@@ -23,8 +23,10 @@ spec fn is_needed(differences: [Difference], bit: Int, work: Work, layout: Layou
   }
 }
 
-internal spec fn Report.has_change(self, node: NodeId) -> Bool {
-  any property: Property { @change_of(node, property) is not none }
+internal spec fn Report.has_change(self, node: NodeId, layout: Layout) -> Bool {
+  @needs(node, :geometry, layout)
+    or @needs(node, :repaint, layout)
+    or @needs(node, :nothing, layout)
 }
 
 internal spec fn Report.lists(self, node: NodeId) -> Bool {

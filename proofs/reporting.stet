@@ -68,7 +68,8 @@ spec fn Frame.net_change(
 }
 
 spec fn Frame.has_reported(self, report: Report, node: NodeId, rows: Rows, layout: Layout) -> Bool {
-  report.lists(node) == ((rows.tree.is_live(node) and @is_added(node)) or report.has_change(node))
+  report.lists(node)
+      == ((rows.tree.is_live(node) and @is_added(node)) or report.has_change(node, layout))
     and every property: Property {
       report.change_of(node, property) == @net_change(node, property, rows, layout)
     }
