@@ -1,57 +1,48 @@
 // Times `join_all` on a page of two elements that once had a million more, against one that never
 // did, and checks the answers as it goes.
 
-import stylestore { Declaration, Element, Layout, Property, Styles, Work }
+import ./bench { Page, check, declarations }
 
-data WrongAnswer { what: Text }
+fn shrunken_page(removed: Int) -> Page {
+  var page = Page.new(declarations(600, inherited: 0, families: 20))
+  page.elements = List.filled_by(2, _ => page.styles.add())
+  (list, property) = (page.styles.add(), page.properties[599])
+  for value in 1..=removed {
+    _ = page.styles.set(page.styles.add(list), property, u64(value))
+  }
 
-fn check(is_right: Bool, what: Str) {
-  if not is_right { fail WrongAnswer { what } }
-}
-
-data Page { styles: Styles, first: Element, last_property: Property }
-
-fn Page.new(removed: Int) -> Page {
-  var layout = Layout.new()
-  properties = List.filled_by(600, index => {
-    work = [Work.geometry, :nothing, :repaint][index % 3]
-    layout.declare(Declaration { name: "p{index}", bits: 24, work, family: "f{index % 20}" })
-  })
-
-  last_property = properties[599]
-  var styles = Styles.new(layout)
-  (first, _, third) = (styles.add(), styles.add(), styles.add())
-  for value in 1..=removed { _ = styles.set(styles.add(third), last_property, u64(value)) }
-  styles.remove(third)
-  Page { styles, first, last_property }
+  page.styles.remove(list)
+  page
 }
 
 // Each round leaves a group for the join to free.
-fn Page.time_round(edit self) -> Duration {
+fn time_round(edit page: Page) -> Duration {
+  (element, property) = (page.elements[0], page.properties[599])
   start = Clock.monotonic()
-  _ = @styles.set(@first, @last_property, 1)
-  _ = @styles.unset(@first, @last_property)
-  @styles.join_all()
+  _ = page.styles.set(element, property, 1)
+  _ = page.styles.unset(element, property)
+  page.styles.join_all()
   elapsed = Clock.monotonic() - start
-  check(@styles.group_count() == 1, "a group wasn't joined")
+  check(page.styles.group_count() == 1, "a group wasn't joined")
   elapsed
 }
 
-fn Page.check_regrowth(edit self) {
+fn check_regrowth(edit page: Page) {
   values: List<u64> = [5, 5, 6]
-  children = values.map(_ => @styles.add(@first))
-  for at, child in children { _ = @styles.set(child, @last_property, values[at]) }
-  @styles.join_all()
-  check(@styles.group_count() == 3 and @styles.element_count() == 5, "the counts")
-  check(children.map(child => @styles.get(child, @last_property)) == values, "the values")
+  property = page.properties[599]
+  children = values.map(_ => page.styles.add(page.elements[0]))
+  for at, child in children { _ = page.styles.set(child, property, values[at]) }
+  page.styles.join_all()
+  check(page.styles.group_count() == 3 and page.styles.element_count() == 5, "the counts")
+  check(children.map(child => page.styles.get(child, property)) == values, "the values")
 }
 
 // Returns the median time of the rounds after the first.
 fn time_rounds(removed: Int) -> Duration {
-  var page = Page.new(removed)
-  first = page.time_round()
-  later = List.filled_by(99, _ => page.time_round()).sorted()
-  page.check_regrowth()
+  var page = shrunken_page(removed)
+  first = time_round(edit page)
+  later = List.filled_by(99, _ => time_round(edit page)).sorted()
+  check_regrowth(edit page)
   Console.print("{removed} removed: {first}, and then {later[49]} a round, or {later[98]} at worst")
   later[49]
 }

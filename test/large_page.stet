@@ -2,7 +2,8 @@
 // million elements, unless an argument gives another number.
 
 import random
-import stylestore { Declaration, Element, Layout, Property, Styles, Width, Work }
+import stylestore { Declaration, Element, Width, Work }
+import ./bench { Page, check, timed }
 
 const property_count = 600
 const rule_count = 200
@@ -25,56 +26,24 @@ fn rule_property(rule: Int, write: Int) -> Int {
   (rule * 28 + write * 4 + if rule % 10 == 0 { 0 } else { 1 }) % property_count
 }
 
-fn timed<E>(name: Str, calls: Int, run: fn() fails E) fails E {
-  start = Clock.monotonic()
-  run()
-  elapsed = Clock.monotonic() - start
-  Console.print(
-    "{name.pad_end(44)}{(elapsed.float_seconds() * 1e9 / F64(calls)).to_fixed(1).pad_start(8)} ns"
-  )
-}
-
-data WrongAnswer { what: Text }
-
-fn check(is_right: Bool, what: Str) {
-  if not is_right { fail WrongAnswer { what } }
-}
-
-data Page { styles: Styles, properties: List<Property>, elements: List<Element> = [] }
-
-fn Page.new() -> Page {
-  var layout = Layout.new(), properties = List<Property>()
-  for index in 0..property_count { properties.push(layout.declare(declaration(index))) }
-  Page { styles: Styles.new(layout), properties }
-}
-
-// Adds elements in document order, mostly at a depth of 10 to 30.
-fn Page.grow(edit self, count: Int) {
-  var rng = random.new(1), ancestors: List<Element> = [@styles.add()]
-  @elements.push(ancestors[0])
-  for _ in 1..count {
-    while ancestors.size > 1 and rng.below(40) < ancestors.size { _ = ancestors.pop() }
-    element = @styles.add(ancestors[ancestors.size - 1])
-    ancestors.push(element)
-    @elements.push(element)
-  }
-}
-
-fn Page.apply_rules(edit self) {
+fn apply_rules(edit page: Page) {
   var rng = random.new(2)
-  for element in @elements {
+  for element in page.elements {
     rule = rng.below(rule_count)
     for write in 0..writes_per_rule {
-      _ = @styles.set(element, @properties[rule_property(rule, write)], 1)
+      _ = page.styles.set(element, page.properties[rule_property(rule, write)], 1)
     }
   }
 }
 
 // The plain way to compare, which reads every property.
-fn Page.plain_compare(self, a: Element, b: Element, works: [Work]) -> Work {
+fn plain_compare(page: Page, a: Element, b: Element, works: [Work]) -> Work {
   var work = Work.nothing
-  for index, property in @properties {
-    if @styles.get(a, property) != @styles.get(b, property) { work = work.costlier(works[index]) }
+  for index, property in page.properties {
+    if page.styles.get(a, property) != page.styles.get(b, property) {
+      work = work.costlier(works[index])
+    }
+
     if work == :geometry { break }
   }
 
@@ -82,15 +51,15 @@ fn Page.plain_compare(self, a: Element, b: Element, works: [Work]) -> Work {
 }
 
 fn time_styling(edit page: Page, count: Int) {
-  timed("add", count, () => page.grow(count))
-  timed("set, with its copies", count * writes_per_rule, () => page.apply_rules())
+  timed("add", count, () => page.grow_to(count))
+  timed("set, with its copies", count * writes_per_rule, () => apply_rules(edit page))
 
   private_groups = page.styles.group_count()
   timed("join_all, for each element", count, () => page.styles.join_all())
   Console.print("  {private_groups} groups were joined into {page.styles.group_count()}")
 
   copies = page.styles.copy_count()
-  timed("set, to the same value", count * writes_per_rule, () => page.apply_rules())
+  timed("set, to the same value", count * writes_per_rule, () => apply_rules(edit page))
   check(page.styles.copy_count() == copies, "an existing value was copied")
 }
 
@@ -116,7 +85,7 @@ fn time_reading(page: Page) {
 
   timed("the same, a property at a time", page.elements.size - 1, () => {
     for at in 1..page.elements.size {
-      plain.push(page.plain_compare(page.elements[at - 1], page.elements[at], works))
+      plain.push(plain_compare(page, page.elements[at - 1], page.elements[at], works))
     }
   })
 
@@ -181,7 +150,7 @@ fn main() -> u8 {
     return 2
   }
 
-  var page = Page.new()
+  var page = Page.new(List.filled_by(property_count, declaration), :nested)
   initial_groups = page.styles.group_count()
   Console.print("{count} elements, with {page.styles.layout.groups_per_element()} groups each")
   time_styling(edit page, count)
