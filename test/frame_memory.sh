@@ -11,7 +11,8 @@ megabytes() { echo "$1" | cut -d ' ' -f 3; }
 
 status=0
 for job in sorted_10 sorted_100 filled_in_turns moved_list style_sheet \
-    theme_10 theme_40 theme_150 theme_150_of_600; do
+    theme_10 theme_10_nested theme_10_shuffled theme_10_styled \
+    theme_40 theme_150 theme_150_of_600; do
   frame=$("$folder/large_frames" "$job" frame)
   snapshots=$("$folder/large_frames" "$job" snapshots)
   echo "$job: $frame with a frame, $snapshots with snapshots"
