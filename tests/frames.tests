@@ -1,6 +1,7 @@
 // Tries frames on a small page, as a caller would.
 
 import stylestore { FrameAlreadyOpen, NoOpenFrame, OwnAncestor, TooWide }
+import ./properties { color, cursor, size, width }
 import ./small_page { new_page }
 
 test "one frame is open at a time, and a refusal doesn't disturb it" {
@@ -21,8 +22,8 @@ test "one frame is open at a time, and a refusal doesn't disturb it" {
 test "an element that takes the place of a removed one is new, and one that's gone isn't listed" {
   var page = new_page()
   page.styles.begin_frame()
-  _ = page.styles.set(page.item, page.width, 50)
-  _ = page.styles.set(page.link, page.width, 50)
+  _ = page.styles.set(page.item, width, 50)
+  _ = page.styles.set(page.link, width, 50)
   page.styles.remove(page.item)
   badge = page.add("badge", page.menu)
   page.styles.remove(page.add("tip", badge))
@@ -33,8 +34,8 @@ test "an element that takes the place of a removed one is new, and one that's go
 test "an inherited change is reported for each element that it reaches" {
   var page = new_page()
   page.styles.begin_frame()
-  _ = page.styles.set(page.body, page.color, 5)
-  _ = page.styles.set(page.menu, page.size, 18)
+  _ = page.styles.set(page.body, color, 5)
+  _ = page.styles.set(page.menu, size, 18)
   report = page.styles.end_frame()
   expect report.element_count() == 5 and report.work == :geometry
   expect page.describe(report) == [
@@ -49,12 +50,12 @@ test "an inherited change is reported for each element that it reaches" {
 test "only the net change is reported, even if it needs no work" {
   var page = new_page()
   page.styles.begin_frame()
-  _ = page.styles.set(page.body, page.size, 30)
-  _ = page.styles.set(page.item, page.width, 50)
-  _ = page.styles.set(page.menu, page.cursor, 1)
-  _ = page.styles.set(page.menu, page.cursor, 2)
-  _ = page.styles.unset(page.body, page.size)
-  _ = page.styles.set(page.item, page.width, 100)
+  _ = page.styles.set(page.body, size, 30)
+  _ = page.styles.set(page.item, width, 50)
+  _ = page.styles.set(page.menu, cursor, 1)
+  _ = page.styles.set(page.menu, cursor, 2)
+  _ = page.styles.unset(page.body, size)
+  _ = page.styles.set(page.item, width, 100)
   report = page.styles.end_frame()
   expect report.work == :nothing
   expect page.describe(report) == [
@@ -67,9 +68,9 @@ test "only the net change is reported, even if it needs no work" {
 test "a value that's caught on the way is reported" {
   var page = new_page()
   page.styles.begin_frame()
-  _ = page.styles.set(page.body, page.color, 5)
-  _ = page.styles.set(page.menu, page.color, 5)
-  _ = page.styles.unset(page.body, page.color)
+  _ = page.styles.set(page.body, color, 5)
+  _ = page.styles.set(page.menu, color, 5)
+  _ = page.styles.unset(page.body, color)
   expect page.describe(page.styles.end_frame())
     == ["item: repaint, color 0 to 5", "menu: repaint, color 0 to 5"]
 }
@@ -97,7 +98,7 @@ test "an element that's moved under a new one, and outlives its parents, keeps i
   page.styles.begin_frame()
   badge = page.add("badge", page.note)
   _ = page.styles.move(page.item, badge)
-  _ = page.styles.set(badge, page.color, 3)
+  _ = page.styles.set(badge, color, 3)
   _ = page.styles.move(page.link, none)
   page.styles.remove(page.menu)
   expect page.describe(page.styles.end_frame())
@@ -107,10 +108,10 @@ test "an element that's moved under a new one, and outlives its parents, keeps i
 test "an element or a snapshot is new in just the frame that added it" {
   var page = new_page()
   page.styles.begin_frame()
-  _ = page.styles.set(page.menu, page.color, 9)
+  _ = page.styles.set(page.menu, color, 9)
   page.styles.remove(page.menu)
   badge = page.add("badge", page.note)
-  _ = page.styles.set(badge, page.width, 40)
+  _ = page.styles.set(badge, width, 40)
   page.styles.remove(page.add("tip", badge))
   snapshot = page.styles.snapshot(page.note)
   page.names[snapshot] = "snapshot"
@@ -118,7 +119,7 @@ test "an element or a snapshot is new in just the frame that added it" {
     == ["badge: geometry, new", "snapshot: geometry, new"]
 
   page.styles.begin_frame()
-  _ = page.styles.set(page.note, page.size, 21)
+  _ = page.styles.set(page.note, size, 21)
   expect page.describe(page.styles.end_frame())
     == ["badge: geometry, size 20 to 21", "note: geometry, size 20 to 21"]
 }
@@ -128,9 +129,9 @@ test "quiet calls and refusals report nothing, and copy nothing" {
   expect page.styles.end_frame() fails NoOpenFrame {}
   copies = page.styles.copy_count()
   page.styles.begin_frame()
-  _ = page.styles.set(page.item, page.color, 0)
-  _ = page.styles.set(page.link, page.color, 7)
-  expect page.styles.set(page.body, page.cursor, 64) fails TooWide { .. }
+  _ = page.styles.set(page.item, color, 0)
+  _ = page.styles.set(page.link, color, 7)
+  expect page.styles.set(page.body, cursor, 64) fails TooWide { .. }
   expect page.styles.move(page.body, page.item) fails OwnAncestor {}
   page.styles.join_all()
   report = page.styles.end_frame()
@@ -138,7 +139,7 @@ test "quiet calls and refusals report nothing, and copy nothing" {
   expect page.styles.copy_count() == copies
 
   page.styles.begin_frame()
-  _ = page.styles.set(page.note, page.width, 1)
+  _ = page.styles.set(page.note, width, 1)
   expect page.styles.begin_frame() fails FrameAlreadyOpen {}
   expect page.describe(page.styles.end_frame()) == ["note: geometry, width 100 to 1"]
 }
@@ -146,11 +147,11 @@ test "quiet calls and refusals report nothing, and copy nothing" {
 test "joining doesn't confuse a frame, and its report keeps no group in use" {
   var page = new_page()
   page.styles.begin_frame()
-  _ = page.styles.set(page.item, page.width, 50)
-  _ = page.styles.set(page.note, page.width, 50)
-  _ = page.styles.unset(page.link, page.color)
+  _ = page.styles.set(page.item, width, 50)
+  _ = page.styles.set(page.note, width, 50)
+  _ = page.styles.unset(page.link, color)
   page.styles.join_all()
-  _ = page.styles.set(page.note, page.width, 100)
+  _ = page.styles.set(page.note, width, 100)
   report = page.styles.end_frame()
 
   page.styles.remove(page.body)
@@ -162,13 +163,13 @@ test "neighbors that get the same write are each reported with their own values"
   var page = new_page()
   (a, b) = (page.add("a", page.body), page.add("b", page.body))
   (c, d) = (page.add("c", page.body), page.add("d", page.body))
-  _ = page.styles.set(b, page.color, 3)
+  _ = page.styles.set(b, color, 3)
 
   page.styles.begin_frame()
-  for element in [d, a, c, b] { _ = page.styles.set(element, page.color, 7) }
-  _ = page.styles.set(c, page.color, 0)
+  for element in [d, a, c, b] { _ = page.styles.set(element, color, 7) }
+  _ = page.styles.set(c, color, 0)
   page.styles.remove(d)
-  _ = page.styles.set(page.add("e", page.body), page.color, 7)
+  _ = page.styles.set(page.add("e", page.body), color, 7)
   expect page.describe(page.styles.end_frame())
     == ["a: repaint, color 0 to 7", "b: repaint, color 3 to 7", "e: geometry, new"]
 }

@@ -1,13 +1,10 @@
-// A page of five elements and four properties, for the tests that act as a caller would.
+// A page of five elements, for the tests that act as a caller would.
 
-import stylestore { Declaration, Element, Layout, Property, Report, Styles }
+import stylestore { Element, Layout, Report, Styles }
+import ./properties { color, size, usual_layout }
 
 pub data Page {
   styles: Styles,
-  color: Property,
-  width: Property,
-  size: Property,
-  cursor: Property,
   body: Element,
   menu: Element,
   note: Element,
@@ -19,22 +16,7 @@ pub data Page {
 
 // The body has the menu and the note, and the menu has the item and the link.
 pub fn new_page() -> Page {
-  var layout = Layout.new()
-  color =
-    layout.declare(Declaration { name: "color", bits: 24, work: :repaint, is_inherited: true })
-  width = layout.declare(Declaration { name: "width", bits: 32, work: :geometry, initial: 100 })
-  size = layout.declare(Declaration {
-    name: "size",
-    bits: 16,
-    work: :geometry,
-    is_inherited: true,
-    initial: 16,
-  })
-
-  cursor =
-    layout.declare(Declaration { name: "cursor", bits: 6, work: :nothing, is_inherited: true })
-
-  var styles = Styles.new(layout)
+  var styles = Styles.new(usual_layout)
   groups_when_empty = styles.group_count()
   body = styles.add()
   (menu, note) = (styles.add(body), styles.add(body))
@@ -47,20 +29,7 @@ pub fn new_page() -> Page {
     names[[body, menu, note, item, link][at]] = name
   }
 
-  Page {
-    styles,
-    color,
-    width,
-    size,
-    cursor,
-    body,
-    menu,
-    note,
-    item,
-    link,
-    names,
-    groups_when_empty,
-  }
+  Page { styles, body, menu, note, item, link, names, groups_when_empty }
 }
 
 pub fn Page.add(edit self, name: Str, parent: Element) -> Element {
