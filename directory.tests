@@ -7,7 +7,7 @@ fn sample(number: Int, collides: Bool) -> Words {
 
 expect hash_of(sample(1, true)) == hash_of(sample(2, true))
 
-test "it finds what a plain Map does, even if every hash is the same" (seed: u64, collides: Bool) {
+test "a directory finds what a plain Map does, even if hashes collide" (seed: u64, collides: Bool) {
   var rng = random.new(seed), directory = Directory.new(), plain = Map<Words, GroupId>()
   var groups = List.filled(150, sample(0, collides))
   directory.make_room_for(149)

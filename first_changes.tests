@@ -20,7 +20,7 @@ fn few_nodes(edit rng: Rng) -> BlockNodes {
 }
 
 // With few kinds of change they often repeat, and with many, most nodes have their own.
-test "it keeps the same first changes as a plain Map" (seed: u64) {
+test "a block keeps the same first changes as a plain Map" (seed: u64) {
   var rng = random.new(seed), changes = FirstChanges.new()
   var plain = Map<(Int, Int, Property), ValueChange>()
   kinds = each(1, 3, 100)

@@ -312,7 +312,7 @@ test "a small page shares and copies the groups that the plain version does" (se
 }
 
 // Here a long walk gives way to a sweep, and moves put some parents after their children.
-test "a larger page does too" (seed: u64) {
+test "a larger page shares and copies the groups that the plain version does" (seed: u64) {
   var trial = new_trial(seed)
   _ = trial.add(none)
   for _ in 0..80 {

@@ -28,13 +28,17 @@ fn Model.values(self, element: Element) -> List<u64> {
   List.filled_by(@declarations.size, index => @value(element, index))
 }
 
+fn costliest(works: [Work]) -> Work {
+  if works.has(:geometry) { :geometry } else if works.has(:repaint) { :repaint } else { :nothing }
+}
+
 fn Model.compare(self, a: [u64], b: [u64]) -> Work {
   var needed = List<Work>()
   for index, declaration in @declarations {
     if a[index] != b[index] { needed.push(declaration.work) }
   }
 
-  if needed.has(:geometry) { :geometry } else if needed.has(:repaint) { :repaint } else { :nothing }
+  costliest(needed)
 }
 
 data Trial {
@@ -248,10 +252,6 @@ fn contents(report: Report) -> Map<Element, Listed> {
   listed
 }
 
-fn costliest(works: [Work]) -> Work {
-  if works.has(:geometry) { :geometry } else if works.has(:repaint) { :repaint } else { :nothing }
-}
-
 // Compares each element with a copy of the model from when the frame began.
 fn Trial.expected_since(self, start: Model) -> Map<Element, Listed> {
   var listed = Map<Element, Listed>()
@@ -306,8 +306,8 @@ test "each report agrees with the model, and outlasts the page and its groups" (
   for (report, said) in reports { expect contents(report) == said }
 }
 
-// This page has several tiles, and a change near its root gives way to a sweep.
-test "a larger page's report does too, and the same calls give the same order" (seed: u64) {
+// A change near this page's root gives way to a sweep.
+test "a report on several tiles agrees with the model, and has a repeatable order" (seed: u64) {
   var trial = new_trial(seed)
   for _ in 0..140 {
     trial.add()
@@ -318,7 +318,7 @@ test "a larger page's report does too, and the same calls give the same order" (
   expect trial.run_frame(steps: 12).entries == twin.run_frame(steps: 12).entries
 }
 
-test "so does that of a page of several blocks, with many writes of a few values" (seed: u64) {
+test "a report on several blocks agrees with the model, after many similar writes" (seed: u64) {
   var trial = new_trial(seed)
   for _ in 0..1100 {
     trial.add()

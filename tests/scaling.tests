@@ -2,7 +2,7 @@
 // page, so they'd run into a test's limit on steps if each call went through the whole page.
 
 import random
-import stylestore { Declaration, Element, Layout, Styles }
+import stylestore { Declaration, Element, Layout, Property, Styles }
 
 const page_size = 200_000
 
@@ -58,17 +58,28 @@ test "a page of any shape can be put together from small pieces, in any order" {
   expect styles.element_count() == 0
 }
 
-test "a call that concerns one element is quick wherever that element is" {
-  children_each = each(1, page_size)
+fn color_and_width() -> (Layout, Property, Property) {
   var layout = Layout.new()
   color =
     layout.declare(Declaration { name: "color", bits: 24, work: :repaint, is_inherited: true })
   width = layout.declare(Declaration { name: "width", bits: 32, work: :geometry })
-  var styles = Styles.new(layout), elements = List<Element>()
+  (layout, color, width)
+}
+
+fn add_page(edit styles: Styles, children_each: Int) -> List<Element> {
+  var elements = List<Element>()
   for index in 0..page_size {
     elements.push(styles.add(parent_for(index, elements, children_each)))
   }
 
+  elements
+}
+
+test "a call that concerns one element is quick wherever that element is" {
+  children_each = each(1, page_size)
+  (layout, color, width) = color_and_width()
+  var styles = Styles.new(layout)
+  elements = add_page(edit styles, children_each)
   for index, element in elements {
     before = styles.snapshot(element)
     expect styles.set(element, color, 0) == :nothing and styles.unset(element, color) == :nothing
@@ -86,9 +97,7 @@ test "a call that concerns one element is quick wherever that element is" {
 }
 
 test "a restyle that keeps an inherited value doesn't visit the descendants" {
-  var layout = Layout.new()
-  color =
-    layout.declare(Declaration { name: "color", bits: 24, work: :repaint, is_inherited: true })
+  (layout, color, _) = color_and_width()
   var styles = Styles.new(layout)
   root = styles.add()
   _ = styles.set(root, color, 5)
@@ -100,16 +109,10 @@ test "a restyle that keeps an inherited value doesn't visit the descendants" {
 
 test "a frame takes time for what it touches, and not for the page or for earlier frames" {
   children_each = each(1, page_size)
-  var layout = Layout.new()
-  color =
-    layout.declare(Declaration { name: "color", bits: 24, work: :repaint, is_inherited: true })
-  width = layout.declare(Declaration { name: "width", bits: 32, work: :geometry })
-  var styles = Styles.new(layout), elements = List<Element>()
+  (layout, color, width) = color_and_width()
+  var styles = Styles.new(layout)
   styles.begin_frame()
-  for index in 0..page_size {
-    elements.push(styles.add(parent_for(index, elements, children_each)))
-  }
-
+  elements = add_page(edit styles, children_each)
   expect styles.end_frame().element_count() == page_size
   for index in 0..page_size by 4 {
     styles.begin_frame()
