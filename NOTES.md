@@ -28,8 +28,6 @@ None.
 - A property is inherited for every element or for none. There's nothing like CSS's `inherit` for a
   property that isn't declared as inherited.
 - Ids have 32 bits, so adding more than about 4 billion live elements or groups panics.
-- An inherited change copies a group only if something that doesn't get the change also uses it.
-  Otherwise the group is changed in place, however many elements share it, and `copy_count` stays.
 - A restyle writes only the value that each property ends with. One that it drops and lists again, or
   that a later one overrides, copies no group and visits no descendant.
 - A restyle is no slower than unsetting every property and setting the listed ones by hand.
