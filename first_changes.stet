@@ -8,7 +8,7 @@ part proofs/first_changes
 import ./difference { Difference, ValueChange, are_apart, look_up }
 import ./layout { Property }
 import ./marks { nodes_per_tile }
-import ./node_set { TileOffset, BlockNodes, either, is_empty, no_nodes, tiles_per_block, without }
+import ./node_set { BlockNodes, TileOffset, either, is_empty, no_nodes, tiles_per_block, without }
 
 // How many of a tile's exceptions for one property are searched for one with the same change.
 const longest_search = 8

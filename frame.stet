@@ -12,8 +12,8 @@ import ./first_changes { FirstChanges }
 import ./layout { Layout, Place, Property, Work }
 import ./marks { nodes_per_tile }
 import ./node_set {
-  BlockMask, TileOffset, BlockNodes, block_of, covers, either, has_node, tile_offset, no_nodes,
-  tiles_per_block, without,
+  BlockMask, BlockNodes, block_of, covers, either, has_node, no_nodes, tile_offset, tiles_per_block,
+  without,
 }
 import ./report { Report, ReportEntry, needs_means_changed }
 import ./rows { Rows, work_between }

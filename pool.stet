@@ -376,7 +376,7 @@ internal fn Pool.join_all(edit self, edit grid: Grid, nodes: Pass) {
   @update_roster()
   if @find_successors() { grid.redirect(@successors, nodes) }
 
-  // Otherwise the list is kept, since a new one would take time for each skipped group too.
+  // The list is kept while groups are skipped, since a new one would take time for those too.
   if @skips_no_group() { @successors = [] }
 }
 

@@ -18,7 +18,7 @@ internal fn Roster.new() -> Roster {
   Roster {}
 }
 
-// The ids to visit, with one for each step. The list is empty if they're simply those from 0 on.
+// The ids to visit, with one for each step. If `awake` is empty, they're all those below `size`.
 internal type Pass { internal readonly size: Size, awake: [u32] }
   where size <= 1 << 32 and (awake.is_empty() or size == awake.size)
 
