@@ -38,7 +38,7 @@ test/large_frames.stet makes a large change to a page of about 500,000 elements,
 | Change | The writes alone | With snapshots | With a frame |
 |-|-:|-:|-:|
 | 10 properties at the root | 8 ms, 25 MB | 27 ms, 53 MB | 13 ms, 33 MB |
-| The same, with the elements out of order | 25 to 70 ms, 25 MB | 87 ms, 53 MB | 37 ms, 33 MB |
+| The same, with the elements out of order | 44 ms, 25 MB | 71 ms, 54 MB | 55 ms, 33 MB |
 | The same in order, with 600 declared and 6 set on each element | 12 ms, 111 MB | 80 ms, 221 MB | 17 ms, 126 MB |
 | 40 properties at the root | 29 ms, 30 MB | 64 ms, 60 MB | 37 ms, 52 MB |
 | 150 properties at the root | 103 ms, 53 MB | 209 ms, 106 MB | 134 ms, 90 MB |
